@@ -1,0 +1,36 @@
+// Ages, birthdays, and the five stages of life that the policy tells apart.
+import time { Date }
+
+pub table Stage | first_age: u8 {
+  preschooler   | 0
+  young_child   | 5
+  preteen       | 10
+  teenager      | 13
+  adult         | 18
+}
+
+// Someone who was born on February 29 gets older on March 1, in a year that has no such day.
+pub fn age_on(born: Date, day: Date) -> Int {
+  has_had_birthday = (day.month, day.day) >= (born.month, born.day)
+  Int(day.year) - Int(born.year) - (if has_had_birthday { 0 } else { 1 })
+}
+
+// Returns the first day on which someone is this old, or none if that's after the calendar ends.
+pub fn birthday(born: Date, age: u8) -> Date? {
+  claim every day: Date {
+    (age_on(born, day) >= age) == (result is some(first) and first <= day)
+  }
+
+  year = Int(born.year) + age
+  if Date.of(year, born.month, born.day) is some(date) { return date }
+  Date.of(year, 3, 1)
+}
+
+pub fn stage_on(born: Date, day: Date) -> Stage {
+  age = age_on(born, day)
+  if age >= Stage.adult.first_age { return :adult }
+  if age >= Stage.teenager.first_age { return :teenager }
+  if age >= Stage.preteen.first_age { return :preteen }
+  if age >= Stage.young_child.first_age { return :young_child }
+  :preschooler
+}
