@@ -1,4 +1,4 @@
-fn date(text: Str) -> Date { Date.parse(text) else panic("not a date") }
+import ./helpers { date }
 
 test "a new age begins on the birthday, and not a day sooner" {
   born = date("2017-06-15")

@@ -1,0 +1,57 @@
+// Who may share a bedroom, under the policy of the invented Alder Vale Housing Authority.
+import time { Date }
+import ./ages { Stage, age_on, stage_on }
+import ./people { Person, are_partners }
+
+// A person as the policy sees them on one day.
+pub data Sleeper { person: Person, stage: Stage }
+
+pub fn sleeper_on(person: Person, day: Date) -> Sleeper {
+  Sleeper { person, stage: stage_on(person.born, day) }
+}
+
+// Why two people may share, or may not.
+pub table Verdict   | is_allowed: Bool {
+  couple            | true
+  both_young        | true
+  same_gender       | true
+  medical_need      | false
+  not_a_couple      | false
+  different_genders | false
+  too_far_apart     | false
+}
+
+pub fn judge(a: Sleeper, b: Sleeper) -> Verdict {
+  if a.person.must_sleep_alone or b.person.must_sleep_alone { return :medical_need }
+
+  is_same_gender = a.person.gender is not none and a.person.gender == b.person.gender
+  (older, younger) = if Int(a.stage) >= Int(b.stage) {
+    (a.stage, b.stage)
+  } else {
+    (b.stage, a.stage)
+  }
+
+  verdict_for(older, younger, is_same_gender, are_partners(a.person, b.person))
+}
+
+table verdict_for(older: Stage, younger: Stage, is_same_gender: Bool, is_couple: Bool) -> Verdict {
+  :adult                       | :adult       | _     | true => :couple
+  :adult                       | _            | _     | _    => :not_a_couple
+  :preschooler or :young_child | _            | _     | _    => :both_young
+  _                            | _            | false | _    => :different_genders
+  :teenager                    | :preschooler | _     | _    => :too_far_apart
+  _                            | _            | _     | _    => :same_gender
+}
+
+pub fn may_share(a: Sleeper, b: Sleeper) -> Bool { judge(a, b).is_allowed }
+
+// These say what no family may ever be asked to do, in years and without the table above.
+pub proof fn sharing_does_no_harm(a: Person, b: Person, day: Date) {
+  require may_share(sleeper_on(a, day), sleeper_on(b, day))
+
+  claim may_share(sleeper_on(b, day), sleeper_on(a, day))
+  claim not a.must_sleep_alone
+  claim if age_on(a.born, day) >= 18 { age_on(b.born, day) >= 18 and a.partner == b.name }
+  claim if 10 <= age_on(a.born, day) < 18 { a.gender == b.gender }
+  claim if age_on(a.born, day) >= 13 { age_on(b.born, day) >= 5 }
+}
