@@ -1,5 +1,9 @@
-// Pairs people into bedrooms.
+// Pairs people into the fewest bedrooms. The oldest who is waiting shares with the next oldest who
+// is allowed, and so on down. That wouldn't be best under every policy, but proofs/pairing.stet
+// shows that it is under this one.
 import ./policy { Sleeper, may_share }
+
+part proofs/pairing
 
 pub type Room = single(Sleeper) | shared(Sleeper, Sleeper)
 
@@ -24,15 +28,24 @@ pub spec fn is_arrangement(rooms: [Room], sleepers: [Sleeper]) -> Bool {
     and every room in rooms { is_allowed(room) }
 }
 
+pub spec fn need_at_least(sleepers: [Sleeper], room_count: Int) -> Bool {
+  every rooms: List<Room> {
+    if is_arrangement(rooms, sleepers) { rooms.size >= room_count }
+  }
+}
+
 pub fn arrange(sleepers: [Sleeper]) -> List<Room> {
   claim is_arrangement(result, sleepers)
+  claim need_at_least(sleepers, result.size)
 
   // Names settle the order of twins, so that the order of entry never does.
   pair_up(sleepers.sorted_by(it => (-Int(it.stage), it.person.born, it.person.name[..])))
 }
 
 fn pair_up(waiting: [Sleeper]) -> List<Room> {
+  proved require is_oldest_first(waiting)
   claim is_arrangement(result, waiting)
+  claim need_at_least(waiting, result.size)
 
   if waiting.is_empty() { return [] }
   oldest = waiting[0]
@@ -43,6 +56,7 @@ fn pair_up(waiting: [Sleeper]) -> List<Room> {
   }
 
   var rooms = pair_up(others)
+  proof first_room_is_needed(waiting, room, others, rooms.size)
   rooms.insert(0, room)
   rooms
 }
