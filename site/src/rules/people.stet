@@ -1,4 +1,5 @@
 // What the interview learns about each person, and who is counted.
+import json { Json }
 import time { Date }
 import ./ages { stage_on }
 
@@ -24,6 +25,8 @@ pub data Person {
   care: Care = :not_needed,
   must_sleep_alone: Bool = false,
 }
+
+pub Person is Json
 
 pub fn Person.is_adult_on(self, day: Date) -> Bool { stage_on(@born, day) == :adult }
 

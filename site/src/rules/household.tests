@@ -1,0 +1,44 @@
+import json
+import ./helpers { date }
+
+fn three_adults() -> Household {
+  var home = Household()
+  for name in ["Ana", "Bo", "Cy"] { home.add(name, date("1990-01-01"), none) }
+  home.make_couple("Ana", "Bo")
+  home
+}
+
+fn partners(home: Household) -> List<Text> {
+  home.people.map(person => "{person.name}: {person.partner else "single"}")
+}
+
+test "a new couple leaves the old partner single" {
+  var home = three_adults()
+  home.make_couple("Cy", "Bo")
+  expect partners(home) == ["Ana: single", "Bo: Cy", "Cy: Bo"]
+}
+
+test "a couple outlasts a change of name" {
+  var home = three_adults()
+  home.correct("Bo", "Beau", date("1991-02-03"), none)
+  expect partners(home) == ["Ana: Beau", "Beau: Ana", "Cy: single"]
+}
+
+test "someone who is removed leaves their partner single" {
+  var home = three_adults()
+  home.remove("Ana")
+  expect partners(home) == ["Bo: single", "Cy: single"]
+}
+
+test "a name can't be taken twice" {
+  var home = three_adults()
+  home.add("Cy", date("2000-01-01"), none)
+  home.correct("Bo", "Cy", date("2000-01-01"), none)
+  expect home == three_adults()
+}
+
+test "a saved household reads back, unless it has been made to break a rule" {
+  saved = json.encode(three_adults())
+  expect json.try_decode<Household>(saved) == three_adults()
+  expect json.try_decode<Household>(saved.replace("Cy", "Bo")) is none
+}
