@@ -1,5 +1,7 @@
+import random
 import time { Date }
-import ./people { Person, Schedule }
+import ./household { Household }
+import ./people { Care, Gender, Person, Schedule }
 
 pub fn date(text: Str) -> Date { Date.parse(text) else panic("not a date") }
 
@@ -19,4 +21,41 @@ pub fn nights(count: Int) -> Schedule {
   var schedule = [false; 14]
   for night in 0..count { schedule[night] = true }
   schedule
+}
+
+pub fn home_of(people: [Person]) -> Household {
+  var home = Household()
+  for person in people {
+    home.add(person.name, person.born, person.gender)
+    home.set_custody(person.name, person.custody)
+    home.set_care(person.name, person.care)
+    home.set_must_sleep_alone(person.name, person.must_sleep_alone)
+    if person.partner is some(partner) { home.make_couple(person.name, partner) }
+  }
+
+  home
+}
+
+// A likely family, with up to three adults and seven children. Generated Persons would be born
+// centuries apart, and would hardly ever share.
+pub fn random_family(seed: u64) -> List<Person> {
+  var rng = random.new(seed)
+  var people: List<Person> = [adult("Ana", partner: "Bo"), adult("Bo", partner: "Ana"), adult("Cy")]
+  if rng.below(2) == 0 { people = [adult("Ana")] }
+  for number in 0..rng.below(8) {
+    people.push(Person {
+      name: "Child {number}",
+      born: today.plus_days(-rng.below(18 * 365)) else today,
+      gender: Gender.all[if rng.below(10) == 0 { 2 } else { rng.below(2) }],
+      custody: if rng.below(5) == 0 { nights(rng.below(15)) } else { none },
+    })
+  }
+
+  for edit person in people {
+    person.must_sleep_alone = rng.below(10) == 0
+    if rng.below(8) == 0 { person.care = Care.all[rng.below(3)] }
+  }
+
+  rng.shuffle(edit people)
+  people
 }

@@ -1,0 +1,49 @@
+// The bedrooms that a household qualifies for on one day.
+import time { Date }
+import ./household { Household }
+import ./pairing { Room, arrange, beds_for, is_arrangement, need_at_least }
+import ./policy { Sleeper, sleeper_on }
+
+pub data Plan { rooms: List<Room>, has_caregiver_room: Bool }
+
+pub fn Plan.bedrooms(self) -> Int { @rooms.size + Int(@has_caregiver_room) }
+
+pub fn sleepers_on(home: Household, day: Date) -> List<Sleeper> {
+  claim every person in home.people {
+    result.count_of(sleeper_on(person, day)) == Int(person.is_counted())
+  }
+
+  prove home.people.all_distinct(person => person)
+  prove every person in home.people { home.people.count_of(person) == 1 }
+  home.people.filter(person => person.is_counted()).map(person => sleeper_on(person, day))
+}
+
+pub fn plan_on(home: Household, day: Date) -> Plan {
+  // Everyone who is counted is in exactly one bedroom, and anyone else is in none.
+  claim every person in home.people {
+    beds_for(result.rooms, sleeper_on(person, day)) == Int(person.is_counted())
+  }
+
+  claim is_arrangement(result.rooms, sleepers_on(home, day))
+  claim need_at_least(sleepers_on(home, day), result.rooms.size)
+  claim result.has_caregiver_room
+    == any person in home.people { person.nights_here() >= 7 and person.care == :regular }
+
+  Plan {
+    rooms: arrange(sleepers_on(home, day)),
+    has_caregiver_room: home.people.any(person => person.needs_caregiver_room()),
+  }
+}
+
+pub fn bedrooms_on(home: Household, day: Date) -> Int { plan_on(home, day).bedrooms() }
+
+pub proof fn order_of_entry_is_ignored(a: Household, b: Household, day: Date) {
+  require is_permutation(a.people, b.people)
+  claim bedrooms_on(a, day) == bedrooms_on(b, day)
+
+  // Each one's rooms would do for the other, so neither can have more.
+  prove is_permutation(sleepers_on(a, day), sleepers_on(b, day))
+  prove is_arrangement(plan_on(a, day).rooms, sleepers_on(b, day))
+  prove is_arrangement(plan_on(b, day).rooms, sleepers_on(a, day))
+  prove plan_on(a, day).has_caregiver_room == plan_on(b, day).has_caregiver_room
+}
