@@ -34,9 +34,18 @@ pub spec fn need_at_least(sleepers: [Sleeper], room_count: Int) -> Bool {
   }
 }
 
+pub spec fn no_singles_may_share(rooms: [Room]) -> Bool {
+  every i, first in rooms {
+    every j, second in rooms {
+      if i != j and first is :single(a) and second is :single(b) { not may_share(a, b) }
+    }
+  }
+}
+
 pub fn arrange(sleepers: [Sleeper]) -> List<Room> {
   claim is_arrangement(result, sleepers)
   claim need_at_least(sleepers, result.size)
+  claim no_singles_may_share(result)
 
   // Names settle the order of twins, so that the order of entry never does.
   pair_up(sleepers.sorted_by(it => (-Int(it.stage), it.person.born, it.person.name[..])))
@@ -46,6 +55,7 @@ fn pair_up(waiting: [Sleeper]) -> List<Room> {
   proved require is_oldest_first(waiting)
   claim is_arrangement(result, waiting)
   claim need_at_least(waiting, result.size)
+  claim no_singles_may_share(result)
 
   if waiting.is_empty() { return [] }
   oldest = waiting[0]
@@ -56,6 +66,10 @@ fn pair_up(waiting: [Sleeper]) -> List<Room> {
   }
 
   var rooms = pair_up(others)
+  prove every later in rooms {
+    if later is :single(only) { beds_for(rooms, only) > 0 and others.has(only) }
+  }
+
   proof first_room_is_needed(waiting, room, others, rooms.size)
   rooms.insert(0, room)
   rooms
