@@ -8,7 +8,25 @@ pub data Plan { rooms: List<Room>, has_caregiver_room: Bool }
 
 pub fn Plan.bedrooms(self) -> Int { @rooms.size + Int(@has_caregiver_room) }
 
+pub spec fn counted_on(home: Household, day: Date) -> [Sleeper] {
+  home.people.filter(person => person.is_counted()).map(person => sleeper_on(person, day))
+}
+
+// The people who are counted fit in this many bedrooms and no fewer, with one for any caregiver.
+pub spec fn qualifies_for(home: Household, day: Date, bedrooms: Int) -> Bool {
+  has_caregiver = home.people.any(person => person.needs_caregiver_room())
+  is_fewest(counted_on(home, day), bedrooms - Int(has_caregiver))
+}
+
+pub spec fn is_fewest(sleepers: [Sleeper], room_count: Int) -> Bool {
+  opaque
+
+  need_at_least(sleepers, room_count)
+    and any rooms: List<Room> { is_arrangement(rooms, sleepers) and rooms.size == room_count }
+}
+
 pub fn sleepers_on(home: Household, day: Date) -> List<Sleeper> {
+  claim result == counted_on(home, day)
   claim every person in home.people {
     result.count_of(sleeper_on(person, day)) == Int(person.is_counted())
   }
@@ -35,7 +53,11 @@ pub fn plan_on(home: Household, day: Date) -> Plan {
   }
 }
 
-pub fn bedrooms_on(home: Household, day: Date) -> Int { plan_on(home, day).bedrooms() }
+pub fn bedrooms_on(home: Household, day: Date) -> Int {
+  claim qualifies_for(home, day, result)
+
+  plan_on(home, day).bedrooms()
+}
 
 pub proof fn order_of_entry_is_ignored(a: Household, b: Household, day: Date) {
   require is_permutation(a.people, b.people)
