@@ -1,0 +1,37 @@
+import ./ages { birthday }
+import ./forecast { forecast_from }
+import ./helpers { boy, girl, home_of, random_family, today }
+
+fn causes_for(children: [Person]) -> List<Text> {
+  home = home_of(children)
+  causes = forecast_from(home, today).changes.flat_map(change => causes_of(home, change))
+  causes.map(cause => "{cause.turning.join(" and ")} at {cause.age}: {cause.obstacle.name}")
+}
+
+test "the older child parts a pair, and the younger reunites it" {
+  expect causes_for([girl("Bea", 2), girl("Ada", 12)])
+    == ["Ada at 13: too_far_apart", "Bea at 5: too_far_apart", "Ada at 18: not_a_couple"]
+}
+
+test "twins are both named" {
+  expect causes_for([girl("Ada", 9), boy("Ben", 9)]) == ["Ada and Ben at 10: different_genders"]
+}
+
+test "a birthday that only happens to be on the same day isn't named" {
+  expect causes_for([girl("Ada", 9), boy("Ben", 4)]) == ["Ada at 10: different_genders"]
+}
+
+test "every change has a cause, whose birthday it really is" (seed: u64) {
+  home = home_of(random_family(seed))
+  for change in forecast_from(home, today).changes {
+    causes = causes_of(home, change)
+    expect not causes.is_empty()
+    for cause in causes {
+      expect not cause.turning.is_empty()
+      for name in cause.turning {
+        expect home.find(name) is some(person)
+          and birthday(person.born, u8(cause.age)) == change.day
+      }
+    }
+  }
+}
