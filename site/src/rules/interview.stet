@@ -1,0 +1,61 @@
+// Which questions a household is asked, and about whom.
+import time { Date }
+import ./household { Household }
+import ./people { Person }
+import ./policy { may_share, sleeper_on }
+
+pub table Step | title: Str {
+  people       | "People"
+  couples      | "Couples"
+  custody      | "Two homes"
+  caregivers   | "Caregivers"
+  sleeping     | "Sleeping alone"
+  answer       | "Your bedrooms"
+}
+
+// An answer that's in force is asked about even if the question has stopped applying, as when a
+// child with two homes has turned 18. Otherwise nobody could take it back.
+pub fn is_asked_about(person: Person, step: Step, home: Household, today: Date) -> Bool {
+  is_adult = person.is_adult_on(today)
+  has_peer = home.people.any(
+    other => other.name != person.name
+      and other.is_counted()
+      and other.is_adult_on(today) == is_adult
+  )
+  might_share = person.partner is not none or (not is_adult and has_peer)
+
+  match step {
+    :people | :answer => true
+    :couples => person.is_counted() and is_adult and has_peer
+    :custody => not is_adult or person.custody is not none
+    :caregivers => person.is_counted()
+    :sleeping => person.is_counted() and (might_share or person.must_sleep_alone)
+  }
+}
+
+pub fn asked_about(step: Step, home: Household, today: Date) -> List<Person> {
+  home.people.filter(person => is_asked_about(person, step, home, today))
+}
+
+// An application needs an adult who has no other home.
+pub fn has_applicant(home: Household, today: Date) -> Bool {
+  home.people.any(person => person.is_adult_on(today) and person.custody is none)
+}
+
+pub fn steps_for(home: Household, today: Date) -> List<Step> {
+  if not has_applicant(home, today) { return [:people] }
+  Step.all.filter(step => not asked_about(step, home, today).is_empty())
+}
+
+// Nobody is ever put in a shared room, today or later, without being asked if they can share.
+pub proof fn everyone_who_may_share_is_asked(
+  home: Household,
+  a: Person,
+  b: Person,
+  today: Date,
+  day: Date,
+) {
+  require home.people.has(b), a.name != b.name, a.is_counted(), b.is_counted()
+  require day >= today, may_share(sleeper_on(a, day), sleeper_on(b, day))
+  claim is_asked_about(a, :sleeping, home, today)
+}

@@ -1,0 +1,31 @@
+import ./helpers { adult, boy, girl, home_of, nights, today }
+
+fn steps(people: [Person]) -> Text {
+  steps_for(home_of(people), today).map(step => step.name).join(" ")
+}
+
+test "the interview waits for an adult" {
+  expect steps([]) == "people"
+  expect steps([girl("Ada", 17)]) == "people"
+}
+
+test "a household gets only the questions that apply to it" {
+  expect steps([adult("Ana")]) == "people caregivers answer"
+  expect steps([adult("Ana"), adult("Bo")]) == "people couples caregivers answer"
+  expect steps([adult("Ana"), adult("Bo", partner: "Ana")])
+    == "people couples caregivers sleeping answer"
+  expect steps([adult("Ana"), girl("Ada", 4)]) == "people custody caregivers answer"
+  expect steps([adult("Ana"), girl("Ada", 4), boy("Ben", 6)])
+    == "people custody caregivers sleeping answer"
+}
+
+test "a child who isn't counted gets no more questions" {
+  people = [adult("Ana"), girl("Ada", 4), Person { ..boy("Ben", 6), custody: nights(2) }]
+  expect steps(people) == "people custody caregivers answer"
+  expect asked_about(:caregivers, home_of(people), today) == people[..2]
+}
+
+test "a custody answer can still be changed after 18" {
+  people = [adult("Ana"), Person { ..boy("Ben", 18), custody: nights(2) }]
+  expect steps(people) == "people custody caregivers answer"
+}
