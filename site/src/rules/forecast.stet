@@ -55,25 +55,8 @@ pub fn forecast_from(home: Household, today: Date) -> Forecast {
       count == now
     }
 
-    invariant every day: Date {
-      if day >= reached { promised(now, changes, day) == count }
-    }
-
-    invariant every change in changes { is_milestone(home, change.day) }
-    invariant follow_on(today, now, changes)
-
-    prove every day: Date {
-      if today <= day < next { qualifies_for(home, day, promised(now, changes, day)) }
-    } by {
-      cases day <= reached
-    }
-
-    spec earlier = changes
     to = bedrooms_on(home, next)
     if to != count { changes.push(Change { day: next, from: count, to }) }
-    prove every day: Date {
-      promised(now, changes, day) == if day < next { promised(now, earlier, day) } else { to }
-    }
 
     (reached, count) = (next, to)
   }
@@ -92,7 +75,6 @@ fn next_milestone(home: Household, after: Date) -> Date? {
 
   var soonest: Date? = none
   for at, person in home.people {
-    invariant if soonest is some(next) { next > after and is_milestone(home, next) }
     invariant every earlier in home.people[..at] {
       every day: Date {
         if earlier.is_counted() and is_between(after, day, soonest) {

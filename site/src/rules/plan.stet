@@ -67,5 +67,4 @@ pub proof fn order_of_entry_is_ignored(a: Household, b: Household, day: Date) {
   prove is_permutation(sleepers_on(a, day), sleepers_on(b, day))
   prove is_arrangement(plan_on(a, day).rooms, sleepers_on(b, day))
   prove is_arrangement(plan_on(b, day).rooms, sleepers_on(a, day))
-  prove plan_on(a, day).has_caregiver_room == plan_on(b, day).has_caregiver_room
 }

@@ -69,6 +69,8 @@ proof fn move_single_out(
   at = room_of(rooms, only)
   if roommate(rooms[at], only) is some(other) {
     prove beds_for(rooms, other) >= beds_in(rooms[at], other)
+
+    // A roommate would be one of the others, none of whom is allowed. So there can't be one.
     prove others.has(other)
   }
 
