@@ -1,0 +1,63 @@
+// Checks what has been typed about a person.
+import time { Date }
+import unicode
+import ./ages { stage_on }
+import ./household { Household }
+import ./people { Gender }
+
+// Nobody living was born before this, so an earlier year is a slip such as 1019 for 2019.
+const earliest_year = 1900
+
+pub data Entry {
+  was: Text? = none,  // The name that they had, if this corrects someone who is already listed.
+  name: Text = "",
+  born: Date? = none,
+  gender: Gender? = none,
+}
+
+pub fn Entry.tidy_name(self) -> Text { unicode.trim(@name) }
+
+pub fn Entry.is_child(self, today: Date) -> Bool {
+  @born is some(born) and born <= today and stage_on(born, today) != :adult
+}
+
+pub fn Entry.name_problem(self, home: Household) -> Text? {
+  if @tidy_name().is_empty() { return "Enter a name. A first name or a nickname will do." }
+  typed = unicode.name_key(@name)
+  namesake =
+    try home.people.first_where(it => @was != it.name and unicode.name_key(it.name) == typed)
+  "{namesake.name} is already listed. If there are two, add an initial or “Jr.”"
+}
+
+pub fn Entry.birth_problem(self, today: Date) -> Text? {
+  born = @born else return "Enter the whole date, with a four-digit year."
+  if born > today {
+    return "That date is in the future. Add a baby once they’re born."
+  }
+
+  if born.year < earliest_year { return "That’s too long ago. Check the year." }
+  none
+}
+
+pub fn Entry.gender_problem(self, today: Date) -> Text? {
+  if @is_child(today) and @gender is none { "Choose one." } else { none }
+}
+
+pub fn Entry.save_in(self, edit home: Household, today: Date) {
+  born = @born else return
+  name = @tidy_name()
+  gender = if @is_child(today) { @gender } else { none }
+  listed = copy home.people.first_where(it => @was == it.name) else {
+    home.add(name, born, gender)
+    return
+  }
+
+  home.correct(listed.name, name, born, gender)
+
+  // Answers that were given for the wrong age no longer apply.
+  if @is_child(today) {
+    home.make_single(name)
+  } else if not listed.is_adult_on(today) {
+    home.set_custody(name, none)
+  }
+}

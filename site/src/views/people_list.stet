@@ -1,0 +1,65 @@
+import icons { Icon }
+import locale
+import widgets/dialog
+import ../family
+import ../rules/entry { Entry }
+import ../rules/people { Person }
+import ../words
+import ./badges { Initials }
+import ./person_form { PersonForm }
+
+pub view PeopleList() {
+  var open_entry: Entry? = none
+
+  <ul class="people" aria-label="People" tabindex="-1">
+    for person in family.home.people {
+      <PersonRow person={person} on.correct={@open_entry = value}/>
+    }
+  </ul>
+  <button
+    class="add-person"
+    class.primary={family.home.people.is_empty()}
+    on.click={@open_entry = Entry {}}
+  >
+    <Icon name={icons.plus}/>"Add a person"
+  </button>
+  if @open_entry is some(start) {
+    <PersonForm start={start} on.close={@open_entry = none}/>
+  }
+}
+
+view PersonRow(person: Person, on.correct: Entry) {
+  live entry = Entry {
+    was: person.name,
+    name: person.name,
+    born: person.born,
+    gender: person.gender,
+  }
+
+  <li>
+    <Initials name={person.name}/>
+    <div>
+      <strong>{person.name}</strong>
+      <small>"{words.describe(person, family.today)} · born {locale.date(person.born)}"</small>
+    </div>
+    <button class="ghost icon" aria-label="Edit {person.name}" on.click={on.correct(@entry)}>
+      <Icon name={icons.pencil}/>
+    </button>
+    <button class="ghost icon" aria-label="Remove {person.name}" on.click={remove(person.name)}>
+      <Icon name={icons.trash_2}/>
+    </button>
+  </li>
+}
+
+action remove(name: Text) {
+  skip if running
+
+  if await dialog.confirm(
+    "Remove {name}?",
+    detail: "Your answers about {name} will go too.",
+    accept: "Remove",
+    is_destructive: true,
+  ) {
+    family.remove(name)
+  }
+}

@@ -1,0 +1,83 @@
+import test_tabs { css, open_tab }
+import ../helpers { add_person }
+
+with test_tabs
+
+test "people are listed with their ages, and outlast a reload" {
+  tab = open_tab("/")
+  add_person(tab, " Ana ", "1990-03-01")
+  add_person(tab, "Ben", "2017-03-02", gender: "Boy")
+  add_person(tab, "Cleo", "2027-03-01", gender: "Girl")
+  tab.reload()
+  expect tab.texts(css(".people strong")) == ["Ana", "Ben", "Cleo"]
+  expect tab.texts(css(".people small")) == [
+    "Adult, 37 · born Mar 1, 1990",
+    "Boy, 9 · born Mar 2, 2017",
+    "Girl, under 1 · born Mar 1, 2027",
+  ]
+}
+
+test "each mistake in the form is explained, and adds nobody" {
+  tab = open_tab("/")
+  add_person(tab, "Ana", "1990-03-01")
+  add_person(tab, " ", "")
+  expect tab.texts(css(".problem")) == [
+    "Enter a name. A first name or a nickname will do.",
+    "Enter the whole date, with a four-digit year.",
+  ]
+  expect tab.is_focused("Name")
+
+  tab.type("Name", "ANA")
+  tab.type("Date of birth", "2027-03-02")
+  expect tab.texts(css(".problem")) == [
+    "Ana is already listed. If there are two, add an initial or “Jr.”",
+    "That date is in the future. Add a baby once they’re born.",
+  ]
+
+  tab.type("Name", "Ana Jr.")
+  tab.type("Date of birth", "0019-05-05")
+  expect tab.texts(css(".problem")) == ["Enter the whole date, with a four-digit year."]
+  tab.type("Date of birth", "1019-05-05")
+  tab.click("Save")
+  expect tab.texts(css(".problem")) == ["That’s too long ago. Check the year."]
+
+  tab.type("Date of birth", "2019-05-05")
+  tab.click("Save")
+  expect tab.texts(css(".problem")) == ["Choose one."]
+  tab.click("Cancel")
+  expect tab.texts(css(".people strong")) == ["Ana"]
+}
+
+test "an edit changes nothing until it's saved" {
+  tab = open_tab("/")
+  add_person(tab, "Ana", "1990-03-01")
+  tab.click("Edit Ana")
+  tab.type("Name", "Anya")
+  tab.press("escape")
+  tab.click("Edit Ana")
+  expect tab.value("Name") == "Ana"
+  tab.type("Date of birth", "1991-03-01")
+  tab.click("Save")
+  expect tab.texts(css(".people small")) == ["Adult, 36 · born Mar 1, 1991"]
+}
+
+test "removing someone asks first" {
+  tab = open_tab("/")
+  add_person(tab, "Ana", "1990-03-01")
+  tab.click("Remove Ana")
+  tab.click("Cancel")
+  expect tab.count(css(".people li")) == 1
+  tab.click("Remove Ana")
+  tab.click("Remove")
+  expect tab.count(css(".people li")) == 0
+}
+
+test "two tabs can't add the same person" {
+  tab = open_tab("/")
+  tab.click("Add a person")
+  tab.type("Name", "Ana")
+  tab.type("Date of birth", "1990-03-01")
+  add_person(open_tab("/"), "Ana", "1990-03-01")
+  tab.click("Save")
+  expect tab.has_text(css(".problem"), "Ana is already listed.")
+}

@@ -1,0 +1,86 @@
+import widgets/dialog
+import ../family
+import ../rules/entry { Entry }
+import ../rules/people { Gender }
+import ../words
+
+// A click outside doesn't close this, so that it can't lose a half-filled form.
+pub view PersonForm(start: Entry, on.close) {
+  var entry = copy start
+  var has_tried = false
+
+  live title = if start.was is some(name) { "Edit {name}" } else { "Add a person" }
+  live name_problem = if @has_tried { @entry.name_problem(family.home) } else { none }
+  live birth_problem = if @has_tried { @entry.birth_problem(family.today) } else { none }
+  live gender_problem = if @has_tried { @entry.gender_problem(family.today) } else { none }
+
+  fn submit() {
+    @has_tried = true
+    if @name_problem is not none { return Window.focus("name") }
+    if @birth_problem is not none { return Window.focus("born") }
+    if @gender_problem is not none { return Window.focus("gender-girl") }
+    family.save(@entry)
+    on.close()
+  }
+
+  <dialog.AlertDialog aria-label={@title} on.close={on.close()}>
+    <form novalidate on.submit={submit()}>
+      <h2>{@title}</h2>
+      <div class="field">
+        <label for="name">"Name"</label>
+        <input
+          id="name"
+          autofocus
+          autocomplete="off"
+          value={edit @entry.name}
+          aria-invalid={@name_problem is not none}
+        />
+        <Problem text={@name_problem}/>
+      </div>
+      <div class="field">
+        <label for="born">"Date of birth"</label>
+        <input
+          id="born"
+          type="date"
+          max="{family.today}"
+          value={edit @entry.born}
+          aria-invalid={@birth_problem is not none}
+        />
+        <Problem text={@birth_problem}/>
+      </div>
+      if @entry.is_child(family.today) {
+        <fieldset class="field">
+          <legend>"Gender"</legend>
+          <div class="choices">
+            for gender in Gender.all {
+              <label class="choice">
+                <input
+                  type="radio"
+                  name="gender"
+                  id="gender-{gender.name}"
+                  checked={@entry.gender == gender}
+                  on.change={@entry.gender = gender}
+                />
+                {words.gender_label(gender)}
+              </label>
+            }
+          </div>
+          <small class="muted">
+            "We ask only about children. It affects who may share from age 10."
+          </small>
+          <Problem text={@gender_problem}/>
+        </fieldset>
+      }
+      <footer>
+        <button type="button" on.click={on.close()}>"Cancel"</button>
+        <button class="primary">"Save"</button>
+      </footer>
+    </form>
+  </dialog.AlertDialog>
+}
+
+view Problem(text: Text?) {
+  if text is some(problem) {
+    <small class="danger problem" role="alert">{problem}</small>
+  }
+}

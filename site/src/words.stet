@@ -1,0 +1,25 @@
+// The sentences in which the page explains itself.
+import time { Date }
+import ./rules/ages { age_on }
+import ./rules/people { Gender, Person }
+
+pub table gender_label(gender: Gender) -> Str {
+  :girl      => "Girl"
+  :boy       => "Boy"
+  :nonbinary => "Nonbinary"
+}
+
+pub fn age(person: Person, day: Date) -> Text {
+  years = age_on(person.born, day)
+  if years < 1 { "under 1" } else { "{years}" }
+}
+
+pub fn describe(person: Person, day: Date) -> Text {
+  kind = if person.is_adult_on(day) {
+    "Adult"
+  } else {
+    person.gender.map(gender_label) else "Child"
+  }
+
+  "{kind}, {age(person, day)}"
+}
