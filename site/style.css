@@ -13,7 +13,7 @@
   --clay: light-dark(#ad4a2b, #ec9672);
 }
 
-body { background: var(--paper); overflow-wrap: anywhere }
+html, body { background: var(--paper); overflow-wrap: anywhere }
 h1 { font-size: clamp(1.9rem, 4.5vw, 2.7rem); line-height: 1.1; outline: none }
 h2 { font-size: 1.5rem }
 fieldset { border: 0; padding: 0; min-width: 0 }
@@ -50,7 +50,7 @@ fieldset { border: 0; padding: 0; min-width: 0 }
 .tone-7 { --tone: #c3c57a }
 .initials { flex: none; width: 2.4rem; height: 2.4rem; background: var(--tone); color: #2b2620; font-size: 1rem }
 
-.people { display: grid; gap: 0.5rem; padding: 0; list-style: none; outline: none }
+.people { display: grid; gap: 0.5rem; margin: 0; padding: 0; list-style: none; outline: none }
 .people:not(:has(li)) { display: none }
 .people li {
   display: flex;
@@ -79,3 +79,13 @@ fieldset { border: 0; padding: 0; min-width: 0 }
 }
 .choice input { flex: none; margin: 0 }
 .choice:has(:checked) { border-color: var(--primary); background: var(--tint) }
+
+.interview { display: grid; gap: 2.5rem 4rem; align-items: start }
+.question { display: grid; grid-template-columns: minmax(0, 1fr); gap: 1rem }
+.so-far { width: 100%; max-width: 28rem; margin-inline: auto }
+.so-far > p { margin-top: 0.7rem; color: var(--muted-foreground); text-align: center }
+
+@media (min-width: 56rem) {
+  .interview { grid-template-columns: minmax(0, 4fr) minmax(0, 3fr) }
+  .so-far { position: sticky; top: 1rem }
+}

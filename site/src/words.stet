@@ -1,6 +1,7 @@
 // The sentences in which the page explains itself.
 import time { Date }
 import ./rules/ages { age_on }
+import ./rules/pairing { Room }
 import ./rules/people { Gender, Person }
 
 pub table gender_label(gender: Gender) -> Str {
@@ -23,3 +24,14 @@ pub fn describe(person: Person, day: Date) -> Text {
 
   "{kind}, {age(person, day)}"
 }
+
+pub fn bedrooms(count: Int) -> Text { count.with_noun("bedroom", "bedrooms") }
+
+pub fn occupants(room: Room, day: Date) -> Text {
+  match room {
+    :single(only) => with_age(only.person, day)
+    :shared(a, b) => "{with_age(a.person, day)} and {with_age(b.person, day)}"
+  }
+}
+
+fn with_age(person: Person, day: Date) -> Text { "{person.name} ({age(person, day)})" }

@@ -1,0 +1,39 @@
+.house { --wall: light-dark(#5c4a3c, #6d5d50) }
+.roof { position: relative; display: block; width: 100%; margin-bottom: -2px }
+.tiles { fill: #c2603d; stroke: #c2603d; stroke-width: 6; stroke-linejoin: round }
+.chimney { fill: var(--wall) }
+.attic { fill: #fff3cf; stroke: #8f4024; stroke-width: 2.5 }
+.roof text { fill: #3b3129; font: 700 27px var(--font-heading); font-variant-numeric: lining-nums }
+
+.rooms {
+  display: grid;
+  grid-template-columns: repeat(2, minmax(0, 1fr));
+  gap: 4px;
+  margin: 0 3.5%;
+  padding: 5px 5px 0;
+  background: var(--wall);
+  list-style: none;
+  print-color-adjust: exact;
+}
+.rooms > li { margin: 0 }
+
+.room { padding: 0.6rem 0.8rem 0.8rem; background: var(--sheet); break-inside: avoid }
+.room h3 { margin-top: 0.35rem; font: 600 0.92rem/1.3 var(--font-sans); text-align: center }
+
+/* The porch fills out the last floor, or has a floor of its own. */
+.porch { display: flex; align-items: end; justify-content: center; background: light-dark(#eedfc3, #3d3730) }
+.porch:nth-child(odd) { grid-column: 1 / -1 }
+.porch svg { display: block; width: 100%; max-width: 14rem }
+.door { fill: #2c7560 }
+.knob { fill: #ffeab0 }
+.window { fill: #fff3cf; stroke: var(--wall); stroke-width: 2.5; stroke-linejoin: round }
+.shrub { fill: #7fa873 }
+.lawn { height: 0.6rem; border-radius: 1rem; background: #7fa873; print-color-adjust: exact }
+
+@media (prefers-reduced-motion: no-preference) {
+  .room { animation: light-up 0.35s ease-out }
+}
+
+@keyframes light-up {
+  from { background: light-dark(#ffeab0, #4a4230) }
+}

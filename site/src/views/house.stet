@@ -1,0 +1,52 @@
+// A doll's house, with a room for each bedroom in a plan.
+import time { Date }
+import ../rules/pairing { Room }
+import ../rules/plan { Plan }
+import ../words
+import ./beds { CaregiverFurniture, Furniture }
+
+pub view House(plan: Plan, day: Date) {
+  <div class="house">
+    <Roof bedrooms={plan.bedrooms()}/>
+    <ul class="rooms" aria-label="Bedrooms">
+      for i, room in plan.rooms key i { <Bedroom room={room} day={day}/> }
+      if plan.has_caregiver_room {
+        <li class="room">
+          <CaregiverFurniture/>
+          <h3>"Overnight caregiver"</h3>
+        </li>
+      }
+      <li class="porch" aria-hidden="true"><Porch/></li>
+    </ul>
+    <div class="lawn"></div>
+  </div>
+}
+
+view Bedroom(room: Room, day: Date) {
+  <li class="room">
+    <Furniture room={room}/>
+    <h3>{words.occupants(room, day)}</h3>
+  </li>
+}
+
+view Roof(bedrooms: Int) {
+  <svg class="roof" viewBox="0 0 400 74" aria-hidden="true">
+    <path class="chimney" d="M300 60V16h-3v-7h30v7h-3v44z"/>
+    <path class="tiles" d="M4 71L200 4L396 71z"/>
+    <circle class="attic" cx="200" cy="43" r="20"/>
+    <text x="200" y="52" text-anchor="middle">
+      if bedrooms == 0 { "?" } else { "{bedrooms}" }
+    </text>
+  </svg>
+}
+
+view Porch() {
+  <svg viewBox="0 0 200 84">
+    <path class="door" d="M80 84V32a20 20 0 0 1 40 0v52z"/>
+    <circle class="knob" cx="112" cy="54" r="2.4"/>
+    <path class="window" d="M24 22h34v34h-34zM41 22v34M24 39h34"/>
+    <path class="window" d="M142 22h34v34h-34zM159 22v34M142 39h34"/>
+    <path class="shrub" d="M14 84a12 12 0 0 1 14-14a13 13 0 0 1 24 1a11 11 0 0 1 14 13z"/>
+    <path class="shrub" d="M140 84a10 10 0 0 1 12-12a11 11 0 0 1 21 1a9 9 0 0 1 11 11z"/>
+  </svg>
+}
