@@ -18,7 +18,7 @@ h1 { font-size: clamp(1.9rem, 4.5vw, 2.7rem); line-height: 1.1; outline: none }
 h2 { font-size: 1.5rem }
 fieldset { border: 0; padding: 0; min-width: 0 }
 
-.masthead, main, .small-print {
+.masthead, .steps, main, .small-print {
   max-width: 72rem;
   margin-inline: auto;
   padding: 1rem clamp(1rem, 4vw, 2rem);
@@ -88,4 +88,29 @@ fieldset { border: 0; padding: 0; min-width: 0 }
 @media (min-width: 56rem) {
   .interview { grid-template-columns: minmax(0, 4fr) minmax(0, 3fr) }
   .so-far { position: sticky; top: 1rem }
+}
+
+.lead { color: var(--muted-foreground); font-size: 1.08rem; line-height: 1.5 }
+.way-on { display: flex; margin-top: 0.5rem }
+.way-on button { min-height: 3rem; padding-inline: 1.3rem }
+.way-on .primary { margin-inline-start: auto }
+
+.steps { display: flex; gap: 0.4rem; counter-reset: step }
+.steps button {
+  flex: 1 1 auto;
+  padding: 0.5rem 0.1rem;
+  border-top: 4px solid var(--primary);
+  border-radius: 0;
+  color: var(--muted-foreground);
+  font-size: 0.9rem;
+  text-align: start;
+  white-space: nowrap;
+  counter-increment: step;
+}
+.steps button::before { content: counter(step); margin-inline-end: 0.4rem; font-weight: 700 }
+.steps [aria-current] { color: var(--foreground); font-weight: 700 }
+.steps [aria-current] ~ button { border-color: var(--line) }
+
+@media (max-width: 46rem) {
+  .steps button:not([aria-current]) span { font-size: 0 }
 }

@@ -4,6 +4,7 @@ import storage
 import time { Date }
 import ./rules/entry { Entry }
 import ./rules/household { Household }
+import ./rules/people { Care, Schedule, alternate_weeks }
 
 live saved = storage.slot("household", Household())
 pub live home = @saved.value
@@ -25,3 +26,30 @@ pub fn save(entry: Entry) {
 }
 
 pub fn remove(name: Str) { @saved.change(it => it.remove(name)) }
+
+pub fn set_partner(name: Str, partner: Text?) {
+  @saved.change(it => if partner is some(other) {
+    it.make_couple(name, other)
+  } else {
+    it.make_single(name)
+  })
+}
+
+pub fn set_has_two_homes(name: Str, has_two_homes: Bool) {
+  custody: Schedule? = if has_two_homes { alternate_weeks } else { none }
+  @saved.change(it => it.set_custody(name, custody))
+}
+
+pub fn set_night(name: Str, night: Int, is_here: Bool) {
+  @saved.change(it => {
+    var schedule = it.find(name)?.custody else return
+    schedule[night] = is_here
+    it.set_custody(name, schedule)
+  })
+}
+
+pub fn set_care(name: Str, care: Care) { @saved.change(it => it.set_care(name, care)) }
+
+pub fn set_must_sleep_alone(name: Str, must_sleep_alone: Bool) {
+  @saved.change(it => it.set_must_sleep_alone(name, must_sleep_alone))
+}

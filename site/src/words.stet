@@ -2,7 +2,7 @@
 import time { Date }
 import ./rules/ages { age_on }
 import ./rules/pairing { Room }
-import ./rules/people { Gender, Person }
+import ./rules/people { Care, Gender, Person, nights_in_schedule }
 
 pub table gender_label(gender: Gender) -> Str {
   :girl      => "Girl"
@@ -35,3 +35,19 @@ pub fn occupants(room: Room, day: Date) -> Text {
 }
 
 fn with_age(person: Person, day: Date) -> Text { "{person.name} ({age(person, day)})" }
+
+pub table care_label(care: Care) -> Str {
+  :not_needed => "No"
+  :occasional => "1–2 nights a week"
+  :regular    => "3 or more nights"
+}
+
+pub fn custody(child: Person) -> Text {
+  outcome = if child.is_counted() {
+    "at least half, so {child.name} is counted"
+  } else {
+    "less than half, so {child.name} isn’t counted"
+  }
+
+  "{child.nights_here()} of {nights_in_schedule} nights is {outcome}."
+}

@@ -14,6 +14,14 @@ pub type Care = not_needed | occasional | regular
 // Two ordinary weeks, from a Monday. A night is true if it's spent in this home.
 pub type Schedule = [Bool; nights_in_schedule]
 
+pub const alternate_weeks = schedule_of([0, 1, 2, 3, 4, 5, 6])
+
+pub fn schedule_of(nights_here: [Int]) -> Schedule {
+  var schedule = [false; nights_in_schedule]
+  for night in nights_here { schedule[night] = true }
+  schedule
+}
+
 // People are known by their names and not by numbers, so that nothing about a person depends on
 // when they were entered.
 pub data Person {

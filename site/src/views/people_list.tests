@@ -1,5 +1,5 @@
 import test_tabs { css, open_tab }
-import ../helpers { add_person }
+import ./page_steps { add_person }
 
 with test_tabs
 

@@ -3,6 +3,7 @@ import ../family
 import ../rules/entry { Entry }
 import ../rules/people { Gender }
 import ../words
+import ./choice { Choice }
 
 // A click outside doesn't close this, so that it can't lose a half-filled form.
 pub view PersonForm(start: Entry, on.close) {
@@ -53,16 +54,13 @@ pub view PersonForm(start: Entry, on.close) {
           <legend>"Gender"</legend>
           <div class="choices">
             for gender in Gender.all {
-              <label class="choice">
-                <input
-                  type="radio"
-                  name="gender"
-                  id="gender-{gender.name}"
-                  checked={@entry.gender == gender}
-                  on.change={@entry.gender = gender}
-                />
-                {words.gender_label(gender)}
-              </label>
+              <Choice
+                label={words.gender_label(gender)}
+                name="gender"
+                id="gender-{gender.name}"
+                checked={@entry.gender == gender}
+                on.change={@entry.gender = gender}
+              />
             }
           </div>
           <small class="muted">

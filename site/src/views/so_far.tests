@@ -1,5 +1,5 @@
 import test_tabs { css, open_tab }
-import ../helpers { add_person }
+import ./page_steps { add_person }
 
 test "the house gains a bed for each person, and a room only when it has to" with test_tabs {
   tab = open_tab("/")

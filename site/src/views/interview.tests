@@ -1,0 +1,77 @@
+import test_tabs { css, open_tab }
+import ./page_steps { add_person, heading, open_with, rooms }
+import ../rules/helpers { adult, boy, girl }
+
+with test_tabs
+
+test "someone who lives alone is asked one question, and Back retraces it" {
+  tab = open_tab("/")
+  add_person(tab, "Ana", "1950-01-01")
+  expect tab.texts(css(".steps button")) == ["People", "Caregivers", "Your bedrooms"]
+  tab.click("Continue")
+  expect heading(tab) == "Does a caregiver stay overnight?" and tab.is_focused(css("h1"))
+  tab.click("Back")
+  expect heading(tab) == "Who lives in your home?"
+  tab.back()
+  expect heading(tab) == "Does a caregiver stay overnight?"
+}
+
+test "children alone can't go on, even by the address" {
+  tab = open_with([girl("Ada", 17)], "answer")
+  expect heading(tab) == "Who lives in your home?"
+  expect tab.is_visible("To go on, add an adult who lives here full time.")
+}
+
+test "two adults share only while they're a couple" {
+  tab = open_with([adult("Ana"), adult("Bo")], "couples")
+  tab.click("A couple")
+  expect rooms(tab) == ["Ana (35) and Bo (35)"]
+  tab.click("Not a couple")
+  expect rooms(tab) == ["Ana (35)", "Bo (35)"]
+}
+
+test "choosing a partner answers for both, and frees the one before" {
+  tab = open_with([adult("Ana"), adult("Bo"), adult("Cy")], "couples")
+  tab.type("Ana’s partner", "Bo")
+  expect tab.value("Bo’s partner") == "Ana"
+  tab.type("Cy’s partner", "Bo")
+  expect tab.value("Ana’s partner") == ""
+  expect rooms(tab) == ["Ana (35)", "Bo (35) and Cy (35)"]
+  tab.type("Bo’s partner", "Nobody here")
+  expect rooms(tab).size == 3
+}
+
+test "a child loses their bed at six nights, and gets it back at seven" {
+  tab = open_with([adult("Ana"), boy("Ben", 6)], "custody")
+  tab.click("Ben also lives in another home")
+  tab.click("Ben, Monday of week 1")
+  expect tab.is_visible("6 of 14 nights is less than half, so Ben isn’t counted.")
+  expect rooms(tab) == ["Ana (35)"]
+  tab.click("Ben, Sunday of week 2")
+  expect tab.is_visible("7 of 14 nights is at least half, so Ben is counted.")
+  expect rooms(tab) == ["Ana (35)", "Ben (6)"]
+}
+
+test "a caregiver gets a room from three nights a week" {
+  tab = open_with([adult("Ana")], "caregivers")
+  tab.click("3 or more nights")
+  expect rooms(tab) == ["Ana (35)", "Overnight caregiver"]
+  tab.click("1–2 nights a week")
+  expect rooms(tab) == ["Ana (35)"]
+}
+
+test "only those who might share are asked about sleeping alone" {
+  tab = open_with([adult("Ana"), boy("Ben", 6), girl("Cat", 4)], "sleeping")
+  expect tab.count(css(".ask")) == 2
+  tab.click("Cat needs to sleep alone")
+  expect rooms(tab) == ["Ana (35)", "Ben (6)", "Cat (4)"]
+}
+
+test "a partner who is corrected into a child leaves the couple" {
+  tab = open_with([adult("Ana"), adult("Bo", partner: "Ana")], "people")
+  tab.click("Edit Bo")
+  tab.type("Date of birth", "2019-07-01")
+  tab.click("Boy")
+  tab.click("Save")
+  expect tab.texts(css(".steps button")) == ["People", "Two homes", "Caregivers", "Your bedrooms"]
+}

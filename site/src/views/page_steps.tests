@@ -1,0 +1,22 @@
+// What the page tests do again and again. Their clock starts on March 1, 2027.
+import json
+import test_tabs { BrowserTab, css, open_tab }
+import ../rules/helpers { home_of }
+import ../rules/people { Person }
+
+pub fn add_person(tab: BrowserTab, name: Str, born: Str, gender: Str = "") {
+  tab.click("Add a person")
+  tab.type("Name", name)
+  tab.type("Date of birth", born)
+  if gender != "" { tab.click(gender) }
+  tab.click("Save")
+}
+
+pub fn open_with(people: [Person], step: Str) -> BrowserTab {
+  tab = open_tab("/?step={step}")
+  tab.store(:local, "household", json.encode(home_of(people)))
+  tab
+}
+
+pub fn rooms(tab: BrowserTab) -> List<Text> { tab.texts(css(".room h3")) }
+pub fn heading(tab: BrowserTab) -> Text { tab.texts(css("h1")).join(" | ") }
