@@ -114,3 +114,44 @@ fieldset { border: 0; padding: 0; min-width: 0 }
 @media (max-width: 46rem) {
   .steps button:not([aria-current]) span { font-size: 0 }
 }
+
+@media (max-width: 34rem) {
+  .masthead button { gap: 0; padding-inline: 0.6rem }
+  .masthead button span { font-size: 0 }
+}
+
+/* The answer. */
+.answer { display: grid; grid-template-columns: minmax(0, 1fr); gap: 2rem 3rem; align-items: start }
+.answer section { display: grid; grid-template-columns: minmax(0, 1fr); gap: 0.9rem }
+.headline { grid-column: 1 / -1; display: flex; flex-wrap: wrap; gap: 1rem; align-items: center; justify-content: space-between }
+.headline em { color: var(--clay); font-style: normal; white-space: nowrap }
+.headline .lead { margin-top: 0.4rem }
+.arrangement > header { display: flex; gap: 0.5rem; align-items: center; justify-content: space-between }
+.not-counted { padding: 0.7rem 1rem; border: 1px dashed var(--muted-foreground); border-radius: var(--radius) }
+.explained { color: var(--muted-foreground); font-size: 0.9rem; line-height: 1.4 }
+.room .explained { margin-top: 0.35rem; text-align: center }
+.rule { font-size: inherit; white-space: nowrap }
+
+@media (min-width: 56rem) {
+  .answer { grid-template-columns: minmax(0, 6fr) minmax(0, 5fr) }
+}
+
+/* The policy. */
+.policy header { display: flex; align-items: center; justify-content: space-between }
+.rules { margin-inline: -0.7rem; padding: 0; list-style: none }
+.rules li { margin: 0; padding: 0.55rem 0.7rem; border-radius: var(--radius); outline: none; break-inside: avoid }
+.rules h3 { font: 600 1rem var(--font-sans) }
+.rules p { margin-top: 0.15rem; color: var(--muted-foreground); font-size: 0.92rem; line-height: 1.4 }
+.rules .cited { background: var(--tint) }
+
+@media screen {
+  .answer .print-only { display: none }
+}
+
+@media print {
+  html, body { background: none }
+  .steps, .masthead button, .answer .screen-only { display: none }
+  .answer { grid-template-columns: minmax(0, 6fr) minmax(0, 5fr); gap: 1.5rem }
+  .print-only { grid-column: 1 / -1; break-inside: avoid }
+  .rules { columns: 2 }
+}

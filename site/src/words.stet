@@ -51,3 +51,9 @@ pub fn custody(child: Person) -> Text {
 
   "{child.nights_here()} of {nights_in_schedule} nights is {outcome}."
 }
+
+// The sentences are in English, so their lists are too, whatever the browser's language.
+pub fn list(names: [Text], conjunction: Str) -> Text {
+  if names.size < 2 { return names.join("") }
+  "{names[..names.size - 1].join(", ")} {conjunction} {names[names.size - 1]}"
+}

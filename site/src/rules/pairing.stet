@@ -7,6 +7,13 @@ part proofs/pairing
 
 pub type Room = single(Sleeper) | shared(Sleeper, Sleeper)
 
+pub fn Room.names(self) -> List<Text> {
+  match self {
+    :single(only) => [only.person.name]
+    :shared(a, b) => [a.person.name, b.person.name]
+  }
+}
+
 pub spec fn beds_in(room: Room, sleeper: Sleeper) -> Int {
   match room {
     :single(only) => Int(only == sleeper)

@@ -3,10 +3,7 @@ import ./people { Person }
 import ./policy { sleeper_on }
 
 fn rooms_for(people: [Person]) -> List<Text> {
-  arrange(people.map(person => sleeper_on(person, today))).map(room => match room {
-    :single(only) => "{only.person.name}"
-    :shared(a, b) => "{a.person.name} and {b.person.name}"
-  })
+  arrange(people.map(person => sleeper_on(person, today))).map(room => room.names().join(" and "))
 }
 
 test "nobody needs no rooms" { expect rooms_for([]).is_empty() }

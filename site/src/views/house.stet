@@ -1,32 +1,43 @@
 // A doll's house, with a room for each bedroom in a plan.
 import time { Date }
-import ../rules/pairing { Room }
-import ../rules/plan { Plan }
+import ../explanations { explain_caregiver_room, explain_room }
+import ../rules/household { Household }
+import ../rules/plan { plan_on, sleepers_on }
 import ../words
 import ./beds { CaregiverFurniture, Furniture }
+import ./policy_sheet { Explained }
 
-pub view House(plan: Plan, day: Date) {
+pub view House(home: Household, day: Date, is_explained: Bool = false) {
+  live plan = plan_on(home, day)
+  live everyone = sleepers_on(home, day)
+
   <div class="house">
-    <Roof bedrooms={plan.bedrooms()}/>
+    <Roof bedrooms={@plan.bedrooms()}/>
     <ul class="rooms" aria-label="Bedrooms">
-      for i, room in plan.rooms key i { <Bedroom room={room} day={day}/> }
-      if plan.has_caregiver_room {
+      for room in @plan.rooms key room.names() {
+        <li class="room">
+          <Furniture room={room}/>
+          <h3>{words.occupants(room, day)}</h3>
+          if is_explained {
+            for i, explanation in explain_room(room, @everyone) key i {
+              <Explained explanation={explanation}/>
+            }
+          }
+        </li>
+      }
+      if @plan.has_caregiver_room {
         <li class="room">
           <CaregiverFurniture/>
           <h3>"Overnight caregiver"</h3>
+          if is_explained {
+            <Explained explanation={explain_caregiver_room(@everyone)}/>
+          }
         </li>
       }
       <li class="porch" aria-hidden="true"><Porch/></li>
     </ul>
     <div class="lawn"></div>
   </div>
-}
-
-view Bedroom(room: Room, day: Date) {
-  <li class="room">
-    <Furniture room={room}/>
-    <h3>{words.occupants(room, day)}</h3>
-  </li>
 }
 
 view Roof(bedrooms: Int) {

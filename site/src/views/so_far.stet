@@ -1,19 +1,19 @@
 import ../family
-import ../rules/plan { plan_on }
+import ../rules/plan { bedrooms_on }
 import ../words
 import ./house { House }
 
 // The house beside the questions, which follows each answer as it's given.
 pub view SoFar() {
-  live plan = plan_on(family.home, family.today)
+  live count = bedrooms_on(family.home, family.today)
 
   <aside class="so-far" aria-label="Your home so far">
-    <House plan={@plan} day={family.today}/>
+    <House home={family.home} day={family.today}/>
     <p role="status">
-      if @plan.bedrooms() == 0 {
+      if @count == 0 {
         "Your bedrooms will appear here as you answer."
       } else {
-        "{words.bedrooms(@plan.bedrooms())} so far"
+        "{words.bedrooms(@count)} so far"
       }
     </p>
   </aside>

@@ -1,0 +1,90 @@
+// The policy's wording, and the sentences that apply it to one family.
+import ./rules/pairing { Room }
+import ./rules/policy { Sleeper, Verdict, judge }
+import ./rules/reasons { Candidates, why_alone }
+import ./words
+
+pub table Rule   | title: Str          | wording: Str {
+  fewest_rooms   | "Two to a room"     | "A bedroom sleeps one or two people. You qualify for the fewest bedrooms that these rules allow."
+  adults         | "Adults"            | "From 18, a person shares only with their partner. Married and unmarried couples are treated alike."
+  under_ten      | "Children under 10" | "Any two children who are both under 10 may share."
+  from_ten       | "Children from 10"  | "A child who is 10 or older shares only with a child of the same gender."
+  teenagers      | "Teenagers"         | "A child who is 13 or older never shares with a child under 5."
+  sleeping_alone | "Sleeping alone"    | "Anyone with a medical need or a disability that calls for it sleeps alone, whatever the other rules say."
+  two_homes      | "Two homes"         | "A child with two homes is counted if they sleep here at least 7 nights in 14. Turning 18 doesn’t change that."
+  caregivers     | "Caregivers"        | "A household gets one more bedroom if anyone who is counted needs a caregiver overnight at least 3 nights a week. Caregivers take turns in that room."
+  birthdays      | "Birthdays"         | "A new age counts from the birthday itself. For someone born on February 29, that’s March 1 in other years."
+}
+
+pub fn Rule.number(self) -> Int { Int(self) + 1 }
+
+pub data Explanation { text: Text, rule: Rule }
+
+pub fn Explanation.new(text: Str, rule: Rule) -> Explanation { Explanation { text, rule } }
+
+table rule_for(verdict: Verdict) -> Rule {
+  :couple or :not_a_couple           => :adults
+  :both_young                        => :under_ten
+  :same_gender or :different_genders => :from_ten
+  :too_far_apart                     => :teenagers
+  :medical_need                      => :sleeping_alone
+}
+
+// Each of these follows "because".
+table grounds_for(verdict: Verdict) -> Str {
+  :couple            => "they’re a couple"
+  :both_young        => "they’re both under 10"
+  :same_gender       => "they’re children of the same gender"
+  :medical_need      => "of a need to sleep alone"
+  :not_a_couple      => "an adult shares only with a partner"
+  :different_genders => "from 10, children share only with the same gender"
+  :too_far_apart     => "a teenager never shares with a child under 5"
+}
+
+pub fn explain_room(room: Room, everyone: [Sleeper]) -> List<Explanation> {
+  match room {
+    :single(only) => explain_single(only, everyone)
+    :shared(a, b) => {
+      verdict = judge(a, b)
+      [Explanation("They share because {grounds_for(verdict)}.", rule_for(verdict))]
+    }
+  }
+}
+
+fn explain_single(sleeper: Sleeper, everyone: [Sleeper]) -> List<Explanation> {
+  name = sleeper.person.name
+  match why_alone(sleeper, everyone) {
+    :medical_need => [Explanation("{name} needs to sleep alone.", :sleeping_alone)]
+    :partner_sleeps_alone(partner) => [
+      Explanation("{name} could share only with {partner}, who needs to sleep alone.", :adults),
+    ]
+    :single_adult => [
+      Explanation("{name} is an adult with no partner here to share with.", :adults),
+    ]
+    :only_child => [
+      Explanation("{name} is the only child counted, and can’t share with an adult.", :adults),
+    ]
+    :no_child_is_free(groups) => groups.map(group => explain_candidates(name, group))
+  }
+}
+
+fn explain_candidates(name: Str, group: Candidates) -> Explanation {
+  others = words.list(group.names, "or")
+  if group.verdict.is_allowed {
+    return Explanation(
+      "{name} could share with {others}, but that would leave someone else alone.",
+      :fewest_rooms,
+    )
+  }
+
+  Explanation(
+    "{name} can’t share with {others}, because {grounds_for(group.verdict)}.",
+    rule_for(group.verdict),
+  )
+}
+
+pub fn explain_caregiver_room(everyone: [Sleeper]) -> Explanation {
+  cared_for = everyone.filter(it => it.person.needs_caregiver_room())
+  names = words.list(cared_for.map(it => "{it.person.name}"), "and")
+  Explanation("A caregiver stays for {names} at least 3 nights a week.", :caregivers)
+}

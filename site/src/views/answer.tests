@@ -1,0 +1,79 @@
+import test_tabs { BrowserTab, css, open_tab }
+import ../rules/helpers { adult, boy, girl, nights }
+import ../rules/people { Person }
+import ./page_steps { add_person, heading, open_with, rooms }
+
+with test_tabs
+
+fn reasons(tab: BrowserTab) -> List<Text> { tab.texts(css(".room .explained")) }
+
+test "a whole interview gives the same answer in either order" {
+  var people = [
+    ("Ana", "1990-01-01", ""), ("Ada", "2021-01-01", "Girl"), ("Ben", "2020-01-01", "Boy"),
+    ("Cat", "2013-01-01", "Girl"), ("Dan", "2016-01-01", "Boy"),
+  ]
+  if each(false, true) { people.reverse() }
+  tab = open_tab("/")
+  for (name, born, gender) in people { add_person(tab, name, born, gender: gender) }
+  for _ in 0..3 { tab.click("Continue") }
+  tab.click("See your bedrooms")
+  expect heading(tab) == "You qualify for 3 bedrooms" and tab.is_focused(css("h1"))
+  expect rooms(tab) == ["Ana (37)", "Cat (14) and Ada (6)", "Dan (11) and Ben (7)"]
+}
+
+test "every unshared room has its reason, and so does a child who isn't counted" {
+  tab = open_with(
+    [
+      Person { ..adult("Ana"), must_sleep_alone: true, care: :regular },
+      adult("Bo", partner: "Ana"),
+      Person { ..adult("Cy"), care: :occasional },
+      girl("Di", 3),
+      Person { ..girl("Eve", 4), custody: nights(4), care: :regular },
+    ],
+    "answer",
+  )
+  expect heading(tab) == "You qualify for 5 bedrooms"
+  expect tab.is_visible("That’s for a household of 4, as of March 1, 2027.")
+  expect reasons(tab) == [
+    "Ana needs to sleep alone. Rule 6",
+    "Bo could share only with Ana, who needs to sleep alone. Rule 2",
+    "Cy is an adult with no partner here to share with. Rule 2",
+    "Di is the only child counted, and can’t share with an adult. Rule 2",
+    "A caregiver stays for Ana at least 3 nights a week. Rule 8",
+  ]
+  expect tab.texts(css(".not-counted"))
+    == ["4 of 14 nights is less than half, so Eve isn’t counted. Rule 7"]
+}
+
+test "a child who is left over hears about each of the others" {
+  tab = open_with(
+    [
+      adult("Ana"),
+      adult("Bo", partner: "Ana"),
+      girl("Cat", 16),
+      girl("Di", 15),
+      girl("Eve", 13),
+      girl("Fay", 2),
+      boy("Gus", 8),
+    ],
+    "answer",
+  )
+  expect reasons(tab) == [
+    "They share because they’re a couple. Rule 2",
+    "They share because they’re children of the same gender. Rule 4",
+    "Eve could share with Cat or Di, but that would leave someone else alone. Rule 1",
+    "Eve can’t share with Gus, because from 10, children share only with the same gender. Rule 4",
+    "Eve can’t share with Fay, because a teenager never shares with a child under 5. Rule 5",
+    "They share because they’re both under 10. Rule 3",
+  ]
+}
+
+test "a reason opens the policy at its rule" {
+  tab = open_with([adult("Ana")], "answer")
+  expect heading(tab) == "You qualify for 1 bedroom"
+  tab.click("Rule 2")
+  expect tab.texts(css(".cited h3")) == ["2. Adults"]
+  tab.click("Close")
+  tab.click("The policy")
+  expect tab.count(css("dialog li")) == 9 and tab.count(css(".cited")) == 0
+}
