@@ -6,11 +6,32 @@
   --font-size: 1rem;
   --font-heading: "Iowan Old Style", "Palatino Linotype", Charter, Georgia, serif;
   --radius: 0.7rem;
-  --paper: light-dark(#faf6ee, #191b1d);
-  --sheet: light-dark(#fffefb, #232628);
-  --line: light-dark(#e4dccb, #3a3e41);
-  --tint: light-dark(#e5f0e8, #1f3830);
-  --clay: light-dark(#ad4a2b, #ec9672);
+  --paper: #faf6ee;
+  --sheet: #fffefb;
+  --line: #e4dccb;
+  --tint: #e5f0e8;
+  --clay: #ad4a2b;
+  --wall: #5c4a3c;
+  --siding: #eedfc3;
+  --lamplight: #ffeab0;
+  --rug: #f1e7d4;
+  --wood: #a57a54;
+}
+
+/* With light-dark() in place of this, the page tests would need Chromium, which is far slower. */
+@media screen and (prefers-color-scheme: dark) {
+  :root {
+    --paper: #191b1d;
+    --sheet: #232628;
+    --line: #3a3e41;
+    --tint: #1f3830;
+    --clay: #ec9672;
+    --wall: #6d5d50;
+    --siding: #3d3730;
+    --lamplight: #4a4230;
+    --rug: #303436;
+    --wood: #7d5c40;
+  }
 }
 
 html, body { background: var(--paper); overflow-wrap: anywhere }

@@ -1,7 +1,7 @@
 svg { display: block; width: 100%; max-width: var(--bed-width, 11rem); margin-inline: auto }
 .tone-caregiver { --tone: #aab4bf }
-.rug { fill: light-dark(#f1e7d4, #303436) }
-.wood { fill: light-dark(#a57a54, #7d5c40) }
+.rug { fill: var(--rug) }
+.wood { fill: var(--wood) }
 .linen { fill: #efe9dd }
 .pillow { fill: #fff }
 .head { fill: color-mix(in srgb, var(--tone) 60%, white); stroke: #3b3129; stroke-width: 1.1 }

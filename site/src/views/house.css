@@ -1,4 +1,3 @@
-.house { --wall: light-dark(#5c4a3c, #6d5d50) }
 .roof { position: relative; display: block; width: 100%; margin-bottom: -2px }
 .tiles { fill: #c2603d; stroke: #c2603d; stroke-width: 6; stroke-linejoin: round }
 .chimney { fill: var(--wall) }
@@ -21,7 +20,7 @@
 .room h3 { margin-top: 0.35rem; font: 600 0.92rem/1.3 var(--font-sans); text-align: center }
 
 /* The porch fills out the last floor, or has a floor of its own. */
-.porch { display: flex; align-items: end; justify-content: center; background: light-dark(#eedfc3, #3d3730) }
+.porch { display: flex; align-items: end; justify-content: center; background: var(--siding) }
 .porch:nth-child(odd) { grid-column: 1 / -1 }
 .porch svg { display: block; width: 100%; max-width: 14rem }
 .door { fill: #2c7560 }
@@ -35,5 +34,5 @@
 }
 
 @keyframes light-up {
-  from { background: light-dark(#ffeab0, #4a4230) }
+  from { background: var(--lamplight) }
 }
