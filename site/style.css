@@ -148,6 +148,9 @@ fieldset { border: 0; padding: 0; min-width: 0 }
 .headline em { color: var(--clay); font-style: normal; white-space: nowrap }
 .headline .lead { margin-top: 0.4rem }
 .arrangement > header { display: flex; gap: 0.5rem; align-items: center; justify-content: space-between }
+.arrangement h2 { outline: none }
+.arrangement > header button { flex: none; margin-block: -0.3rem }
+.steady { padding: 1rem 1.2rem; border-radius: var(--radius); background: var(--tint) }
 .not-counted { padding: 0.7rem 1rem; border: 1px dashed var(--muted-foreground); border-radius: var(--radius) }
 .explained { color: var(--muted-foreground); font-size: 0.9rem; line-height: 1.4 }
 .room .explained { margin-top: 0.35rem; text-align: center }

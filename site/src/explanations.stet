@@ -1,4 +1,5 @@
 // The policy's wording, and the sentences that apply it to one family.
+import ./rules/causes { Cause }
 import ./rules/pairing { Room }
 import ./rules/policy { Sleeper, Verdict, judge }
 import ./rules/reasons { Candidates, why_alone }
@@ -87,4 +88,29 @@ pub fn explain_caregiver_room(everyone: [Sleeper]) -> Explanation {
   cared_for = everyone.filter(it => it.person.needs_caregiver_room())
   names = words.list(cared_for.map(it => "{it.person.name}"), "and")
   Explanation("A caregiver stays for {names} at least 3 nights a week.", :caregivers)
+}
+
+pub fn birthday_title(causes: [Cause]) -> Text {
+  var names_by_age = Map<Int, List<Text>>()
+  for cause in causes {
+    names_by_age.get_or_insert(cause.age, []).extend(cause.turning)
+  }
+
+  titles = names_by_age.map((age, names) => {
+    verb = if names.size == 1 { "turns" } else { "turn" }
+    "{words.list(names, "and")} {verb} {age}"
+  })
+
+  titles.join(", and ")
+}
+
+pub fn explain_cause(cause: Cause, is_parting: Bool) -> Explanation {
+  (older, younger) = cause.pair
+  text = if is_parting {
+    "{older} and {younger} can no longer share, because {grounds_for(cause.obstacle)}."
+  } else {
+    "{younger} is now old enough to share with {older}."
+  }
+
+  Explanation(text, rule_for(cause.obstacle))
 }

@@ -57,3 +57,16 @@ pub fn list(names: [Text], conjunction: Str) -> Text {
   if names.size < 2 { return names.join("") }
   "{names[..names.size - 1].join(", ")} {conjunction} {names[names.size - 1]}"
 }
+
+// Counts whole months, or days for anything within two months.
+pub fn time_until(day: Date, today: Date) -> Text {
+  days = time.days_between(today, day)
+  if days == 1 { return "tomorrow" }
+  if days < 62 { return "in {days} days" }
+
+  months = today.year_month().months_until(day.year_month()) - Int(day.day < today.day)
+  var parts = List<Text>()
+  if months >= 12 { parts.push((months / 12).with_noun("year", "years")) }
+  if months % 12 > 0 { parts.push((months % 12).with_noun("month", "months")) }
+  "in {parts.join(", ")}"
+}

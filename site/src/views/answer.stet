@@ -5,15 +5,40 @@ import time { Date }
 import ../explanations { Explanation }
 import ../family
 import ../progress
-import ../rules/plan { bedrooms_on }
+import ../rules/forecast { forecast_from }
 import ../words
+import ./changes { ChangeList }
 import ./house { House }
 import ./policy_sheet { Explained, RuleList }
 
 pub view Answer() {
+  var picked: Date? = none
+
+  live outlook = forecast_from(family.home, family.today)
+  live day = if @picked is some(picked) and picked > family.today { picked } else { family.today }
+
+  fn show_rooms_on(date: Date?) {
+    @picked = date
+    Window.scroll_into_view("arrangement")
+    Window.focus("rooms-heading")
+  }
+
   <main class="answer">
-    <Headline bedrooms={bedrooms_on(family.home, family.today)}/>
-    <Arrangement day={family.today}/>
+    <Headline bedrooms={@outlook.now}/>
+    <Arrangement day={@day} on.back={show_rooms_on(none)}/>
+    <section class="future">
+      <h2>"When birthdays will change it"</h2>
+      if @outlook.changes.is_empty() {
+        <p class="steady">
+          "No birthday will change your count. It stays at {words.bedrooms(@outlook.now)}."
+        </p>
+      } else {
+        <ChangeList changes={@outlook.changes} day={@day} on.pick={show_rooms_on(value)}/>
+      }
+      <p class="muted">
+        "This supposes that nobody moves in or out, and that your answers stay the same."
+      </p>
+    </section>
     <section class="print-only">
       <h2>"The bedroom policy"</h2>
       <RuleList/>
@@ -40,15 +65,26 @@ view Headline(bedrooms: Int) {
   </header>
 }
 
-view Arrangement(day: Date) {
+view Arrangement(day: Date, on.back) {
   <section class="arrangement" id="arrangement">
-    <header><h2>"One way to fit, today"</h2></header>
+    <header>
+      <h2 id="rooms-heading" tabindex="-1">
+        if day == family.today {
+          "Your rooms today"
+        } else {
+          "Your rooms on {locale.date(day, :long)}"
+        }
+      </h2>
+      if day != family.today {
+        <button class="small screen-only" on.click={on.back()}>"Back to today"</button>
+      }
+    </header>
     <House home={family.home} day={day} is_explained={true}/>
     for person in family.home.people if not person.is_counted() {
       <div class="not-counted">
         <Explained explanation={Explanation(words.custody(person), :two_homes)}/>
       </div>
     }
-    <p class="muted">"Other arrangements may be allowed too, but none has fewer bedrooms."</p>
+    <p class="muted">"This is one arrangement. Others may be allowed, but none has fewer rooms."</p>
   </section>
 }
