@@ -8,6 +8,7 @@ import ../progress
 import ../rules/forecast { forecast_from }
 import ../words
 import ./changes { ChangeList }
+import ./chart { Chart }
 import ./house { House }
 import ./policy_sheet { Explained, RuleList }
 
@@ -25,6 +26,9 @@ pub view Answer() {
 
   <main class="answer">
     <Headline bedrooms={@outlook.now}/>
+    if not @outlook.changes.is_empty() {
+      <Chart forecast={@outlook} today={family.today} day={@day} on.pick={@picked = value}/>
+    }
     <Arrangement day={@day} on.back={show_rooms_on(none)}/>
     <section class="future">
       <h2>"When birthdays will change it"</h2>
