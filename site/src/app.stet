@@ -1,9 +1,28 @@
 import icons { Icon }
+import site
 import widgets/dialog
+import ./family
 import ./progress
 import ./views/answer { Answer }
 import ./views/interview { Interview, StepList }
 import ./views/policy_sheet { PolicySheet }
+
+const config = site.Config { base: "./" }
+
+action start_over() {
+  skip if running
+
+  is_sure = await dialog.confirm(
+    "Start over?",
+    detail: "This erases everyone you’ve listed, and all of your answers.",
+    accept: "Erase",
+    is_destructive: true,
+  )
+  if is_sure {
+    family.erase()
+    progress.go_to(:people)
+  }
+}
 
 view Page() {
   <header class="masthead">
@@ -12,6 +31,11 @@ view Page() {
     <button class="ghost" on.click={policy_sheet.open(none)}>
       <Icon name={icons.book_open}/><span>"The policy"</span>
     </button>
+    if not family.home.people.is_empty() {
+      <button class="ghost" on.click={start_over()}>
+        <Icon name={icons.rotate_ccw}/><span>"Start over"</span>
+      </button>
+    }
   </header>
   <StepList/>
   if progress.step == :answer { <Answer/> } else { <Interview/> }

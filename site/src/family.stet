@@ -3,6 +3,7 @@ import locale
 import storage
 import time { Date }
 import ./rules/entry { Entry }
+import ./rules/examples { Example }
 import ./rules/household { Household }
 import ./rules/people { Care, Schedule, alternate_weeks }
 
@@ -53,3 +54,7 @@ pub fn set_care(name: Str, care: Care) { @saved.change(it => it.set_care(name, c
 pub fn set_must_sleep_alone(name: Str, must_sleep_alone: Bool) {
   @saved.change(it => it.set_must_sleep_alone(name, must_sleep_alone))
 }
+
+pub fn try_example(example: Example) { @saved.set(example.household(@today)) }
+
+pub fn erase() { @saved.set(Household()) }

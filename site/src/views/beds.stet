@@ -1,5 +1,6 @@
 // The furniture of a bedroom, seen from above. The words beside it say who sleeps there.
 import ../rules/ages { Stage }
+import ../rules/household { Household }
 import ../rules/pairing { Room }
 import ../rules/policy { Sleeper }
 import ./badges { tone_of }
@@ -12,24 +13,24 @@ table bed_length(stage: Stage) -> Int {
   :adult       => 88
 }
 
-pub view Furniture(room: Room) {
+pub view Furniture(home: Household, room: Room) {
   <Floor>
     match room {
       :single(only) => {
-        <BedFor sleeper={only} x={100}/>
+        <BedFor home={home} sleeper={only} x={100}/>
         <Nightstand x={144}/>
       }
       :shared(a, b) if a.stage == :adult => {
         <rect class="wood" x="60" y="2" width="80" height="88"/>
-        <BedFor sleeper={a} x={76}/>
-        <BedFor sleeper={b} x={124}/>
+        <BedFor home={home} sleeper={a} x={76}/>
+        <BedFor home={home} sleeper={b} x={124}/>
         <Nightstand x={33}/>
         <Nightstand x={167}/>
       }
       :shared(a, b) => {
-        <BedFor sleeper={a} x={55}/>
+        <BedFor home={home} sleeper={a} x={55}/>
         <Nightstand x={100}/>
-        <BedFor sleeper={b} x={145}/>
+        <BedFor home={home} sleeper={b} x={145}/>
       }
     }
   </Floor>
@@ -49,8 +50,8 @@ view Floor(children: view()) {
   </svg>
 }
 
-view BedFor(sleeper: Sleeper, x: Int) {
-  <g class="tone-{tone_of(sleeper.person.name)}"><Bed stage={sleeper.stage} x={x}/></g>
+view BedFor(home: Household, sleeper: Sleeper, x: Int) {
+  <g class="tone-{tone_of(home, sleeper.person.name)}"><Bed stage={sleeper.stage} x={x}/></g>
 }
 
 view Bed(stage: Stage, x: Int) {

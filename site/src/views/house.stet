@@ -16,7 +16,7 @@ pub view House(home: Household, day: Date, is_explained: Bool = false) {
     <ul class="rooms" aria-label="Bedrooms">
       for room in @plan.rooms key room.names() {
         <li class="room">
-          <Furniture room={room}/>
+          <Furniture home={home} room={room}/>
           <h3>{words.occupants(room, day)}</h3>
           if is_explained {
             for i, explanation in explain_room(room, @everyone) key i {

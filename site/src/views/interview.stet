@@ -6,6 +6,7 @@ import ../rules/interview { asked_about }
 import ./people_list { PeopleList }
 import ./questions { Caregivers, Couples, Custody, Sleeping }
 import ./so_far { SoFar }
+import ./welcome { Examples, SampleHouse }
 
 pub view StepList() {
   if progress.steps.size == 1 { return }
@@ -23,12 +24,20 @@ pub view StepList() {
 }
 
 pub view Interview() {
+  live is_new = family.home.people.is_empty()
+
   <main class="interview">
     <section class="question">
+      if @is_new {
+        <p class="promise">
+          "Find your bedroom count, the reasons for it, and when it will change."
+        </p>
+      }
       <Question/>
       <WayOn key={progress.step}/>
+      if @is_new { <Examples/> }
     </section>
-    <SoFar/>
+    if @is_new { <SampleHouse/> } else { <SoFar/> }
   </main>
 }
 
@@ -70,7 +79,7 @@ view Question() {
       </Heading>
       <Sleeping people={@asked}/>
     }
-    :answer => {}
+    :answer => {}  // The answer has a screen of its own.
   }
 }
 

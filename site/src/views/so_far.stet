@@ -9,12 +9,6 @@ pub view SoFar() {
 
   <aside class="so-far" aria-label="Your home so far">
     <House home={family.home} day={family.today}/>
-    <p role="status">
-      if @count == 0 {
-        "Your bedrooms will appear here as you answer."
-      } else {
-        "{words.bedrooms(@count)} so far"
-      }
-    </p>
+    <p role="status">"{words.bedrooms(@count)} so far"</p>
   </aside>
 }

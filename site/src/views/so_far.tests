@@ -3,7 +3,7 @@ import ./page_steps { add_person }
 
 test "the house gains a bed for each person, and a room only when it has to" with test_tabs {
   tab = open_tab("/")
-  expect tab.count(css(".room")) == 0
+  expect tab.has_text(css(".so-far"), "This is how the Okafors fit.")
   add_person(tab, "Ana", "1990-01-01")
   add_person(tab, "Ben", "2020-01-01", gender: "Boy")
   add_person(tab, "Cleo", "2018-01-01", gender: "Girl")
