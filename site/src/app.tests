@@ -1,5 +1,5 @@
 import test_tabs { css, open_tab }
-import ./views/page_steps { heading, rooms }
+import ./views/page_steps { add_person, heading, rooms }
 
 with test_tabs
 
@@ -54,4 +54,10 @@ test "random use never breaks the page" {
   tab = open_tab("/")
   tab.click(each("The Okafors", "The Lindqvists", "The Nguyens"))
   tab.run_random_steps(80)
+}
+
+test "an old address doesn't skip the interview once the first adult is added" {
+  tab = open_tab("/?step=answer")
+  add_person(tab, "Ana", "1990-01-01")
+  expect heading(tab) == "Who lives in your home?"
 }

@@ -11,6 +11,13 @@ pub live step = @steps.first_where(it => Int(it) >= Int(@wanted)) else Step.peop
 pub live next = @steps.first_where(it => Int(it) > Int(@step))
 pub live previous = @steps.last_where(it => Int(it) < Int(@step))
 
+// Otherwise the page would jump ahead as soon as the step in the address came to apply.
+task correct_the_address {
+  run while @wanted != @step
+
+  router.replace("?step={@step.name}")
+}
+
 pub fn go_to(target: Step) {
   router.push("?step={target.name}")
   Window.focus("heading")

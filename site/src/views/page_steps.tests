@@ -13,8 +13,9 @@ pub fn add_person(tab: BrowserTab, name: Str, born: Str, gender: Str = "") {
 }
 
 pub fn open_with(people: [Person], step: Str) -> BrowserTab {
-  tab = open_tab("/?step={step}")
+  tab = open_tab("/")
   tab.store(:local, "household", json.encode(home_of(people)))
+  tab.visit("/?step={step}")
   tab
 }
 
