@@ -35,8 +35,9 @@
 }
 
 html, body { background: var(--paper); overflow-wrap: anywhere }
+h1, h2, h3, p { margin-block: 0 }
 h1 { font-size: clamp(1.9rem, 4.5vw, 2.7rem); line-height: 1.1; outline: none }
-h2 { font-size: 1.5rem }
+h2 { font: 700 1.55rem/1.2 var(--font-heading) }
 fieldset { border: 0; padding: 0; min-width: 0 }
 
 .masthead, .steps, main, .small-print {
@@ -71,6 +72,7 @@ fieldset { border: 0; padding: 0; min-width: 0 }
 .tone-7 { --tone: #c3c57a }
 .initials { flex: none; width: 2.4rem; height: 2.4rem; background: var(--tone); color: #2b2620; font-size: 1rem }
 
+/* The list of people, and its form. */
 .people { display: grid; gap: 0.5rem; margin: 0; padding: 0; list-style: none; outline: none }
 .people:not(:has(li)) { display: none }
 .people li {
@@ -101,6 +103,7 @@ fieldset { border: 0; padding: 0; min-width: 0 }
 .choice input { flex: none; margin: 0 }
 .choice:has(:checked) { border-color: var(--primary); background: var(--tint) }
 
+/* The interview. */
 .interview { display: grid; gap: 2.5rem 4rem; align-items: start }
 .question { display: grid; grid-template-columns: minmax(0, 1fr); gap: 1rem }
 .so-far { width: 100%; max-width: 28rem; margin-inline: auto }
@@ -111,12 +114,13 @@ fieldset { border: 0; padding: 0; min-width: 0 }
   .so-far { position: sticky; top: 1rem }
 }
 
+.promise { margin-top: 1.5rem; color: var(--clay); font-size: 1.08rem; font-weight: 600 }
 .lead { color: var(--muted-foreground); font-size: 1.08rem; line-height: 1.5 }
 .way-on { display: flex; margin-top: 0.5rem }
 .way-on button { min-height: 3rem; padding-inline: 1.3rem }
 .way-on .primary { margin-inline-start: auto }
 
-.steps { display: flex; gap: 0.4rem; counter-reset: step }
+.steps { display: flex; gap: 0.4rem; padding-block: 0.5rem; counter-reset: step }
 .steps button {
   flex: 1 1 auto;
   padding: 0.5rem 0.1rem;
@@ -139,6 +143,8 @@ fieldset { border: 0; padding: 0; min-width: 0 }
 @media (max-width: 34rem) {
   .masthead button { gap: 0; padding-inline: 0.6rem }
   .masthead button span { font-size: 0 }
+  .choice { flex: 1 1 auto }
+  .promise { margin-top: 0 }
 }
 
 /* The answer. */

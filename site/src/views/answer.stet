@@ -40,7 +40,7 @@ pub view Answer() {
         <ChangeList changes={@outlook.changes} day={@day} on.pick={show_rooms_on(value)}/>
       }
       <p class="muted">
-        "This supposes that nobody moves in or out, and that your answers stay the same."
+        "This assumes that nobody moves in or out, and that your answers stay the same."
       </p>
     </section>
     <section class="print-only">

@@ -1,4 +1,4 @@
-svg { display: block; width: 100%; max-width: var(--bed-width, 11rem); margin-inline: auto }
+svg { display: block; width: 100%; max-width: 12.5rem; margin-inline: auto }
 .tone-caregiver { --tone: #aab4bf }
 .rug { fill: var(--rug) }
 .wood { fill: var(--wood) }

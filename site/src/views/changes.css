@@ -12,9 +12,9 @@ li {
 li[aria-current] { border-color: var(--primary); background: var(--tint) }
 li > div { display: grid; gap: 0.25rem; justify-items: start }
 h3 { font-size: 1.2rem }
-h3 time { margin-inline-end: 0.3rem }
+h3 time { margin-inline-end: 0.3rem; white-space: nowrap }
 h3 small { color: var(--muted-foreground); font: 400 0.85rem var(--font-sans); white-space: nowrap }
-button { margin-top: 0.2rem }
+button { margin-top: 0.3rem; border: 1px solid var(--line); background: var(--paper) }
 
 /* The new count, in the shape of a house. */
 .count {

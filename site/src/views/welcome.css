@@ -13,3 +13,7 @@
 }
 .examples button:hover { border-color: var(--primary); background: var(--tint) }
 .examples small { color: var(--muted-foreground) }
+
+@media (max-width: 34rem) {
+  .examples { grid-template-columns: 1fr }
+}
