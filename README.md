@@ -3,7 +3,8 @@
 A housing interview that works out how many bedrooms a household qualifies for, why, and which
 birthdays will change that. List who lives in the home, and answer the few questions that apply.
 You get one arrangement, drawn as a doll's house with the reason for each room, and the dates of
-every future change. There's no server, and the answers are saved only in the browser.
+every future change. A slider shows the house on later days, and the answer can be printed.
+There's no server, and the answers are saved only in the browser.
 
 It's written in Stet, whose pages are experimental. It has been tried only in Chromium.
 
@@ -37,7 +38,7 @@ rules in site/src/rules, and not about what the page draws.
   room is counted separately. (plan.stet)
 - Every pair that shares is allowed by the policy, no allowed arrangement has fewer rooms, and no
   two people who sleep alone could have shared. (pairing.stet)
-- No pair is allowed that rules 2, 4, 5 or 6 forbid. (policy.stet)
+- Given their ages, two people may share exactly when rules 2 to 6 say so. (policy.stet)
 - The count doesn't depend on the order of the people in the household. (plan.stet)
 - The forecast has the right count for today and every later day. Each change is a real one, and
   falls on the 5th, 10th, 13th or 18th birthday of someone who is counted. (forecast.stet)
@@ -46,12 +47,15 @@ rules in site/src/rules, and not about what the page draws.
 
 ## What's only tested
 
-- That the policy allows every pair that its wording does. The count is compared with a search of
-  every arrangement, under a second copy of the rules, for random families.
+- Working out an age from a date of birth, and who is counted from their nights at home. The
+  proofs take both as given.
 - That the arrangement itself, and not just the count, ignores the order of entry.
 - The reason for each room, and whose birthday is named as the cause of a change.
 - That questions which don't apply are left out, and that answers are recorded as they're given.
 - All that the page shows and does, including its sentences, its chart and its saving.
+
+For random families, the count is also compared with a search of every arrangement, under a second
+copy of the rules.
 
 ## Stet's parts
 

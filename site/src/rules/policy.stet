@@ -55,3 +55,18 @@ pub proof fn sharing_does_no_harm(a: Person, b: Person, day: Date) {
   claim if 10 <= age_on(a.born, day) < 18 { a.gender == b.gender }
   claim if age_on(a.born, day) >= 13 { age_on(b.born, day) >= 5 }
 }
+
+// A policy that refused every pair would do no harm either, so these say who has to be allowed.
+pub proof fn sharing_is_allowed_as_written(older: Person, younger: Person, day: Date) {
+  require not older.must_sleep_alone, not younger.must_sleep_alone, older.born <= younger.born
+
+  spec is_allowed = may_share(sleeper_on(older, day), sleeper_on(younger, day))
+  spec older_age = age_on(older.born, day)
+  spec younger_age = age_on(younger.born, day)
+  spec is_same_gender = older.gender is not none and older.gender == younger.gender
+
+  claim if younger_age >= 18 and are_partners(older, younger) { is_allowed }
+  claim if older_age < 10 { is_allowed }
+  claim if is_same_gender and older_age < 13 { is_allowed }
+  claim if is_same_gender and older_age < 18 and younger_age >= 5 { is_allowed }
+}
