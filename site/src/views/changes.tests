@@ -47,3 +47,10 @@ test "a page that's left open overnight notices the birthday" {
   expect heading(tab) == "You qualify for 3 bedrooms"
   expect tab.is_visible("No birthday will change your count. It stays at 3 bedrooms.")
 }
+
+test "a later day's reasons go by the ages on that day" {
+  tab = open_with([adult("Ana"), girl("Bea", 2), girl("Ada", 12)], "answer")
+  expect tab.texts(css(".changes .count")) == ["3", "2", "3"]
+  tab.click("See the rooms on July 1, 2032")
+  expect tab.is_visible("Bea is the only child counted, and can’t share with an adult.")
+}

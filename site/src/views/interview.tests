@@ -75,3 +75,15 @@ test "a partner who is corrected into a child leaves the couple" {
   tab.click("Save")
   expect tab.texts(css(".steps button")) == ["People", "Two homes", "Caregivers", "Your bedrooms"]
 }
+
+test "a child who is corrected into an adult loses their nights elsewhere" {
+  tab = open_with([adult("Ana"), boy("Ben", 6)], "custody")
+  tab.click("Ben also lives in another home")
+  tab.click("Ben, Monday of week 1")
+  expect tab.texts(css(".nights [aria-pressed=true]")) == ["Tue", "Wed", "Thu", "Fri", "Sat", "Sun"]
+  tab.click("People")
+  tab.click("Edit Ben")
+  tab.type("Date of birth", "2000-07-01")
+  tab.click("Save")
+  expect rooms(tab) == ["Ana (35)", "Ben (26)"]
+}
