@@ -9,6 +9,10 @@ import ./views/policy_sheet { PolicySheet }
 
 const config = site.Config { base: "./" }
 
+// Neither of these can be undone, so no handler does them without asking.
+claim before family.erase() { dialog.confirm returned true }
+claim before family.remove(_) { dialog.confirm returned true }
+
 action start_over() {
   skip if running
 
@@ -31,7 +35,7 @@ view Page() {
     <button class="ghost" on.click={policy_sheet.open(none)}>
       <Icon name={icons.book_open}/><span>"The policy"</span>
     </button>
-    if not family.home.people.is_empty() {
+    if family.has_something_to_erase {
       <button class="ghost" on.click={start_over()}>
         <Icon name={icons.rotate_ccw}/><span>"Start over"</span>
       </button>

@@ -1,4 +1,4 @@
-import test_tabs { css, open_tab }
+import test_tabs { BrowserTab, TabStorageArea, css, open_tab }
 import ./views/page_steps { add_person, heading, rooms }
 
 with test_tabs
@@ -15,6 +15,36 @@ test "each example shows what it says it will" {
   expect tab.texts(css(".summary"))[0] == first_change
 }
 
+// Everything that the page has stored in the browser, under any key.
+fn all_that_is_stored(tab: BrowserTab) -> Text {
+  var stored = ""
+  for area in TabStorageArea.all {
+    for key in tab.stored_keys(area) { stored.add("{key}={tab.stored(area, key) else ""}\n") }
+  }
+
+  stored
+}
+
+// Opens the page on the Okafors' save, with one piece of its text replaced.
+fn open_altered_save(piece: Str, replacement: Str) -> BrowserTab {
+  tab = open_tab("/")
+  tab.click("The Okafors")
+  saved = tab.stored(:local, "household") else panic("nothing was saved")
+  expect saved.contains(piece)
+  tab.store(:local, "household", saved.replace(piece, replacement))
+  tab.visit("/")
+  tab
+}
+
+fn expect_start_over_to_erase(tab: BrowserTab, name: Str) {
+  expect all_that_is_stored(tab).contains(name)
+  tab.click("Start over")
+  tab.click("Erase")
+  expect not all_that_is_stored(tab).contains(name) and not tab.is_visible("Start over")
+  tab.reload()
+  expect not all_that_is_stored(tab).contains(name) and not tab.is_visible("Start over")
+}
+
 test "starting over asks first, and leaves no names in the browser" {
   tab = open_tab("/")
   tab.click("The Okafors")
@@ -23,10 +53,7 @@ test "starting over asks first, and leaves no names in the browser" {
   expect (tab.stored(:local, "household") else "").contains("Grace")
   tab.click("Start over")
   tab.click("Erase")
-  for key in tab.stored_keys(:local) {
-    expect not (tab.stored(:local, key) else "").contains("Grace")
-  }
-
+  expect not all_that_is_stored(tab).contains("Grace")
   tab.back()
   expect heading(tab) == "Who lives in your home?"
 }
@@ -36,6 +63,55 @@ test "a damaged save gives a fresh interview" {
   tab.store(:local, "household", "not a household")
   tab.reload()
   expect heading(tab) == "Who lives in your home?"
+}
+
+test "starting over erases a damaged save, and the copy that's kept of it" {
+  // The first isn't JSON, and the second lists Theo twice.
+  (piece, replacement) = each(("]}", ""), ("Eli", "Theo"))
+  tab = open_altered_save(piece, replacement)
+  expect tab.count(css(".people li")) == 0
+  has_added = each(false, true)
+  if has_added { add_person(tab, "Ana", "1990-01-01") }
+  if has_added and each(false, true) {
+    tab.click("Remove Ana")
+    tab.click("Remove")
+  }
+
+  expect_start_over_to_erase(tab, "Grace")
+}
+
+test "starting over erases the copy that's kept of a later version's save" {
+  tab = open_altered_save(`"name":"Zuri"`, `"name":"Zuri","school":"Alder Vale"`)
+  if each(false, true) { add_person(tab, "Ana", "1990-01-01") }
+  expect_start_over_to_erase(tab, "Grace")
+}
+
+test "starting over works when the browser has no room to save" {
+  tab = open_altered_save("Eli", each("Elias", "Theo"))
+  tab.set_storage_full(true)
+  expect_start_over_to_erase(tab, "Grace")
+}
+
+test "starting over clears the page of anyone who couldn't be saved" {
+  tab = open_tab("/")
+  if each(false, true) { add_person(tab, "Ana", "1990-01-01") }
+  tab.set_storage_full(true)
+  add_person(tab, "Bo", "1990-01-01")
+  expect tab.texts(css(".people strong")).has("Bo")
+  tab.click("Start over")
+  tab.click("Erase")
+  expect tab.count(css(".people li")) == 0
+}
+
+test "starting over reaches other tabs, and leaves the keys of other pages" {
+  tab = open_tab("/")
+  tab.store(:local, "household-budget", "another page's")
+  tab.click("The Okafors")
+  other = open_tab("/?step=answer")
+  expect heading(other) == "You qualify for 3 bedrooms"
+  expect_start_over_to_erase(tab, "Grace")
+  expect heading(other) == "Who lives in your home?"
+  expect tab.stored(:local, "household-budget") == "another page's"
 }
 
 test "every step fits a phone" {

@@ -7,8 +7,14 @@ import ./rules/examples { Example }
 import ./rules/household { Household }
 import ./rules/people { Care, Schedule, alternate_weeks }
 
-live saved = storage.slot("household", Household())
+const storage_key = "household"
+
+live saved = storage.slot(storage_key, Household())
 pub live home = @saved.value
+
+// Even while nobody is listed, the browser may hold names in a damaged save, or in a copy of one.
+pub live has_something_to_erase = @saved.found is not none or @saved.is_unreadable
+
 pub var today = local_today()
 
 fn local_today() -> Date { locale.local_date(Clock.now()) else time.date(Clock.now()) }
@@ -57,4 +63,15 @@ pub fn set_must_sleep_alone(name: Str, must_sleep_alone: Bool) {
 
 pub fn try_example(example: Example) { @saved.set(example.household(@today)) }
 
-pub fn erase() { @saved.set(Household()) }
+// The slot keeps copies of saves that it couldn't wholly read, under keys such as
+// "household.unread". Removing a key works even when there's no room left to save.
+pub fn erase() {
+  for key in Storage.keys(:local) {
+    if key.cut('.').0 == storage_key { _ = Storage.set(:local, key, none) }
+  }
+
+  @saved.read_again()
+
+  // Anyone who is still listed couldn't be saved, and is only in memory.
+  if not @home.people.is_empty() { @saved.set(Household()) }
+}
