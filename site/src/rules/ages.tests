@@ -15,6 +15,11 @@ test "a leap day's birthday is March 1 in other years" {
   expect age_on(born, date("2030-02-28")) == 9
 }
 
+test "2000 has a leap day, and 2100 doesn't" {
+  expect birthday(date("1996-02-29"), 4) == date("2000-02-29")
+  expect birthday(date("2096-02-29"), 4) == date("2100-03-01")
+}
+
 test "there are no birthdays after the calendar ends" {
   expect birthday(date("9990-01-01"), 18) is none
 }

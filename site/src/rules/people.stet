@@ -39,11 +39,29 @@ pub Person is Json
 pub fn Person.is_adult_on(self, day: Date) -> Bool { stage_on(@born, day) == :adult }
 
 pub fn Person.nights_here(self) -> Int {
+  claim result == (if @custody is some(nights) { nights.count_of(true) } else { 14 })
+
   schedule = @custody else return nights_in_schedule
   schedule.count(is_here => is_here)
 }
 
-pub fn Person.is_counted(self) -> Bool { @nights_here() >= nights_to_count }
+pub fn Person.is_counted(self) -> Bool {
+  claim result == (if @custody is some(nights) { nights.count_of(true) >= 7 } else { true })
+
+  @nights_here() >= nights_to_count
+}
+
+// A child who sleeps in one of two homes every night is never left without a bed in both.
+pub proof fn some_home_counts_a_child(
+  here: Person,
+  there: Person,
+  ours: Schedule,
+  theirs: Schedule,
+) {
+  require here.custody == ours, there.custody == theirs
+  require every night in 0..nights_in_schedule { ours[night] or theirs[night] }
+  claim here.is_counted() or there.is_counted()
+}
 
 pub fn Person.needs_caregiver_room(self) -> Bool { @is_counted() and @care == :regular }
 
