@@ -48,11 +48,7 @@ pub fn set_has_two_homes(name: Str, has_two_homes: Bool) {
 }
 
 pub fn set_night(name: Str, night: Int, is_here: Bool) {
-  @saved.change(it => {
-    var schedule = it.find(name)?.custody else return
-    schedule[night] = is_here
-    it.set_custody(name, schedule)
-  })
+  @saved.change(it => it.set_night(name, night, is_here))
 }
 
 pub fn set_care(name: Str, care: Care) { @saved.change(it => it.set_care(name, care)) }

@@ -1,5 +1,5 @@
 import json
-import ./helpers { date }
+import ./helpers { date, nights }
 
 fn three_adults() -> Household {
   var home = Household()
@@ -35,6 +35,14 @@ test "a name can't be taken twice" {
   home.add("Cy", date("2000-01-01"), none)
   home.correct("Bo", "Cy", date("2000-01-01"), none)
   expect home == three_adults()
+}
+
+test "a night is recorded only for someone with two homes" {
+  var home = three_adults()
+  home.set_custody("Cy", nights(6))
+  home.set_night("Cy", 6, true)
+  home.set_night("Bo", 6, false)
+  expect home.people.map(person => person.custody) == [none, none, nights(7)]
 }
 
 test "a saved household reads back, unless it has been made to break a rule" {
