@@ -3,7 +3,7 @@ import time { Date }
 import unicode
 import ./ages { stage_on }
 import ./household { Household }
-import ./people { Gender }
+import ./people { Gender, Person }
 
 // Nobody living was born before this, so an earlier year is a slip such as 1019 for 2019.
 const earliest_year = 1900
@@ -44,8 +44,48 @@ pub fn Entry.gender_problem(self, today: Date) -> Text? {
 }
 
 pub fn Entry.save_in(self, edit home: Household, today: Date) {
+  spec typed = @tidy_name()
+  spec is_refused = @born is none or (@was != typed and old home.has(typed))
+  spec is_correction = @was is some(was) and old home.has(was)
+  claim if is_refused {
+    identical(home, old home)
+  } else {
+    home.people.size == old home.people.size + Int(not is_correction)
+      and any person in home.people {
+        person.name == typed
+          and @born == person.born
+          and person.gender == (if @is_child(today) { @gender } else { none })
+      }
+  }
+
+  // Everyone else is as they were. A partner follows a new name, but can't be a child's partner.
+  claim every i, person in old home.people {
+    if not is_refused and @was != person.name {
+      if @was is not none and person.partner == @was {
+        home.people[i] == Person { ..person, partner: if @is_child(today) { none } else { typed } }
+      } else {
+        home.people[i] == person
+      }
+    }
+  }
+
+  // Someone who is corrected keeps each answer that suits their age.
+  claim every i, person in old home.people {
+    if not is_refused and @was == person.name {
+      has_grown_up = not person.is_adult_on(today) and not @is_child(today)
+      home.people[i].name == typed
+        and home.people[i].care == person.care
+        and home.people[i].must_sleep_alone == person.must_sleep_alone
+        and home.people[i].partner == (if @is_child(today) { none } else { person.partner })
+        and home.people[i].custody == (if has_grown_up { none } else { person.custody })
+    }
+  }
+
   born = @born else return
   name = @tidy_name()
+
+  // Another tab may have taken the name since the form checked it.
+  if @was != name and home.has(name) { return }
   gender = if @is_child(today) { @gender } else { none }
   listed = copy home.people.first_where(it => @was == it.name) else {
     home.add(name, born, gender)

@@ -1,5 +1,7 @@
+import json
 import test_tabs { css, open_tab }
-import ./page_steps { add_person }
+import ../rules/helpers { adult, girl, home_of }
+import ./page_steps { add_person, open_with, rooms }
 
 with test_tabs
 
@@ -80,4 +82,15 @@ test "two tabs can't add the same person" {
   add_person(open_tab("/"), "Ana", "1990-03-01")
   tab.click("Save")
   expect tab.has_text(css(".problem"), "Ana is already listed.")
+}
+
+test "a tab that has missed a save can't part a couple by taking one of their names" {
+  tab = open_with([adult("Ana"), girl("Di", 4)], "people")
+  elsewhere = home_of([adult("Ana"), girl("Di", 4), adult("Bo", partner: "Ana")])
+  tab.store(:local, "household", json.encode(elsewhere), is_heard: false)
+  tab.click("Edit Di")
+  tab.type("Name", "Bo")
+  tab.click("Save")
+  tab.reload()
+  expect rooms(tab) == ["Ana (35) and Bo (35)", "Di (4)"]
 }
