@@ -43,6 +43,8 @@ table grounds_for(verdict: Verdict) -> Str {
 }
 
 pub fn explain_room(room: Room, everyone: [Sleeper]) -> List<Explanation> {
+  claim not result.is_empty()
+
   match room {
     :single(only) => explain_single(only, everyone)
     :shared(a, b) => {
@@ -58,6 +60,9 @@ fn explain_single(sleeper: Sleeper, everyone: [Sleeper]) -> List<Explanation> {
     :medical_need => [Explanation("{name} needs to sleep alone.", :sleeping_alone)]
     :partner_sleeps_alone(partner) => [
       Explanation("{name} could share only with {partner}, who needs to sleep alone.", :adults),
+    ]
+    :partner_is_under_18(partner) => [
+      Explanation("{name} can’t share with {partner}, who is under 18.", :adults),
     ]
     :single_adult => [
       Explanation("{name} is an adult with no partner here to share with.", :adults),

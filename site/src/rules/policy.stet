@@ -70,3 +70,21 @@ pub proof fn sharing_is_allowed_as_written(older: Person, younger: Person, day: 
   claim if is_same_gender and older_age < 13 { is_allowed }
   claim if is_same_gender and older_age < 18 and younger_age >= 5 { is_allowed }
 }
+
+// A verdict is given to the family as a reason, so each has to say something true of the pair.
+pub proof fn verdicts_are_true(a: Person, b: Person, day: Date) {
+  spec older_age = max(age_on(a.born, day), age_on(b.born, day))
+  spec younger_age = min(age_on(a.born, day), age_on(b.born, day))
+  spec is_same_gender = a.gender is not none and a.gender == b.gender
+  spec is_couple = younger_age >= 18 and a.partner == b.name and b.partner == a.name
+
+  claim match judge(sleeper_on(a, day), sleeper_on(b, day)) {
+    :couple => is_couple
+    :both_young => older_age < 10
+    :same_gender => older_age < 18 and is_same_gender
+    :medical_need => a.must_sleep_alone or b.must_sleep_alone
+    :not_a_couple => older_age >= 18 and not is_couple
+    :different_genders => 10 <= older_age < 18 and not is_same_gender
+    :too_far_apart => 13 <= older_age < 18 and younger_age < 5
+  }
+}

@@ -68,6 +68,15 @@ test "a child who is left over hears about each of the others" {
   ]
 }
 
+// A couple can be saved on an 18th birthday, and opened on a device whose date is earlier.
+test "a partner who is under 18 isn't said to have a medical need" {
+  tab = open_with([adult("Ana"), Person { ..boy("Bo", 17), partner: "Ana" }], "answer")
+  expect reasons(tab) == [
+    "Ana can’t share with Bo, who is under 18. Rule 2",
+    "Bo is the only child counted, and can’t share with an adult. Rule 2",
+  ]
+}
+
 test "a reason opens the policy at its rule" {
   tab = open_with([adult("Ana")], "answer")
   expect heading(tab) == "You qualify for 1 bedroom"
