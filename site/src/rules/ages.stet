@@ -34,6 +34,18 @@ pub fn birthday(born: Date, age: u8) -> Date? {
   Date.of(year, 3, 1)
 }
 
+// Returns the day before, or none on the calendar's first day.
+pub fn eve_of(day: Date) -> Date? {
+  claim every other: Date { (other < day) == (result is some(eve) and other <= eve) } by {
+    time.epoch_day_round_trip(other)
+    time.epoch_day_is_monotonic(other, day)
+    time.date_round_trip_from_day(time.epoch_day(day) - 1)
+    if result is some(eve) { time.epoch_day_is_monotonic(eve, other) }
+  }
+
+  day.plus_days(-1)
+}
+
 pub fn stage_on(born: Date, day: Date) -> Stage {
   claim (result != :preschooler) == (age_on(born, day) >= 5)
   claim (result is :preteen | :teenager | :adult) == (age_on(born, day) >= 10)

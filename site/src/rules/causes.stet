@@ -1,22 +1,70 @@
 // Whose birthday is behind a change in the count.
+import time { Date }
+import ./ages { birthday, eve_of, stage_on }
 import ./forecast { Change }
 import ./household { Household }
+import ./pairing { beds_for }
 import ./people { Person }
 import ./plan { plan_on }
-import ./policy { Verdict, judge, sleeper_on }
+import ./policy { Sleeper, Verdict, judge, may_share, sleeper_on }
+
+part proofs/causes
 
 // A pair who have to part, or who may now share. One or both of them are turning `age`.
-pub data Cause { pair: (Text, Text), obstacle: Verdict, turning: List<Text>, age: Int }
+pub data Cause { pair: (Text, Text), obstacle: Verdict, turning: List<Text>, age: u8 }
+
+// The cause names two people who are counted, and is true of them.
+pub spec fn is_true(cause: Cause, home: Household, change: Change) -> Bool {
+  any older in home.people {
+    any younger in home.people {
+      older != younger
+        and older.is_counted()
+        and younger.is_counted()
+        and is_true_of(older, younger, cause, change)
+    }
+  }
+}
+
+spec fn is_true_of(older: Person, younger: Person, cause: Cause, change: Change) -> Bool {
+  day = change.day
+  eve = eve_of(day) else return false
+  is_parting = change.to > change.from
+  before = judge(sleeper_on(older, eve), sleeper_on(younger, eve))
+  after = judge(sleeper_on(older, day), sleeper_on(younger, day))
+
+  // If those who are named got no older, nothing would change for this pair.
+  without_the_birthday = may_share(
+    sleeper_on(older, if cause.turning.has(older.name) { eve } else { day }),
+    sleeper_on(younger, if cause.turning.has(younger.name) { eve } else { day }),
+  )
+
+  cause.pair == (older.name, younger.name)
+    and older.born <= younger.born
+    and before.is_allowed == is_parting
+    and after.is_allowed != is_parting
+    and without_the_birthday == before.is_allowed
+    and cause.obstacle == (if is_parting { after } else { before })
+    and cause.turning.has(if is_parting { older.name } else { younger.name })
+    and every name in cause.turning {
+      (name == older.name and birthday(older.born, cause.age) == day)
+        or (name == younger.name and birthday(younger.born, cause.age) == day)
+    }
+}
 
 // If the count goes up, some pair from the day before must have stopped being allowed. If it goes
 // down, some pair from the day itself can't have been allowed the day before.
 pub fn causes_of(home: Household, change: Change) -> List<Cause> {
-  eve = change.day.plus_days(-1) else panic("a change comes after today")
+  claim every cause in result { is_true(cause, home, change) }
+
+  eve = eve_of(change.day) else panic("a change comes after today")
   (together, apart) = if change.to > change.from { (eve, change.day) } else { (change.day, eve) }
 
   var causes = List<Cause>()
   for room in plan_on(home, together).rooms {
+    invariant every cause in causes { is_true(cause, home, change) }
+
     :shared(a, b) = room else continue
+    proof roommates_are_listed(home, together, a, b)
     obstacle = judge(sleeper_on(a.person, apart), sleeper_on(b.person, apart))
     if not obstacle.is_allowed { causes.push(cause_for(a.person, b.person, obstacle, change)) }
   }
@@ -26,8 +74,20 @@ pub fn causes_of(home: Household, change: Change) -> List<Cause> {
 
 // An obstacle comes when the older one grows into it, and goes when the younger grows out of it.
 fn cause_for(older: Person, younger: Person, obstacle: Verdict, change: Change) -> Cause {
-  pair = [sleeper_on(older, change.day), sleeper_on(younger, change.day)]
-  stage = if change.to > change.from { pair[0].stage } else { pair[1].stage }
-  turning: List<Text> = pair.filter(it => it.stage == stage).map(it => it.person.name)
-  Cause { pair: (older.name, younger.name), obstacle, turning, age: stage.first_age }
+  claim if older.born <= younger.born
+      and older.name != younger.name
+      and eve_of(change.day) is some(eve) {
+    before = judge(sleeper_on(older, eve), sleeper_on(younger, eve))
+    after = judge(sleeper_on(older, change.day), sleeper_on(younger, change.day))
+    (allowed, refused) = if change.to > change.from { (before, after) } else { (after, before) }
+    if allowed.is_allowed and obstacle == refused and not refused.is_allowed {
+      is_true_of(older, younger, result, change)
+    }
+  }
+
+  born = if change.to > change.from { older.born } else { younger.born }
+  age = stage_on(born, change.day).first_age
+  turning: List<Text> =
+    [older, younger].filter(it => birthday(it.born, age) == change.day).map(it => it.name)
+  Cause { pair: (older.name, younger.name), obstacle, turning, age }
 }

@@ -1,6 +1,5 @@
-import ./ages { birthday }
 import ./forecast { forecast_from }
-import ./helpers { boy, girl, home_of, random_family, today }
+import ./helpers { adult, boy, girl, home_of, random_family, today }
 
 fn causes_for(children: [Person]) -> List<Text> {
   home = home_of(children)
@@ -21,6 +20,12 @@ test "a birthday that only happens to be on the same day isn't named" {
   expect causes_for([girl("Ada", 9), boy("Ben", 4)]) == ["Ada at 10: different_genders"]
 }
 
+// A couple can be saved on an 18th birthday, and opened on a device whose date is earlier.
+test "an adult isn't named when their partner turns 18" {
+  expect causes_for([adult("Ana"), Person { ..boy("Bo", 17), partner: "Ana" }])
+    == ["Bo at 18: not_a_couple"]
+}
+
 test "every change has a cause, whose birthday it really is" (seed: u64) {
   home = home_of(random_family(seed))
   for change in forecast_from(home, today).changes {
@@ -29,8 +34,7 @@ test "every change has a cause, whose birthday it really is" (seed: u64) {
     for cause in causes {
       expect not cause.turning.is_empty()
       for name in cause.turning {
-        expect home.find(name) is some(person)
-          and birthday(person.born, u8(cause.age)) == change.day
+        expect home.find(name) is some(person) and birthday(person.born, cause.age) == change.day
       }
     }
   }

@@ -1,6 +1,6 @@
 // The days on which a household's count will change, if nothing happens but birthdays.
 import time { Date }
-import ./ages { Stage, birthday, stage_on }
+import ./ages { Stage, birthday, eve_of, stage_on }
 import ./household { Household }
 import ./plan { bedrooms_on, counted_on, qualifies_for }
 
@@ -21,6 +21,14 @@ pub spec fn is_milestone(home: Household, day: Date) -> Bool {
   }
 }
 
+// The count is one thing on the day before, and another on the day itself.
+pub spec fn is_real(change: Change, home: Household) -> Bool {
+  change.from != change.to
+    and eve_of(change.day) is some(eve)
+    and qualifies_for(home, eve, change.from)
+    and qualifies_for(home, change.day, change.to)
+}
+
 // Each change comes after the one before it, and moves the count on from where that left it.
 pub spec fn follow_on(today: Date, now: Int, changes: [Change]) -> Bool {
   every i, change in changes {
@@ -39,6 +47,7 @@ pub fn forecast_from(home: Household, today: Date) -> Forecast {
   }
 
   claim every change in result.changes { is_milestone(home, change.day) }
+  claim every change in result.changes { is_real(change, home) }
   claim follow_on(today, result.now, result.changes)
 
   now = bedrooms_on(home, today)

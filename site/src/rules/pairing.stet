@@ -49,10 +49,15 @@ pub spec fn no_singles_may_share(rooms: [Room]) -> Bool {
   }
 }
 
+pub spec fn lists_older_first(room: Room) -> Bool {
+  if room is :shared(a, b) { is_no_younger(a, b) } else { true }
+}
+
 pub fn arrange(sleepers: [Sleeper]) -> List<Room> {
   claim is_arrangement(result, sleepers)
   claim need_at_least(sleepers, result.size)
   claim no_singles_may_share(result)
+  claim every room in result { lists_older_first(room) }
 
   // Names settle the order of twins, so that the order of entry never does.
   pair_up(sleepers.sorted_by(it => (-Int(it.stage), it.person.born, it.person.name[..])))
@@ -63,6 +68,7 @@ fn pair_up(waiting: [Sleeper]) -> List<Room> {
   claim is_arrangement(result, waiting)
   claim need_at_least(waiting, result.size)
   claim no_singles_may_share(result)
+  claim every room in result { lists_older_first(room) }
 
   if waiting.is_empty() { return [] }
   oldest = waiting[0]

@@ -1,7 +1,9 @@
 // The bedrooms that a household qualifies for on one day.
 import time { Date }
 import ./household { Household }
-import ./pairing { Room, arrange, beds_for, is_arrangement, need_at_least, no_singles_may_share }
+import ./pairing {
+  Room, arrange, beds_for, is_arrangement, lists_older_first, need_at_least, no_singles_may_share,
+}
 import ./policy { Sleeper, sleeper_on }
 
 pub data Plan { rooms: List<Room>, has_caregiver_room: Bool }
@@ -45,6 +47,7 @@ pub fn plan_on(home: Household, day: Date) -> Plan {
   claim is_arrangement(result.rooms, sleepers_on(home, day))
   claim need_at_least(sleepers_on(home, day), result.rooms.size)
   claim no_singles_may_share(result.rooms)
+  claim every room in result.rooms { lists_older_first(room) }
   claim result.has_caregiver_room
     == any person in home.people { person.nights_here() >= 7 and person.care == :regular }
 

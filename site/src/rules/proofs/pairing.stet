@@ -4,9 +4,13 @@ part of pairing
 // move the first pair into a room together. The roommates whom they leave may share with each
 // other, so the move needs no extra room. The same then goes for everyone who is left.
 
+spec fn is_no_younger(a: Sleeper, b: Sleeper) -> Bool {
+  Int(a.stage) > Int(b.stage) or (a.stage == b.stage and a.person.born <= b.person.born)
+}
+
 spec fn is_oldest_first(sleepers: [Sleeper]) -> Bool {
   every later in 0..sleepers.size {
-    every earlier in 0..later { Int(sleepers[earlier].stage) >= Int(sleepers[later].stage) }
+    every earlier in 0..later { is_no_younger(sleepers[earlier], sleepers[later]) }
   }
 }
 
