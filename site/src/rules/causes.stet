@@ -1,11 +1,13 @@
 // Whose birthday is behind a change in the count.
 import time { Date }
 import ./ages { birthday, eve_of, stage_on }
-import ./forecast { Change }
+import ./forecast { Change, is_real }
 import ./household { Household }
-import ./pairing { beds_for }
+import ./pairing {
+  Room, beds_for, beds_in, bound_applies, is_allowed, is_arrangement, need_at_least,
+}
 import ./people { Person }
-import ./plan { plan_on }
+import ./plan { counted_on, is_fewest, plan_on, qualifies_for }
 import ./policy { Sleeper, Verdict, judge, may_share, sleeper_on }
 
 part proofs/causes
@@ -56,11 +58,19 @@ spec fn is_true_of(older: Person, younger: Person, cause: Cause, change: Change)
 pub fn causes_of(home: Household, change: Change) -> List<Cause> {
   claim every cause in result { is_true(cause, home, change) }
 
+  // forecast_from claims that each of its changes is real.
+  claim if is_real(change, home) { not result.is_empty() }
+
   eve = eve_of(change.day) else panic("a change comes after today")
   (together, apart) = if change.to > change.from { (eve, change.day) } else { (change.day, eve) }
 
   var causes = List<Cause>()
-  for room in plan_on(home, together).rooms {
+  rooms = plan_on(home, together).rooms
+  for at, room in rooms {
+    invariant if causes.is_empty() {
+      every earlier in rooms[..at] { is_allowed(moved_to(apart, earlier)) }
+    }
+
     invariant every cause in causes { is_true(cause, home, change) }
 
     :shared(a, b) = room else continue
@@ -69,6 +79,7 @@ pub fn causes_of(home: Household, change: Change) -> List<Cause> {
     if not obstacle.is_allowed { causes.push(cause_for(a.person, b.person, obstacle, change)) }
   }
 
+  proof if causes.is_empty() { count_cannot_rise(home, together, apart, rooms) }
   causes
 }
 

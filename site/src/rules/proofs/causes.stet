@@ -9,3 +9,79 @@ proof fn roommates_are_listed(home: Household, day: Date, a: Sleeper, b: Sleeper
   rooms = plan_on(home, day).rooms
   prove beds_for(rooms, a) > Int(a == b) and beds_for(rooms, b) > 0
 }
+
+// If every pair from one day is allowed on another, the same rooms will do for that day too. So a
+// count can't be higher there, unless some pair has to part.
+
+spec fn moved_to(day: Date, room: Room) -> Room {
+  match room {
+    :single(only) => :single(sleeper_on(only.person, day))
+    :shared(a, b) => :shared(sleeper_on(a.person, day), sleeper_on(b.person, day))
+  }
+}
+
+spec fn is_on(day: Date, sleeper: Sleeper) -> Bool { sleeper == sleeper_on(sleeper.person, day) }
+
+proof fn moving_keeps_beds(rooms: [Room], from: Date, to: Date, sleeper: Sleeper) {
+  require every room in rooms {
+    match room {
+      :single(only) => is_on(from, only)
+      :shared(a, b) => is_on(from, a) and is_on(from, b)
+    }
+  }
+
+  claim beds_for(rooms.map(room => moved_to(to, room)), sleeper)
+    == (if is_on(to, sleeper) { beds_for(rooms, sleeper_on(sleeper.person, from)) } else { 0 })
+}
+
+proof fn same_people_are_counted(home: Household, from: Date, to: Date, sleeper: Sleeper) {
+  claim counted_on(home, to).count_of(sleeper)
+    == (if is_on(to, sleeper) {
+      counted_on(home, from).count_of(sleeper_on(sleeper.person, from))
+    } else {
+      0
+    })
+}
+
+proof fn same_rooms_will_do(home: Household, from: Date, to: Date, rooms: [Room]) {
+  require is_arrangement(rooms, counted_on(home, from))
+  require every room in rooms { is_allowed(moved_to(to, room)) }
+  claim is_arrangement(rooms.map(room => moved_to(to, room)), counted_on(home, to))
+
+  prove every room in rooms {
+    match room {
+      :single(only) => beds_for(rooms, only) > 0 and is_on(from, only)
+      :shared(a, b) =>
+        beds_for(rooms, a) > 0 and beds_for(rooms, b) > 0 and is_on(from, a) and is_on(from, b)
+    }
+  }
+
+  prove every sleeper: Sleeper {
+    beds_for(rooms.map(room => moved_to(to, room)), sleeper)
+      == counted_on(home, to).count_of(sleeper)
+  } by {
+    moving_keeps_beds(rooms, from, to, sleeper)
+    same_people_are_counted(home, from, to, sleeper)
+  }
+}
+
+proof fn count_cannot_rise(home: Household, from: Date, to: Date, rooms: [Room]) {
+  require is_arrangement(rooms, counted_on(home, from))
+  require need_at_least(counted_on(home, from), rooms.size)
+  require every room in rooms { is_allowed(moved_to(to, room)) }
+  claim every count: Int {
+    every other_count: Int {
+      if qualifies_for(home, from, count) and qualifies_for(home, to, other_count) {
+        other_count <= count
+      }
+    }
+  }
+
+  same_rooms_will_do(home, from, to, rooms)
+  caregivers = Int(home.people.any(person => person.needs_caregiver_room()))
+  prove every count: Int {
+    if qualifies_for(home, to, count) { count - caregivers <= rooms.size }
+  } by {
+    bound_applies(counted_on(home, to), count - caregivers, rooms.map(room => moved_to(to, room)))
+  }
+}
