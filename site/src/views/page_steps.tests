@@ -1,6 +1,6 @@
 // What the page tests do again and again. Their clock starts on March 1, 2027.
 import json
-import test_tabs { BrowserTab, css, open_tab }
+import test_tabs { BrowserTab, css, open_blank_tab }
 import ../rules/helpers { home_of }
 import ../rules/people { Person }
 
@@ -12,8 +12,9 @@ pub fn add_person(tab: BrowserTab, name: Str, born: Str, gender: Str = "") {
   tab.click("Save")
 }
 
-pub fn open_with(people: [Person], step: Str) -> BrowserTab {
-  tab = open_tab("/")
+pub fn open_with(people: [Person], step: Str, zone: Str = "UTC") -> BrowserTab {
+  tab = open_blank_tab()
+  tab.set_time_zone(zone)
   tab.store(:local, "household", json.encode(home_of(people)))
   tab.visit("/?step={step}")
   tab
