@@ -2,10 +2,13 @@ import icons { Icon }
 import site
 import widgets/dialog
 import ./family
+import ./printer { BrowserPrinter, Printer }
 import ./progress
 import ./views/answer { Answer }
 import ./views/interview { Interview, StepList }
 import ./views/policy_sheet { PolicySheet }
+
+with Printer = BrowserPrinter {}
 
 const config = site.Config { base: "./" }
 

@@ -4,6 +4,7 @@ import locale
 import time { Date }
 import ../explanations { Explanation }
 import ../family
+import ../printer { Printer }
 import ../progress
 import ../rules/forecast { forecast_from }
 import ../words
@@ -64,7 +65,7 @@ view Headline(bedrooms: Int) {
       <button on.click={progress.go_to(:people)}>
         <Icon name={icons.pencil}/>"Change answers"
       </button>
-      <button on.click={Window.print()}><Icon name={icons.printer}/>"Print"</button>
+      <button on.click={Printer.print()}><Icon name={icons.printer}/>"Print"</button>
     </div>
   </header>
 }

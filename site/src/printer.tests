@@ -1,0 +1,80 @@
+import test_tabs { BrowserTab, css }
+import ./explanations { Rule }
+import ./rules/helpers { adult, boy, girl, nights }
+import ./rules/people { Person }
+import ./views/page_steps { heading, open_with, rooms }
+
+type FakePrinter {}
+
+FakePrinter is Printer {
+  fn print(self) {}
+}
+
+fn open_answer() -> BrowserTab {
+  open_with(
+    [
+      Person { ..adult("Ana"), care: :regular },
+      girl("Ada", 9),
+      boy("Ben", 6),
+      Person { ..girl("Cat", 4), custody: nights(4) },
+    ],
+    "answer",
+  )
+}
+
+test "each press of Print prints once" with test_tabs, Printer = FakePrinter {} {
+  tab = open_answer()
+  expect Printer.print.calls.size == 0
+  tab.click("Print")
+  expect Printer.print.calls.size == 1
+  tab.click("Print")
+  expect Printer.print.calls.size == 2
+}
+
+test "the printout has the whole answer and the policy, and no controls" with test_tabs {
+  set_time_limit(120s)
+  tab = open_answer()
+  expect not tab.is_visible("The bedroom policy")
+  tab.set_printing(true)
+  lines = tab.screen().lines()
+  policy_at = lines.find("The bedroom policy") else panic("the policy isn't printed")
+  expect lines[2..policy_at] == [
+    "You qualify for 3 bedrooms That’s for a household of 3, as of March 1, 2027.",
+    "Your rooms today",
+    "3",
+    "Ana (35) Ana is an adult with no partner here to share with. [Rule 2]",
+    "Ada (9) and Ben (6) They share because they’re both under 10. [Rule 3]",
+    "Overnight caregiver A caregiver stays for Ana at least 3 nights a week. [Rule 8]",
+    "4 of 14 nights is less than half, so Cat isn’t counted. [Rule 7]",
+    "This is one arrangement. Others may be allowed, but none has fewer rooms.",
+    "When birthdays will change it",
+    "4 July 1, 2027 in 4 months Ada turns 10. Up from 3 to 4 bedrooms. Ada and Ben can no longer "
+      + "share, because from 10, children share only with the same gender. [Rule 4]",
+    "This assumes that nobody moves in or out, and that your answers stay the same.",
+  ]
+  expect tab.texts(css(".rules h3")) == [
+    "1. Two to a room", "2. Adults", "3. Children under 10", "4. Children from 10", "5. Teenagers",
+    "6. Sleeping alone", "7. Two homes", "8. Caregivers", "9. Birthdays",
+  ]
+  expect tab.texts(css(".rules p")) == Rule.all.map(rule => "{rule.wording}")
+  expect tab.has_text(css("footer"), "Alder Vale and its policy are invented")
+
+  // Only the numbers of the rules are left of the buttons.
+  expect tab.texts(css("button")) == ["Rule 2", "Rule 3", "Rule 8", "Rule 7", "Rule 4"]
+
+  // This is the width inside the margins of A4 or Letter.
+  tab.resize(700, 1000)
+  expect not tab.overflows_horizontally(css("html"))
+}
+
+test "a printout of a later day's rooms says which day, beside today's count" with test_tabs {
+  set_time_limit(120s)
+  tab = open_answer()
+  tab.click("See the rooms on July 1, 2027")
+  expect tab.is_visible("Back to today")
+  tab.set_printing(true)
+  expect heading(tab) == "You qualify for 3 bedrooms"
+  expect tab.is_visible("That’s for a household of 3, as of March 1, 2027.")
+  expect tab.is_visible("Your rooms on July 1, 2027") and not tab.is_visible("Back to today")
+  expect rooms(tab) == ["Ana (36)", "Ada (10)", "Ben (7)", "Overnight caregiver"]
+}
