@@ -1,4 +1,5 @@
-import ./helpers { adult, boy, date, girl, home_of, random_family, today }
+import ./helpers { adult, awkward_family, boy, date, girl, home_of, random_family, today }
+import ./model
 import ./people { Person }
 
 fn changes_for(children: [Person]) -> List<Text> {
@@ -30,4 +31,10 @@ test "each change falls between its eve and its day" (seed: u64) {
     expect bedrooms_on(home, change.day.plus_days(-1) else today) == change.from
     expect bedrooms_on(home, change.day) == change.to
   }
+}
+
+test "the changes match a search on every birthday" (seed: u64) {
+  people = awkward_family(seed)
+  changes = forecast_from(home_of(people), today).changes
+  expect changes.map(change => (change.day, change.from, change.to)) == model.changes(people, today)
 }

@@ -59,3 +59,24 @@ pub fn random_family(seed: u64) -> List<Person> {
   rng.shuffle(edit people)
   people
 }
+
+// A random family in which many children share a birthday, were born on a leap day, or begin a new stage
+// within a day of today. Some with two homes have just turned 18.
+pub fn awkward_family(seed: u64) -> List<Person> {
+  var people = random_family(seed), rng = random.new(seed +% 1), previous = today
+  for edit person in people {
+    if person.gender is none { continue }
+    years = [0, 5, 10, 13, 18][rng.below(5)]
+    person.born = match rng.below(6) {
+      0 => previous
+      1 => Date { ..previous, year: 2012 + 4 * rng.below(4) }
+      2 => date("{2012 + 4 * rng.below(4)}-02-29")
+      3 => min(today, date("{2027 - years}-03-01").plus_days(rng.below(3) - 1) else today)
+      else => person.born
+    }
+
+    previous = person.born
+  }
+
+  people
+}

@@ -1,5 +1,5 @@
-import ./ages { age_on }
-import ./helpers { adult, boy, girl, home_of, nights, random_family, today }
+import ./helpers { adult, awkward_family, boy, girl, home_of, nights, random_family, today }
+import ./model
 import ./people { Person }
 
 test "a child who is mostly elsewhere gets no room" {
@@ -12,34 +12,10 @@ test "caregivers get one room, however many people they care for" {
   expect bedrooms_on(home_of(people), today) == 3
 }
 
-// The policy again, from its wording and in years, to check the table of verdicts.
-fn model_may_share(a: Person, b: Person) -> Bool {
-  older = max(age_on(a.born, today), age_on(b.born, today))
-  younger = min(age_on(a.born, today), age_on(b.born, today))
-  if a.must_sleep_alone or b.must_sleep_alone { return false }
-  if older >= 18 { return a.partner == b.name }
-  if older >= 13 and younger < 5 { return false }
-  older < 10 or a.gender == b.gender
-}
-
-// Tries every arrangement.
-fn model_fewest(people: [Person]) -> Int {
-  first = people.first() else return 0
-  var fewest = 1 + model_fewest(people[1..])
-  for at in 1..people.size {
-    if model_may_share(first, people[at]) {
-      fewest = min(fewest, 1 + model_fewest(people[1..at] + people[at + 1..]))
-    }
-  }
-
-  fewest
-}
-
 test "the count matches a search of every arrangement" (seed: u64) {
-  people = random_family(seed)
-  counted = people.filter(person => person.nights_here() >= 7)
-  caregivers = Int(counted.any(person => person.care == :regular))
-  expect bedrooms_on(home_of(people), today) == model_fewest(counted) + caregivers
+  for people in [random_family(seed), awkward_family(seed)] {
+    expect bedrooms_on(home_of(people), today) == model.bedrooms(people, today)
+  }
 }
 
 test "even who shares with whom doesn't depend on the order of entry" (seed: u64) {

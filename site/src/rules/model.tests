@@ -1,0 +1,63 @@
+// The policy again, slowly and from its wording. It calls none of the rules that it checks.
+import time { Date }
+import ./people { Person }
+
+pub fn birthday(person: Person, years: Int) -> Date {
+  year = person.born.year + years
+  Date.of(year, person.born.month, person.born.day) else Date { year, month: 3, day: 1 }
+}
+
+pub fn age(person: Person, day: Date) -> Int {
+  var years = 0
+  while birthday(person, years + 1) <= day { years += 1 }
+  years
+}
+
+pub fn nights_at_home(person: Person) -> Int { person.custody?.count(it => it) else 14 }
+
+pub fn counted(people: [Person]) -> List<Person> { people.filter(it => nights_at_home(it) >= 7) }
+
+pub fn cared_for(people: [Person]) -> List<Person> { counted(people).filter(it => it.care == :regular) }
+
+// Returns the number of the rule that keeps two people apart, or none if they may share.
+pub fn rule_against(a: Person, b: Person, day: Date) -> Int? {
+  older = max(age(a, day), age(b, day))
+  younger = min(age(a, day), age(b, day))
+  if a.must_sleep_alone or b.must_sleep_alone { return 6 }
+  if older >= 18 { return if younger >= 18 and a.partner == b.name { none } else { 2 } }
+  if older >= 10 and a.gender != b.gender { return 4 }
+  if older >= 13 and younger < 5 { return 5 }
+  none
+}
+
+pub fn bedrooms(people: [Person], day: Date) -> Int {
+  sleepers = counted(people)
+  may_share = sleepers.map(a => sleepers.map(b => rule_against(a, b, day) is none))
+  fewest(List.filled_by(sleepers.size, i => i), may_share) + Int(not cared_for(people).is_empty())
+}
+
+// Tries every arrangement of the people at these positions.
+fn fewest(waiting: [Int], may_share: [List<Bool>]) -> Int {
+  first = waiting.first() else return 0
+  var best = 1 + fewest(waiting[1..], may_share)
+  for at in 1..waiting.size {
+    if may_share[first][waiting[at]] {
+      best = min(best, 1 + fewest(waiting[1..at] + waiting[at + 1..], may_share))
+    }
+  }
+
+  best
+}
+
+// Tries everyone's birthdays up to the 19th, and returns each change's day and its two counts.
+pub fn changes(people: [Person], today: Date) -> List<(Date, Int, Int)> {
+  var found = List<(Date, Int, Int)>(), count = bedrooms(people, today)
+  birthdays = people.flat_map(person => List.filled_by(20, years => birthday(person, years)))
+  for day in birthdays.filter(it => it > today).sorted() {
+    next = bedrooms(people, day)
+    if next != count { found.push((day, count, next)) }
+    count = next
+  }
+
+  found
+}
