@@ -1,0 +1,188 @@
+// Reads the whole answer back for random families, and compares it with the plain model.
+import test_tabs { BrowserTab, css }
+import time { Date }
+import ../rules/helpers { awkward_family, today }
+import ../rules/model
+import ../rules/people { Person }
+import ./page_steps { heading, open_with, rooms }
+
+with test_tabs
+
+const months = [
+  "January", "February", "March", "April", "May", "June", "July", "August", "September", "October",
+  "November", "December",
+]
+
+fn written(day: Date) -> Text { "{months[day.month - 1]} {day.day}, {day.year}" }
+
+fn bedrooms(count: Int) -> Text {
+  if count == 1 { "1 bedroom" } else { "{count} bedrooms" }
+}
+
+fn names_of(people: [Person]) -> List<Text> { people.map(person => "{person.name}") }
+
+fn listed(names: [Text], conjunction: Str) -> Text {
+  last = names.size - 1
+  if last == 0 { names[0] } else { "{names[..last].join(", ")} {conjunction} {names[last]}" }
+}
+
+fn label(person: Person, day: Date) -> Text {
+  years = model.age(person, day)
+  if years == 0 { "{person.name} (under 1)" } else { "{person.name} ({years})" }
+}
+
+table grounds(rule: Int) -> Str {
+  2    => "an adult shares only with a partner"
+  4    => "from 10, children share only with the same gender"
+  5    => "a teenager never shares with a child under 5"
+  else => "of a need to sleep alone"
+}
+
+fn reasons_for_single(only: Person, counted: [Person], day: Date) -> List<Text> {
+  name = only.name
+  if only.must_sleep_alone { return ["{name} needs to sleep alone. Rule 6"] }
+  if model.age(only, day) >= 18 {
+    partner =
+      only.partner else return ["{name} is an adult with no partner here to share with. Rule 2"]
+    return ["{name} could share only with {partner}, who needs to sleep alone. Rule 2"]
+  }
+
+  children = counted.filter(other => other != only and model.age(other, day) < 18)
+  if children.is_empty() {
+    return ["{name} is the only child counted, and can’t share with an adult. Rule 2"]
+  }
+
+  // Those who are allowed get one sentence if both are under 10, and another if not.
+  var groups = Map<(Int?, Bool), List<Text>>()
+  for child in children {
+    rule = model.rule_against(only, child, day)
+    are_young = rule is none and max(model.age(only, day), model.age(child, day)) < 10
+    groups.get_or_insert((rule, are_young), []).push(child.name)
+  }
+
+  groups.map((key, names) => {
+    others = listed(names.sorted(), "or")
+    rule = key.0
+      else return "{name} could share with {others}, but that would leave someone else alone. Rule 1"
+    "{name} can’t share with {others}, because {grounds(rule)}. Rule {rule}"
+  })
+}
+
+fn reason_for_pair(older: Person, day: Date) -> Text {
+  match model.age(older, day) {
+    0..10 => "They share because they’re both under 10. Rule 3"
+    10..18 => "They share because they’re children of the same gender. Rule 4"
+    else => "They share because they’re a couple. Rule 2"
+  }
+}
+
+// Checks the house that's showing, and returns the pairs who share in it, with the older first.
+fn expect_house(tab: BrowserTab, people: [Person], day: Date) -> List<(Person, Person)> {
+  counted = model.counted(people)
+  var titles = rooms(tab), housed = List<Person>(), pairs = List<(Person, Person)>()
+  expect titles.size == model.bedrooms(people, day)
+  expect tab.texts(css(".roof text")) == ["{titles.size}"]
+  expect tab.count(css(".bed")) == counted.size + Int(not model.cared_for(people).is_empty())
+
+  if not model.cared_for(people).is_empty() {
+    names = listed(names_of(model.cared_for(people)), "and")
+    expect tab.texts(css(".room:nth-child({titles.size}) .explained"))
+      == ["A caregiver stays for {names} at least 3 nights a week. Rule 8"]
+    expect titles.pop() == "Overnight caregiver"
+  }
+
+  for i, title in titles {
+    occupants: List<Person> = title.split_text(" and ").list().map(shown => {
+      copy counted.first_where(it => label(it, day) == shown) else panic("{shown} isn't counted")
+    })
+
+    housed.extend(occupants)
+    reasons = tab.texts(css(".room:nth-child({i + 1}) .explained"))
+    if occupants is [older, younger] {
+      expect model.rule_against(older, younger, day) is none and older.born <= younger.born
+      expect reasons == [reason_for_pair(older, day)]
+      pairs.push((older, younger))
+    } else {
+      expect occupants.size == 1
+      expect reasons.sorted() == reasons_for_single(occupants[0], counted, day).sorted()
+    }
+  }
+
+  expect names_of(housed).sorted() == names_of(counted).sorted()
+  pairs
+}
+
+test "the page has the right count and rooms for any family" (seed: u64) {
+  people = awkward_family(seed)
+  tab = open_with(people, "answer")
+  expect heading(tab) == "You qualify for {bedrooms(model.bedrooms(people, today))}"
+  expect tab.texts(css(".headline .lead"))
+    == ["That’s for a household of {model.counted(people).size}, as of March 1, 2027."]
+  _ = expect_house(tab, people, today)
+  expect tab.texts(css(".not-counted")) == people
+    .filter(it => model.nights_at_home(it) < 7)
+    .map(
+      it => "{model.nights_at_home(it)} of 14 nights is less than half, so {it.name} isn’t counted. Rule 7"
+    )
+}
+
+// Checks a change's card, given the pairs who share on whichever side of it has fewer rooms.
+fn expect_card(tab: BrowserTab, card: Str, change: (Date, Int, Int), pairs: [(Person, Person)]) {
+  (day, from, to) = change
+  apart = if to > from { day } else { day.plus_days(-1) else day }
+  var sentences = List<Text>(), turning = Map<Int, List<Text>>()
+  for (older, younger) in pairs {
+    rule = model.rule_against(older, younger, apart) else continue
+    sentences.push(
+      if to > from {
+        "{older.name} and {younger.name} can no longer share, because {grounds(rule)}. Rule {rule}"
+      } else {
+        "{younger.name} is now old enough to share with {older.name}. Rule {rule}"
+      }
+    )
+
+    years = model.age(if to > from { older } else { younger }, day)
+    for person in [older, younger] {
+      if model.birthday(person, years) == day { turning.get_or_insert(years, []).push(person.name) }
+    }
+  }
+
+  birthdays = turning.map((years, names) => {
+    "{listed(names, "and")} {if names.size == 1 { "turns" } else { "turn" }} {years}"
+  })
+
+  direction = if to > from { "Up" } else { "Down" }
+  expect not birthdays.is_empty()
+  expect tab.texts(css("{card} .summary"))
+    == ["{birthdays.join(", and ")}. {direction} from {from} to {bedrooms(to)}."]
+  expect tab.texts(css("{card} .explained")) == sentences
+}
+
+test "the page has the right dates for any family, and the right rooms on each side" (seed: u64) {
+  people = awkward_family(seed)
+  changes = model.changes(people, today)
+  tab = open_with(people, "answer")
+  expect tab.texts(css(".changes time")) == changes.map(change => written(change.0))
+  expect tab.texts(css(".changes .count")) == changes.map(change => "{change.2}")
+  expect tab.count(css(".steady")) == Int(changes.is_empty())
+
+  for i, change in changes {
+    (day, from, to) = change
+    eve = day.plus_days(-1) else day
+    tab.type("Slide to look ahead", "{time.days_between(today, eve)}")
+    expect tab.texts(css("output")) == ["{bedrooms(from)} on {written(eve)}"]
+    before = expect_house(tab, people, eve)
+
+    tab.click("See the rooms on {written(day)}")
+    expect tab.texts(css("output")) == ["{bedrooms(to)} on {written(day)}"]
+    expect tab.texts(css(".arrangement h2")) == ["Your rooms on {written(day)}"]
+    expect tab.texts(css(".changes [aria-current] time")) == [written(day)]
+    after = expect_house(tab, people, day)
+    expect_card(
+      tab,
+      ".changes li:nth-child({i + 1})",
+      change,
+      if to > from { before } else { after },
+    )
+  }
+}
