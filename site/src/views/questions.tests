@@ -1,0 +1,103 @@
+// Takes random families through the whole interview, by its own controls.
+import json
+import test_tabs { BrowserTab, css, in_row, open_tab }
+import ../rules/helpers { awkward_family, today }
+import ../rules/household { Household }
+import ../rules/model
+import ./page_steps { add_person, heading }
+
+with test_tabs
+
+const weekdays = ["Monday", "Tuesday", "Wednesday", "Thursday", "Friday", "Saturday", "Sunday"]
+const genders = ["Girl", "Boy", "Nonbinary"]
+const care_choices = ["No", "1–2 nights a week", "3 or more nights"]
+
+// Nobody is asked an adult's gender, or about an adult's other home.
+fn family_to_interview(seed: u64) -> List<Person> {
+  awkward_family(seed).map(it => {
+    if model.age(it, today) >= 18 { Person { ..it, gender: none, custody: none } } else { it }
+  })
+}
+
+// Gives whichever of the person's answers this screen asks for, and notes them in `given`.
+fn answer_for(tab: BrowserTab, person: Person, edit given: Person) {
+  name = person.name
+  match heading(tab) {
+    "Are any of the adults a couple?" => if person.partner is some(partner) {
+      if tab.count(css("select")) > 0 {
+        tab.type("{name}’s partner", partner)
+      } else {
+        tab.click("A couple")
+      }
+
+      given.partner = partner
+    }
+    "Does a child have two homes?" => if person.custody is some(schedule) {
+      tab.click("{name} also lives in another home")
+      for night, is_here in schedule {
+        // The first week is chosen to begin with.
+        if is_here != (night < 7) {
+          tab.click("{name}, {weekdays[night % 7]} of week {night / 7 + 1}")
+        }
+      }
+
+      given.custody = schedule
+    }
+    "Does a caregiver stay overnight?" => if model.nights_at_home(person) >= 7 {
+      tab.click(in_row("For {name}", care_choices[Int(person.care)]))
+      given.care = person.care
+    }
+    else => if person.must_sleep_alone and tab.is_visible("{name} needs to sleep alone") {
+      tab.click("{name} needs to sleep alone")
+      given.must_sleep_alone = true
+    }
+  }
+}
+
+fn saved_people(tab: BrowserTab) -> List<Person> {
+  saved = tab.stored(:local, "household") else panic("nothing was saved")
+  (json.try_decode<Household>(saved) else panic("the save can't be read")).people
+}
+
+test "each answer is saved for the right person, and a question that's skipped never matters" {
+  people = family_to_interview(u64(each(0..24)))
+  tab = open_tab("/")
+  for person in people {
+    gender = if person.gender is some(gender) { genders[Int(gender)] } else { "" }
+    add_person(tab, person.name, "{person.born}", gender: gender)
+  }
+
+  var given = people.map(it => Person { name: it.name, born: it.born, gender: it.gender })
+  while tab.is_visible("Continue") {
+    tab.click("Continue")
+    for i, person in people { answer_for(tab, person, edit given[i]) }
+    expect saved_people(tab) == given
+  }
+
+  // The model is told everything, including what wasn't asked.
+  tab.click("See your bedrooms")
+  count = model.bedrooms(people, today)
+  expect heading(tab) == "You qualify for {count.with_noun("bedroom", "bedrooms")}"
+  expect tab.texts(css(".changes .count")) == model.changes(people, today).map(it => "{it.2}")
+
+  tab.click("Change answers")
+  renamed = copy given[0].name
+  tab.click("Edit {renamed}")
+  tab.type("Name", "Zed")
+  tab.click("Save")
+  given[0].name = "Zed"
+  for edit person in given {
+    if person.partner == renamed { person.partner = "Zed" }
+  }
+
+  expect saved_people(tab) == given
+
+  removed = given.remove(given.size - 1).name
+  tab.click("Remove {removed}")
+  tab.click("Remove")
+  for edit person in given {
+    if person.partner == removed { person.partner = none }
+  }
+
+  expect saved_people(tab) == given
+}
