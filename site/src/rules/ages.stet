@@ -38,9 +38,6 @@ pub fn birthday(born: Date, age: u8) -> Date? {
 pub fn eve_of(day: Date) -> Date? {
   claim every other: Date { (other < day) == (result is some(eve) and other <= eve) } by {
     time.epoch_day_round_trip(other)
-    time.epoch_day_is_monotonic(other, day)
-    time.date_round_trip_from_day(time.epoch_day(day) - 1)
-    if result is some(eve) { time.epoch_day_is_monotonic(eve, other) }
   }
 
   day.plus_days(-1)

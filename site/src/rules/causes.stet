@@ -3,11 +3,9 @@ import time { Date }
 import ./ages { birthday, eve_of, stage_on }
 import ./forecast { Change, is_real }
 import ./household { Household }
-import ./pairing {
-  Room, beds_for, beds_in, bound_applies, is_allowed, is_arrangement, need_at_least,
-}
+import ./pairing { Room, beds_for, is_allowed, is_arrangement, need_at_least }
 import ./people { Person }
-import ./plan { counted_on, is_fewest, plan_on, qualifies_for }
+import ./plan { counted_on, plan_on, qualifies_for }
 import ./policy { Sleeper, Verdict, judge, may_share, sleeper_on }
 
 part proofs/causes
@@ -70,8 +68,6 @@ pub fn causes_of(home: Household, change: Change) -> List<Cause> {
     invariant if causes.is_empty() {
       every earlier in rooms[..at] { is_allowed(moved_to(apart, earlier)) }
     }
-
-    invariant every cause in causes { is_true(cause, home, change) }
 
     :shared(a, b) = room else continue
     proof roommates_are_listed(home, together, a, b)

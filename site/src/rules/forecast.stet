@@ -78,8 +78,6 @@ fn next_milestone(home: Household, after: Date) -> Date? {
   claim if result is some(next) { next > after and is_milestone(home, next) }
   claim every day: Date {
     if is_between(after, day, result) { counted_on(home, day) == counted_on(home, after) }
-  } by {
-    same_stages_same_sleepers(home, after, day)
   }
 
   var soonest: Date? = none
@@ -112,12 +110,4 @@ fn next_stage_begins(born: Date, after: Date) -> Date? {
 
 spec fn is_between(start: Date, day: Date, end: Date?) -> Bool {
   start <= day and if end is some(limit) { day < limit } else { true }
-}
-
-proof fn same_stages_same_sleepers(home: Household, a: Date, b: Date) {
-  require every person in home.people {
-    if person.is_counted() { stage_on(person.born, a) == stage_on(person.born, b) }
-  }
-
-  claim counted_on(home, a) == counted_on(home, b)
 }

@@ -60,8 +60,8 @@ pub fn random_family(seed: u64) -> List<Person> {
   people
 }
 
-// A random family in which many children share a birthday, were born on a leap day, or begin a new stage
-// within a day of today. Some with two homes have just turned 18.
+// A random family in which many children share a birthday, were born on a leap day, or begin a new
+// stage within a day of today. Some with two homes have just turned 18.
 pub fn awkward_family(seed: u64) -> List<Person> {
   var people = random_family(seed), rng = random.new(seed +% 1), previous = today
   for edit person in people {

@@ -17,14 +17,19 @@ pub fn nights_at_home(person: Person) -> Int { person.custody?.count(it => it) e
 
 pub fn counted(people: [Person]) -> List<Person> { people.filter(it => nights_at_home(it) >= 7) }
 
-pub fn cared_for(people: [Person]) -> List<Person> { counted(people).filter(it => it.care == :regular) }
+pub fn cared_for(people: [Person]) -> List<Person> {
+  counted(people).filter(it => it.care == :regular)
+}
 
 // Returns the number of the rule that keeps two people apart, or none if they may share.
 pub fn rule_against(a: Person, b: Person, day: Date) -> Int? {
   older = max(age(a, day), age(b, day))
   younger = min(age(a, day), age(b, day))
   if a.must_sleep_alone or b.must_sleep_alone { return 6 }
-  if older >= 18 { return if younger >= 18 and a.partner == b.name { none } else { 2 } }
+  if older >= 18 {
+    return if younger >= 18 and a.partner == b.name { none } else { 2 }
+  }
+
   if older >= 10 and a.gender != b.gender { return 4 }
   if older >= 13 and younger < 5 { return 5 }
   none

@@ -78,10 +78,4 @@ proof fn count_cannot_rise(home: Household, from: Date, to: Date, rooms: [Room])
   }
 
   same_rooms_will_do(home, from, to, rooms)
-  caregivers = Int(home.people.any(person => person.needs_caregiver_room()))
-  prove every count: Int {
-    if qualifies_for(home, to, count) { count - caregivers <= rooms.size }
-  } by {
-    bound_applies(counted_on(home, to), count - caregivers, rooms.map(room => moved_to(to, room)))
-  }
 }

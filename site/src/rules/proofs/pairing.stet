@@ -54,7 +54,7 @@ spec fn is_split(all: [Sleeper], room: Room, others: [Sleeper]) -> Bool {
   }
 }
 
-pub proof fn bound_applies(sleepers: [Sleeper], least: Int, rooms: [Room]) {
+proof fn bound_applies(sleepers: [Sleeper], least: Int, rooms: [Room]) {
   require need_at_least(sleepers, least), is_arrangement(rooms, sleepers)
   claim rooms.size >= least
 }

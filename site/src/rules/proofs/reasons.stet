@@ -16,15 +16,6 @@ proof fn sleepers_are_a_household(home: Household, day: Date) {
   claim is_a_household(sleepers_on(home, day))
 }
 
-proof fn whoever_may_share_is_taken(only: Sleeper, other: Sleeper, rooms: [Room]) {
-  require no_singles_may_share(rooms), rooms.has(:single(only))
-  require beds_for(rooms, other) > 0, other != only, may_share(only, other)
-  claim has_roommate(rooms, other)
-
-  at = rooms.find_where(room => beds_in(room, other) > 0) else 0
-  prove rooms[at] is :shared(_, _)
-}
-
 proof fn partner_may_not_share(
   only: Sleeper,
   partner: Sleeper,
@@ -36,12 +27,11 @@ proof fn partner_may_not_share(
   require partner.stage == :adult, are_partners(only.person, partner.person)
   claim not may_share(only, partner)
 
+  // If they could, the partner would be in a shared room, and with nobody but this one.
   if may_share(only, partner) {
-    whoever_may_share_is_taken(only, partner, rooms)
     at = rooms.find_where(room => room is :shared(_, _) and beds_in(room, partner) > 0) else 0
     if rooms[at] is :shared(a, b) {
       prove beds_for(rooms, a) > 0 and beds_for(rooms, b) > 0
-      prove everyone.has(a) and everyone.has(b)
 
       // That would be a second bed.
       prove beds_in(rooms[at], only) > 0
@@ -55,11 +45,8 @@ proof fn reason_is_true(only: Sleeper, everyone: [Sleeper], rooms: [Room]) {
   require rooms.has(:single(only))
   claim is_true(why_alone(only, everyone), only, everyone, rooms)
 
-  prove beds_for(rooms, only) > 0 and everyone.has(only)
   prove every other in everyone {
     if other != only and may_share(only, other) { has_roommate(rooms, other) }
-  } by {
-    whoever_may_share_is_taken(only, other, rooms)
   }
 
   prove every other in everyone {
