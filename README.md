@@ -28,34 +28,78 @@ The Alder Vale Housing Authority is invented, and so are its rules.
 
 A household needs an adult who lives there full time, and no two people may have the same name.
 A baby is added once it's born. The forecast supposes that nothing happens but birthdays.
+Today is the date on the family's own device, and an open page notices midnight within a minute.
+
+A save that can't be read gives a fresh interview, and the browser keeps a copy of it. Start over
+is offered whenever anything is saved, and erases such copies too.
 
 ## What's proved
 
 These hold for a household of any size, for every call that returns. They're claims about the
-rules in site/src/rules, and not about what the page draws.
+rules in site/src/rules, and not about what the page draws. They take today's date as given.
+
+**The rooms**
 
 - Everyone who is counted is in exactly one bedroom, and nobody else is in any. The caregivers'
-  room is counted separately. (plan.stet)
+  room is counted separately, by rule 8. (plan.stet)
 - Every pair that shares is allowed by the policy, no allowed arrangement has fewer rooms, and no
   two people who sleep alone could have shared. (pairing.stet)
-- Given their ages, two people may share exactly when rules 2 to 6 say so. (policy.stet)
+- Two people may share exactly when rules 2 to 6 say so, and the grounds for allowing or refusing
+  a pair are true of them. (policy.stet)
 - The count doesn't depend on the order of the people in the household. (plan.stet)
+- Everyone who sleeps alone gets a reason, and it's true. A child's reason names every other child
+  who is counted, and any whom they could share with do have a roommate already. The proof stops
+  at the choice of a reason, and doesn't cover its wording. (reasons.stet, ../explanations.stet)
+
+**Ages and dates**
+
+- A birthday falls on the month and day of birth, or on March 1 for February 29 in other years. An
+  age goes up on that day and on no other. (ages.stet)
+- Someone is counted exactly when they have no other home, or sleep here at least 7 nights in 14.
+  So a child with two homes is always counted in at least one. (people.stet)
 - The forecast has the right count for today and every later day. Each change is a real one, and
   falls on the 5th, 10th, 13th or 18th birthday of someone who is counted. (forecast.stet)
+- Every change has at least one cause. Each pair that's named is counted, and really must part on
+  that day, or may share from it. Anyone who is named as turning an age does so on that day, and
+  without those birthdays nothing would change for the pair. The proof stops short of the wording
+  here too, and doesn't say that every pair who are affected is named. (causes.stet)
+
+**The interview**
+
 - Anyone who could ever be given a shared room is asked about sleeping alone. (interview.stet)
-- Names are distinct, and a partner always says the same in return. (household.stet)
+- No two names are exactly alike, and a partner always says the same in return. (household.stet)
+- Recording an answer, or adding, correcting or removing a person, does what was asked and leaves
+  everyone else's answers as they were. The exception is who someone's partner is. That follows a
+  new name or a new couple, and is cleared if the partner is removed, leaves the couple or is
+  corrected into a child. A correction to a name that's taken changes nothing. (household.stet,
+  entry.stet)
+
+Two more are about the page, and rely on Stet's experimental model of how pages run.
+
+- Start over and Remove act only after a yes in a dialog. (app.stet)
+- The page's printer calls the browser's own, once each time. (printer.stet)
 
 ## What's only tested
 
-- Working out an age from a date of birth, and who is counted from their nights at home. The
-  proofs take both as given.
+- That the page shows what the rules work out. For random families, with twins, leap days and
+  birthdays around today, tests read back the count, the rooms, each reason and each change, and
+  the house on both sides of every change. They compare those with a second copy of the policy that
+  tries every arrangement on every birthday. (views/read_back.tests, rules/model.tests)
+- That each control records its answer for the right person, and that questions which don't apply
+  are left out without changing the result. (views/questions.tests, rules/interview.tests)
+- That today is the family's own date, in four time zones and across a change of the clocks.
+  (family.tests)
+- That the Print button reaches the printer, and what the page holds in its print styles. How that
+  is split into sheets of paper isn't tested. (printer.tests)
+- That Start over leaves no names in the browser's storage, even after a damaged save, a later
+  version's save, or with no room left. (app.tests)
 - That the arrangement itself, and not just the count, ignores the order of entry.
-- The reason for each room, and whose birthday is named as the cause of a change.
-- That questions which don't apply are left out, and that answers are recorded as they're given.
-- All that the page shows and does, including its sentences, its chart and its saving.
+- The form's checks, such as for a name that differs only in its capitals, and the rest of what the
+  page shows and does, including its chart and its saving.
 
-For random families, the count is also compared with a search of every arrangement, under a second
-copy of the rules.
+## What's checked at run time
+
+A save is checked as it's read, and is refused if it repeats a name or has a one-sided couple.
 
 ## Stet's parts
 
