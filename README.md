@@ -47,16 +47,17 @@ rules in site/src/rules, and not about what the page draws. They take today's da
 - Two people may share exactly when rules 2 to 6 say so, and the grounds for allowing or refusing
   a pair are true of them. (policy.stet)
 - The count doesn't depend on the order of the people in the household. (plan.stet)
-- Everyone who sleeps alone gets a reason, and it's true. A child's reason names every other child
-  who is counted, and any whom they could share with do have a roommate already. The proof stops
-  at the choice of a reason, and doesn't cover its wording. (reasons.stet, ../explanations.stet)
+- Everyone who sleeps alone gets a reason, and it's true. For a child with no medical need, it names
+  every other child who is counted, and any whom they could share with do have a roommate already.
+  The proof stops at the choice of a reason, and doesn't cover its wording. (reasons.stet,
+  ../explanations.stet)
 
 **Ages and dates**
 
 - A birthday falls on the month and day of birth, or on March 1 for February 29 in other years. An
   age goes up on that day and on no other. (ages.stet)
 - Someone is counted exactly when they have no other home, or sleep here at least 7 nights in 14.
-  So a child with two homes is always counted in at least one. (people.stet)
+  So a child who spends every night in one of two homes is counted in at least one. (people.stet)
 - The forecast has the right count for today and every later day. Each change is a real one, and
   falls on the 5th, 10th, 13th or 18th birthday of someone who is counted. (forecast.stet)
 - Every change has at least one cause. Each pair that's named is counted, and really must part on
