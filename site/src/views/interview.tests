@@ -1,6 +1,7 @@
 import test_tabs { css, open_tab }
 import ./page_steps { add_person, heading, open_with, rooms }
-import ../rules/helpers { adult, boy, girl }
+import ../rules/helpers { adult, boy, girl, nights }
+import ../rules/people { Person }
 
 with test_tabs
 
@@ -86,4 +87,29 @@ test "a child who is corrected into an adult loses their nights elsewhere" {
   tab.type("Date of birth", "2000-07-01")
   tab.click("Save")
   expect rooms(tab) == ["Ana (35)", "Ben (26)"]
+}
+
+test "a child with two homes can be entered on their 18th birthday, as on its eve" {
+  tab = open_tab("/")
+  add_person(tab, "Ana", "1985-01-01")
+  if each(false, true) {
+    add_person(tab, "Ben", "2009-03-02", gender: "Boy")
+  } else {
+    add_person(tab, "Ben", "2009-03-01")
+  }
+
+  expect tab.texts(css(".steps button")).has("Two homes")
+  tab.click("Two homes")
+  tab.click("Ben also lives in another home")
+  tab.click("Ben, Monday of week 1")
+  tab.click("Your bedrooms")
+  expect heading(tab) == "You qualify for 1 bedroom"
+}
+
+test "a child who is corrected from 17 to 18 keeps their nights elsewhere" {
+  tab = open_with([adult("Ana"), Person { ..boy("Ben", 17), custody: nights(4) }], "people")
+  tab.click("Edit Ben")
+  tab.type("Date of birth", "2009-01-07")
+  tab.click("Save")
+  expect rooms(tab) == ["Ana (35)"]
 }
