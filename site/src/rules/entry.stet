@@ -69,15 +69,14 @@ pub fn Entry.save_in(self, edit home: Household, today: Date) {
     }
   }
 
-  // Someone who is corrected keeps each answer that suits their age.
+  // Someone who is corrected keeps every answer, except that a child has no partner.
   claim every i, person in old home.people {
     if not is_refused and @was == person.name {
-      has_grown_up = not person.is_adult_on(today) and not @is_child(today)
       home.people[i].name == typed
         and home.people[i].care == person.care
         and home.people[i].must_sleep_alone == person.must_sleep_alone
         and home.people[i].partner == (if @is_child(today) { none } else { person.partner })
-        and home.people[i].custody == (if has_grown_up { none } else { person.custody })
+        and home.people[i].custody == person.custody
     }
   }
 

@@ -47,6 +47,11 @@ pub fn steps_for(home: Household, today: Date) -> List<Step> {
   Step.all.filter(step => not asked_about(step, home, today).is_empty())
 }
 
+// The interview has this step, and the step lists this person.
+spec fn is_put_to(person: Person, step: Step, home: Household, today: Date) -> Bool {
+  steps_for(home, today).has(step) and asked_about(step, home, today).has(person)
+}
+
 // Nobody is ever put in a shared room, today or later, without being asked if they can share.
 pub proof fn everyone_who_may_share_is_asked(
   home: Household,
@@ -58,4 +63,18 @@ pub proof fn everyone_who_may_share_is_asked(
   require home.people.has(b), a.name != b.name, a.is_counted(), b.is_counted()
   require day >= today, may_share(sleeper_on(a, day), sleeper_on(b, day))
   claim is_asked_about(a, :sleeping, home, today)
+}
+
+// Whether a child's other home can be recorded doesn't depend on when the family comes to do it.
+pub proof fn growing_up_hides_no_other_home(
+  home: Household,
+  child: Person,
+  applicant: Person,
+  once: Date,
+  today: Date,
+) {
+  require home.people.has(child), not child.is_adult_on(once), once <= today
+  require home.people.has(applicant), applicant.is_adult_on(once), applicant.custody is none
+  require child.partner != applicant.name
+  claim is_put_to(child, :custody, home, today)
 }

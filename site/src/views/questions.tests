@@ -12,10 +12,10 @@ const weekdays = ["Monday", "Tuesday", "Wednesday", "Thursday", "Friday", "Satur
 const genders = ["Girl", "Boy", "Nonbinary"]
 const care_choices = ["No", "1–2 nights a week", "3 or more nights"]
 
-// Nobody is asked an adult's gender, or about an adult's other home.
+// Nobody is asked an adult's gender.
 fn family_to_interview(seed: u64) -> List<Person> {
   awkward_family(seed).map(it => {
-    if model.age(it, today) >= 18 { Person { ..it, gender: none, custody: none } } else { it }
+    if model.age(it, today) >= 18 { Person { ..it, gender: none } } else { it }
   })
 }
 
