@@ -92,11 +92,5 @@ pub fn Entry.save_in(self, edit home: Household, today: Date) {
   }
 
   home.correct(listed.name, name, born, gender)
-
-  // Answers that were given for the wrong age no longer apply.
-  if @is_child(today) {
-    home.make_single(name)
-  } else if not listed.is_adult_on(today) {
-    home.set_custody(name, none)
-  }
+  if @is_child(today) { home.make_single(name) }
 }

@@ -13,8 +13,8 @@ pub table Step | title: Str {
   answer       | "Your bedrooms"
 }
 
-// An answer that's in force is asked about even if the question has stopped applying, as when a
-// child with two homes has turned 18. Otherwise nobody could take it back.
+// An answer that's in force is asked about even if the question has stopped applying, as when
+// someone else is removed. Otherwise nobody could take it back.
 pub fn is_asked_about(person: Person, step: Step, home: Household, today: Date) -> Bool {
   is_adult = person.is_adult_on(today)
   has_peer = home.people.any(
@@ -27,10 +27,17 @@ pub fn is_asked_about(person: Person, step: Step, home: Household, today: Date) 
   match step {
     :people | :answer => true
     :couples => person.is_counted() and is_adult and has_peer
-    :custody => not is_adult or person.custody is not none
+    :custody => not is_adult or person.custody is not none or might_be_grown_child(person, home)
     :caregivers => person.is_counted()
     :sleeping => person.is_counted() and (might_share or person.must_sleep_alone)
   }
+}
+
+// Turning 18 doesn't end the rule for two homes, and the interview doesn't ask who raised whom.
+fn might_be_grown_child(adult: Person, home: Household) -> Bool {
+  home.people.any(
+    other => other.born < adult.born and other.custody is none and adult.partner != other.name
+  )
 }
 
 pub fn asked_about(step: Step, home: Household, today: Date) -> List<Person> {

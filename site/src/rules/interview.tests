@@ -29,3 +29,10 @@ test "a custody answer can still be changed after 18" {
   people = [adult("Ana"), Person { ..boy("Ben", 18), custody: nights(2) }]
   expect steps(people) == "people custody caregivers answer"
 }
+
+test "an adult is asked about two homes only if someone older might have raised them" {
+  people = [adult("Ana"), boy("Ben", 30)]
+  expect asked_about(:custody, home_of(people), today) == people[1..]
+  expect steps([adult("Ana"), Person { ..boy("Ben", 30), partner: "Ana" }])
+    == "people couples caregivers sleeping answer"
+}

@@ -61,7 +61,7 @@ view Question() {
     :custody => {
       <Heading title="Does a child have two homes?">
         "With shared custody, a child is counted if they sleep here at least half of the nights. "
-        "If everyone lives here full time, just continue."
+        "That goes for a grown child too. If everyone lives here full time, just continue."
       </Heading>
       <Custody people={@asked}/>
     }

@@ -77,7 +77,7 @@ test "a partner who is corrected into a child leaves the couple" {
   expect tab.texts(css(".steps button")) == ["People", "Two homes", "Caregivers", "Your bedrooms"]
 }
 
-test "a child who is corrected into an adult loses their nights elsewhere" {
+test "a child who is corrected into an adult can still change their nights" {
   tab = open_with([adult("Ana"), boy("Ben", 6)], "custody")
   tab.click("Ben also lives in another home")
   tab.click("Ben, Monday of week 1")
@@ -86,7 +86,11 @@ test "a child who is corrected into an adult loses their nights elsewhere" {
   tab.click("Edit Ben")
   tab.type("Date of birth", "2000-07-01")
   tab.click("Save")
+  expect rooms(tab) == ["Ana (35)"]
+  tab.click("Two homes")
+  tab.click("Ben also lives in another home")
   expect rooms(tab) == ["Ana (35)", "Ben (26)"]
+  expect not tab.is_checked("Ben also lives in another home")
 }
 
 test "a child with two homes can be entered on their 18th birthday, as on its eve" {
