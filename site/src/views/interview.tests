@@ -117,3 +117,21 @@ test "a child who is corrected from 17 to 18 keeps their nights elsewhere" {
   tab.click("Save")
   expect rooms(tab) == ["Ana (35)"]
 }
+
+test "a grown child who is left as the only adult can say that they now live here" {
+  tab = open_with([adult("Ana"), Person { ..boy("Ben", 18), custody: nights(7) }], "people")
+  tab.click("Remove Ana")
+  tab.click("Remove")
+  expect tab.is_visible("To go on, add an adult who lives here full time.")
+  expect tab.texts(css(".steps button")) == ["People", "Two homes"]
+  tab.click("Two homes")
+  tab.click("Ben also lives in another home")
+  tab.click("Your bedrooms")
+  expect heading(tab) == "You qualify for 1 bedroom"
+}
+
+test "a couple is still shown when one of them isn't counted" {
+  ben = Person { ..boy("Ben", 18), custody: nights(4), partner: "Cy" }
+  tab = open_with([adult("Ana"), adult("Bo"), adult("Cy"), ben], "couples")
+  expect tab.value("Cy’s partner") == "Ben"
+}
