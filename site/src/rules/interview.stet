@@ -85,3 +85,20 @@ pub proof fn growing_up_hides_no_other_home(
   require child.partner != applicant.name
   claim is_put_to(child, :custody, home, today)
 }
+
+// An answer that's in force can always be seen and taken back. Until there's an applicant, the only
+// ones in force are those that stop an adult from being one.
+pub proof fn answers_can_be_taken_back(home: Household, person: Person, today: Date) {
+  require home.people.has(person)
+
+  spec can_apply = has_applicant(home, today)
+  spec is_counted = can_apply and person.is_counted()
+
+  claim if person.custody is not none and (can_apply or person.is_adult_on(today)) {
+    is_put_to(person, :custody, home, today)
+  }
+
+  claim if can_apply and person.partner is not none { is_put_to(person, :couples, home, today) }
+  claim if is_counted and person.care != :not_needed { is_put_to(person, :caregivers, home, today) }
+  claim if is_counted and person.must_sleep_alone { is_put_to(person, :sleeping, home, today) }
+}
