@@ -26,7 +26,7 @@ pub fn is_asked_about(person: Person, step: Step, home: Household, today: Date) 
 
   match step {
     :people | :answer => true
-    :couples => person.is_counted() and is_adult and has_peer
+    :couples => person.partner is not none or (person.is_counted() and is_adult and has_peer)
     :custody => not is_adult or person.custody is not none or might_be_grown_child(person, home)
     :caregivers => person.is_counted()
     :sleeping => person.is_counted() and (might_share or person.must_sleep_alone)
@@ -50,7 +50,12 @@ pub fn has_applicant(home: Household, today: Date) -> Bool {
 }
 
 pub fn steps_for(home: Household, today: Date) -> List<Step> {
-  if not has_applicant(home, today) { return [:people] }
+  if not has_applicant(home, today) {
+    // Any adults have another home, and one of them may since have given it up.
+    has_adult = home.people.any(person => person.is_adult_on(today))
+    return if has_adult { [:people, :custody] } else { [:people] }
+  }
+
   Step.all.filter(step => not asked_about(step, home, today).is_empty())
 }
 

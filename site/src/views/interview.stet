@@ -2,7 +2,7 @@
 import icons { Icon }
 import ../family
 import ../progress
-import ../rules/interview { asked_about }
+import ../rules/interview { asked_about, has_applicant }
 import ./people_list { PeopleList }
 import ./questions { Caregivers, Couples, Custody, Sleeping }
 import ./so_far { SoFar }
@@ -89,19 +89,21 @@ view Heading(title: Str, children: view()) {
 }
 
 view WayOn() {
-  if progress.next is some(next) {
-    <div class="way-on">
-      if progress.previous is some(previous) {
-        <button class="ghost" on.click={progress.go_to(previous)}>
-          <Icon name={icons.arrow_left}/>"Back"
-        </button>
-      }
+  if not family.home.people.is_empty() and not has_applicant(family.home, family.today) {
+    <p class="alert">"To go on, add an adult who lives here full time."</p>
+  }
+  if progress.steps.size == 1 { return }
+  <div class="way-on">
+    if progress.previous is some(previous) {
+      <button class="ghost" on.click={progress.go_to(previous)}>
+        <Icon name={icons.arrow_left}/>"Back"
+      </button>
+    }
+    if progress.next is some(next) {
       <button class="primary" on.click={progress.go_to(next)}>
         if next == :answer { "See your bedrooms" } else { "Continue" }
         <Icon name={icons.arrow_right}/>
       </button>
-    </div>
-  } else if not family.home.people.is_empty() {
-    <p class="alert">"To go on, add an adult who lives here full time."</p>
-  }
+    }
+  </div>
 }
