@@ -42,6 +42,13 @@ test "choosing a partner answers for both, and frees the one before" {
   expect rooms(tab).size == 3
 }
 
+test "choosing a partner with the arrow keys leaves the couples on the way" {
+  tab = open_with([adult("Ana"), adult("Bo", partner: "Ana"), adult("Cy"), adult("Di")], "couples")
+  tab.focus("Cy’s partner")
+  for _ in 0..3 { tab.press("down") }
+  expect rooms(tab) == ["Ana (35) and Bo (35)", "Cy (35) and Di (35)"]
+}
+
 test "a child loses their bed at six nights, and gets it back at seven" {
   tab = open_with([adult("Ana"), boy("Ben", 6)], "custody")
   tab.click("Ben also lives in another home")
