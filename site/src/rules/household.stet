@@ -126,6 +126,13 @@ pub fn Household.make_couple(edit self, first: Str, second: Str) {
     }
   }
 
+  // An answer about one person never parts a couple that they aren't in.
+  claim every i, person in old @people {
+    if person.partner is some(partner) and person.name != first and partner != first {
+      @people[i].partner == partner
+    }
+  }
+
   if first == second or not @has(first) or not @has(second) { return }
   @people = @people.map(person => {
     if person.name == first { return Person { ..person, partner: second } }
