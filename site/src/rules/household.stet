@@ -106,19 +106,21 @@ pub fn Household.make_single(edit self, name: Str) {
   })
 }
 
-// Anyone who was the partner of either becomes single.
+// Anyone who was the first one's partner becomes single. Does nothing if the second has a partner.
 pub fn Household.make_couple(edit self, first: Str, second: Str) {
-  spec are_listed = first != second and old @has(first) and old @has(second)
+  spec can_pair = first != second
+    and old @has(first)
+    and any person in old @people { person.name == second and person.partner is none }
   claim changes_only_partners(old @people, @people)
-  claim if are_listed {
+  claim if can_pair {
     any person in @people { person.name == first and person.partner == second }
   } else {
     identical(self, old self)
   }
 
   claim every i, person in old @people {
-    if are_listed and person.name != first and person.name != second {
-      if person.partner == first or person.partner == second {
+    if can_pair and person.name != first and person.name != second {
+      if person.partner == first {
         @people[i].partner is none
       } else {
         @people[i].partner == person.partner
@@ -133,12 +135,12 @@ pub fn Household.make_couple(edit self, first: Str, second: Str) {
     }
   }
 
-  if first == second or not @has(first) or not @has(second) { return }
+  is_free = @people.any(person => person.name == second and person.partner is none)
+  if first == second or not @has(first) or not is_free { return }
   @people = @people.map(person => {
     if person.name == first { return Person { ..person, partner: second } }
     if person.name == second { return Person { ..person, partner: first } }
-    is_left = person.partner == first or person.partner == second
-    if is_left { Person { ..person, partner: none } } else { person }
+    if person.partner == first { Person { ..person, partner: none } } else { person }
   })
 }
 

@@ -14,8 +14,14 @@ fn partners(home: Household) -> List<Text> {
 
 test "a new couple leaves the old partner single" {
   var home = three_adults()
-  home.make_couple("Cy", "Bo")
+  home.make_couple("Bo", "Cy")
   expect partners(home) == ["Ana: single", "Bo: Cy", "Cy: Bo"]
+}
+
+test "someone else's partner can't be chosen" {
+  var home = three_adults()
+  home.make_couple("Cy", "Bo")
+  expect home == three_adults()
 }
 
 test "a couple outlasts a change of name" {

@@ -35,8 +35,9 @@ test "choosing a partner answers for both, and frees the one before" {
   tab = open_with([adult("Ana"), adult("Bo"), adult("Cy")], "couples")
   tab.type("Ana’s partner", "Bo")
   expect tab.value("Bo’s partner") == "Ana"
-  tab.type("Cy’s partner", "Bo")
-  expect tab.value("Ana’s partner") == ""
+  expect tab.texts(css("option:disabled")) == ["Ana (with Bo)", "Bo (with Ana)"]
+  tab.type("Bo’s partner", "Cy")
+  expect tab.value("Ana’s partner") == "" and tab.value("Cy’s partner") == "Bo"
   expect rooms(tab) == ["Ana (35)", "Bo (35) and Cy (35)"]
   tab.type("Bo’s partner", "Nobody here")
   expect rooms(tab).size == 3

@@ -37,7 +37,11 @@ view PartnerChoice(adult: Person, adults: [Person]) {
     <select value={adult.partner} on.change={family.set_partner(adult.name, value)}>
       <option value="">"Nobody here"</option>
       for other in adults if other.name != adult.name {
-        <option value={other.name}>{other.name}</option>
+        if other.partner is some(partner) and partner != adult.name {
+          <option value={other.name} disabled>"{other.name} (with {partner})"</option>
+        } else {
+          <option value={other.name}>{other.name}</option>
+        }
       }
     </select>
   </label>
