@@ -94,3 +94,30 @@ test "a tab that has missed a save can't part a couple by taking one of their na
   tab.reload()
   expect rooms(tab) == ["Ana (35) and Bo (35)", "Di (4)"]
 }
+
+test "a tab that has missed a save says that a name is taken, and keeps what was typed" {
+  tab = open_with([adult("Ana"), girl("Di", 4)], "people")
+  elsewhere = home_of([adult("Ana"), girl("Di", 4), adult("Bo")])
+  tab.store(:local, "household", json.encode(elsewhere), is_heard: false)
+  (button, name) = each(("Add a person", "Bo"), ("Edit Di", "Bo"), ("Add a person", "BO"))
+  tab.click(button)
+  tab.type("Name", name)
+  tab.type("Date of birth", "1990-03-01")
+  tab.click("Save")
+  expect tab.texts(css(".problem"))
+    == ["Bo is already listed. If there are two, add an initial or “Jr.”"]
+  expect tab.value("Date of birth") == "1990-03-01" and tab.is_focused("Name")
+}
+
+test "someone who was renamed in another tab isn't listed twice by an open form" {
+  tab = open_with([adult("Ana")], "people")
+  tab.click("Edit Ana")
+  other = open_tab("/")
+  other.click("Edit Ana")
+  other.type("Name", "Anna")
+  other.click("Save")
+  tab.click("Save")
+  expect rooms(other) == ["Anna (35)"]
+  expect tab.texts(css(".problem"))
+    == ["Ana has been renamed or removed in another tab. Cancel, and check the list."]
+}
