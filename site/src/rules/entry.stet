@@ -58,6 +58,13 @@ pub fn Entry.save_in(self, edit home: Household, today: Date) {
       }
   }
 
+  // A correction never adds a person, and nothing is saved that the form would have refused.
+  claim if @was is not none { home.people.size == old home.people.size }
+  claim identical(home, old home)
+    or (@name_problem(old home) is none
+      and @birth_problem(today) is none
+      and @gender_problem(today) is none)
+
   // Everyone else is as they were. A partner follows a new name, but can't be a child's partner.
   claim every i, person in old home.people {
     if not is_refused and @was != person.name {

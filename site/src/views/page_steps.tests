@@ -2,6 +2,7 @@
 import json
 import test_tabs { BrowserTab, css, open_blank_tab }
 import ../rules/helpers { home_of }
+import ../rules/household { Household }
 import ../rules/people { Person }
 
 pub fn add_person(tab: BrowserTab, name: Str, born: Str, gender: Str = "") {
@@ -18,6 +19,11 @@ pub fn open_with(people: [Person], step: Str, zone: Str = "UTC") -> BrowserTab {
   tab.store(:local, "household", json.encode(home_of(people)))
   tab.visit("/?step={step}")
   tab
+}
+
+pub fn saved_people(tab: BrowserTab) -> List<Person> {
+  saved = tab.stored(:local, "household") else panic("nothing was saved")
+  (json.try_decode<Household>(saved) else panic("the save can't be read")).people
 }
 
 pub fn rooms(tab: BrowserTab) -> List<Text> { tab.texts(css(".room h3")) }

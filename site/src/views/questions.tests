@@ -1,10 +1,8 @@
 // Takes random families through the whole interview, by its own controls.
-import json
 import test_tabs { BrowserTab, css, in_row, open_tab }
 import ../rules/helpers { awkward_family, today }
-import ../rules/household { Household }
 import ../rules/model
-import ./page_steps { add_person, heading }
+import ./page_steps { add_person, heading, saved_people }
 
 with test_tabs
 
@@ -52,11 +50,6 @@ fn answer_for(tab: BrowserTab, person: Person, edit given: Person) {
       given.must_sleep_alone = true
     }
   }
-}
-
-fn saved_people(tab: BrowserTab) -> List<Person> {
-  saved = tab.stored(:local, "household") else panic("nothing was saved")
-  (json.try_decode<Household>(saved) else panic("the save can't be read")).people
 }
 
 test "each answer is saved for the right person, and a question that's skipped never matters" {

@@ -1,0 +1,33 @@
+// What the page does when another tab has changed the household, whether or not it heard.
+import json
+import test_tabs { css }
+import ../rules/helpers { adult, date, girl, home_of }
+import ../rules/people { Person }
+import ./page_steps { open_with, saved_people }
+
+with test_tabs
+
+test "the form either saves just what was typed, or stays open and says why not" {
+  tab = open_with([adult("Ana"), girl("Di", 4)], "people")
+  is_correction = each(false, true)
+  tab.click(if is_correction { "Edit Di" } else { "Add a person" })
+  name = each("Di", "Bo", "BO")
+  tab.type("Name", name)
+  tab.type("Date of birth", "1990-03-01")
+
+  children: List<Text> = each([], ["Di"], ["Bo"], ["Cy"], ["Di", "Bo"], ["Di", "Cy"])
+  elsewhere: List<Person> = [adult("Ana")] + children.map(child => girl(child, 4))
+  tab.store(:local, "household", json.encode(home_of(elsewhere)), is_heard: each(true, false))
+  tab.click("Save")
+
+  is_taken =
+    children.any(it => it.equals_no_case_ascii(name) and not (is_correction and it == "Di"))
+  var expected = copy elsewhere
+  typed = Person { name, born: date("1990-03-01") }
+  can_save = not is_taken and (not is_correction or children.has("Di"))
+  if can_save and is_correction { expected[1] = typed }
+  if can_save and not is_correction { expected.push(typed) }
+  expect saved_people(tab) == expected
+  expect tab.count(css("form")) == Int(not can_save)
+    and tab.count(css(".problem")) == Int(not can_save)
+}
