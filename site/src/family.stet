@@ -27,9 +27,16 @@ task follow_the_calendar {
   }
 }
 
-pub fn save(entry: Entry) {
+// The entry is checked against the newest save, which this tab may have missed. If it's refused,
+// `home` is brought up to date, so that the form can say why.
+pub fn save(entry: Entry) -> Bool {
   day = @today
-  @saved.change(it => entry.save_in(edit it, day))
+  @saved.change(it => entry.save_in(edit it, day)) catch _ {
+    @saved.read_again()
+    return false
+  }
+
+  true
 }
 
 pub fn remove(name: Str) { @saved.change(it => it.remove(name)) }

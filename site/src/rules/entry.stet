@@ -15,6 +15,8 @@ pub data Entry {
   gender: Gender? = none,
 }
 
+pub type InvalidEntry {}
+
 pub fn Entry.tidy_name(self) -> Text { unicode.trim(@name) }
 
 pub fn Entry.is_child(self, today: Date) -> Bool {
@@ -22,8 +24,12 @@ pub fn Entry.is_child(self, today: Date) -> Bool {
 }
 
 pub fn Entry.name_problem(self, home: Household) -> Text? {
+  if @was is some(was) and not home.has(was) {
+    return "{was} has been renamed or removed in another tab. Cancel, and check the list."
+  }
+
   if @tidy_name().is_empty() { return "Enter a name. A first name or a nickname will do." }
-  typed = unicode.name_key(@name)
+  typed = unicode.name_key(@tidy_name())
   namesake =
     try home.people.first_where(it => @was != it.name and unicode.name_key(it.name) == typed)
   "{namesake.name} is already listed. If there are two, add an initial or “Jr.”"
@@ -43,31 +49,28 @@ pub fn Entry.gender_problem(self, today: Date) -> Text? {
   if @is_child(today) and @gender is none { "Choose one." } else { none }
 }
 
-pub fn Entry.save_in(self, edit home: Household, today: Date) {
+pub fn Entry.is_valid(self, home: Household, today: Date) -> Bool {
+  @name_problem(home) is none and @birth_problem(today) is none and @gender_problem(today) is none
+}
+
+pub fn Entry.save_in(self, edit home: Household, today: Date) fails InvalidEntry {
   spec typed = @tidy_name()
-  spec is_refused = @born is none or (@was != typed and old home.has(typed))
-  spec is_correction = @was is some(was) and old home.has(was)
-  claim if is_refused {
+  claim succeeds == @is_valid(old home, today)
+
+  // A correction never adds a person.
+  claim if fails {
     identical(home, old home)
   } else {
-    home.people.size == old home.people.size + Int(not is_correction)
-      and any person in home.people {
-        person.name == typed
-          and @born == person.born
-          and person.gender == (if @is_child(today) { @gender } else { none })
-      }
+    home.people.size == old home.people.size + Int(@was is none) and any person in home.people {
+      person.name == typed
+        and @born == person.born
+        and person.gender == (if @is_child(today) { @gender } else { none })
+    }
   }
-
-  // A correction never adds a person, and nothing is saved that the form would have refused.
-  claim if @was is not none { home.people.size == old home.people.size }
-  claim identical(home, old home)
-    or (@name_problem(old home) is none
-      and @birth_problem(today) is none
-      and @gender_problem(today) is none)
 
   // Everyone else is as they were. A partner follows a new name, but can't be a child's partner.
   claim every i, person in old home.people {
-    if not is_refused and @was != person.name {
+    if succeeds and @was != person.name {
       if @was is not none and person.partner == @was {
         home.people[i] == Person { ..person, partner: if @is_child(today) { none } else { typed } }
       } else {
@@ -78,7 +81,7 @@ pub fn Entry.save_in(self, edit home: Household, today: Date) {
 
   // Someone who is corrected keeps every answer, except that a child has no partner.
   claim every i, person in old home.people {
-    if not is_refused and @was == person.name {
+    if succeeds and @was == person.name {
       home.people[i].name == typed
         and home.people[i].care == person.care
         and home.people[i].must_sleep_alone == person.must_sleep_alone
@@ -87,17 +90,14 @@ pub fn Entry.save_in(self, edit home: Household, today: Date) {
     }
   }
 
-  born = @born else return
+  if not @is_valid(home, today) { fail InvalidEntry {} }
   name = @tidy_name()
-
-  // Another tab may have taken the name since the form checked it.
-  if @was != name and home.has(name) { return }
+  born = @born else panic("a valid entry has a date")
   gender = if @is_child(today) { @gender } else { none }
-  listed = copy home.people.first_where(it => @was == it.name) else {
+  if @was is some(was) {
+    home.correct(was, name, born, gender)
+    if @is_child(today) { home.make_single(name) }
+  } else {
     home.add(name, born, gender)
-    return
   }
-
-  home.correct(listed.name, name, born, gender)
-  if @is_child(today) { home.make_single(name) }
 }

@@ -9,6 +9,7 @@ test "a correction to a name that's taken changes nobody" {
   ]
   (name, born) = each(("Ana", "2022-07-01"), ("Cat", "1990-01-01"))
   var home = home_of(people)
-  Entry { was: "Di", name, born: date(born), gender: :girl }.save_in(edit home, today)
+  entry = Entry { was: "Di", name, born: date(born), gender: :girl }
+  expect entry.save_in(edit home, today) fails InvalidEntry {}
   expect home.people == people
 }

@@ -121,3 +121,15 @@ test "someone who was renamed in another tab isn't listed twice by an open form"
   expect tab.texts(css(".problem"))
     == ["Ana has been renamed or removed in another tab. Cancel, and check the list."]
 }
+
+test "a mistake in the form saves nothing, and loses nobody who couldn't be saved" {
+  tab = open_tab("/")
+  add_person(tab, "Ana", "")
+  expect tab.stored_keys(:local).is_empty()
+  tab.click("Cancel")
+  add_person(tab, "Ana", "1990-03-01")
+  tab.set_storage_full(true)
+  add_person(tab, "Bo", "1990-03-01")
+  add_person(tab, "Cy", "")
+  expect tab.texts(css(".people strong")) == ["Ana", "Bo"]
+}

@@ -16,12 +16,11 @@ pub view PersonForm(start: Entry, on.close) {
   live gender_problem = if @has_tried { @entry.gender_problem(family.today) } else { none }
 
   fn submit() {
+    if family.save(@entry) { return on.close() }
     @has_tried = true
     if @name_problem is not none { return Window.focus("name") }
     if @birth_problem is not none { return Window.focus("born") }
     if @gender_problem is not none { return Window.focus("gender-girl") }
-    family.save(@entry)
-    on.close()
   }
 
   <dialog.AlertDialog aria-label={@title} on.close={on.close()}>
