@@ -1,9 +1,9 @@
 // What the page does when another tab has changed the household, whether or not it heard.
 import json
 import test_tabs { css }
-import ../rules/helpers { adult, date, girl, home_of }
+import ../rules/helpers { adult, date, girl, home_of, nights }
 import ../rules/people { Person }
-import ./page_steps { open_with, saved_people }
+import ./page_steps { heading, open_with, saved_people }
 
 with test_tabs
 
@@ -30,4 +30,20 @@ test "the form either saves just what was typed, or stays open and says why not"
   expect saved_people(tab) == expected
   expect tab.count(css("form")) == Int(not can_save)
     and tab.count(css(".problem")) == Int(not can_save)
+}
+
+test "an example doesn't replace a family that was entered in another tab" {
+  tab = open_with([], "people")
+  tab.store(:local, "household", json.encode(home_of([adult("Ana")])), is_heard: false)
+  tab.click("The Okafors")
+  expect saved_people(tab) == [adult("Ana")]
+  expect heading(tab) == "Who lives in your home?" and tab.texts(css(".people strong")) == ["Ana"]
+}
+
+test "saying again that a child has two homes keeps the nights from another tab" {
+  tab = open_with([adult("Ana"), girl("Di", 4)], "custody")
+  elsewhere = [adult("Ana"), Person { ..girl("Di", 4), custody: nights(4) }]
+  tab.store(:local, "household", json.encode(home_of(elsewhere)), is_heard: false)
+  tab.click("Di also lives in another home")
+  expect tab.is_visible("4 of 14 nights is less than half, so Di isn’t counted.")
 }
