@@ -1,6 +1,6 @@
 // What the page does when another tab has changed the household, whether or not it heard.
 import json
-import test_tabs { css }
+import test_tabs { css, in_row }
 import ../rules/helpers { adult, date, girl, home_of, nights }
 import ../rules/people { Person }
 import ./page_steps { heading, open_with, saved_people }
@@ -46,4 +46,27 @@ test "saying again that a child has two homes keeps the nights from another tab"
   tab.store(:local, "household", json.encode(home_of(elsewhere)), is_heard: false)
   tab.click("Di also lives in another home")
   expect tab.is_visible("4 of 14 nights is less than half, so Di isn’t counted.")
+}
+
+test "no control loses an answer that its tab has missed" {
+  di = Person { ..girl("Di", 4), custody: nights(9), care: :regular, must_sleep_alone: true }
+  known = [adult("Ana"), adult("Bo"), girl("Di", 4), girl("Eve", 6)]
+  elsewhere = [adult("Ana", partner: "Bo"), adult("Bo", partner: "Ana"), di, known[3], adult("Zed")]
+
+  // Each control gives an answer that the other tab has given too, so nothing should change.
+  (step, control) = each(
+    ("people", "The Okafors"),
+    ("people", "The Lindqvists"),
+    ("people", "The Nguyens"),
+    ("people", "Edit Di"),
+    ("couples", "A couple"),
+    ("custody", "Di also lives in another home"),
+    ("caregivers", in_row("For Di", "3 or more nights")),
+    ("sleeping", "Di needs to sleep alone"),
+  )
+  tab = open_with(if control.starts_with("The ") { [] } else { known }, step)
+  tab.store(:local, "household", json.encode(home_of(elsewhere)), is_heard: false)
+  tab.click(control)
+  if tab.is_visible("Save") { tab.click("Save") }
+  expect saved_people(tab) == elsewhere
 }
