@@ -50,8 +50,11 @@ pub fn set_partner(name: Str, partner: Text?) {
 }
 
 pub fn set_has_two_homes(name: Str, has_two_homes: Bool) {
-  custody: Schedule? = if has_two_homes { alternate_weeks } else { none }
-  @saved.change(it => it.set_custody(name, custody))
+  @saved.change(it => {
+    // Another tab may have chosen the nights already.
+    schedule: Schedule = it.find(name)?.custody else alternate_weeks
+    it.set_custody(name, if has_two_homes { schedule } else { none })
+  })
 }
 
 pub fn set_night(name: Str, night: Int, is_here: Bool) {
@@ -64,7 +67,15 @@ pub fn set_must_sleep_alone(name: Str, must_sleep_alone: Bool) {
   @saved.change(it => it.set_must_sleep_alone(name, must_sleep_alone))
 }
 
-pub fn try_example(example: Example) { @saved.set(example.household(@today)) }
+// Returns false if another tab has listed someone, whom an example must never replace.
+pub fn try_example(example: Example) -> Bool {
+  day = @today
+  @saved.change(it => {
+    is_empty = it.people.is_empty()
+    if is_empty { it = example.household(day) }
+    is_empty
+  })
+}
 
 // The slot keeps copies of saves that it couldn't wholly read, under keys such as
 // "household.unread". Removing a key works even when there's no room left to save.

@@ -11,10 +11,7 @@ pub view Examples() {
       <button
         class="plain"
         aria-label={example.title}
-        on.click={
-          family.try_example(example)
-          progress.go_to(:answer)
-        }
+        on.click={if family.try_example(example) { progress.go_to(:answer) }}
       >
         <strong>{example.title}</strong>
         <small>{example.summary}</small>
