@@ -58,11 +58,17 @@ test "starting over asks first, and leaves no names in the browser" {
   expect heading(tab) == "Who lives in your home?"
 }
 
-test "a damaged save gives a fresh interview" {
+const damage_notice =
+  "The answers that were saved in this browser can’t be read. Please enter them again."
+
+test "a damaged save gives a fresh interview, and says so until someone is added" {
   tab = open_tab("/?step=answer")
+  expect not tab.is_visible(damage_notice)
   tab.store(:local, "household", "not a household")
   tab.reload()
-  expect heading(tab) == "Who lives in your home?"
+  expect heading(tab) == "Who lives in your home?" and tab.is_visible(damage_notice)
+  add_person(tab, "Ana", "1990-01-01")
+  expect not tab.is_visible(damage_notice)
 }
 
 test "starting over erases a damaged save, and the copy that's kept of it" {
