@@ -71,6 +71,21 @@ test "a damaged save gives a fresh interview, and says so until someone is added
   expect not tab.is_visible(damage_notice)
 }
 
+test "a save that loses any byte either still shows a family, or says why not" (
+  at: u16,
+  is_cut_off: Bool,
+) {
+  tab = open_tab("/")
+  tab.click("The Lindqvists")
+  saved = tab.stored(:local, "household") else panic("nothing was saved")
+  start = at % saved.size
+  rest = if is_cut_off { "" } else { saved[start + 1..] }
+  tab.store(:local, "household", "{saved[..start]}{rest}")
+  if at % 2 == 0 { tab.reload() }
+  is_listed = heading(tab).starts_with("You qualify for")
+  expect tab.is_visible(damage_notice) == not is_listed
+}
+
 test "starting over erases a damaged save, and the copy that's kept of it" {
   // The first isn't JSON, and the second lists Theo twice.
   (piece, replacement) = each(("]}", ""), ("Eli", "Theo"))
