@@ -11,9 +11,10 @@ const storage_key = "household"
 
 live saved = storage.slot(storage_key, Household())
 pub live home = @saved.value
+pub live is_save_damaged = @saved.is_unreadable
 
 // Even while nobody is listed, the browser may hold names in a damaged save, or in a copy of one.
-pub live has_something_to_erase = @saved.found is not none or @saved.is_unreadable
+pub live has_something_to_erase = @saved.found is not none or @is_save_damaged
 
 pub var today = local_today()
 

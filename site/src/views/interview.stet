@@ -28,7 +28,11 @@ pub view Interview() {
 
   <main class="interview">
     <section class="question">
-      if @is_new {
+      if @is_new and family.is_save_damaged {
+        <p class="alert warning" role="alert">
+          "The answers that were saved in this browser can’t be read. Please enter them again."
+        </p>
+      } else if @is_new {
         <p class="promise">
           "Find your bedroom count, the reasons for it, and when it will change."
         </p>
