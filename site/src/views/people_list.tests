@@ -133,3 +133,12 @@ test "a mistake in the form saves nothing, and loses nobody who couldn't be save
   add_person(tab, "Cy", "")
   expect tab.texts(css(".people strong")) == ["Ana", "Bo"]
 }
+
+test "a doubled space doesn't make a second person, and a name has to show" {
+  tab = open_with([adult("Ana Maria")], "people")
+  add_person(tab, "Ana  Maria", "1991-07-01")
+  expect tab.texts(css(".people strong")) == ["Ana Maria"]
+  expect tab.has_text(css(".problem"), "Ana Maria is already listed.")
+  tab.type("Name", "\u{200b}")
+  expect tab.texts(css(".problem")) == ["Enter a name. A first name or a nickname will do."]
+}
