@@ -13,3 +13,26 @@ test "a correction to a name that's taken changes nobody" {
   expect entry.save_in(edit home, today) fails InvalidEntry {}
   expect home.people == people
 }
+
+type Gap = space | no_break_space | tab
+type Unseen = zero_width_space | soft_hyphen | direction_mark | byte_order_mark
+
+fn spelled(gaps: [Gap], unseen: [Unseen]) -> Text {
+  gaps.map(gap => [" ", "\u{a0}", "\t"][Int(gap)]).join("")
+    + unseen.map(it => ["\u{200b}", "\u{ad}", "\u{200e}", "\u{feff}"][Int(it)]).join("")
+}
+
+test "names are told apart by what shows, and by nothing else" (
+  gaps: List<Gap>,
+  unseen: List<Unseen>,
+) {
+  filler = spelled(gaps, unseen)
+  padded = "{filler}An{spelled([], unseen)}a{filler} Maria{filler}"
+  (listed, typed) = each(("Ana Maria", padded[..]), (padded[..], "ana maria"))
+  home = home_of([adult(listed)])
+  expect Entry { name: typed }.name_problem(home) is not none
+  expect Entry { name: filler }.name_problem(home) is not none
+  expect Entry { name: "{typed} B." }.name_problem(home) is none
+  expect Entry { name: "AnaMaria" }.name_problem(home) is none
+  expect Entry { name: typed, was: listed }.name_problem(home) is none
+}
