@@ -23,15 +23,21 @@ pub fn Entry.is_child(self, today: Date) -> Bool {
   @born is some(born) and born <= today and stage_on(born, today) != :adult
 }
 
+// The page draws a run of spaces as one, and some characters as nothing, so those can't be what
+// tells two people apart.
+fn name_key(name: Str) -> Text {
+  shown = unicode.split_where(name, unicode.is_default_ignorable).join("")
+  unicode.name_key(unicode.words(shown).join(" "))
+}
+
 pub fn Entry.name_problem(self, home: Household) -> Text? {
   if @was is some(was) and not home.has(was) {
     return "{was} has been renamed or removed in another tab. Cancel, and check the list."
   }
 
-  if @tidy_name().is_empty() { return "Enter a name. A first name or a nickname will do." }
-  typed = unicode.name_key(@tidy_name())
-  namesake =
-    try home.people.first_where(it => @was != it.name and unicode.name_key(it.name) == typed)
+  typed = name_key(@tidy_name())
+  if typed.is_empty() { return "Enter a name. A first name or a nickname will do." }
+  namesake = try home.people.first_where(it => @was != it.name and name_key(it.name) == typed)
   "{namesake.name} is already listed. If there are two, add an initial or “Jr.”"
 }
 
