@@ -138,8 +138,14 @@ test "starting over reaches other tabs, and leaves the keys of other pages" {
 test "every step fits a phone" {
   set_time_limit(120s)
   tab = open_tab("/")
-  tab.resize(360, 740)
+  tab.resize(each(360, 320), 740)
   tab.click("The Lindqvists")
+  if each(false, true) {
+    tab.click("Change answers")
+    add_person(tab, "Wolfeschlegelsteinhausenbergerdorff", "1950-01-01")
+    add_person(tab, "Featherstonehaugh-Cholmondeley", "2020-01-01", gender: "Girl")
+  }
+
   for step in tab.texts(css(".steps button")) {
     tab.click(css(".steps button", text: step))
     expect not tab.overflows_horizontally(css("html"))
