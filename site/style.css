@@ -116,7 +116,7 @@ fieldset { border: 0; padding: 0; min-width: 0 }
 
 .promise { margin-top: 1.5rem; color: var(--clay); font-size: 1.08rem; font-weight: 600 }
 .lead { color: var(--muted-foreground); font-size: 1.08rem; line-height: 1.5 }
-.way-on { display: flex; margin-top: 0.5rem }
+.way-on { display: flex; flex-wrap: wrap; gap: 0.5rem; margin-top: 0.5rem }
 .way-on button { min-height: 3rem; padding-inline: 1.3rem }
 .way-on .primary { margin-inline-start: auto }
 
