@@ -1,7 +1,7 @@
 // Checks what has been typed about a person.
 import time { Date }
 import unicode
-import ./ages { stage_on }
+import ./ages { age_on, stage_on }
 import ./household { Household }
 import ./people { Gender, Person }
 
@@ -20,6 +20,8 @@ pub type InvalidEntry {}
 pub fn Entry.tidy_name(self) -> Text { unicode.trim(@name) }
 
 pub fn Entry.is_child(self, today: Date) -> Bool {
+  claim result == (@born is some(born) and born <= today and age_on(born, today) < 18)
+
   @born is some(born) and born <= today and stage_on(born, today) != :adult
 }
 
@@ -56,6 +58,16 @@ pub fn Entry.gender_problem(self, today: Date) -> Text? {
 }
 
 pub fn Entry.is_valid(self, home: Household, today: Date) -> Bool {
+  spec typed = name_key(@tidy_name())
+  claim result
+    == (not typed.is_empty()
+      and (every person in home.people { @was == person.name or name_key(person.name) != typed })
+      and (@was is none or any person in home.people { @was == person.name })
+      and @born is some(born)
+      and born.year >= 1900
+      and born <= today
+      and (age_on(born, today) >= 18 or @gender is not none))
+
   @name_problem(home) is none and @birth_problem(today) is none and @gender_problem(today) is none
 }
 

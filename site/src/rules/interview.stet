@@ -1,5 +1,6 @@
 // Which questions a household is asked, and about whom.
 import time { Date }
+import ./ages { age_on }
 import ./household { Household }
 import ./people { Person }
 import ./policy { may_share, sleeper_on }
@@ -50,6 +51,9 @@ pub fn has_applicant(home: Household, today: Date) -> Bool {
 }
 
 pub fn steps_for(home: Household, today: Date) -> List<Step> {
+  claim result.has(:answer)
+    == any person in home.people { age_on(person.born, today) >= 18 and person.custody is none }
+
   if not has_applicant(home, today) {
     // Any adults have another home, and one of them may since have given it up.
     has_adult = home.people.any(person => person.is_adult_on(today))
@@ -72,9 +76,19 @@ pub proof fn everyone_who_may_share_is_asked(
   today: Date,
   day: Date,
 ) {
-  require home.people.has(b), a.name != b.name, a.is_counted(), b.is_counted()
+  require has_applicant(home, today), home.people.has(a), home.people.has(b)
+  require a.name != b.name, a.is_counted(), b.is_counted()
   require day >= today, may_share(sleeper_on(a, day), sleeper_on(b, day))
-  claim is_asked_about(a, :sleeping, home, today)
+  claim is_put_to(a, :sleeping, home, today)
+}
+
+// No couple or caregiver is missed for want of a question.
+pub proof fn everyone_counted_is_asked(home: Household, a: Person, b: Person, today: Date) {
+  require has_applicant(home, today), home.people.has(a), a.is_counted()
+
+  spec is_peer = home.people.has(b) and b.name != a.name and b.is_counted() and b.is_adult_on(today)
+  claim if a.is_adult_on(today) and is_peer { is_put_to(a, :couples, home, today) }
+  claim is_put_to(a, :caregivers, home, today)
 }
 
 // Whether a child's other home can be recorded doesn't depend on when the family comes to do it.
