@@ -12,6 +12,19 @@ It's written in Stet, whose pages are experimental. It has been tried only in Ch
     stet prove --thorough && stet test --thorough --scripts
     stet release        # writes the site to site/dist
 
+## Questions for the owner
+
+- **Does rule 7 end at some age?** It gives none, so any adult is asked about a second home if an
+  older adult who isn't their partner lives here full time. That includes a roommate, or a
+  40-year-old who lives with a parent. An age limit would spare them the question, but would add a
+  birthday on which the count changes.
+- **Should a 17-year-old be asked about a partner?** Only adults are, so the forecast gives two
+  young partners a room each even once both are 18, until they come back and say so.
+- **Do nights of care add up?** Two people who each have a caregiver two nights a week get no extra
+  room, since rule 8 goes by each person. To add them, the interview would have to ask which nights.
+- **May a family skip to the answer?** The list of steps lets them, and a question that they haven't
+  seen counts as a no. The alternative is to hold the answer back until every step has been opened.
+
 ## The policy
 
 The Alder Vale Housing Authority is invented, and so are its rules.
@@ -26,12 +39,16 @@ The Alder Vale Housing Authority is invented, and so are its rules.
 8. There's one more bedroom if anyone counted has an overnight caregiver at least 3 nights a week.
 9. An age counts from the birthday. For February 29, that's March 1 in other years.
 
-A household needs an adult who lives there full time, and no two people may have the same name.
+A household needs an adult who lives there full time. No two people may have the same name, and
+capitals, extra spaces and unseen characters don't make it another. Someone who is in a couple
+can't be chosen as anyone else's partner until that's taken back.
 A baby is added once it's born. The forecast supposes that nothing happens but birthdays.
 Today is the date on the family's own device, and an open page notices midnight within a minute.
 
-A save that can't be read gives a fresh interview, and the browser keeps a copy of it. Start over
-is offered whenever anything is saved, and erases such copies too.
+A save that can't be read gives a notice and a fresh interview, and the browser keeps a copy of it.
+Start over is offered whenever anything is saved, and erases such copies too. Each answer is applied
+to the newest save, so an example never replaces a family from another tab, and a form that no
+longer fits the household stays open and says why.
 
 ## What's proved
 
@@ -67,13 +84,22 @@ rules in site/src/rules, and not about what the page draws. They take today's da
 
 **The interview**
 
-- Anyone who could ever be given a shared room is asked about sleeping alone. (interview.stet)
+- The answer is offered exactly when an adult lives here full time. The interview then offers the
+  question about caregivers for everyone who is counted, about couples for any two counted adults,
+  and about sleeping alone for anyone who could ever be given a shared room. It doesn't make the
+  family open those steps. (interview.stet)
+- The question about two homes is offered for anyone who was still a child when one of the home's
+  full-time adults, other than their partner, was 18 or over. (interview.stet)
+- Any answer that's in force is still asked about, so it can be taken back. (interview.stet)
 - No two names are exactly alike, and a partner always says the same in return. (household.stet)
 - Recording an answer, or adding, correcting or removing a person, does what was asked and leaves
   everyone else's answers as they were. The exception is who someone's partner is. That follows a
   new name or a new couple, and is cleared if the partner is removed, leaves the couple or is
-  corrected into a child. A correction to a name that's taken changes nothing. (household.stet,
-  entry.stet)
+  corrected into a child. Choosing a partner never parts a couple that the chooser isn't in.
+  (household.stet, entry.stet)
+- The form is saved exactly when it has a name that's free, a birth from 1900 to today and a child's
+  gender, and anyone whom it corrects is still listed. Otherwise nothing changes. A correction never
+  adds a person. Which names count as blank or alike is only tested. (entry.stet)
 
 Two more are about the page, and rely on Stet's experimental model of how pages run.
 
@@ -88,6 +114,8 @@ Two more are about the page, and rely on Stet's experimental model of how pages 
   tries every arrangement on every birthday. (views/read_back.tests, rules/model.tests)
 - That each control records its answer for the right person, and that questions which don't apply
   are left out without changing the result. (views/questions.tests, rules/interview.tests)
+- That a tab which has missed a save doesn't overwrite it with an example or an answer that it
+  already has, and that its form either saves or says why not. (views/other_tabs.tests)
 - That today is the family's own date, in four time zones and across a change of the clocks.
   (family.tests)
 - That the Print button reaches the printer, and what the page holds in its print styles. How that
@@ -95,8 +123,8 @@ Two more are about the page, and rely on Stet's experimental model of how pages 
 - That Start over leaves no names in the browser's storage, even after a damaged save, a later
   version's save, or with no room left. (app.tests)
 - That the arrangement itself, and not just the count, ignores the order of entry.
-- The form's checks, such as for a name that differs only in its capitals, and the rest of what the
-  page shows and does, including its chart and its saving.
+- The rest of what the page shows and does, including the form's messages, the notice of a damaged
+  save, the chart and the saving.
 
 ## What's checked at run time
 
