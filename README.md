@@ -90,7 +90,9 @@ rules in site/src/rules, and not about what the page draws. They take today's da
   family open those steps. (interview.stet)
 - The question about two homes is offered for anyone who was still a child when one of the home's
   full-time adults, other than their partner, was 18 or over. (interview.stet)
-- Any answer that's in force is still asked about, so it can be taken back. (interview.stet)
+- A couple or a second home stays on offer, so it can be taken back, and so does a caregiver or a
+  need to sleep alone for anyone who is counted. Until an adult lives here full time, that's only
+  claimed of an adult's second home. (interview.stet)
 - No two names are exactly alike, and a partner always says the same in return. (household.stet)
 - Recording an answer, or adding, correcting or removing a person, does what was asked and leaves
   everyone else's answers as they were. The exception is who someone's partner is. That follows a
