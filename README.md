@@ -14,16 +14,13 @@ It's written in Stet, whose pages are experimental. It has been tried only in Ch
 
 ## Questions for the owner
 
-- **Does rule 7 end at some age?** It gives none, so any adult is asked about a second home if an
-  older adult who isn't their partner lives here full time. That includes a roommate, or a
-  40-year-old who lives with a parent. An age limit would spare them the question, but would add a
-  birthday on which the count changes.
-- **Should a 17-year-old be asked about a partner?** Only adults are, so the forecast gives two
-  young partners a room each even once both are 18, until they come back and say so.
-- **Do nights of care add up?** Two people who each have a caregiver two nights a week get no extra
-  room, since rule 8 goes by each person. To add them, the interview would have to ask which nights.
-- **May a family skip to the answer?** The list of steps lets them, and a question that they haven't
-  seen counts as a no. The alternative is to hold the answer back until every step has been opened.
+- **Should plans after the forecast's end be listed?** Every future move has an entry, but the
+  forecast ends on the first day with no full-time adult. Today the end wins, even if an adult
+  arrives a day later. The later dates still show in the list of people.
+- **Is a baby with a later move-in date counted from the due date?** Today it's from the move, as for
+  anyone else, and both days have an entry.
+- **Can someone have one partner who leaves and another who comes?** Today each person has one, so
+  the family has to come back and change that answer once the first has left.
 
 ## The policy
 
@@ -38,11 +35,42 @@ The Alder Vale Housing Authority is invented, and so are its rules.
 7. A child with two homes is counted from 7 nights in 14. Turning 18 doesn't change that.
 8. There's one more bedroom if anyone counted has an overnight caregiver at least 3 nights a week.
 9. An age counts from the birthday. For February 29, that's March 1 in other years.
+10. A person lives here from the day they move in, up to the day before they move out. The rules
+    apply on each day to those who live here that day, so that goes for couples and caregivers too.
+11. A baby on the way is counted from the due date, which serves as the date of birth. A child whose
+    gender isn't known shares only by rule 3.
+12. A household needs an adult who lives here full time. There's no answer without one today, and no
+    count from the first later day without one.
 
-A household needs an adult who lives there full time. No two people may have the same name, and
-capitals, extra spaces and unseen characters don't make it another. Someone who is in a couple
-can't be chosen as anyone else's partner until that's taken back.
-A baby is added once it's born. The forecast supposes that nothing happens but birthdays.
+**The interview.** No two people may have the same name, and capitals, extra spaces and unseen
+characters don't make it another. Someone who is in a couple can't be chosen as anyone else's
+partner until that's taken back.
+
+- Rule 7 has no age limit. Any adult is asked about a second home if an older adult who isn't their
+  partner lives here full time, or is going to.
+- Only those who are adults today are asked about partners.
+- Nights of care don't add up. Rule 8 goes by each person.
+- A family may skip to the answer, and a question that they haven't seen counts as a no.
+- Those who are still to come are asked about too. Someone who has left stays listed and keeps their
+  answers, but isn't asked about, except that a couple can still be taken back.
+
+**Plans.** A move may be in the past, but not before the person's birth or over 30 years ahead (from
+February 29, that's March 1). Moving out must be later than both birth and moving in.
+
+- A future birth is refused unless it's given as a due date, from tomorrow to 300 days ahead. Only a
+  baby with a due date may have the gender "Not known yet".
+- From the due date, every step asks the family to confirm the birth date and gender. Until they do,
+  they can still correct the baby's other details, or give a new due date.
+- An unknown gender is given as the reason only where knowing it could let the pair share. So for a
+  teenager and a baby, the reason is rule 5.
+
+**The forecast** supposes that nothing happens but birthdays and the family's plans. A day has one
+entry if it has a due date or a move, or if a birthday changes the count.
+
+- On a day with a move, a birthday matters if those who live here that day would get another count
+  at the ages of the day before. So does an 18th birthday that keeps the forecast from ending.
+- Under the house, anyone who isn't living here on the day shown is named, with the date.
+
 Today is the date on the family's own device, and an open page notices midnight within a minute.
 
 A save that can't be read gives a notice and a fresh interview, and the browser keeps a copy of it.
