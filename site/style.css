@@ -107,6 +107,7 @@ fieldset { border: 0; padding: 0; min-width: 0 }
 .interview { display: grid; gap: 2.5rem 4rem; align-items: start }
 .question { display: grid; grid-template-columns: minmax(0, 1fr); gap: 1rem }
 .so-far { width: 100%; max-width: 28rem; margin-inline: auto }
+.so-far .away { margin-top: 0.5rem }
 .so-far > p { margin-top: 0.7rem; color: var(--muted-foreground); text-align: center }
 
 @media (min-width: 56rem) {
@@ -157,7 +158,7 @@ fieldset { border: 0; padding: 0; min-width: 0 }
 .arrangement h2 { outline: none }
 .arrangement > header button { flex: none; margin-block: -0.3rem }
 .steady { padding: 1rem 1.2rem; border-radius: var(--radius); background: var(--tint) }
-.not-counted { padding: 0.7rem 1rem; border: 1px dashed var(--muted-foreground); border-radius: var(--radius) }
+.not-counted, .away { padding: 0.7rem 1rem; border: 1px dashed var(--muted-foreground); border-radius: var(--radius) }
 .explained { color: var(--muted-foreground); font-size: 0.9rem; line-height: 1.4 }
 .room .explained { margin-top: 0.35rem; text-align: center }
 .rule { font-size: inherit; white-space: nowrap }

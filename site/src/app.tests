@@ -15,6 +15,22 @@ test "each example shows what it says it will" {
   expect tab.texts(css(".summary"))[0] == first_change
 }
 
+test "a save from before there were plans opens with the same answers" {
+  tab = open_tab("/")
+  tab.store(
+    :local,
+    "household",
+    `{"people":[{"name":"Ana","born":"1990-05-01","partner":"Bo","care":"regular",`
+      + `"must_sleep_alone":false},{"name":"Bo","born":"1989-02-01","partner":"Ana",`
+      + `"care":"not_needed","must_sleep_alone":false},{"name":"Di","born":"2020-09-15",`
+      + `"gender":"girl","care":"not_needed","must_sleep_alone":false},{"name":"Ed",`
+      + `"born":"2023-04-20","gender":"boy","care":"not_needed","must_sleep_alone":false}]}`,
+  )
+  tab.visit("/?step=answer")
+  expect rooms(tab) == ["Bo (38) and Ana (36)", "Di (6) and Ed (3)", "Overnight caregiver"]
+  expect tab.texts(css(".summary")) == ["Di turns 10. Up from 3 to 4 bedrooms."]
+}
+
 // Everything that the page has stored in the browser, under any key.
 fn all_that_is_stored(tab: BrowserTab) -> Text {
   var stored = ""

@@ -1,6 +1,9 @@
 // The policy's wording, and the sentences that apply it to one family.
+import locale
+import time { Date }
 import ./rules/causes { Cause }
 import ./rules/pairing { Room }
+import ./rules/people { Person }
 import ./rules/policy { Sleeper, Verdict, judge }
 import ./rules/reasons { Candidates, why_alone }
 import ./words
@@ -15,6 +18,8 @@ pub table Rule   | title: Str          | wording: Str {
   two_homes      | "Two homes"         | "A child with two homes is counted if they sleep here at least 7 nights in 14. Turning 18 doesn’t change that."
   caregivers     | "Caregivers"        | "A household gets one more bedroom if anyone who is counted needs a caregiver overnight at least 3 nights a week. Caregivers take turns in that room."
   birthdays      | "Birthdays"         | "A new age counts from the birthday itself. For someone born on February 29, that’s March 1 in other years."
+  moves          | "Moving in and out" | "A person lives here from the day they move in, up to the day before they move out. These rules apply on each day to those who live here that day. A couple shares only while both do, and the caregiver’s room comes and goes with those who need it."
+  babies         | "A baby on the way" | "A baby is counted from the due date, which serves as the date of birth until the birth is confirmed. A child whose gender isn’t known yet shares only by rule 3, and never by rule 4."
 }
 
 pub fn Rule.number(self) -> Int { Int(self) + 1 }
@@ -89,10 +94,21 @@ fn explain_candidates(name: Str, group: Candidates) -> Explanation {
   )
 }
 
-pub fn explain_caregiver_room(everyone: [Sleeper]) -> Explanation {
-  cared_for = everyone.filter(it => it.person.needs_caregiver_room())
+pub fn explain_caregiver_room(everyone: [Sleeper], day: Date) -> Explanation {
+  cared_for = everyone.filter(it => it.person.needs_caregiver_room_on(day))
   names = words.list(cared_for.map(it => "{it.person.name}"), "and")
   Explanation("A caregiver stays for {names} at least 3 nights a week.", :caregivers)
+}
+
+// Returns none for someone who lives here that day.
+pub fn explain_absence(person: Person, day: Date) -> Explanation? {
+  (event, date) = try person.why_away_on(day)
+  written = locale.date(date, :long)
+  match event {
+    :due => Explanation("{person.name} is due on {written}.", :babies)
+    :move_in => Explanation("{person.name} moves in on {written}.", :moves)
+    :move_out => Explanation("{person.name} moved out on {written}.", :moves)
+  }
 }
 
 pub fn birthday_title(causes: [Cause]) -> Text {

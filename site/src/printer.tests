@@ -53,8 +53,17 @@ test "the printout has the whole answer and the policy, and no controls" with te
     "This assumes that nobody moves in or out, and that your answers stay the same.",
   ]
   expect tab.texts(css(".rules h3")) == [
-    "1. Two to a room", "2. Adults", "3. Children under 10", "4. Children from 10", "5. Teenagers",
-    "6. Sleeping alone", "7. Two homes", "8. Caregivers", "9. Birthdays",
+    "1. Two to a room",
+    "2. Adults",
+    "3. Children under 10",
+    "4. Children from 10",
+    "5. Teenagers",
+    "6. Sleeping alone",
+    "7. Two homes",
+    "8. Caregivers",
+    "9. Birthdays",
+    "10. Moving in and out",
+    "11. A baby on the way",
   ]
   expect tab.texts(css(".rules p")) == Rule.all.map(rule => "{rule.wording}")
   expect tab.has_text(css("footer"), "Alder Vale and its policy are invented")

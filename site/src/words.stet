@@ -43,7 +43,7 @@ pub table care_label(care: Care) -> Str {
 }
 
 pub fn custody(child: Person) -> Text {
-  outcome = if child.is_counted() {
+  outcome = if child.has_enough_nights() {
     "at least half, so {child.name} is counted"
   } else {
     "less than half, so {child.name} isn’t counted"

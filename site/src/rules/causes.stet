@@ -18,8 +18,8 @@ pub spec fn is_true(cause: Cause, home: Household, change: Change) -> Bool {
   any older in home.people {
     any younger in home.people {
       older != younger
-        and older.is_counted()
-        and younger.is_counted()
+        and older.has_enough_nights()
+        and younger.has_enough_nights()
         and is_true_of(older, younger, cause, change)
     }
   }

@@ -15,7 +15,7 @@ pub spec fn promised(now: Int, changes: [Change], day: Date) -> Int {
 
 pub spec fn is_milestone(home: Household, day: Date) -> Bool {
   any person in home.people {
-    person.is_counted() and any stage: Stage {
+    person.has_enough_nights() and any stage: Stage {
       stage != :preschooler and birthday(person.born, stage.first_age) == day
     }
   }
@@ -84,13 +84,13 @@ fn next_milestone(home: Household, after: Date) -> Date? {
   for at, person in home.people {
     invariant every earlier in home.people[..at] {
       every day: Date {
-        if earlier.is_counted() and is_between(after, day, soonest) {
+        if earlier.has_enough_nights() and is_between(after, day, soonest) {
           stage_on(earlier.born, day) == stage_on(earlier.born, after)
         }
       }
     }
 
-    if not person.is_counted() { continue }
+    if not person.has_enough_nights() { continue }
     next = next_stage_begins(person.born, after) else continue
     if next <= (soonest else next) { soonest = next }
   }

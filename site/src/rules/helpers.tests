@@ -1,7 +1,7 @@
 import random
 import time { Date }
 import ./household { Household }
-import ./people { Care, Gender, Person, Schedule }
+import ./people { Care, Gender, Person, Plans, Schedule }
 
 pub fn date(text: Str) -> Date { Date.parse(text) else panic("not a date") }
 
@@ -17,6 +17,38 @@ pub fn adult(name: Str, partner: Text? = none) -> Person {
 pub fn girl(name: Str, age: Int) -> Person { Person { name, born: born_aged(age), gender: :girl } }
 pub fn boy(name: Str, age: Int) -> Person { Person { name, born: born_aged(age), gender: :boy } }
 
+pub fn baby(name: Str, due: Str, gender: Gender? = none) -> Person {
+  Person { name, born: date(due), gender, plans: Plans { is_due: true } }
+}
+
+pub fn moving(person: Person, from: Str? = none, until: Str? = none) -> Person {
+  Person {
+    ..person,
+    plans: Plans { ..person.plans, moves_in: from.map(date), moves_out: until.map(date) },
+  }
+}
+
+// These are the people in the owner's cases about plans.
+pub fn ana() -> Person { Person { name: "Ana", born: date("1990-05-01") } }
+
+pub fn bo() -> Person {
+  Person { name: "Bo", born: date("1989-02-01"), partner: "Ana" }
+}
+
+pub fn gran() -> Person { Person { name: "Gran", born: date("1950-01-05") } }
+
+pub fn cy() -> Person {
+  Person { name: "Cy", born: date("2009-06-10"), gender: :boy }
+}
+
+pub fn di() -> Person {
+  Person { name: "Di", born: date("2020-09-15"), gender: :girl }
+}
+
+pub fn ed() -> Person {
+  Person { name: "Ed", born: date("2023-04-20"), gender: :boy }
+}
+
 pub fn nights(count: Int) -> Schedule {
   var schedule = [false; 14]
   for night in 0..count { schedule[night] = true }
@@ -28,6 +60,7 @@ pub fn home_of(people: [Person]) -> Household {
   for person in people {
     home.add(person.name, person.born, person.gender)
     home.set_custody(person.name, person.custody)
+    home.set_plans(person.name, person.plans)
     home.set_care(person.name, person.care)
     home.set_must_sleep_alone(person.name, person.must_sleep_alone)
     if person.partner is some(partner) { home.make_couple(person.name, partner) }
@@ -76,6 +109,38 @@ pub fn awkward_family(seed: u64) -> List<Person> {
     }
 
     previous = person.born
+  }
+
+  people
+}
+
+// An awkward family with up to two babies on the way, in which many people move. A move is often
+// within a day of today, a birthday or another move. Ana always lives here today.
+pub fn family_with_plans(seed: u64) -> List<Person> {
+  var people = awkward_family(seed), rng = random.new(seed +% 2), previous = today
+  due = today.plus_days([-1, 0, 1, 172, 300][rng.below(5)]) else today
+  for number in 0..rng.below(3) {
+    people.push(baby("Baby {number}", "{due}", gender: Gender.all.get(rng.below(6))))
+  }
+
+  births = people.map(person => person.born)
+  for edit person in people {
+    var days = List<Date?>()
+    for _ in 0..2 {
+      near = match rng.below(5) {
+        0 => some(previous)
+        1 => some(today)
+        2 => today.plus_days(rng.below(20 * 365))
+        else => births[rng.below(births.size)].plus_months(12 * [5, 10, 13, 18][rng.below(4)])
+      }
+
+      previous = max(person.born, near?.plus_days([-1, 0, 0, 0, 1][rng.below(5)]) else today)
+      days.push(if rng.below(3) == 0 { previous } else { none })
+    }
+
+    if person.name != "Ana" { person.plans.moves_in = days[0] }
+    settled = if person.name == "Ana" { today } else { person.plans.moves_in else person.born }
+    if days[1] is some(out) and out > settled { person.plans.moves_out = out }
   }
 
   people

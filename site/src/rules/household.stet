@@ -1,7 +1,7 @@
 // The people in one home, and the ways in which the interview can change them.
 import json { Json }
 import time { Date }
-import ./people { Care, Gender, Person, Schedule, nights_in_schedule }
+import ./people { Care, Gender, Person, Plans, Schedule, nights_in_schedule }
 
 pub type Household { pub readonly people: List<Person> }
   // No two people have the same name.
@@ -9,7 +9,7 @@ pub type Household { pub readonly people: List<Person> }
   claim every i, a in @people {
     every j, b in @people { i == j or a.name != b.name }
   }
-  // A partner is someone else who lives here, and who says the same in return.
+  // A partner is someone else who is listed, and who says the same in return.
   // allow(slow-guard): a household is small.
   claim every a in @people {
     if a.partner is some(name) {
@@ -190,4 +190,13 @@ pub fn Household.set_must_sleep_alone(edit self, name: Str, must_sleep_alone: Bo
   }
 
   @people = @people.map(it => if it.name == name { Person { ..it, must_sleep_alone } } else { it })
+}
+
+pub fn Household.set_plans(edit self, name: Str, plans: Plans) {
+  claim changes_only(name, old @people, @people)
+  claim every i, person in old @people {
+    if person.name == name { @people[i] == Person { ..person, plans } }
+  }
+
+  @people = @people.map(it => if it.name == name { Person { ..it, plans } } else { it })
 }

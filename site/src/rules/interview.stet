@@ -20,17 +20,17 @@ pub fn is_asked_about(person: Person, step: Step, home: Household, today: Date) 
   is_adult = person.is_adult_on(today)
   has_peer = home.people.any(
     other => other.name != person.name
-      and other.is_counted()
+      and other.has_enough_nights()
       and other.is_adult_on(today) == is_adult
   )
   might_share = person.partner is not none or (not is_adult and has_peer)
 
   match step {
     :people | :answer => true
-    :couples => person.partner is not none or (person.is_counted() and is_adult and has_peer)
+    :couples => person.partner is not none or (person.has_enough_nights() and is_adult and has_peer)
     :custody => not is_adult or person.custody is not none or might_be_grown_child(person, home)
-    :caregivers => person.is_counted()
-    :sleeping => person.is_counted() and (might_share or person.must_sleep_alone)
+    :caregivers => person.has_enough_nights()
+    :sleeping => person.has_enough_nights() and (might_share or person.must_sleep_alone)
   }
 }
 
@@ -77,16 +77,17 @@ pub proof fn everyone_who_may_share_is_asked(
   day: Date,
 ) {
   require has_applicant(home, today), home.people.has(a), home.people.has(b)
-  require a.name != b.name, a.is_counted(), b.is_counted()
+  require a.name != b.name, a.has_enough_nights(), b.has_enough_nights()
   require day >= today, may_share(sleeper_on(a, day), sleeper_on(b, day))
   claim is_put_to(a, :sleeping, home, today)
 }
 
 // No couple or caregiver is missed for want of a question.
 pub proof fn everyone_counted_is_asked(home: Household, a: Person, b: Person, today: Date) {
-  require has_applicant(home, today), home.people.has(a), a.is_counted()
+  require has_applicant(home, today), home.people.has(a), a.has_enough_nights()
 
-  spec is_peer = home.people.has(b) and b.name != a.name and b.is_counted() and b.is_adult_on(today)
+  spec is_peer =
+    home.people.has(b) and b.name != a.name and b.has_enough_nights() and b.is_adult_on(today)
   claim if a.is_adult_on(today) and is_peer { is_put_to(a, :couples, home, today) }
   claim is_put_to(a, :caregivers, home, today)
 }
@@ -111,7 +112,7 @@ pub proof fn answers_can_be_taken_back(home: Household, person: Person, today: D
   require home.people.has(person)
 
   spec can_apply = has_applicant(home, today)
-  spec is_counted = can_apply and person.is_counted()
+  spec is_counted = can_apply and person.has_enough_nights()
 
   claim if person.custody is not none and (can_apply or person.is_adult_on(today)) {
     is_put_to(person, :custody, home, today)

@@ -15,10 +15,17 @@ pub fn age(person: Person, day: Date) -> Int {
 
 pub fn nights_at_home(person: Person) -> Int { person.custody?.count(it => it) else 14 }
 
-pub fn counted(people: [Person]) -> List<Person> { people.filter(it => nights_at_home(it) >= 7) }
+pub fn lives_here(person: Person, day: Date) -> Bool {
+  if person.plans.moves_out is some(out) and day >= out { return false }
+  day >= (person.plans.moves_in else person.born)
+}
 
-pub fn cared_for(people: [Person]) -> List<Person> {
-  counted(people).filter(it => it.care == :regular)
+pub fn counted(people: [Person], day: Date) -> List<Person> {
+  people.filter(it => lives_here(it, day) and nights_at_home(it) >= 7)
+}
+
+pub fn cared_for(people: [Person], day: Date) -> List<Person> {
+  counted(people, day).filter(it => it.care == :regular)
 }
 
 // Returns the number of the rule that keeps two people apart, or none if they may share.
@@ -30,15 +37,16 @@ pub fn rule_against(a: Person, b: Person, day: Date) -> Int? {
     return if younger >= 18 and a.partner == b.name { none } else { 2 }
   }
 
-  if older >= 10 and a.gender != b.gender { return 4 }
+  if older >= 10 and (a.gender is none or a.gender != b.gender) { return 4 }
   if older >= 13 and younger < 5 { return 5 }
   none
 }
 
 pub fn bedrooms(people: [Person], day: Date) -> Int {
-  sleepers = counted(people)
+  sleepers = counted(people, day)
   may_share = sleepers.map(a => sleepers.map(b => rule_against(a, b, day) is none))
-  fewest(List.filled_by(sleepers.size, i => i), may_share) + Int(not cared_for(people).is_empty())
+  fewest(List.filled_by(sleepers.size, i => i), may_share)
+    + Int(not cared_for(people, day).is_empty())
 }
 
 // Tries every arrangement of the people at these positions.

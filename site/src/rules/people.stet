@@ -22,6 +22,17 @@ pub fn schedule_of(nights_here: [Int]) -> Schedule {
   schedule
 }
 
+// What a family knows about someone's coming and going.
+pub data Plans {
+  is_due: Bool = false,  // The date of birth is a due date, until the family confirms the birth.
+  moves_in: Date? = none,
+  moves_out: Date? = none,
+}
+
+pub Plans is Json
+
+pub type Event = due | move_in | move_out
+
 // People are known by their names and not by numbers, so that nothing about a person depends on
 // when they were entered.
 pub data Person {
@@ -32,11 +43,43 @@ pub data Person {
   custody: Schedule? = none,
   care: Care = :not_needed,
   must_sleep_alone: Bool = false,
+  plans: Plans = Plans {},
 }
 
 pub Person is Json
 
 pub fn Person.is_adult_on(self, day: Date) -> Bool { stage_on(@born, day) == :adult }
+
+pub fn Person.date_of(self, event: Event) -> Date? {
+  match event {
+    :due => if @plans.is_due { @born } else { none }
+    :move_in => @plans.moves_in
+    :move_out => @plans.moves_out
+  }
+}
+
+pub fn Person.has_left_by(self, day: Date) -> Bool { @plans.moves_out is some(out) and out <= day }
+
+// Returns the event that explains why someone isn't living here, or none if they are.
+pub fn Person.why_away_on(self, day: Date) -> (Event, Date)? {
+  claim if result is some((event, date)) {
+    @date_of(event) == date and (date <= day) == (event == :move_out)
+  }
+
+  if @plans.moves_out is some(out) and out <= day { return (:move_out, out) }
+  if @plans.is_due and day < @born { return (:due, @born) }
+  if @plans.moves_in is some(first) and day < first { return (:move_in, first) }
+  none
+}
+
+pub fn Person.lives_here_on(self, day: Date) -> Bool {
+  claim result
+    == ((if @plans.is_due { @born <= day })
+      and (if @plans.moves_in is some(first) { first <= day })
+      and (if @plans.moves_out is some(out) { day < out }))
+
+  @why_away_on(day) is none
+}
 
 pub fn Person.nights_here(self) -> Int {
   claim result == (if @custody is some(nights) { nights.count_of(true) } else { 14 })
@@ -45,7 +88,7 @@ pub fn Person.nights_here(self) -> Int {
   schedule.count(is_here => is_here)
 }
 
-pub fn Person.is_counted(self) -> Bool {
+pub fn Person.has_enough_nights(self) -> Bool {
   claim result == (if @custody is some(nights) { nights.count_of(true) >= 7 } else { true })
 
   @nights_here() >= nights_to_count
@@ -60,9 +103,17 @@ pub proof fn some_home_counts_a_child(
 ) {
   require here.custody == ours, there.custody == theirs
   require every night in 0..nights_in_schedule { ours[night] or theirs[night] }
-  claim here.is_counted() or there.is_counted()
+  claim here.has_enough_nights() or there.has_enough_nights()
 }
 
-pub fn Person.needs_caregiver_room(self) -> Bool { @is_counted() and @care == :regular }
+pub fn Person.is_counted_on(self, day: Date) -> Bool {
+  claim result == (@lives_here_on(day) and @nights_here() >= 7)
+
+  @lives_here_on(day) and @has_enough_nights()
+}
+
+pub fn Person.needs_caregiver_room_on(self, day: Date) -> Bool {
+  @is_counted_on(day) and @care == :regular
+}
 
 pub fn are_partners(a: Person, b: Person) -> Bool { a.partner == b.name and b.partner == a.name }

@@ -11,12 +11,12 @@ pub data Plan { rooms: List<Room>, has_caregiver_room: Bool }
 pub fn Plan.bedrooms(self) -> Int { @rooms.size + Int(@has_caregiver_room) }
 
 pub spec fn counted_on(home: Household, day: Date) -> [Sleeper] {
-  home.people.filter(person => person.is_counted()).map(person => sleeper_on(person, day))
+  home.people.filter(person => person.is_counted_on(day)).map(person => sleeper_on(person, day))
 }
 
 // The people who are counted fit in this many bedrooms and no fewer, with one for any caregiver.
 pub spec fn qualifies_for(home: Household, day: Date, bedrooms: Int) -> Bool {
-  has_caregiver = home.people.any(person => person.needs_caregiver_room())
+  has_caregiver = home.people.any(person => person.needs_caregiver_room_on(day))
   is_fewest(counted_on(home, day), bedrooms - Int(has_caregiver))
 }
 
@@ -30,30 +30,31 @@ pub spec fn is_fewest(sleepers: [Sleeper], room_count: Int) -> Bool {
 pub fn sleepers_on(home: Household, day: Date) -> List<Sleeper> {
   claim result == counted_on(home, day)
   claim every person in home.people {
-    result.count_of(sleeper_on(person, day)) == Int(person.is_counted())
+    result.count_of(sleeper_on(person, day)) == Int(person.is_counted_on(day))
   }
 
   prove home.people.all_distinct(person => person)
   prove every person in home.people { home.people.count_of(person) == 1 }
-  home.people.filter(person => person.is_counted()).map(person => sleeper_on(person, day))
+  home.people.filter(person => person.is_counted_on(day)).map(person => sleeper_on(person, day))
 }
 
 pub fn plan_on(home: Household, day: Date) -> Plan {
   // Everyone who is counted is in exactly one bedroom, and anyone else is in none.
   claim every person in home.people {
-    beds_for(result.rooms, sleeper_on(person, day)) == Int(person.is_counted())
+    beds_for(result.rooms, sleeper_on(person, day)) == Int(person.is_counted_on(day))
   }
 
   claim is_arrangement(result.rooms, sleepers_on(home, day))
   claim need_at_least(sleepers_on(home, day), result.rooms.size)
   claim no_singles_may_share(result.rooms)
   claim every room in result.rooms { lists_older_first(room) }
-  claim result.has_caregiver_room
-    == any person in home.people { person.nights_here() >= 7 and person.care == :regular }
+  claim result.has_caregiver_room == any person in home.people {
+    person.lives_here_on(day) and person.nights_here() >= 7 and person.care == :regular
+  }
 
   Plan {
     rooms: arrange(sleepers_on(home, day)),
-    has_caregiver_room: home.people.any(person => person.needs_caregiver_room()),
+    has_caregiver_room: home.people.any(person => person.needs_caregiver_room_on(day)),
   }
 }
 
@@ -71,4 +72,17 @@ pub proof fn order_of_entry_is_ignored(a: Household, b: Household, day: Date) {
   prove is_permutation(sleepers_on(a, day), sleepers_on(b, day))
   prove is_arrangement(plan_on(a, day).rooms, sleepers_on(b, day))
   prove is_arrangement(plan_on(b, day).rooms, sleepers_on(a, day))
+}
+
+// Nobody affects the count before they arrive or once they've left, whatever their answers are.
+pub proof fn only_residents_matter(a: Household, b: Household, day: Date) {
+  require every person in a.people {
+    if person.lives_here_on(day) { b.people.has(person) }
+  }
+
+  require every person in b.people {
+    if person.lives_here_on(day) { a.people.has(person) }
+  }
+
+  claim bedrooms_on(a, day) == bedrooms_on(b, day)
 }

@@ -1,4 +1,6 @@
-import ./helpers { adult, awkward_family, boy, girl, home_of, nights, random_family, today }
+import ./helpers {
+  adult, awkward_family, boy, family_with_plans, girl, home_of, nights, random_family, today,
+}
 import ./model
 import ./people { Person }
 
@@ -21,4 +23,21 @@ test "the count matches a search of every arrangement" (seed: u64) {
 test "even who shares with whom doesn't depend on the order of entry" (seed: u64) {
   people = random_family(seed) + [girl("Ada", 7), girl("Bea", 7), girl("Cat", 7)]
   expect plan_on(home_of(people), today) == plan_on(home_of(people.reversed()), today)
+}
+
+test "on any day, the count is what it would be if those who are away weren't listed" (
+  seed: u64,
+  days: u16,
+) {
+  people = family_with_plans(seed)
+  day = today.plus_days(days % 7000) else today
+  var home = home_of(people)
+  count = bedrooms_on(home, day)
+  expect count == model.bedrooms(people, day)
+  expect plan_on(home, day) == plan_on(home_of(people.reversed()), day)
+  for person in people {
+    if not model.lives_here(person, day) { home.remove(person.name) }
+  }
+
+  expect bedrooms_on(home, day) == count
 }

@@ -10,7 +10,7 @@ import ../rules/forecast { forecast_from }
 import ../words
 import ./changes { ChangeList }
 import ./chart { Chart }
-import ./house { House }
+import ./house { Absences, House }
 import ./policy_sheet { Explained, RuleList }
 
 pub view Answer() {
@@ -52,7 +52,7 @@ pub view Answer() {
 }
 
 view Headline(bedrooms: Int) {
-  live counted = family.home.people.count(person => person.is_counted())
+  live counted = family.home.people.count(person => person.is_counted_on(family.today))
 
   <header class="headline">
     <div>
@@ -85,7 +85,9 @@ view Arrangement(day: Date, on.back) {
       }
     </header>
     <House home={family.home} day={day} is_explained={true}/>
-    for person in family.home.people if not person.is_counted() {
+    <Absences home={family.home} day={day}/>
+    for person in family.home.people
+        if person.lives_here_on(day) and not person.has_enough_nights() {
       <div class="not-counted">
         <Explained explanation={Explanation(words.custody(person), :two_homes)}/>
       </div>

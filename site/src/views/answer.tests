@@ -1,5 +1,5 @@
 import test_tabs { BrowserTab, css, open_tab }
-import ../rules/helpers { adult, boy, girl, nights }
+import ../rules/helpers { adult, ana, baby, bo, boy, cy, girl, moving, nights }
 import ../rules/people { Person }
 import ./page_steps { add_person, heading, open_with, rooms }
 
@@ -84,5 +84,27 @@ test "a reason opens the policy at its rule" {
   expect tab.texts(css(".cited h3")) == ["2. Adults"]
   tab.click("Close")
   tab.click("The policy")
-  expect tab.count(css("dialog li")) == 9 and tab.count(css(".cited")) == 0
+  expect tab.count(css("dialog li")) == 11 and tab.count(css(".cited")) == 0
+}
+
+test "anyone who isn't living here is left out of the house, and named under it" {
+  tab = open_with(
+    [
+      ana(),
+      Person { ..moving(bo(), from: "2027-03-02"), care: :regular },
+      Person { ..moving(cy(), until: "2027-03-01"), custody: nights(4) },
+      baby("Bean", "2027-08-20"),
+    ],
+    "answer",
+  )
+  away: List<Text> = [
+    "Bo moves in on March 2, 2027. Rule 10",
+    "Cy moved out on March 1, 2027. Rule 10",
+    "Bean is due on August 20, 2027. Rule 11",
+  ]
+  expect heading(tab) == "You qualify for 1 bedroom" and rooms(tab) == ["Ana (36)"]
+  expect tab.is_visible("That’s for a household of 1, as of March 1, 2027.")
+  expect tab.texts(css(".away")) == away and tab.count(css(".not-counted")) == 0
+  tab.click("Change answers")
+  expect tab.texts(css(".away")) == away
 }

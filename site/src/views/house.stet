@@ -1,6 +1,6 @@
 // A doll's house, with a room for each bedroom in a plan.
 import time { Date }
-import ../explanations { explain_caregiver_room, explain_room }
+import ../explanations { explain_absence, explain_caregiver_room, explain_room }
 import ../rules/household { Household }
 import ../rules/plan { plan_on, sleepers_on }
 import ../words
@@ -30,7 +30,7 @@ pub view House(home: Household, day: Date, is_explained: Bool = false) {
           <CaregiverFurniture/>
           <h3>"Overnight caregiver"</h3>
           if is_explained {
-            <Explained explanation={explain_caregiver_room(@everyone)}/>
+            <Explained explanation={explain_caregiver_room(@everyone, day)}/>
           }
         </li>
       }
@@ -38,6 +38,13 @@ pub view House(home: Household, day: Date, is_explained: Bool = false) {
     </ul>
     <div class="lawn"></div>
   </div>
+}
+
+pub view Absences(home: Household, day: Date) {
+  for person in home.people {
+    explanation = explain_absence(person, day) else continue
+    <div class="away"><Explained explanation={explanation}/></div>
+  }
 }
 
 view Roof(bedrooms: Int) {

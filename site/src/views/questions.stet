@@ -78,7 +78,9 @@ view Nights(child: Person, schedule: Schedule) {
       </button>
     }
   </div>
-  <p class="tally" class.short={not child.is_counted()} role="status">{words.custody(child)}</p>
+  <p class="tally" class.short={not child.has_enough_nights()} role="status">
+    {words.custody(child)}
+  </p>
 }
 
 pub view Caregivers(people: [Person]) {

@@ -78,14 +78,14 @@ fn reason_for_pair(older: Person, day: Date) -> Text {
 
 // Checks the house that's showing, and returns the pairs who share in it, with the older first.
 fn expect_house(tab: BrowserTab, people: [Person], day: Date) -> List<(Person, Person)> {
-  counted = model.counted(people)
+  counted = model.counted(people, day)
   var titles = rooms(tab), housed = List<Person>(), pairs = List<(Person, Person)>()
   expect titles.size == model.bedrooms(people, day)
   expect tab.texts(css(".roof text")) == ["{titles.size}"]
-  expect tab.count(css(".bed")) == counted.size + Int(not model.cared_for(people).is_empty())
+  expect tab.count(css(".bed")) == counted.size + Int(not model.cared_for(people, day).is_empty())
 
-  if not model.cared_for(people).is_empty() {
-    names = listed(names_of(model.cared_for(people)), "and")
+  if not model.cared_for(people, day).is_empty() {
+    names = listed(names_of(model.cared_for(people, day)), "and")
     expect tab.texts(css(".room:nth-child({titles.size}) .explained"))
       == ["A caregiver stays for {names} at least 3 nights a week. Rule 8"]
     expect titles.pop() == "Overnight caregiver"
@@ -117,7 +117,7 @@ test "the page has the right count and rooms for any family" (seed: u64) {
   tab = open_with(people, "answer")
   expect heading(tab) == "You qualify for {bedrooms(model.bedrooms(people, today))}"
   expect tab.texts(css(".headline .lead"))
-    == ["That’s for a household of {model.counted(people).size}, as of March 1, 2027."]
+    == ["That’s for a household of {model.counted(people, today).size}, as of March 1, 2027."]
   _ = expect_house(tab, people, today)
   expect tab.texts(css(".not-counted")) == people
     .filter(it => model.nights_at_home(it) < 7)
