@@ -2,6 +2,7 @@
 import locale
 import time { Date }
 import ./rules/causes { Cause }
+import ./rules/household { Household }
 import ./rules/pairing { Room }
 import ./rules/people { Person }
 import ./rules/policy { Sleeper, Verdict, judge }
@@ -32,19 +33,27 @@ table rule_for(verdict: Verdict) -> Rule {
   :couple or :not_a_couple           => :adults
   :both_young                        => :under_ten
   :same_gender or :different_genders => :from_ten
+  :gender_not_known => :babies
   :too_far_apart                     => :teenagers
   :medical_need                      => :sleeping_alone
 }
 
-// Each of these follows "because".
-table grounds_for(verdict: Verdict) -> Str {
-  :couple            => "they’re a couple"
-  :both_young        => "they’re both under 10"
-  :same_gender       => "they’re children of the same gender"
-  :medical_need      => "of a need to sleep alone"
-  :not_a_couple      => "an adult shares only with a partner"
-  :different_genders => "from 10, children share only with the same gender"
-  :too_far_apart     => "a teenager never shares with a child under 5"
+// Each of these follows "because". The people are those whom the verdict is about.
+fn grounds_for(verdict: Verdict, people: [Person]) -> Text {
+  match verdict {
+    :couple => "they’re a couple"
+    :both_young => "they’re both under 10"
+    :same_gender => "they’re children of the same gender"
+    :medical_need => "of a need to sleep alone"
+    :not_a_couple => "an adult shares only with a partner"
+    :different_genders => "from 10, children share only with the same gender"
+    :too_far_apart => "a teenager never shares with a child under 5"
+    :gender_not_known => {
+      whose = people.filter(it => it.gender is none).map(it => "{it.name}’s").sorted()
+      verb = if whose.size == 1 { "gender isn’t" } else { "genders aren’t" }
+      "{words.list(whose, "and")} {verb} known yet"
+    }
+  }
 }
 
 pub fn explain_room(room: Room, everyone: [Sleeper]) -> List<Explanation> {
@@ -54,7 +63,7 @@ pub fn explain_room(room: Room, everyone: [Sleeper]) -> List<Explanation> {
     :single(only) => explain_single(only, everyone)
     :shared(a, b) => {
       verdict = judge(a, b)
-      [Explanation("They share because {grounds_for(verdict)}.", rule_for(verdict))]
+      [Explanation("They share because {grounds_for(verdict, [a.person, b.person])}.", rule_for(verdict))]
     }
   }
 }
@@ -75,11 +84,11 @@ fn explain_single(sleeper: Sleeper, everyone: [Sleeper]) -> List<Explanation> {
     :only_child => [
       Explanation("{name} is the only child counted, and can’t share with an adult.", :adults),
     ]
-    :no_child_is_free(groups) => groups.map(group => explain_candidates(name, group))
+    :no_child_is_free(groups) => groups.map(group => explain_candidates(name, group, everyone))
   }
 }
 
-fn explain_candidates(name: Str, group: Candidates) -> Explanation {
+fn explain_candidates(name: Str, group: Candidates, everyone: [Sleeper]) -> Explanation {
   others = words.list(group.names, "or")
   if group.verdict.is_allowed {
     return Explanation(
@@ -88,8 +97,9 @@ fn explain_candidates(name: Str, group: Candidates) -> Explanation {
     )
   }
 
+  people: List<Person> = everyone.map(it => it.person).filter(it => it.name == name or group.names.has(it.name))
   Explanation(
-    "{name} can’t share with {others}, because {grounds_for(group.verdict)}.",
+    "{name} can’t share with {others}, because {grounds_for(group.verdict, people)}.",
     rule_for(group.verdict),
   )
 }
@@ -125,10 +135,11 @@ pub fn birthday_title(causes: [Cause]) -> Text {
   titles.join(", and ")
 }
 
-pub fn explain_cause(cause: Cause, is_parting: Bool) -> Explanation {
+pub fn explain_cause(cause: Cause, is_parting: Bool, home: Household) -> Explanation {
   (older, younger) = cause.pair
   text = if is_parting {
-    "{older} and {younger} can no longer share, because {grounds_for(cause.obstacle)}."
+    pair = home.people.filter(it => it.name == older or it.name == younger)
+    "{older} and {younger} can no longer share, because {grounds_for(cause.obstacle, pair)}."
   } else {
     "{younger} is now old enough to share with {older}."
   }

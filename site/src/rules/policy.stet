@@ -18,29 +18,38 @@ pub table Verdict   | is_allowed: Bool {
   medical_need      | false
   not_a_couple      | false
   different_genders | false
+  gender_not_known  | false
   too_far_apart     | false
 }
+
+type Genders = same | different | not_known
 
 pub fn judge(a: Sleeper, b: Sleeper) -> Verdict {
   if a.person.must_sleep_alone or b.person.must_sleep_alone { return :medical_need }
 
-  is_same_gender = a.person.gender is not none and a.person.gender == b.person.gender
+  genders: Genders = match (a.person.gender, b.person.gender) {
+    (some(first), some(second)) => if first == second { :same } else { :different }
+    else => :not_known
+  }
+
   (older, younger) = if Int(a.stage) >= Int(b.stage) {
     (a.stage, b.stage)
   } else {
     (b.stage, a.stage)
   }
 
-  verdict_for(older, younger, is_same_gender, are_partners(a.person, b.person))
+  verdict_for(older, younger, genders, are_partners(a.person, b.person))
 }
 
-table verdict_for(older: Stage, younger: Stage, is_same_gender: Bool, is_couple: Bool) -> Verdict {
-  :adult                       | :adult       | _     | true => :couple
-  :adult                       | _            | _     | _    => :not_a_couple
-  :preschooler or :young_child | _            | _     | _    => :both_young
-  _                            | _            | false | _    => :different_genders
-  :teenager                    | :preschooler | _     | _    => :too_far_apart
-  _                            | _            | _     | _    => :same_gender
+// An unknown gender comes last, so that it's blamed only where knowing it could let a pair share.
+table verdict_for(older: Stage, younger: Stage, genders: Genders, is_couple: Bool) -> Verdict {
+  :adult                       | :adult       | _          | true => :couple
+  :adult                       | _            | _          | _    => :not_a_couple
+  :preschooler or :young_child | _            | _          | _    => :both_young
+  _                            | _            | :different | _    => :different_genders
+  :teenager                    | :preschooler | _          | _    => :too_far_apart
+  _                            | _            | :not_known | _    => :gender_not_known
+  _                            | _            | :same      | _    => :same_gender
 }
 
 pub fn may_share(a: Sleeper, b: Sleeper) -> Bool { judge(a, b).is_allowed }
@@ -52,7 +61,7 @@ pub proof fn sharing_does_no_harm(a: Person, b: Person, day: Date) {
   claim may_share(sleeper_on(b, day), sleeper_on(a, day))
   claim not a.must_sleep_alone
   claim if age_on(a.born, day) >= 18 { age_on(b.born, day) >= 18 and a.partner == b.name }
-  claim if 10 <= age_on(a.born, day) < 18 { a.gender == b.gender }
+  claim if 10 <= age_on(a.born, day) < 18 { a.gender is not none and a.gender == b.gender }
   claim if age_on(a.born, day) >= 13 { age_on(b.born, day) >= 5 }
 }
 
@@ -76,6 +85,7 @@ pub proof fn verdicts_are_true(a: Person, b: Person, day: Date) {
   spec older_age = max(age_on(a.born, day), age_on(b.born, day))
   spec younger_age = min(age_on(a.born, day), age_on(b.born, day))
   spec is_same_gender = a.gender is not none and a.gender == b.gender
+  spec are_known = a.gender is not none and b.gender is not none
   spec is_couple = younger_age >= 18 and a.partner == b.name and b.partner == a.name
 
   claim match judge(sleeper_on(a, day), sleeper_on(b, day)) {
@@ -84,7 +94,9 @@ pub proof fn verdicts_are_true(a: Person, b: Person, day: Date) {
     :same_gender => older_age < 18 and is_same_gender
     :medical_need => a.must_sleep_alone or b.must_sleep_alone
     :not_a_couple => older_age >= 18 and not is_couple
-    :different_genders => 10 <= older_age < 18 and not is_same_gender
+    :different_genders => 10 <= older_age < 18 and are_known and not is_same_gender
+    :gender_not_known =>
+      10 <= older_age < 18 and not are_known and (older_age < 13 or younger_age >= 5)
     :too_far_apart => 13 <= older_age < 18 and younger_age < 5
   }
 }

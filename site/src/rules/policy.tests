@@ -27,3 +27,16 @@ test "a need to sleep alone parts even a couple" {
   ana = Person { ..adult("Ana", partner: "Bo"), must_sleep_alone: true }
   expect verdict(ana, adult("Bo", partner: "Ana")) == :medical_need
 }
+
+test "a child whose gender isn't known shares only while both are under 10" {
+  expect verdict(girl("Ada", 9), not_known("Bean", 0)) == :both_young
+  expect verdict(girl("Ada", 10), not_known("Bean", 0)) == :gender_not_known
+  expect verdict(not_known("Pip", 10), not_known("Bean", 10)) == :gender_not_known
+}
+
+test "an unknown gender isn't blamed for a pair who couldn't share anyway" {
+  expect verdict(girl("Ada", 13), not_known("Bean", 4)) == :too_far_apart
+  expect verdict(girl("Ada", 13), not_known("Bean", 5)) == :gender_not_known
+}
+
+fn not_known(name: Str, age: Int) -> Person { Person { ..girl(name, age), gender: none } }

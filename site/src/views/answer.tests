@@ -108,3 +108,11 @@ test "anyone who isn't living here is left out of the house, and named under it"
   tab.click("Change answers")
   expect tab.texts(css(".away")) == away
 }
+
+test "a reason says whose gender isn't known" {
+  tab = open_with([ana(), girl("Ada", 10), baby("Bean", "2027-03-01")], "answer")
+  expect reasons(tab)[1..] == [
+    "Ada can’t share with Bean, because Bean’s gender isn’t known yet. Rule 11",
+    "Bean can’t share with Ada, because Bean’s gender isn’t known yet. Rule 11",
+  ]
+}

@@ -32,7 +32,7 @@ view ChangeCard(change: Change, on.pick) {
       <strong>"{birthday_title(@why)}."</strong>
       " {if @is_up { "Up" } else { "Down" }} from {change.from} to {words.bedrooms(change.to)}."
     </p>
-    for i, cause in @why key i { <Explained explanation={explain_cause(cause, @is_up)}/> }
+    for i, cause in @why key i { <Explained explanation={explain_cause(cause, @is_up, family.home)}/> }
     <button class="small screen-only" aria-label="See the rooms on {@date}" on.click={on.pick()}>
       "See the rooms"
     </button>
