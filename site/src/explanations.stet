@@ -21,6 +21,7 @@ pub table Rule   | title: Str          | wording: Str {
   birthdays      | "Birthdays"         | "A new age counts from the birthday itself. For someone born on February 29, that’s March 1 in other years."
   moves          | "Moving in and out" | "A person lives here from the day they move in, up to the day before they move out. These rules apply on each day to those who live here that day. A couple shares only while both do, and the caregiver’s room comes and goes with those who need it."
   babies         | "A baby on the way" | "A baby is counted from the due date, which serves as the date of birth until the birth is confirmed. A child whose gender isn’t known yet shares only by rule 3, and never by rule 4."
+  applicant | "An adult at home" | "A household needs an adult who lives here full time. No count is given from the first day without one."
 }
 
 pub fn Rule.number(self) -> Int { Int(self) + 1 }

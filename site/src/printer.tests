@@ -64,6 +64,7 @@ test "the printout has the whole answer and the policy, and no controls" with te
     "9. Birthdays",
     "10. Moving in and out",
     "11. A baby on the way",
+    "12. An adult at home",
   ]
   expect tab.texts(css(".rules p")) == Rule.all.map(rule => "{rule.wording}")
   expect tab.has_text(css("footer"), "Alder Vale and its policy are invented")

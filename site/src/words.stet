@@ -42,11 +42,12 @@ pub table care_label(care: Care) -> Str {
   :regular    => "3 or more nights"
 }
 
-pub fn custody(child: Person) -> Text {
+pub fn custody(child: Person, day: Date) -> Text {
+  (yes, no) = if child.lives_here_on(day) { ("is", "isn’t") } else { ("will be", "won’t be") }
   outcome = if child.has_enough_nights() {
-    "at least half, so {child.name} is counted"
+    "at least half, so {child.name} {yes} counted"
   } else {
-    "less than half, so {child.name} isn’t counted"
+    "less than half, so {child.name} {no} counted"
   }
 
   "{child.nights_here()} of {nights_in_schedule} nights is {outcome}."

@@ -1,4 +1,4 @@
-import ./helpers { adult, boy, girl, home_of, nights, today }
+import ./helpers { adult, ana, baby, bo, boy, cy, di, girl, gran, home_of, moving, nights, today }
 
 fn steps(people: [Person]) -> Text {
   steps_for(home_of(people), today).map(step => step.name).join(" ")
@@ -35,4 +35,30 @@ test "an adult is asked about two homes only if someone older might have raised 
   expect asked_about(:custody, home_of(people), today) == people[1..]
   expect steps([adult("Ana"), Person { ..boy("Ben", 30), partner: "Ana" }])
     == "people couples caregivers sleeping answer"
+}
+
+fn names_asked(step: Step, people: [Person]) -> Text {
+  asked_about(step, home_of(people), today).map(person => person.name).join(" ")
+}
+
+test "those who are still to come are asked about, but only today's adults about partners" {
+  people = [
+    ana(),
+    moving(gran(), from: "2028-01-10"),
+    moving(cy(), from: "2028-01-10"),
+    baby("Bean", "2027-08-20"),
+  ]
+  expect names_asked(:couples, people) == "Ana Gran"
+  expect names_asked(:custody, people) == "Ana Cy Bean"
+  expect names_asked(:caregivers, people) == "Ana Gran Cy Bean"
+  expect names_asked(:sleeping, people) == "Cy Bean"
+}
+
+test "someone who has left brings no questions, except to take back a couple" {
+  left =
+    [gran(), Person { ..cy(), custody: nights(9) }, bo()].map(it => moving(it, until: "2027-03-01"))
+  expect steps([ana(), left[0], left[1]]) == "people caregivers answer"
+  expect steps([ana(), di(), left[1]]) == "people custody caregivers answer"
+  expect steps([ana(), left[2]]) == "people couples caregivers answer"
+  expect names_asked(:caregivers, [ana()] + left) == "Ana"
 }

@@ -89,7 +89,7 @@ view Arrangement(day: Date, on.back) {
     for person in family.home.people
         if person.lives_here_on(day) and not person.has_enough_nights() {
       <div class="not-counted">
-        <Explained explanation={Explanation(words.custody(person), :two_homes)}/>
+        <Explained explanation={Explanation(words.custody(person, day), :two_homes)}/>
       </div>
     }
     <p class="muted">"This is one arrangement. Others may be allowed, but none has fewer rooms."</p>

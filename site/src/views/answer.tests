@@ -84,7 +84,7 @@ test "a reason opens the policy at its rule" {
   expect tab.texts(css(".cited h3")) == ["2. Adults"]
   tab.click("Close")
   tab.click("The policy")
-  expect tab.count(css("dialog li")) == 11 and tab.count(css(".cited")) == 0
+  expect tab.count(css("dialog li")) == 12 and tab.count(css(".cited")) == 0
 }
 
 test "anyone who isn't living here is left out of the house, and named under it" {

@@ -94,7 +94,15 @@ view Heading(title: Str, children: view()) {
 
 view WayOn() {
   if not family.home.people.is_empty() and not has_applicant(family.home, family.today) {
-    <p class="alert">"To go on, add an adult who lives here full time."</p>
+    <p class="alert">
+      if family.home.people.any(
+        it => it.is_adult_on(family.today) and not it.lives_here_on(family.today)
+      ) {
+        "The answer needs an adult who lives here now, full time. Add one, or check the move dates."
+      } else {
+        "To go on, add an adult who lives here full time."
+      }
+    </p>
   }
   if progress.steps.size == 1 { return }
   <div class="way-on">

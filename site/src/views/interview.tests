@@ -1,6 +1,6 @@
 import test_tabs { css, open_tab }
 import ./page_steps { add_person, heading, open_with, rooms }
-import ../rules/helpers { adult, boy, girl, nights }
+import ../rules/helpers { adult, ana, boy, cy, ed, girl, moving, nights }
 import ../rules/people { Person }
 
 with test_tabs
@@ -142,4 +142,21 @@ test "a couple is still shown when one of them isn't counted" {
   ben = Person { ..boy("Ben", 18), custody: nights(4), partner: "Cy" }
   tab = open_with([adult("Ana"), adult("Bo"), adult("Cy"), ben], "couples")
   expect tab.value("Cy’s partner") == "Ben"
+}
+
+test "there's no answer before the only adult moves in, or once they've left" {
+  away = each(moving(ana(), from: "2027-03-02"), moving(ana(), until: "2027-03-01"))
+  tab = open_with([away, cy()], "answer")
+  expect heading(tab) == "Who lives in your home?" and tab.count(css(".steps button")) == 0
+  expect tab.texts(css(".alert")) == [
+    "The answer needs an adult who lives here now, full time. Add one, or check the move dates.",
+  ]
+}
+
+test "the nights of a child who is still to come are about the future" {
+  tab = open_with([ana(), moving(ed(), from: "2031-01-01")], "custody")
+  tab.click("Ed also lives in another home")
+  expect tab.is_visible("7 of 14 nights is at least half, so Ed will be counted.")
+  tab.click("Ed, Monday of week 1")
+  expect tab.is_visible("6 of 14 nights is less than half, so Ed won’t be counted.")
 }

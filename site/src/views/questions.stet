@@ -79,7 +79,7 @@ view Nights(child: Person, schedule: Schedule) {
     }
   </div>
   <p class="tally" class.short={not child.has_enough_nights()} role="status">
-    {words.custody(child)}
+    {words.custody(child, family.today)}
   </p>
 }
 
