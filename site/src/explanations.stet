@@ -1,10 +1,12 @@
 // The policy's wording, and the sentences that apply it to one family.
 import locale
 import time { Date }
+import ./rules/ages { eve_of }
 import ./rules/causes { Cause }
 import ./rules/household { Household }
 import ./rules/pairing { Room }
-import ./rules/people { Person }
+import ./rules/people { Event, Person }
+import ./rules/plan { plan_on, sleepers_on }
 import ./rules/policy { Sleeper, Verdict, judge }
 import ./rules/reasons { Candidates, why_alone }
 import ./words
@@ -51,8 +53,7 @@ fn grounds_for(verdict: Verdict, people: [Person]) -> Text {
     :too_far_apart => "a teenager never shares with a child under 5"
     :gender_not_known => {
       whose = people.filter(it => it.gender is none).map(it => "{it.name}’s").sorted()
-      verb = if whose.size == 1 { "gender isn’t" } else { "genders aren’t" }
-      "{words.list(whose, "and")} {verb} known yet"
+      "{words.clause(whose, "gender isn’t", "genders aren’t")} known yet"
     }
   }
 }
@@ -122,23 +123,73 @@ pub fn explain_absence(person: Person, day: Date) -> Explanation? {
   }
 }
 
-pub fn birthday_title(causes: [Cause]) -> Text {
+table verbs_for(event: Event) -> (Str, Str) {
+  :due => ("is due", "are due")
+  :move_in => ("moves in", "move in")
+  :move_out => ("moves out", "move out")
+}
+
+// Names everyone who arrives or leaves on this day, and then the birthdays that matter.
+pub fn change_title(home: Household, day: Date, causes: [Cause]) -> Text {
+  var titles = List<Text>()
+  for event in Event.all {
+    names: List<Text> = home.people.filter(it => it.date_of(event) == day).map(it => it.name)
+    (singular, plural) = verbs_for(event)
+    if not names.is_empty() { titles.push(words.clause(names.sorted(), singular, plural)) }
+  }
+
   var names_by_age = Map<Int, List<Text>>()
   for cause in causes {
     names_by_age.get_or_insert(cause.age, []).extend(cause.turning)
   }
 
-  titles = names_by_age.map((age, names) => {
-    verb = if names.size == 1 { "turns" } else { "turn" }
-    "{words.list(names, "and")} {verb} {age}"
-  })
-
+  for age, names in names_by_age { titles.push("{words.clause(names, "turns", "turn")} {age}") }
   titles.join(", and ")
 }
 
-pub fn explain_cause(cause: Cause, is_parting: Bool, home: Household) -> Explanation {
+// Says what this day means for each person who arrives or leaves, and for the caregiver's room.
+pub fn explain_events(home: Household, day: Date) -> List<Explanation> {
+  people = home.people.filter(it => it.has_event_on(day)).sorted_by(it => it.name[..])
+  if people.is_empty() { return [] }
+
+  plan = plan_on(home, day)
+  everyone = sleepers_on(home, day)
+  var explanations = people.filter(it => not it.is_counted_on(day)).map(it => explain_no_bed(it, day))
+  for room in plan.rooms {
+    if people.any(it => room.names().has(it.name)) { explanations.append(explain_arrival(room, everyone)) }
+  }
+
+  eve = eve_of(day) else panic("a change comes after today")
+  had_caregiver_room = home.people.any(it => it.needs_caregiver_room_on(eve))
+  if plan.has_caregiver_room and not had_caregiver_room {
+    explanations.push(explain_caregiver_room(everyone, day))
+  } else if had_caregiver_room and not plan.has_caregiver_room {
+    explanations.push(Explanation("The caregiver’s room is no longer needed.", :caregivers))
+  }
+
+  explanations
+}
+
+fn explain_arrival(room: Room, everyone: [Sleeper]) -> List<Explanation> {
+  :shared(a, b) = room else return explain_room(room, everyone)
+  verdict = judge(a, b)
+  grounds = grounds_for(verdict, [a.person, b.person])
+  [Explanation("{a.person.name} and {b.person.name} share, because {grounds}.", rule_for(verdict))]
+}
+
+fn explain_no_bed(person: Person, day: Date) -> Explanation {
+  if person.lives_here_on(day) { return Explanation(words.custody(person, day), :two_homes) }
+  if not person.has_enough_nights() {
+    return Explanation("{person.name} isn’t counted either before or after this day.", :two_homes)
+  }
+
+  when = if person.has_left_by(day) { "from this day" } else { "until they move in" }
+  Explanation("{person.name} isn’t counted {when}.", :moves)
+}
+
+pub fn explain_cause(cause: Cause, home: Household) -> Explanation {
   (older, younger) = cause.pair
-  text = if is_parting {
+  text = if cause.is_parting {
     pair = home.people.filter(it => it.name == older or it.name == younger)
     "{older} and {younger} can no longer share, because {grounds_for(cause.obstacle, pair)}."
   } else {

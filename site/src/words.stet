@@ -27,6 +27,11 @@ pub fn describe(person: Person, day: Date) -> Text {
 
 pub fn bedrooms(count: Int) -> Text { count.with_noun("bedroom", "bedrooms") }
 
+pub fn count_change(from: Int, to: Int) -> Text {
+  if to == from { return "It stays at {bedrooms(to)}." }
+  "{if to > from { "Up" } else { "Down" }} from {from} to {bedrooms(to)}."
+}
+
 pub fn occupants(room: Room, day: Date) -> Text {
   match room {
     :single(only) => with_age(only.person, day)
@@ -57,6 +62,10 @@ pub fn custody(child: Person, day: Date) -> Text {
 pub fn list(names: [Text], conjunction: Str) -> Text {
   if names.size < 2 { return names.join("") }
   "{names[..names.size - 1].join(", ")} {conjunction} {names[names.size - 1]}"
+}
+
+pub fn clause(names: [Text], singular: Str, plural: Str) -> Text {
+  "{list(names, "and")} {if names.size == 1 { singular } else { plural }}"
 }
 
 // Counts whole months, or days for anything within two months.

@@ -1,34 +1,40 @@
-// Whose birthday is behind a change in the count.
+// Which birthdays matter on a day of the forecast. People may be moving on that day too, so this
+// compares those who are counted on it with the same people a day younger.
 import time { Date }
 import ./ages { birthday, eve_of, stage_on }
-import ./forecast { Change, is_real }
+import ./forecast { Change, has_event_on, is_real }
 import ./household { Household }
-import ./pairing { Room, beds_for, is_allowed, is_arrangement, need_at_least }
+import ./pairing { Room, arrange, beds_for, is_allowed, is_arrangement, need_at_least }
 import ./people { Person }
-import ./plan { counted_on, plan_on, qualifies_for }
+import ./plan { counted_on, qualifies_for }
 import ./policy { Sleeper, Verdict, judge, may_share, sleeper_on }
 
 part proofs/causes
 
 // A pair who have to part, or who may now share. One or both of them are turning `age`.
-pub data Cause { pair: (Text, Text), obstacle: Verdict, turning: List<Text>, age: u8 }
+pub data Cause {
+  pair: (Text, Text),
+  is_parting: Bool,
+  obstacle: Verdict,
+  turning: List<Text>,
+  age: u8,
+}
 
 // The cause names two people who are counted, and is true of them.
-pub spec fn is_true(cause: Cause, home: Household, change: Change) -> Bool {
+pub spec fn is_true(cause: Cause, home: Household, day: Date) -> Bool {
   any older in home.people {
     any younger in home.people {
       older != younger
-        and older.has_enough_nights()
-        and younger.has_enough_nights()
-        and is_true_of(older, younger, cause, change)
+        and older.is_counted_on(day)
+        and younger.is_counted_on(day)
+        and is_true_of(older, younger, cause, day)
     }
   }
 }
 
-spec fn is_true_of(older: Person, younger: Person, cause: Cause, change: Change) -> Bool {
-  day = change.day
+spec fn is_true_of(older: Person, younger: Person, cause: Cause, day: Date) -> Bool {
   eve = eve_of(day) else return false
-  is_parting = change.to > change.from
+  is_parting = cause.is_parting
   before = judge(sleeper_on(older, eve), sleeper_on(younger, eve))
   after = judge(sleeper_on(older, day), sleeper_on(younger, day))
 
@@ -51,50 +57,83 @@ spec fn is_true_of(older: Person, younger: Person, cause: Cause, change: Change)
     }
 }
 
-// If the count goes up, some pair from the day before must have stopped being allowed. If it goes
-// down, some pair from the day itself can't have been allowed the day before.
-pub fn causes_of(home: Household, change: Change) -> List<Cause> {
-  claim every cause in result { is_true(cause, home, change) }
+// Those who are counted on one day, as old as they are on another.
+fn aged(home: Household, day: Date, as_on: Date) -> List<Sleeper> {
+  home.people.filter(person => person.is_counted_on(day)).map(person => sleeper_on(person, as_on))
+}
 
-  // forecast_from claims that each of its changes is real.
-  claim if is_real(change, home) { not result.is_empty() }
+// How many more rooms are needed on this day than if nobody had got older.
+pub spec fn rooms_from_birthdays(home: Household, day: Date) -> Int {
+  eve = eve_of(day) else return 0
+  arrange(aged(home, day, day)).size - arrange(aged(home, day, eve)).size
+}
 
-  eve = eve_of(change.day) else panic("a change comes after today")
-  (together, apart) = if change.to > change.from { (eve, change.day) } else { (change.day, eve) }
+// If birthdays add a room, some pair from the day before must have stopped being allowed. If they
+// save one, some pair from the day itself can't have been allowed the day before.
+pub fn causes_of(home: Household, day: Date) -> List<Cause> {
+  spec added = rooms_from_birthdays(home, day)
+  claim every cause in result {
+    is_true(cause, home, day) and cause.is_parting == (added > 0)
+  }
+
+  claim result.is_empty() == (added == 0)
+
+  eve = eve_of(day) else panic("a change comes after today")
+  before = arrange(aged(home, day, eve))
+  after = arrange(aged(home, day, day))
+  if after.size == before.size { return [] }
+
+  is_parting = after.size > before.size
+  spec together = if is_parting { eve } else { day }
+  (rooms, apart) = if is_parting { (before, day) } else { (after, eve) }
 
   var causes = List<Cause>()
-  rooms = plan_on(home, together).rooms
   for at, room in rooms {
     invariant if causes.is_empty() {
       every earlier in rooms[..at] { is_allowed(moved_to(apart, earlier)) }
     }
 
     :shared(a, b) = room else continue
-    proof roommates_are_listed(home, together, a, b)
+    proof roommates_are_listed(home, day, together, a, b)
     obstacle = judge(sleeper_on(a.person, apart), sleeper_on(b.person, apart))
-    if not obstacle.is_allowed { causes.push(cause_for(a.person, b.person, obstacle, change)) }
-  }
-
-  proof if causes.is_empty() { count_cannot_rise(home, together, apart, rooms) }
-  causes
-}
-
-// An obstacle comes when the older one grows into it, and goes when the younger grows out of it.
-fn cause_for(older: Person, younger: Person, obstacle: Verdict, change: Change) -> Cause {
-  claim if older.born <= younger.born
-      and older.name != younger.name
-      and eve_of(change.day) is some(eve) {
-    before = judge(sleeper_on(older, eve), sleeper_on(younger, eve))
-    after = judge(sleeper_on(older, change.day), sleeper_on(younger, change.day))
-    (allowed, refused) = if change.to > change.from { (before, after) } else { (after, before) }
-    if allowed.is_allowed and obstacle == refused and not refused.is_allowed {
-      is_true_of(older, younger, result, change)
+    if not obstacle.is_allowed {
+      causes.push(cause_for(a.person, b.person, obstacle, day, is_parting))
     }
   }
 
-  born = if change.to > change.from { older.born } else { younger.born }
-  age = stage_on(born, change.day).first_age
+  proof if causes.is_empty() { same_rooms_will_do(home, day, together, apart, rooms) }
+  causes
+}
+
+// On a day without an event, birthdays explain the whole change, so no entry is left blank.
+pub proof fn every_change_is_explained(home: Household, change: Change) {
+  // forecast_from claims that each of its changes is real.
+  require is_real(change, home), not has_event_on(home, change.day)
+
+  claim rooms_from_birthdays(home, change.day) == change.to - change.from
+  claim not causes_of(home, change.day).is_empty()
+}
+
+// An obstacle comes when the older one grows into it, and goes when the younger grows out of it.
+fn cause_for(
+  older: Person,
+  younger: Person,
+  obstacle: Verdict,
+  day: Date,
+  is_parting: Bool,
+) -> Cause {
+  claim if older.born <= younger.born and older.name != younger.name and eve_of(day) is some(eve) {
+    before = judge(sleeper_on(older, eve), sleeper_on(younger, eve))
+    after = judge(sleeper_on(older, day), sleeper_on(younger, day))
+    (allowed, refused) = if is_parting { (before, after) } else { (after, before) }
+    if allowed.is_allowed and obstacle == refused and not refused.is_allowed {
+      is_true_of(older, younger, result, day)
+    }
+  }
+
+  born = if is_parting { older.born } else { younger.born }
+  age = stage_on(born, day).first_age
   turning: List<Text> =
-    [older, younger].filter(it => birthday(it.born, age) == change.day).map(it => it.name)
-  Cause { pair: (older.name, younger.name), obstacle, turning, age }
+    [older, younger].filter(it => birthday(it.born, age) == day).map(it => it.name)
+  Cause { pair: (older.name, younger.name), is_parting, obstacle, turning, age }
 }

@@ -3,7 +3,7 @@ import ./helpers { adult, boy, girl, home_of, random_family, today }
 
 fn causes_for(children: [Person]) -> List<Text> {
   home = home_of(children)
-  causes = forecast_from(home, today).changes.flat_map(change => causes_of(home, change))
+  causes = forecast_from(home, today).changes.flat_map(change => causes_of(home, change.day))
   causes.map(cause => "{cause.turning.join(" and ")} at {cause.age}: {cause.obstacle.name}")
 }
 
@@ -29,7 +29,7 @@ test "an adult isn't named when their partner turns 18" {
 test "every change has a cause, whose birthday it really is" (seed: u64) {
   home = home_of(random_family(seed))
   for change in forecast_from(home, today).changes {
-    causes = causes_of(home, change)
+    causes = causes_of(home, change.day)
     expect not causes.is_empty()
     for cause in causes {
       expect not cause.turning.is_empty()

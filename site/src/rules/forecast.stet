@@ -1,9 +1,11 @@
-// The days on which a household's count will change, if nothing happens but birthdays.
+// The days on which someone arrives or leaves, or a birthday changes a household's count.
 import time { Date }
 import ./ages { Stage, birthday, eve_of, stage_on }
 import ./household { Household }
+import ./people { Event, Person }
 import ./plan { bedrooms_on, counted_on, qualifies_for }
 
+// The count may stay the same on the day of a due date or a move.
 pub data Change { key day: Date, from: Int, to: Int }
 pub data Forecast { now: Int, changes: List<Change> }
 
@@ -13,27 +15,30 @@ pub spec fn promised(now: Int, changes: [Change], day: Date) -> Int {
   if last.day <= day { last.to } else { promised(now, changes[..changes.size - 1], day) }
 }
 
+pub fn has_event_on(home: Household, day: Date) -> Bool {
+  home.people.any(person => person.has_event_on(day))
+}
+
 pub spec fn is_milestone(home: Household, day: Date) -> Bool {
   any person in home.people {
-    person.has_enough_nights() and any stage: Stage {
+    person.is_counted_on(day) and any stage: Stage {
       stage != :preschooler and birthday(person.born, stage.first_age) == day
     }
   }
 }
 
-// The count is one thing on the day before, and another on the day itself.
+// The counts are those of the day before and the day itself. Without an event, they differ.
 pub spec fn is_real(change: Change, home: Household) -> Bool {
-  change.from != change.to
+  (change.from != change.to or has_event_on(home, change.day))
     and eve_of(change.day) is some(eve)
     and qualifies_for(home, eve, change.from)
     and qualifies_for(home, change.day, change.to)
 }
 
-// Each change comes after the one before it, and moves the count on from where that left it.
+// Each change comes after the one before it, and starts from the count that that left.
 pub spec fn follow_on(today: Date, now: Int, changes: [Change]) -> Bool {
   every i, change in changes {
-    change.to != change.from
-      and change.from == (if i == 0 { now } else { changes[i - 1].to })
+    change.from == (if i == 0 { now } else { changes[i - 1].to })
       and change.day > (if i == 0 { today } else { changes[i - 1].day })
   }
 }
@@ -46,16 +51,32 @@ pub fn forecast_from(home: Household, today: Date) -> Forecast {
     }
   }
 
-  claim every change in result.changes { is_milestone(home, change.day) }
+  claim every change in result.changes {
+    has_event_on(home, change.day) or is_milestone(home, change.day)
+  }
+
   claim every change in result.changes { is_real(change, home) }
   claim follow_on(today, result.now, result.changes)
 
+  // Every due date and move is listed, whatever it does to the count.
+  claim every day: Date {
+    if day > today and has_event_on(home, day) {
+      any change in result.changes { change.day == day }
+    }
+  }
+
   now = bedrooms_on(home, today)
   var changes = List<Change>(), reached = today, count = now
-  while next_milestone(home, reached) is some(next) {
+  while next_day_to_check(home, reached) is some(next) {
     invariant reached >= today and qualifies_for(home, reached, count)
     invariant every day: Date {
       if today <= day <= reached { qualifies_for(home, day, promised(now, changes, day)) }
+    }
+
+    invariant every day: Date {
+      if today < day <= reached and has_event_on(home, day) {
+        any change in changes { change.day == day }
+      }
     }
 
     invariant if changes.last() is some(last) {
@@ -65,7 +86,9 @@ pub fn forecast_from(home: Household, today: Date) -> Forecast {
     }
 
     to = bedrooms_on(home, next)
-    if to != count { changes.push(Change { day: next, from: count, to }) }
+    if to != count or has_event_on(home, next) {
+      changes.push(Change { day: next, from: count, to })
+    }
 
     (reached, count) = (next, to)
   }
@@ -73,29 +96,40 @@ pub fn forecast_from(home: Household, today: Date) -> Forecast {
   Forecast { now, changes }
 }
 
-// Finds the next day on which someone who is counted begins a new stage.
-fn next_milestone(home: Household, after: Date) -> Date? {
-  claim if result is some(next) { next > after and is_milestone(home, next) }
+// Finds the next day that has an event, or on which someone who is counted begins a new stage.
+fn next_day_to_check(home: Household, after: Date) -> Date? {
+  claim if result is some(next) {
+    next > after and (has_event_on(home, next) or is_milestone(home, next))
+  }
+
   claim every day: Date {
-    if is_between(after, day, result) { counted_on(home, day) == counted_on(home, after) }
+    if is_between(after, day, result) {
+      every person in home.people { is_unchanged(person, after, day) }
+    }
   }
 
   var soonest: Date? = none
   for at, person in home.people {
     invariant every earlier in home.people[..at] {
       every day: Date {
-        if earlier.has_enough_nights() and is_between(after, day, soonest) {
-          stage_on(earlier.born, day) == stage_on(earlier.born, after)
-        }
+        if is_between(after, day, soonest) { is_unchanged(earlier, after, day) }
       }
     }
 
-    if not person.has_enough_nights() { continue }
-    next = next_stage_begins(person.born, after) else continue
-    if next <= (soonest else next) { soonest = next }
+    soonest = sooner(soonest, next_day_for(person, after))
   }
 
   soonest
+}
+
+fn next_day_for(person: Person, after: Date) -> Date? {
+  claim every day: Date {
+    if is_between(after, day, result) { is_unchanged(person, after, day) }
+  }
+
+  next_event = Event.all.filter_map(event => person.date_of(event)).filter(day => day > after).min()
+  if not person.is_counted_on(after) { return next_event }
+  sooner(next_event, next_stage_begins(person.born, after))
 }
 
 fn next_stage_begins(born: Date, after: Date) -> Date? {
@@ -110,4 +144,18 @@ fn next_stage_begins(born: Date, after: Date) -> Date? {
 
 spec fn is_between(start: Date, day: Date, end: Date?) -> Bool {
   start <= day and if end is some(limit) { day < limit } else { true }
+}
+
+fn sooner(a: Date?, b: Date?) -> Date? {
+  first = a else return b
+  min(first, b else first)
+}
+
+// Nothing that the count or the forecast goes by has happened to this person by the later day.
+spec fn is_unchanged(person: Person, start: Date, day: Date) -> Bool {
+  (day == start or not person.has_event_on(day))
+    and person.lives_here_on(day) == person.lives_here_on(start)
+    and if person.is_counted_on(start) {
+      stage_on(person.born, day) == stage_on(person.born, start)
+    }
 }

@@ -1,4 +1,6 @@
-import ./helpers { adult, awkward_family, boy, date, girl, home_of, random_family, today }
+import ./helpers {
+  adult, awkward_family, boy, date, family_with_plans, girl, home_of, random_family, today,
+}
 import ./model
 import ./people { Person }
 
@@ -35,6 +37,12 @@ test "each change falls between its eve and its day" (seed: u64) {
 
 test "the changes match a search on every birthday" (seed: u64) {
   people = awkward_family(seed)
+  changes = forecast_from(home_of(people), today).changes
+  expect changes.map(change => (change.day, change.from, change.to)) == model.changes(people, today)
+}
+
+test "the changes match a search on every birthday, due date and move" (seed: u64) {
+  people = family_with_plans(seed)
   changes = forecast_from(home_of(people), today).changes
   expect changes.map(change => (change.day, change.from, change.to)) == model.changes(people, today)
 }

@@ -62,14 +62,22 @@ fn fewest(waiting: [Int], may_share: [List<Bool>]) -> Int {
   best
 }
 
-// Tries everyone's birthdays up to the 19th, and returns each change's day and its two counts.
+pub fn planned_days(person: Person) -> List<Date> {
+  due: Date? = if person.plans.is_due { person.born } else { none }
+  [due, person.plans.moves_in, person.plans.moves_out].filter_map(it => it)
+}
+
+// Tries everyone's plans, and their birthdays up to the 19th. Returns each change's day and its two
+// counts.
 pub fn changes(people: [Person], today: Date) -> List<(Date, Int, Int)> {
-  var found = List<(Date, Int, Int)>(), count = bedrooms(people, today)
+  var found = List<(Date, Int, Int)>(), count = bedrooms(people, today), reached = today
   birthdays = people.flat_map(person => List.filled_by(20, years => birthday(person, years)))
-  for day in birthdays.filter(it => it > today).sorted() {
+  planned = people.flat_map(planned_days)
+  for day in (birthdays + planned).sorted() {
+    if day <= reached { continue }
     next = bedrooms(people, day)
-    if next != count { found.push((day, count, next)) }
-    count = next
+    if next != count or planned.has(day) { found.push((day, count, next)) }
+    (reached, count) = (day, next)
   }
 
   found

@@ -58,6 +58,12 @@ pub fn Person.date_of(self, event: Event) -> Date? {
   }
 }
 
+pub fn Person.has_event_on(self, day: Date) -> Bool {
+  claim result == ((@plans.is_due and @born == day) or @plans.moves_in == day or @plans.moves_out == day)
+
+  Event.all.any(event => @date_of(event) == day)
+}
+
 pub fn Person.has_left_by(self, day: Date) -> Bool { @plans.moves_out is some(out) and out <= day }
 
 // Returns the event that explains why someone isn't living here, or none if they are.

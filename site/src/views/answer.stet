@@ -6,7 +6,7 @@ import ../explanations { Explanation }
 import ../family
 import ../printer { Printer }
 import ../progress
-import ../rules/forecast { forecast_from }
+import ../rules/forecast { forecast_from, has_event_on }
 import ../words
 import ./changes { ChangeList }
 import ./chart { Chart }
@@ -17,6 +17,7 @@ pub view Answer() {
   var picked: Date? = none
 
   live outlook = forecast_from(family.home, family.today)
+  live has_plans = @outlook.changes.any(change => has_event_on(family.home, change.day))
   live day = if @picked is some(picked) and picked > family.today { picked } else { family.today }
 
   fn show_rooms_on(date: Date?) {
@@ -32,7 +33,7 @@ pub view Answer() {
     }
     <Arrangement day={@day} on.back={show_rooms_on(none)}/>
     <section class="future">
-      <h2>"When birthdays will change it"</h2>
+      <h2>if @has_plans { "What your plans and birthdays will change" } else { "When birthdays will change it" }</h2>
       if @outlook.changes.is_empty() {
         <p class="steady">
           "No birthday will change your count. It stays at {words.bedrooms(@outlook.now)}."
@@ -41,7 +42,11 @@ pub view Answer() {
         <ChangeList changes={@outlook.changes} day={@day} on.pick={show_rooms_on(value)}/>
       }
       <p class="muted">
-        "This assumes that nobody moves in or out, and that your answers stay the same."
+        if @has_plans {
+          "This assumes that people come and go only as planned, and that your answers stay the same."
+        } else {
+          "This assumes that nobody moves in or out, and that your answers stay the same."
+        }
       </p>
     </section>
     <section class="print-only">

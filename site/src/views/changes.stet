@@ -1,7 +1,7 @@
-// The dates on which the count will change, each with its cause.
+// The forecast's entries, each with what happens on its day and why that matters.
 import locale
 import time { Date }
-import ../explanations { birthday_title, explain_cause }
+import ../explanations { change_title, explain_cause, explain_events }
 import ../family
 import ../rules/causes { causes_of }
 import ../rules/forecast { Change }
@@ -21,18 +21,22 @@ pub view ChangeList(changes: [Change], day: Date, on.pick: Date) {
 }
 
 view ChangeCard(change: Change, on.pick) {
-  live why = causes_of(family.home, change)
+  live why = causes_of(family.home, change.day)
   live date = locale.date(change.day, :long)
-  live is_up = change.to > change.from
 
   <span class="count" aria-hidden="true">{change.to}</span>
   <div>
     <h3><time>{@date}</time>" "<small>{words.time_until(change.day, family.today)}</small></h3>
     <p class="summary">
-      <strong>"{birthday_title(@why)}."</strong>
-      " {if @is_up { "Up" } else { "Down" }} from {change.from} to {words.bedrooms(change.to)}."
+      <strong>"{change_title(family.home, change.day, @why)}."</strong>
+      " {words.count_change(change.from, change.to)}"
     </p>
-    for i, cause in @why key i { <Explained explanation={explain_cause(cause, @is_up, family.home)}/> }
+    for i, explanation in explain_events(family.home, change.day) key i {
+      <Explained explanation={explanation}/>
+    }
+    for i, cause in @why key i {
+      <Explained explanation={explain_cause(cause, family.home)}/>
+    }
     <button class="small screen-only" aria-label="See the rooms on {@date}" on.click={on.pick()}>
       "See the rooms"
     </button>

@@ -1,16 +1,12 @@
 part of causes
 
-proof fn roommates_are_listed(home: Household, day: Date, a: Sleeper, b: Sleeper) {
-  require plan_on(home, day).rooms.has(:shared(a, b))
-  claim home.people.has(a.person)
-    and a.person.has_enough_nights()
-    and a == sleeper_on(a.person, day)
-  claim home.people.has(b.person)
-    and b.person.has_enough_nights()
-    and b == sleeper_on(b.person, day)
+proof fn roommates_are_listed(home: Household, day: Date, as_on: Date, a: Sleeper, b: Sleeper) {
+  require arrange(aged(home, day, as_on)).has(:shared(a, b))
+  claim home.people.has(a.person) and a.person.is_counted_on(day) and is_on(as_on, a)
+  claim home.people.has(b.person) and b.person.is_counted_on(day) and is_on(as_on, b)
   claim a.person.name != b.person.name and a.person.born <= b.person.born and may_share(a, b)
 
-  rooms = plan_on(home, day).rooms
+  rooms = arrange(aged(home, day, as_on))
   prove beds_for(rooms, a) > Int(a == b) and beds_for(rooms, b) > 0
 }
 
@@ -38,19 +34,25 @@ proof fn moving_keeps_beds(rooms: [Room], from: Date, to: Date, sleeper: Sleeper
     == (if is_on(to, sleeper) { beds_for(rooms, sleeper_on(sleeper.person, from)) } else { 0 })
 }
 
-proof fn same_people_are_counted(home: Household, from: Date, to: Date, sleeper: Sleeper) {
-  claim counted_on(home, to).count_of(sleeper)
+proof fn same_people_are_counted(
+  home: Household,
+  day: Date,
+  from: Date,
+  to: Date,
+  sleeper: Sleeper,
+) {
+  claim aged(home, day, to).count_of(sleeper)
     == (if is_on(to, sleeper) {
-      counted_on(home, from).count_of(sleeper_on(sleeper.person, from))
+      aged(home, day, from).count_of(sleeper_on(sleeper.person, from))
     } else {
       0
     })
 }
 
-proof fn same_rooms_will_do(home: Household, from: Date, to: Date, rooms: [Room]) {
-  require is_arrangement(rooms, counted_on(home, from))
+proof fn same_rooms_will_do(home: Household, day: Date, from: Date, to: Date, rooms: [Room]) {
+  require is_arrangement(rooms, aged(home, day, from))
   require every room in rooms { is_allowed(moved_to(to, room)) }
-  claim is_arrangement(rooms.map(room => moved_to(to, room)), counted_on(home, to))
+  claim is_arrangement(rooms.map(room => moved_to(to, room)), aged(home, day, to))
 
   prove every room in rooms {
     match room {
@@ -62,24 +64,9 @@ proof fn same_rooms_will_do(home: Household, from: Date, to: Date, rooms: [Room]
 
   prove every sleeper: Sleeper {
     beds_for(rooms.map(room => moved_to(to, room)), sleeper)
-      == counted_on(home, to).count_of(sleeper)
+      == aged(home, day, to).count_of(sleeper)
   } by {
     moving_keeps_beds(rooms, from, to, sleeper)
-    same_people_are_counted(home, from, to, sleeper)
+    same_people_are_counted(home, day, from, to, sleeper)
   }
-}
-
-proof fn count_cannot_rise(home: Household, from: Date, to: Date, rooms: [Room]) {
-  require is_arrangement(rooms, counted_on(home, from))
-  require need_at_least(counted_on(home, from), rooms.size)
-  require every room in rooms { is_allowed(moved_to(to, room)) }
-  claim every count: Int {
-    every other_count: Int {
-      if qualifies_for(home, from, count) and qualifies_for(home, to, other_count) {
-        other_count <= count
-      }
-    }
-  }
-
-  same_rooms_will_do(home, from, to, rooms)
 }

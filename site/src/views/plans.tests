@@ -1,0 +1,146 @@
+// The owner's cases about babies and moves. Each gives all of its forecast's entries.
+import test_tabs { BrowserTab, css }
+import ../rules/helpers { ana, baby, bo, cy, di, ed, gran, moving, nights }
+import ../rules/people { Person }
+import ./page_steps { heading, open_with, rooms }
+
+with test_tabs
+
+fn entries(tab: BrowserTab) -> List<Text> { tab.texts(css(".changes time, .changes p")) }
+
+fn open_answer(people: [Person], bedrooms: Str, size: Int) -> BrowserTab {
+  tab = open_with(if each(false, true) { people.reversed() } else { people }, "answer")
+  expect heading(tab) == "You qualify for {bedrooms}"
+  expect tab.is_visible("That’s for a household of {size}, as of March 1, 2027.")
+  tab
+}
+
+test "a son who moves out is counted up to the day before" {
+  tab = open_answer(
+    [Person { ..ana(), partner: "Bo" }, bo(), moving(cy(), until: "2027-09-01"), di(), ed()],
+    "3 bedrooms",
+    5,
+  )
+  expect entries(tab) == [
+    "September 1, 2027",
+    "Cy moves out. Down from 3 to 2 bedrooms.",
+    "Cy isn’t counted from this day. Rule 10",
+    "September 15, 2030",
+    "Di turns 10. Up from 2 to 3 bedrooms.",
+    "Di and Ed can no longer share, because from 10, children share only with the same gender. Rule 4",
+  ]
+
+  tab.type("Slide to look ahead", "183")
+  expect tab.is_visible("3 bedrooms on August 31, 2027") and tab.count(css(".away")) == 0
+  expect rooms(tab) == ["Bo (38) and Ana (37)", "Cy (18)", "Di (6) and Ed (4)"]
+  tab.type("Slide to look ahead", "184")
+  expect tab.is_visible("2 bedrooms on September 1, 2027")
+  expect rooms(tab) == ["Bo (38) and Ana (37)", "Di (6) and Ed (4)"]
+  expect tab.texts(css(".away")) == ["Cy moved out on September 1, 2027. Rule 10"]
+  expect heading(tab) == "You qualify for 3 bedrooms"
+}
+
+test "a baby has an entry even if the count stays, and parts from a sister who turns 10" {
+  tab = open_answer([ana(), di(), baby("Bean", "2027-08-20")], "2 bedrooms", 2)
+  expect entries(tab) == [
+    "August 20, 2027",
+    "Bean is due. It stays at 2 bedrooms.",
+    "Di and Bean share, because they’re both under 10. Rule 3",
+    "September 15, 2030",
+    "Di turns 10. Up from 2 to 3 bedrooms.",
+    "Di and Bean can no longer share, because Bean’s gender isn’t known yet. Rule 11",
+  ]
+}
+
+test "a baby girl shares until her sister turns 18" {
+  tab = open_answer([ana(), di(), baby("Bean", "2027-08-20", gender: :girl)], "2 bedrooms", 2)
+  expect tab.texts(css(".changes time")) == ["August 20, 2027", "September 15, 2038"]
+  expect tab.texts(css(".summary"))
+    == ["Bean is due. It stays at 2 bedrooms.", "Di turns 18. Up from 2 to 3 bedrooms."]
+}
+
+test "twins who are due have one entry, and part at 10 if their genders aren't known" {
+  tab = open_answer([ana(), baby("Bean", "2027-08-20"), baby("Pip", "2027-08-20")], "1 bedroom", 1)
+  expect entries(tab) == [
+    "August 20, 2027",
+    "Bean and Pip are due. Up from 1 to 2 bedrooms.",
+    "Bean and Pip share, because they’re both under 10. Rule 3",
+    "August 20, 2037",
+    "Bean and Pip turn 10. Up from 2 to 3 bedrooms.",
+    "Bean and Pip can no longer share, because Bean’s and Pip’s genders aren’t known yet. Rule 11",
+  ]
+}
+
+test "a partner moves into the same room, and a caregiver's room comes and goes" {
+  visitor = Person { ..moving(gran(), from: "2028-01-10", until: "2029-03-01"), care: :regular }
+  tab = open_answer(
+    [Person { ..ana(), partner: "Bo" }, moving(bo(), from: "2027-06-01"), visitor],
+    "1 bedroom",
+    1,
+  )
+  expect entries(tab) == [
+    "June 1, 2027",
+    "Bo moves in. It stays at 1 bedroom.",
+    "Bo and Ana share, because they’re a couple. Rule 2",
+    "January 10, 2028",
+    "Gran moves in. Up from 1 to 3 bedrooms.",
+    "Gran is an adult with no partner here to share with. Rule 2",
+    "A caregiver stays for Gran at least 3 nights a week. Rule 8",
+    "March 1, 2029",
+    "Gran moves out. Down from 3 to 1 bedroom.",
+    "Gran isn’t counted from this day. Rule 10",
+    "The caregiver’s room is no longer needed. Rule 8",
+  ]
+}
+
+test "a move and a birthday that cancel out are both named" {
+  tab = open_answer([ana(), moving(gran(), until: "2030-09-15"), di(), ed()], "3 bedrooms", 4)
+  expect entries(tab) == [
+    "September 15, 2030",
+    "Gran moves out, and Di turns 10. It stays at 3 bedrooms.",
+    "Gran isn’t counted from this day. Rule 10",
+    "Di and Ed can no longer share, because from 10, children share only with the same gender. Rule 4",
+  ]
+}
+
+test "a birthday isn't named if the roommate leaves that day anyway" {
+  tab = open_answer([ana(), di(), moving(ed(), until: "2030-09-15")], "2 bedrooms", 3)
+  expect tab.texts(css(".summary")) == ["Ed moves out. It stays at 2 bedrooms."]
+}
+
+test "a birthday has no entry before the child whom it would affect moves in" {
+  tab = open_answer([ana(), di(), moving(ed(), from: "2031-01-01")], "2 bedrooms", 2)
+  expect entries(tab) == [
+    "January 1, 2031",
+    "Ed moves in. Up from 2 to 3 bedrooms.",
+    "Ed can’t share with Di, because from 10, children share only with the same gender. Rule 4",
+  ]
+}
+
+test "a child who moves in for too few nights has an entry that says so" {
+  visitor = Person { ..moving(ed(), from: "2031-01-01"), custody: nights(6) }
+  tab = open_answer([ana(), di(), visitor], "2 bedrooms", 2)
+  expect entries(tab) == [
+    "January 1, 2031",
+    "Ed moves in. It stays at 2 bedrooms.",
+    "6 of 14 nights is less than half, so Ed isn’t counted. Rule 7",
+  ]
+}
+
+test "a due date or a move has an entry even for someone who isn't counted" {
+  visitor = Person { ..moving(ed(), until: "2027-08-20"), custody: nights(6) }
+  tab = open_answer(
+    [ana(), visitor, moving(baby("Bean", "2027-08-20"), from: "2027-10-01")],
+    "1 bedroom",
+    1,
+  )
+  expect entries(tab) == [
+    "August 20, 2027",
+    "Bean is due, and Ed moves out. It stays at 1 bedroom.",
+    "Bean isn’t counted until they move in. Rule 10",
+    "Ed isn’t counted either before or after this day. Rule 7",
+    "October 1, 2027",
+    "Bean moves in. Up from 1 to 2 bedrooms.",
+    "Bean is the only child counted, and can’t share with an adult. Rule 2",
+  ]
+}
