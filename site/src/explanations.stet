@@ -1,8 +1,8 @@
 // The policy's wording, and the sentences that apply it to one family.
 import locale
 import time { Date }
-import ./rules/ages { eve_of }
-import ./rules/causes { Cause }
+import ./rules/ages { age_on, eve_of }
+import ./rules/causes { Cause, adults_just_in_time }
 import ./rules/household { Household }
 import ./rules/pairing { Room }
 import ./rules/people { Event, Person }
@@ -143,11 +143,16 @@ pub fn change_title(home: Household, day: Date, causes: [Cause]) -> Text {
     names_by_age.get_or_insert(cause.age, []).extend(cause.turning)
   }
 
+  for adult in adults_just_in_time(home, day).sorted_by(it => it.name[..]) {
+    edit names = names_by_age.get_or_insert(age_on(adult.born, day), [])
+    if not names.has(adult.name) { names.push(adult.name) }
+  }
+
   for age, names in names_by_age { titles.push("{words.clause(names, "turns", "turn")} {age}") }
   titles.join(", and ")
 }
 
-// Says what this day means for each person who arrives or leaves, and for the caregiver's room.
+// Says what this day means for each person who arrives or leaves, and for those who stay.
 pub fn explain_events(home: Household, day: Date) -> List<Explanation> {
   people = home.people.filter(it => it.has_event_on(day)).sorted_by(it => it.name[..])
   if people.is_empty() { return [] }
@@ -167,7 +172,18 @@ pub fn explain_events(home: Household, day: Date) -> List<Explanation> {
     explanations.push(Explanation("The caregiver’s room is no longer needed.", :caregivers))
   }
 
+  if not adults_just_in_time(home, day).is_empty() {
+    explanations.push(Explanation("That 18th birthday means that an adult still lives here full time.", :applicant))
+  }
+
   explanations
+}
+
+pub fn explain_end(last_count: Int) -> Explanation {
+  Explanation(
+    "You qualify for {words.bedrooms(last_count)} up to the day before. No count is given from this day, because no adult lives here full time.",
+    :applicant,
+  )
 }
 
 fn explain_arrival(room: Room, everyone: [Sleeper]) -> List<Explanation> {

@@ -1,9 +1,10 @@
 // Which birthdays matter on a day of the forecast. People may be moving on that day too, so this
 // compares those who are counted on it with the same people a day younger.
 import time { Date }
-import ./ages { birthday, eve_of, stage_on }
+import ./ages { Stage, birthday, eve_of, stage_on }
 import ./forecast { Change, has_event_on, is_real }
 import ./household { Household }
+import ./interview { can_apply }
 import ./pairing { Room, arrange, beds_for, is_allowed, is_arrangement, need_at_least }
 import ./people { Person }
 import ./plan { counted_on, qualifies_for }
@@ -112,6 +113,17 @@ pub proof fn every_change_is_explained(home: Household, change: Change) {
 
   claim rooms_from_birthdays(home, change.day) == change.to - change.from
   claim not causes_of(home, change.day).is_empty()
+}
+
+// An 18th birthday also matters if the forecast would end without it.
+pub fn adults_just_in_time(home: Household, day: Date) -> List<Person> {
+  spec has_other_adult = any other in home.people { can_apply(other, day) and birthday(other.born, 18) != day }
+  claim every person: Person {
+    result.has(person) == (home.people.has(person) and can_apply(person, day) and not has_other_adult)
+  }
+
+  adults = home.people.filter(person => can_apply(person, day))
+  if adults.all(adult => birthday(adult.born, Stage.adult.first_age) == day) { adults } else { [] }
 }
 
 // An obstacle comes when the older one grows into it, and goes when the younger grows out of it.

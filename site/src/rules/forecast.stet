@@ -2,12 +2,17 @@
 import time { Date }
 import ./ages { Stage, birthday, eve_of, stage_on }
 import ./household { Household }
+import ./interview { has_applicant }
 import ./people { Event, Person }
 import ./plan { bedrooms_on, counted_on, qualifies_for }
 
 // The count may stay the same on the day of a due date or a move.
 pub data Change { key day: Date, from: Int, to: Int }
-pub data Forecast { now: Int, changes: List<Change> }
+
+// The end is the day on which the household loses its last full-time adult, if it ever does.
+pub data Forecast { now: Int, changes: List<Change>, end: Date? }
+
+pub fn Forecast.has_ended_by(self, day: Date) -> Bool { @end is some(end) and end <= day }
 
 // The count that a family would read from the forecast for this day.
 pub spec fn promised(now: Int, changes: [Change], day: Date) -> Int {
@@ -44,9 +49,9 @@ pub spec fn follow_on(today: Date, now: Int, changes: [Change]) -> Bool {
 }
 
 pub fn forecast_from(home: Household, today: Date) -> Forecast {
-  // The forecast is right about every day to come, so no change is early, late or missing.
+  // The forecast is right about every day until it ends, so no change is early, late or missing.
   claim every day: Date {
-    if day >= today {
+    if day >= today and not result.has_ended_by(day) {
       qualifies_for(home, day, promised(result.now, result.changes, day))
     }
   }
@@ -60,9 +65,23 @@ pub fn forecast_from(home: Household, today: Date) -> Forecast {
 
   // Every due date and move is listed, whatever it does to the count.
   claim every day: Date {
-    if day > today and has_event_on(home, day) {
+    if day > today and not result.has_ended_by(day) and has_event_on(home, day) {
       any change in result.changes { change.day == day }
     }
+  }
+
+  // It ends on the first day with no full-time adult, and never otherwise.
+  claim every day: Date {
+    if has_applicant(home, today) and day >= today and not result.has_ended_by(day) {
+      has_applicant(home, day)
+    }
+  }
+
+  claim if result.end is some(end) {
+    end > today
+      and not has_applicant(home, end)
+      and (any person in home.people { person.plans.moves_out == end })
+      and every change in result.changes { change.day < end }
   }
 
   now = bedrooms_on(home, today)
@@ -79,10 +98,18 @@ pub fn forecast_from(home: Household, today: Date) -> Forecast {
       }
     }
 
+    invariant every day: Date {
+      if has_applicant(home, today) and today <= day <= reached { has_applicant(home, day) }
+    }
+
     invariant if changes.last() is some(last) {
       last.day <= reached and last.to == count
     } else {
       count == now
+    }
+
+    if has_applicant(home, reached) and not has_applicant(home, next) {
+      return Forecast { now, changes, end: next }
     }
 
     to = bedrooms_on(home, next)
@@ -93,7 +120,7 @@ pub fn forecast_from(home: Household, today: Date) -> Forecast {
     (reached, count) = (next, to)
   }
 
-  Forecast { now, changes }
+  Forecast { now, changes, end: none }
 }
 
 // Finds the next day that has an event, or on which someone who is counted begins a new stage.

@@ -43,6 +43,8 @@ test "the changes match a search on every birthday" (seed: u64) {
 
 test "the changes match a search on every birthday, due date and move" (seed: u64) {
   people = family_with_plans(seed)
-  changes = forecast_from(home_of(people), today).changes
-  expect changes.map(change => (change.day, change.from, change.to)) == model.changes(people, today)
+  forecast = forecast_from(home_of(people), today)
+  expect forecast.changes.map(change => (change.day, change.from, change.to))
+    == model.changes(people, today)
+  expect forecast.end == model.end(people, today)
 }

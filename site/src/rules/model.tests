@@ -67,6 +67,21 @@ pub fn planned_days(person: Person) -> List<Date> {
   [due, person.plans.moves_in, person.plans.moves_out].filter_map(it => it)
 }
 
+pub fn full_time_adults(people: [Person], day: Date) -> List<Person> {
+  people.filter(it => lives_here(it, day) and it.custody is none and age(it, day) >= 18)
+}
+
+// Tries every day up to the last plan.
+pub fn end(people: [Person], today: Date) -> Date? {
+  last = try people.flat_map(planned_days).max()
+  grown_up = people.filter(it => it.custody is none).map(it => (it, birthday(it, 18)))
+  for day in today.through(last) {
+    if not grown_up.any(((person, from)) => from <= day and lives_here(person, day)) { return day }
+  }
+
+  none
+}
+
 // Tries everyone's plans, and their birthdays up to the 19th. Returns each change's day and its two
 // counts.
 pub fn changes(people: [Person], today: Date) -> List<(Date, Int, Int)> {
@@ -75,6 +90,7 @@ pub fn changes(people: [Person], today: Date) -> List<(Date, Int, Int)> {
   planned = people.flat_map(planned_days)
   for day in (birthdays + planned).sorted() {
     if day <= reached { continue }
+    if full_time_adults(people, day).is_empty() { break }
     next = bedrooms(people, day)
     if next != count or planned.has(day) { found.push((day, count, next)) }
     (reached, count) = (day, next)

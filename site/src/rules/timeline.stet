@@ -5,7 +5,7 @@ import ./forecast { Forecast }
 // A stretch of days with the same count.
 pub data Period { key start: Date, days: Int, bedrooms: Int }
 
-// The last period never ends, so it's given just enough length to be seen.
+// If the last period never ends, it's given just enough length to be seen.
 pub fn periods_of(forecast: Forecast, today: Date) -> List<Period> {
   var periods = List<Period>(), start = today, bedrooms = forecast.now
   for change in forecast.changes {
@@ -13,7 +13,12 @@ pub fn periods_of(forecast: Forecast, today: Date) -> List<Period> {
     (start, bedrooms) = (change.day, change.to)
   }
 
-  periods.push(Period { start, days: max(366, time.days_between(today, start) / 8), bedrooms })
+  days = match forecast.end {
+    some(end) => time.days_between(start, end)
+    none => max(366, time.days_between(today, start) / 8)
+  }
+
+  periods.push(Period { start, days, bedrooms })
   periods
 }
 

@@ -17,8 +17,9 @@ pub view Answer() {
   var picked: Date? = none
 
   live outlook = forecast_from(family.home, family.today)
-  live has_plans = @outlook.changes.any(change => has_event_on(family.home, change.day))
-  live day = if @picked is some(picked) and picked > family.today { picked } else { family.today }
+  live is_steady = @outlook.changes.is_empty() and @outlook.end is none
+  live has_plans = @outlook.end is not none or @outlook.changes.any(change => has_event_on(family.home, change.day))
+  live day = if @picked is some(picked) and picked > family.today and not @outlook.has_ended_by(picked) { picked } else { family.today }
 
   fn show_rooms_on(date: Date?) {
     @picked = date
@@ -28,18 +29,18 @@ pub view Answer() {
 
   <main class="answer">
     <Headline bedrooms={@outlook.now}/>
-    if not @outlook.changes.is_empty() {
+    if not @is_steady {
       <Chart forecast={@outlook} today={family.today} day={@day} on.pick={@picked = value}/>
     }
     <Arrangement day={@day} on.back={show_rooms_on(none)}/>
     <section class="future">
       <h2>if @has_plans { "What your plans and birthdays will change" } else { "When birthdays will change it" }</h2>
-      if @outlook.changes.is_empty() {
+      if @is_steady {
         <p class="steady">
           "No birthday will change your count. It stays at {words.bedrooms(@outlook.now)}."
         </p>
       } else {
-        <ChangeList changes={@outlook.changes} day={@day} on.pick={show_rooms_on(value)}/>
+        <ChangeList forecast={@outlook} day={@day} on.pick={show_rooms_on(value)}/>
       }
       <p class="muted">
         if @has_plans {

@@ -1,23 +1,43 @@
 // The forecast's entries, each with what happens on its day and why that matters.
 import locale
 import time { Date }
-import ../explanations { change_title, explain_cause, explain_events }
+import ../explanations { change_title, explain_cause, explain_end, explain_events }
 import ../family
 import ../rules/causes { causes_of }
-import ../rules/forecast { Change }
+import ../rules/forecast { Change, Forecast }
 import ../words
 import ./policy_sheet { Explained }
 
-pub view ChangeList(changes: [Change], day: Date, on.pick: Date) {
-  live latest = changes.last_where(change => change.day <= day)?.day
+pub view ChangeList(forecast: Forecast, day: Date, on.pick: Date) {
+  live latest = forecast.changes.last_where(change => change.day <= day)?.day
 
   <ol class="changes">
-    for change in changes {
+    for change in forecast.changes {
       <li aria-current={if @latest == change.day { "date" }}>
         <ChangeCard change={change} on.pick={on.pick(change.day)}/>
       </li>
     }
+    if forecast.end is some(end) {
+      <li><EndCard day={end} last_count={forecast.changes.last()?.to else forecast.now}/></li>
+    }
   </ol>
+}
+
+view DayHeading(day: Date) {
+  <h3>
+    <time>{locale.date(day, :long)}</time>" "<small>{words.time_until(day, family.today)}</small>
+  </h3>
+}
+
+view EndCard(day: Date, last_count: Int) {
+  <span class="count" aria-hidden="true">"–"</span>
+  <div>
+    <DayHeading day={day}/>
+    <p class="summary">
+      <strong>"{change_title(family.home, day, [])}."</strong>" The forecast ends."
+    </p>
+    <Explained explanation={explain_end(last_count)}/>
+  </div>
 }
 
 view ChangeCard(change: Change, on.pick) {
@@ -26,7 +46,7 @@ view ChangeCard(change: Change, on.pick) {
 
   <span class="count" aria-hidden="true">{change.to}</span>
   <div>
-    <h3><time>{@date}</time>" "<small>{words.time_until(change.day, family.today)}</small></h3>
+    <DayHeading day={change.day}/>
     <p class="summary">
       <strong>"{change_title(family.home, change.day, @why)}."</strong>
       " {words.count_change(change.from, change.to)}"

@@ -24,6 +24,7 @@ input { display: block; width: 100%; height: 1.6rem; min-height: 0; margin: 0; p
 .bar.current { background: var(--clay); color: var(--sheet) }
 .years { position: relative; height: 1.3rem; color: var(--muted-foreground); font-size: 0.8rem }
 .years span { position: absolute; translate: -50%; white-space: nowrap }
+.ending { color: var(--muted-foreground); font-size: 0.8rem; text-align: end }
 
 @media (max-width: 34rem) {
   header { flex-direction: column }

@@ -8,6 +8,7 @@ import ../words
 pub view Chart(forecast: Forecast, today: Date, day: Date, on.pick: Date?) {
   live periods = periods_of(forecast, today)
   live length = @periods.sum(period => period.days)
+  live last_offset = if forecast.end is none { @length } else { @length - 1 }
   live most = @periods.map(period => period.bedrooms).max() else 1
   live current = @periods.last_where(period => period.start <= day) else @periods[0]
   live reading = "{words.bedrooms(@current.bedrooms)} on {locale.date(day, :long)}"
@@ -33,8 +34,8 @@ pub view Chart(forecast: Forecast, today: Date, day: Date, on.pick: Date?) {
       id="day"
       type="range"
       min="0"
-      max={@length}
-      key={@length}
+      max={@last_offset}
+      key={@last_offset}
       aria-valuetext={@reading}
       value={time.days_between(today, day)}
       on.input={on.pick(today.plus_days(value))}
@@ -46,6 +47,9 @@ pub view Chart(forecast: Forecast, today: Date, day: Date, on.pick: Date?) {
         </span>
       }
     </div>
+    if forecast.end is some(end) {
+      <p class="ending">"The forecast ends on {locale.date(end, :long)}."</p>
+    }
   </div>
 }
 

@@ -1,6 +1,7 @@
 // The owner's cases about babies and moves. Each gives all of its forecast's entries.
+import json
 import test_tabs { BrowserTab, css }
-import ../rules/helpers { ana, baby, bo, cy, di, ed, gran, moving, nights }
+import ../rules/helpers { ana, baby, bo, cy, di, ed, gran, home_of, moving, nights }
 import ../rules/people { Person }
 import ./page_steps { heading, open_with, rooms }
 
@@ -143,4 +144,49 @@ test "a due date or a move has an entry even for someone who isn't counted" {
     "Bean moves in. Up from 1 to 2 bedrooms.",
     "Bean is the only child counted, and can’t share with an adult. Rule 2",
   ]
+}
+
+test "the forecast and the chart end when the last adult leaves" {
+  tab = open_answer([moving(ana(), until: "2027-06-09"), cy()], "2 bedrooms", 2)
+  expect entries(tab) == [
+    "June 9, 2027",
+    "Ana moves out. The forecast ends.",
+    "You qualify for 2 bedrooms up to the day before. No count is given from this day, because no "
+      + "adult lives here full time. Rule 12",
+  ]
+  expect tab.is_visible("The forecast ends on June 9, 2027.") and tab.texts(css(".bar")) == ["2"]
+  expect tab.attribute("Slide to look ahead", "max") == "99"
+  tab.type("Slide to look ahead", "99")
+  expect tab.is_visible("2 bedrooms on June 8, 2027")
+}
+
+test "the forecast goes on if a child turns 18 on the day that the last adult leaves" {
+  tab = open_answer([moving(ana(), until: "2027-06-10"), cy()], "2 bedrooms", 2)
+  expect entries(tab) == [
+    "June 10, 2027",
+    "Ana moves out, and Cy turns 18. Down from 2 to 1 bedroom.",
+    "Ana isn’t counted from this day. Rule 10",
+    "That 18th birthday means that an adult still lives here full time. Rule 12",
+  ]
+}
+
+test "a single day with no adult ends the forecast for good" {
+  tab = open_answer(
+    [moving(ana(), until: "2027-03-02"), moving(gran(), from: "2027-03-03")],
+    "1 bedroom",
+    1,
+  )
+  expect tab.texts(css(".summary")) == ["Ana moves out. The forecast ends."]
+  expect tab.texts(css(".away")) == ["Gran moves in on March 3, 2027. Rule 10"]
+}
+
+test "the house goes back to today if another tab ends the forecast by the day that's shown" {
+  tab = open_answer([ana(), di(), ed()], "2 bedrooms", 3)
+  tab.click("See the rooms on September 15, 2030")
+  tab.store(:local, "household", json.encode(home_of([
+    moving(ana(), until: "2030-09-15"),
+    di(),
+    ed(),
+  ])))
+  expect tab.is_visible("Your rooms today") and tab.is_visible("2 bedrooms on March 1, 2027")
 }
