@@ -1,4 +1,5 @@
 // The sentences in which the page explains itself.
+import locale
 import time { Date }
 import ./rules/ages { age_on }
 import ./rules/pairing { Room }
@@ -23,6 +24,16 @@ pub fn describe(person: Person, day: Date) -> Text {
   }
 
   "{kind}, {age(person, day)}"
+}
+
+pub fn moves(person: Person, today: Date) -> Text? {
+  var parts = List<Text>()
+  for (direction, move) in [("in", person.plans.moves_in), ("out", person.plans.moves_out)] {
+    date = move else continue
+    parts.push("{if date > today { "Moves" } else { "Moved" }} {direction} {locale.date(date)}")
+  }
+
+  if parts.is_empty() { none } else { parts.join(" · ") }
 }
 
 pub fn bedrooms(count: Int) -> Text { count.with_noun("bedroom", "bedrooms") }

@@ -1,21 +1,53 @@
 // Checks what has been typed about a person.
 import time { Date }
 import unicode
-import ./ages { age_on, stage_on }
+import ./ages { age_on, birthday, stage_on }
 import ./household { Household }
-import ./people { Gender, Person }
+import ./people { Gender, Person, Plans }
 
 // Nobody living was born before this, so an earlier year is a slip such as 1019 for 2019.
 const earliest_year = 1900
 
+const max_years_to_move = 30
+
+// A half-typed date reads as none, so the family says separately whether there's a move at all.
+pub data MoveEntry { is_ticked: Bool = false, typed: Date? = none }
+
+fn MoveEntry.of(date: Date?) -> MoveEntry { MoveEntry { is_ticked: date is not none, typed: date } }
+
+fn MoveEntry.date(self) -> Date? {
+  if @is_ticked { @typed } else { none }
+}
+
 pub data Entry {
   was: Text? = none,  // The name that they had, if this corrects someone who is already listed.
+  old_plans: Plans = Plans {},  // These were their plans when the form was opened.
   name: Text = "",
   born: Date? = none,
   gender: Gender? = none,
+  move_in: MoveEntry = MoveEntry {},
+  move_out: MoveEntry = MoveEntry {},
+}
+
+pub fn Entry.correcting(person: Person) -> Entry {
+  Entry {
+    was: person.name,
+    old_plans: person.plans,
+    name: person.name,
+    born: person.born,
+    gender: person.gender,
+    move_in: MoveEntry.of(person.plans.moves_in),
+    move_out: MoveEntry.of(person.plans.moves_out),
+  }
+}
+
+fn Entry.plans(self) -> Plans {
+  Plans { moves_in: @move_in.date(), moves_out: @move_out.date() }
 }
 
 pub type InvalidEntry {}
+
+const incomplete_date = "Enter the whole date, with a four-digit year."
 
 pub fn Entry.tidy_name(self) -> Text { unicode.trim(@name) }
 
@@ -37,6 +69,10 @@ pub fn Entry.name_problem(self, home: Household) -> Text? {
     return "{was} has been renamed or removed in another tab. Cancel, and check the list."
   }
 
+  if home.people.first_where(it => @was == it.name and it.plans != @old_plans) is some(person) {
+    return "{person.name}’s dates have been changed in another tab. Cancel, and check the list."
+  }
+
   typed = name_key(@tidy_name())
   if typed.is_empty() { return "Enter a name. A first name or a nickname will do." }
   namesake = try home.people.first_where(it => @was != it.name and name_key(it.name) == typed)
@@ -44,7 +80,7 @@ pub fn Entry.name_problem(self, home: Household) -> Text? {
 }
 
 pub fn Entry.birth_problem(self, today: Date) -> Text? {
-  born = @born else return "Enter the whole date, with a four-digit year."
+  born = @born else return incomplete_date
   if born > today {
     return "That date is in the future. Add a baby once they’re born."
   }
@@ -57,6 +93,35 @@ pub fn Entry.gender_problem(self, today: Date) -> Text? {
   if @is_child(today) and @gender is none { "Choose one." } else { none }
 }
 
+fn MoveEntry.problem(self, born: Date?, today: Date) -> Text? {
+  if not @is_ticked { return none }
+  date = @typed else return "{incomplete_date} If there’s no move, untick the box."
+  if born is some(birth) and date < birth { return "A move can’t come before their birth." }
+  if birthday(today, max_years_to_move) is some(latest) and date > latest {
+    return "That’s over {max_years_to_move} years ahead. Check the year."
+  }
+
+  none
+}
+
+pub fn Entry.move_in_problem(self, today: Date) -> Text? { @move_in.problem(@born, today) }
+
+pub fn Entry.move_out_problem(self, today: Date) -> Text? {
+  if @move_out.date() is some(out) {
+    if @born is some(born) and out <= born { return "Moving out must be later than their birth." }
+    if @move_in.date() is some(first) and out <= first {
+      return "Moving out must be later than moving in."
+    }
+  }
+
+  @move_out.problem(@born, today)
+}
+
+spec fn is_in_range(move: MoveEntry, born: Date, today: Date) -> Bool {
+  not move.is_ticked
+    or (move.typed is some(date) and born <= date <= (birthday(today, 30) else date))
+}
+
 pub fn Entry.is_valid(self, home: Household, today: Date) -> Bool {
   spec typed = name_key(@tidy_name())
   claim result
@@ -66,9 +131,16 @@ pub fn Entry.is_valid(self, home: Household, today: Date) -> Bool {
       and @born is some(born)
       and born.year >= 1900
       and born <= today
-      and (age_on(born, today) >= 18 or @gender is not none))
+      and (age_on(born, today) >= 18 or @gender is not none)
+      and is_in_range(@move_in, born, today)
+      and is_in_range(@move_out, born, today)
+      and if @move_out.date() is some(out) { out > (@move_in.date() else born) })
 
-  @name_problem(home) is none and @birth_problem(today) is none and @gender_problem(today) is none
+  @name_problem(home) is none
+    and @birth_problem(today) is none
+    and @gender_problem(today) is none
+    and @move_in_problem(today) is none
+    and @move_out_problem(today) is none
 }
 
 pub fn Entry.save_in(self, edit home: Household, today: Date) fails InvalidEntry {
@@ -83,6 +155,8 @@ pub fn Entry.save_in(self, edit home: Household, today: Date) fails InvalidEntry
       person.name == typed
         and @born == person.born
         and person.gender == (if @is_child(today) { @gender } else { none })
+        and person.plans.moves_in == (if @move_in.is_ticked { @move_in.typed } else { none })
+        and person.plans.moves_out == (if @move_out.is_ticked { @move_out.typed } else { none })
     }
   }
 
@@ -118,4 +192,6 @@ pub fn Entry.save_in(self, edit home: Household, today: Date) fails InvalidEntry
   } else {
     home.add(name, born, gender)
   }
+
+  home.set_plans(name, @plans())
 }

@@ -1,7 +1,7 @@
 // What the page does when another tab has changed the household, whether or not it heard.
 import json
 import test_tabs { css, in_row }
-import ../rules/helpers { adult, date, girl, home_of, nights }
+import ../rules/helpers { adult, date, girl, home_of, moving, nights }
 import ../rules/people { Person }
 import ./page_steps { heading, open_with, saved_people }
 
@@ -68,5 +68,16 @@ test "no control loses an answer that its tab has missed" {
   tab.store(:local, "household", json.encode(home_of(elsewhere)), is_heard: false)
   tab.click(control)
   if tab.is_visible("Save") { tab.click("Save") }
+  expect saved_people(tab) == elsewhere
+}
+
+test "a form doesn't erase a move that was saved in another tab" {
+  tab = open_with([adult("Ana"), girl("Di", 4)], "people")
+  tab.click("Edit Di")
+  elsewhere = [adult("Ana"), moving(girl("Di", 4), until: "2030-01-01")]
+  tab.store(:local, "household", json.encode(home_of(elsewhere)), is_heard: each(true, false))
+  tab.click("Save")
+  expect tab.texts(css(".problem"))
+    == ["Di’s dates have been changed in another tab. Cancel, and check the list."]
   expect saved_people(tab) == elsewhere
 }

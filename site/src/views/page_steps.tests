@@ -13,6 +13,13 @@ pub fn add_person(tab: BrowserTab, name: Str, born: Str, gender: Str = "") {
   tab.click("Save")
 }
 
+// The direction is "in" or "out".
+pub fn type_move(tab: BrowserTab, direction: Str, date: Str) {
+  box = "Moving {direction}, or has moved {direction}"
+  if not tab.is_checked(box) { tab.click(box) }
+  tab.type("Move-{direction} date", date)
+}
+
 pub fn open_with(people: [Person], step: Str, zone: Str = "UTC") -> BrowserTab {
   tab = open_blank_tab()
   tab.set_time_zone(zone)

@@ -29,20 +29,18 @@ pub view PeopleList() {
 }
 
 view PersonRow(person: Person, on.correct: Entry) {
-  live entry = Entry {
-    was: person.name,
-    name: person.name,
-    born: person.born,
-    gender: person.gender,
-  }
-
   <li>
     <Initials name={person.name}/>
     <div>
       <strong>{person.name}</strong>
       <small>"{words.describe(person, family.today)} · born {locale.date(person.born)}"</small>
+      if words.moves(person, family.today) is some(moves) { <small>{moves}</small> }
     </div>
-    <button class="ghost icon" aria-label="Edit {person.name}" on.click={on.correct(@entry)}>
+    <button
+      class="ghost icon"
+      aria-label="Edit {person.name}"
+      on.click={on.correct(Entry.correcting(person))}
+    >
       <Icon name={icons.pencil}/>
     </button>
     <button class="ghost icon" aria-label="Remove {person.name}" on.click={remove(person.name)}>

@@ -1,6 +1,6 @@
 import widgets/dialog
 import ../family
-import ../rules/entry { Entry }
+import ../rules/entry { Entry, MoveEntry }
 import ../rules/people { Gender }
 import ../words
 import ./choice { Choice }
@@ -14,6 +14,8 @@ pub view PersonForm(start: Entry, on.close) {
   live name_problem = if @has_tried { @entry.name_problem(family.home) } else { none }
   live birth_problem = if @has_tried { @entry.birth_problem(family.today) } else { none }
   live gender_problem = if @has_tried { @entry.gender_problem(family.today) } else { none }
+  live move_in_problem = if @has_tried { @entry.move_in_problem(family.today) } else { none }
+  live move_out_problem = if @has_tried { @entry.move_out_problem(family.today) } else { none }
 
   fn submit() {
     if family.save(@entry) { return on.close() }
@@ -21,6 +23,8 @@ pub view PersonForm(start: Entry, on.close) {
     if @name_problem is not none { return Window.focus("name") }
     if @birth_problem is not none { return Window.focus("born") }
     if @gender_problem is not none { return Window.focus("gender-girl") }
+    if @move_in_problem is not none { return Window.focus("move-in") }
+    if @move_out_problem is not none { return Window.focus("move-out") }
   }
 
   <dialog.AlertDialog aria-label={@title} on.close={on.close()}>
@@ -68,12 +72,33 @@ pub view PersonForm(start: Entry, on.close) {
           <Problem text={@gender_problem}/>
         </fieldset>
       }
+      <MoveField direction="in" move={edit @entry.move_in} problem={@move_in_problem}/>
+      <MoveField direction="out" move={edit @entry.move_out} problem={@move_out_problem}/>
       <footer>
         <button type="button" on.click={on.close()}>"Cancel"</button>
         <button class="primary">"Save"</button>
       </footer>
     </form>
   </dialog.AlertDialog>
+}
+
+view MoveField(direction: Str, edit move: MoveEntry, problem: Text?) {
+  <div class="field">
+    <label>
+      <input type="checkbox" checked={edit @move.is_ticked}/>
+      "Moving {direction}, or has moved {direction}"
+    </label>
+    if @move.is_ticked {
+      <label for="move-{direction}">"Move-{direction} date"</label>
+      <input
+        id="move-{direction}"
+        type="date"
+        value={edit @move.typed}
+        aria-invalid={problem is not none}
+      />
+      <Problem text={problem}/>
+    }
+  </div>
 }
 
 view Problem(text: Text?) {
