@@ -40,7 +40,7 @@ h1 { font-size: clamp(1.9rem, 4.5vw, 2.7rem); line-height: 1.1; outline: none }
 h2 { font: 700 1.55rem/1.2 var(--font-heading) }
 fieldset { border: 0; padding: 0; min-width: 0 }
 
-.masthead, .steps, main, .small-print {
+.masthead, .steps, .birth, main, .small-print {
   max-width: 72rem;
   margin-inline: auto;
   padding: 1rem clamp(1rem, 4vw, 2rem);
@@ -87,6 +87,8 @@ fieldset { border: 0; padding: 0; min-width: 0 }
 }
 .people div { display: grid; flex: 1; margin-inline-start: 0.6rem; line-height: 1.3 }
 .people small { color: var(--muted-foreground) }
+.birth { padding-block: 0.5rem 0 }
+.birth p { display: flex; flex-wrap: wrap; gap: 0.5rem 1rem; align-items: center; justify-content: space-between }
 .add-person { min-height: 3rem }
 
 .field { display: grid; gap: 0.4rem }
@@ -181,7 +183,7 @@ fieldset { border: 0; padding: 0; min-width: 0 }
 
 @media print {
   html, body { background: none }
-  .steps, .masthead button, .answer .screen-only { display: none }
+  .steps, .masthead button, .birth button, .answer .screen-only { display: none }
   .answer { grid-template-columns: minmax(0, 6fr) minmax(0, 5fr); gap: 1.5rem }
   .print-only { grid-column: 1 / -1; break-inside: avoid }
   .rules { columns: 2 }

@@ -5,6 +5,7 @@ import ./family
 import ./printer { BrowserPrinter, Printer }
 import ./progress
 import ./views/answer { Answer }
+import ./views/births { BirthsToConfirm }
 import ./views/interview { Interview, StepList }
 import ./views/policy_sheet { PolicySheet }
 
@@ -45,6 +46,7 @@ view Page() {
     }
   </header>
   <StepList/>
+  <BirthsToConfirm/>
   if progress.step == :answer { <Answer/> } else { <Interview/> }
   <footer class="small-print">
     "Alder Vale and its policy are invented, so a real housing authority may count differently. "

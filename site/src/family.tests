@@ -54,7 +54,8 @@ test "a baby can be added from the day of birth where the family is" {
   )
   tab = open_with([], "people", zone: zone)
   add_person(tab, "Cleo", tomorrow)
-  expect tab.texts(css(".problem")) == ["That date is in the future. Add a baby once they’re born."]
+  expect tab.texts(css(".problem"))
+    == ["That date is in the future. If it’s a due date, tick “A baby on the way”."]
   tab.click("Cancel")
   add_person(tab, "Cleo", born, gender: "Girl")
   expect tab.texts(css(".people small")) == ["Girl, under 1 · born {shown}"]

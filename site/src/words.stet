@@ -17,6 +17,10 @@ pub fn age(person: Person, day: Date) -> Text {
 }
 
 pub fn describe(person: Person, day: Date) -> Text {
+  if person.plans.is_due and person.born > day {
+    return "{person.gender.map(gender_label) else "Baby"} on the way"
+  }
+
   kind = if person.is_adult_on(day) {
     "Adult"
   } else {
@@ -24,6 +28,13 @@ pub fn describe(person: Person, day: Date) -> Text {
   }
 
   "{kind}, {age(person, day)}"
+}
+
+pub fn birth(person: Person, today: Date) -> Text {
+  date = locale.date(person.born)
+  if not person.plans.is_due { return "born {date}" }
+  due = if person.born > today { "due {date}" } else { "due {date}, birth not confirmed" }
+  if person.gender is none { "{due} · gender not known yet" } else { due }
 }
 
 pub fn moves(person: Person, today: Date) -> Text? {

@@ -9,6 +9,7 @@ import ./people { Gender, Person, Plans }
 const earliest_year = 1900
 
 const max_years_to_move = 30
+const max_days_to_birth = 300
 
 // A half-typed date reads as none, so the family says separately whether there's a move at all.
 pub data MoveEntry { is_ticked: Bool = false, typed: Date? = none }
@@ -23,6 +24,7 @@ pub data Entry {
   was: Text? = none,  // The name that they had, if this corrects someone who is already listed.
   old_plans: Plans = Plans {},  // These were their plans when the form was opened.
   name: Text = "",
+  is_due: Bool = false,
   born: Date? = none,
   gender: Gender? = none,
   move_in: MoveEntry = MoveEntry {},
@@ -34,6 +36,7 @@ pub fn Entry.correcting(person: Person) -> Entry {
     was: person.name,
     old_plans: person.plans,
     name: person.name,
+    is_due: person.plans.is_due,
     born: person.born,
     gender: person.gender,
     move_in: MoveEntry.of(person.plans.moves_in),
@@ -42,7 +45,7 @@ pub fn Entry.correcting(person: Person) -> Entry {
 }
 
 fn Entry.plans(self) -> Plans {
-  Plans { moves_in: @move_in.date(), moves_out: @move_out.date() }
+  Plans { is_due: @is_due, moves_in: @move_in.date(), moves_out: @move_out.date() }
 }
 
 pub type InvalidEntry {}
@@ -52,9 +55,9 @@ const incomplete_date = "Enter the whole date, with a four-digit year."
 pub fn Entry.tidy_name(self) -> Text { unicode.trim(@name) }
 
 pub fn Entry.is_child(self, today: Date) -> Bool {
-  claim result == (@born is some(born) and born <= today and age_on(born, today) < 18)
+  claim result == (@is_due or (@born is some(born) and born <= today and age_on(born, today) < 18))
 
-  @born is some(born) and born <= today and stage_on(born, today) != :adult
+  @is_due or (@born is some(born) and born <= today and stage_on(born, today) != :adult)
 }
 
 // The page draws a run of spaces as one, and some characters as nothing, so those can't be what
@@ -79,10 +82,23 @@ pub fn Entry.name_problem(self, home: Household) -> Text? {
   "{namesake.name} is already listed. If there are two, add an initial or “Jr.”"
 }
 
-pub fn Entry.birth_problem(self, today: Date) -> Text? {
+// A baby who is overdue can be corrected in other ways, without being given a birth.
+fn Entry.keeps_due_date(self, home: Household) -> Bool {
+  home.people.any(it => @was == it.name and it.plans.is_due and @born == it.born)
+}
+
+pub fn Entry.birth_problem(self, home: Household, today: Date) -> Text? {
   born = @born else return incomplete_date
+  if @is_due {
+    if @keeps_due_date(home) { return none }
+    days = time.days_between(today, born)
+    if days < 1 { return "A due date must be after today. If the baby has been born, untick the box." }
+    if days > max_days_to_birth { return "That’s over {max_days_to_birth} days ahead. Check the date." }
+    return none
+  }
+
   if born > today {
-    return "That date is in the future. Add a baby once they’re born."
+    return "That date is in the future. If it’s a due date, tick “A baby on the way”."
   }
 
   if born.year < earliest_year { return "That’s too long ago. Check the year." }
@@ -90,7 +106,7 @@ pub fn Entry.birth_problem(self, today: Date) -> Text? {
 }
 
 pub fn Entry.gender_problem(self, today: Date) -> Text? {
-  if @is_child(today) and @gender is none { "Choose one." } else { none }
+  if @is_child(today) and not @is_due and @gender is none { "Choose one." } else { none }
 }
 
 fn MoveEntry.problem(self, born: Date?, today: Date) -> Text? {
@@ -129,15 +145,17 @@ pub fn Entry.is_valid(self, home: Household, today: Date) -> Bool {
       and (every person in home.people { @was == person.name or name_key(person.name) != typed })
       and (@was is none or any person in home.people { @was == person.name })
       and @born is some(born)
-      and born.year >= 1900
-      and born <= today
-      and (age_on(born, today) >= 18 or @gender is not none)
+      and (if @is_due {
+        1 <= time.days_between(today, born) <= 300 or @keeps_due_date(home)
+      } else {
+        born.year >= 1900 and born <= today and (age_on(born, today) >= 18 or @gender is not none)
+      })
       and is_in_range(@move_in, born, today)
       and is_in_range(@move_out, born, today)
       and if @move_out.date() is some(out) { out > (@move_in.date() else born) })
 
   @name_problem(home) is none
-    and @birth_problem(today) is none
+    and @birth_problem(home, today) is none
     and @gender_problem(today) is none
     and @move_in_problem(today) is none
     and @move_out_problem(today) is none
@@ -155,6 +173,7 @@ pub fn Entry.save_in(self, edit home: Household, today: Date) fails InvalidEntry
       person.name == typed
         and @born == person.born
         and person.gender == (if @is_child(today) { @gender } else { none })
+        and person.plans.is_due == @is_due
         and person.plans.moves_in == (if @move_in.is_ticked { @move_in.typed } else { none })
         and person.plans.moves_out == (if @move_out.is_ticked { @move_out.typed } else { none })
     }

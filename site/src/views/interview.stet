@@ -52,7 +52,8 @@ view Question() {
     :people => {
       <Heading title="Who lives in your home?">
         "Start with yourself. Include children who stay only part of the time, but leave out hired "
-        "caregivers. We’ll ask about them later. You can also add someone who will move in."
+        "caregivers. We’ll ask about them later. You can also add a baby on the way, or "
+        "someone who will move in."
       </Heading>
       <PeopleList/>
     }

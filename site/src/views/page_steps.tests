@@ -1,7 +1,8 @@
 // What the page tests do again and again. Their clock starts on March 1, 2027.
 import json
-import test_tabs { BrowserTab, css, open_blank_tab }
-import ../rules/helpers { home_of }
+import test_tabs { BrowserTab, css, open_blank_tab, open_tab, wait }
+import time
+import ../rules/helpers { date, home_of, today }
 import ../rules/household { Household }
 import ../rules/people { Person }
 
@@ -26,6 +27,13 @@ pub fn open_with(people: [Person], step: Str, zone: Str = "UTC") -> BrowserTab {
   tab.store(:local, "household", json.encode(home_of(people)))
   tab.visit("/?step={step}")
   tab
+}
+
+// Closes a tab that was opened today, and opens the answer from the same save on a later day.
+pub fn reopen_on(tab: BrowserTab, day: Str) -> BrowserTab {
+  tab.close()
+  wait(24h * time.days_between(today, date(day)))
+  open_tab("/?step=answer")
 }
 
 pub fn saved_people(tab: BrowserTab) -> List<Person> {

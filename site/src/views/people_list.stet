@@ -1,5 +1,4 @@
 import icons { Icon }
-import locale
 import widgets/dialog
 import ../family
 import ../rules/entry { Entry }
@@ -33,7 +32,7 @@ view PersonRow(person: Person, on.correct: Entry) {
     <Initials name={person.name}/>
     <div>
       <strong>{person.name}</strong>
-      <small>"{words.describe(person, family.today)} · born {locale.date(person.born)}"</small>
+      <small>"{words.describe(person, family.today)} · {words.birth(person, family.today)}"</small>
       if words.moves(person, family.today) is some(moves) { <small>{moves}</small> }
     </div>
     <button

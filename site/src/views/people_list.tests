@@ -33,7 +33,7 @@ test "each mistake in the form is explained, and adds nobody" {
   tab.type("Date of birth", "2027-03-02")
   expect tab.texts(css(".problem")) == [
     "Ana is already listed. If there are two, add an initial or “Jr.”",
-    "That date is in the future. Add a baby once they’re born.",
+    "That date is in the future. If it’s a due date, tick “A baby on the way”.",
   ]
 
   tab.type("Name", "Ana Jr.")

@@ -10,9 +10,19 @@ pub view PersonForm(start: Entry, on.close) {
   var entry = copy start
   var has_tried = false
 
-  live title = if start.was is some(name) { "Edit {name}" } else { "Add a person" }
+  live title = match start.was {
+    some(name) if start.old_plans.is_due and not start.is_due => "Confirm {name}’s birth"
+    some(name) => "Edit {name}"
+    none => "Add a person"
+  }
+
   live name_problem = if @has_tried { @entry.name_problem(family.home) } else { none }
-  live birth_problem = if @has_tried { @entry.birth_problem(family.today) } else { none }
+  live birth_problem = if @has_tried {
+    @entry.birth_problem(family.home, family.today)
+  } else {
+    none
+  }
+
   live gender_problem = if @has_tried { @entry.gender_problem(family.today) } else { none }
   live move_in_problem = if @has_tried { @entry.move_in_problem(family.today) } else { none }
   live move_out_problem = if @has_tried { @entry.move_out_problem(family.today) } else { none }
@@ -41,12 +51,15 @@ pub view PersonForm(start: Entry, on.close) {
         />
         <Problem text={@name_problem}/>
       </div>
+      <label><input type="checkbox" checked={edit @entry.is_due}/>"A baby on the way"</label>
       <div class="field">
-        <label for="born">"Date of birth"</label>
+        <label for="born">
+          if @entry.is_due { "Due date" } else { "Date of birth" }
+        </label>
         <input
           id="born"
           type="date"
-          max="{family.today}"
+          max={if not @entry.is_due { "{family.today}" }}
           value={edit @entry.born}
           aria-invalid={@birth_problem is not none}
         />
@@ -63,6 +76,14 @@ pub view PersonForm(start: Entry, on.close) {
                 id="gender-{gender.name}"
                 checked={@entry.gender == gender}
                 on.change={@entry.gender = gender}
+              />
+            }
+            if @entry.is_due {
+              <Choice
+                label="Not known yet"
+                name="gender"
+                checked={@entry.gender is none}
+                on.change={@entry.gender = none}
               />
             }
           </div>

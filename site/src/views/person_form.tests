@@ -1,6 +1,7 @@
 import test_tabs { BrowserTab, css }
-import ../rules/helpers { ana, bo, cy, ed, moving }
-import ./page_steps { open_with, rooms, saved_people, type_move }
+import ../rules/helpers { ana, baby, bo, cy, date, di, ed, moving }
+import ../rules/people { Person }
+import ./page_steps { heading, open_with, reopen_on, rooms, saved_people, type_move }
 
 with test_tabs
 
@@ -67,4 +68,96 @@ test "a birth can't be corrected to after a move" {
   tab.click("Edit Ed")
   tab.type("Date of birth", "2023-05-02")
   expect_refusal(tab, "Move-in date", "A move can’t come before their birth.")
+}
+
+fn type_baby(tab: BrowserTab, due: Str) {
+  tab.click("Add a person")
+  tab.type("Name", "Bean")
+  tab.click("A baby on the way")
+  tab.type("Due date", due)
+}
+
+test "a baby can be due from tomorrow to 300 days ahead" {
+  (due, gender, shown) = each(
+    ("2027-03-02", "Girl", "Girl on the way · due Mar 2, 2027"),
+    ("2027-12-26", "Not known yet", "Baby on the way · due Dec 26, 2027 · gender not known yet"),
+  )
+  tab = open_with([ana()], "people")
+  type_baby(tab, due)
+  tab.click("Boy")
+  tab.click(gender)
+  tab.click("Save")
+  expect details(tab) == [shown] and tab.count(css(".birth")) == 0
+}
+
+test "any other due date is refused, and so is a future birth that isn't one" {
+  tab = open_with([ana()], "people")
+  type_baby(tab, "2027-03-01")
+  expect_refusal(
+    tab,
+    "Due date",
+    "A due date must be after today. If the baby has been born, untick the box.",
+  )
+  tab.type("Due date", "2027-12-27")
+  expect_refusal(tab, "Due date", "That’s over 300 days ahead. Check the date.")
+  tab.type("Due date", "2027-08-20")
+  tab.click("A baby on the way")
+  expect_refusal(
+    tab,
+    "Date of birth",
+    "That date is in the future. If it’s a due date, tick “A baby on the way”.",
+  )
+}
+
+test "from the due date a baby is counted, and every step asks until the birth is confirmed" {
+  tab = reopen_on(open_with([ana(), di(), baby("Bean", "2027-08-20")], "answer"), "2027-08-20")
+  expect heading(tab) == "You qualify for 2 bedrooms"
+  expect tab.is_visible("That’s for a household of 3, as of August 20, 2027.")
+
+  notice = "Bean’s due date was August 20, 2027. Please confirm the birth date and gender."
+  tab.click("Confirm Bean’s birth")
+  tab.click("Cancel")
+  for step in tab.texts(css(".steps button")) {
+    tab.click(css(".steps button", text: step))
+    expect tab.is_visible(notice)
+  }
+
+  tab.click("Confirm Bean’s birth")
+  expect tab.value("Date of birth") == "2027-08-20" and not tab.is_visible("Not known yet")
+  expect_refusal(tab, "Girl", "Choose one.")
+  tab.type("Date of birth", "2027-08-18")
+  tab.click("Girl")
+  tab.click("Save")
+  expect saved_people(tab)[2] == Person { name: "Bean", born: date("2027-08-18"), gender: :girl }
+  expect not tab.is_visible(notice) and tab.is_focused(css("h1"))
+  expect tab.texts(css(".changes time")) == ["September 15, 2038"]
+}
+
+test "an overdue baby can be renamed or given a new due date, without being confirmed" {
+  tab = open_with([ana(), baby("Bean", "2027-02-25", gender: :boy)], "people")
+  tab.click("Edit Bean")
+  tab.type("Name", "Pip")
+  tab.click("Save")
+  expect details(tab) == ["Boy, under 1 · due Feb 25, 2027, birth not confirmed"]
+  expect tab.is_visible("Confirm Pip’s birth")
+
+  tab.click("Edit Pip")
+  tab.type("Due date", "2027-02-26")
+  expect_refusal(
+    tab,
+    "Due date",
+    "A due date must be after today. If the baby has been born, untick the box.",
+  )
+  tab.type("Due date", "2027-03-05")
+  tab.click("Save")
+  expect rooms(tab) == ["Ana (36)"] and not tab.is_visible("Confirm Pip’s birth")
+}
+
+test "a baby who comes early is confirmed from the list" {
+  tab = open_with([ana(), baby("Bean", "2027-03-20", gender: :boy)], "people")
+  tab.click("Edit Bean")
+  tab.click("A baby on the way")
+  tab.type("Date of birth", "2027-03-01")
+  tab.click("Save")
+  expect details(tab) == ["Boy, under 1 · born Mar 1, 2027"] and rooms(tab).size == 2
 }

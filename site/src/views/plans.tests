@@ -3,7 +3,7 @@ import json
 import test_tabs { BrowserTab, css }
 import ../rules/helpers { ana, baby, bo, cy, di, ed, gran, home_of, moving, nights }
 import ../rules/people { Person }
-import ./page_steps { heading, open_with, rooms }
+import ./page_steps { heading, open_with, reopen_on, rooms }
 
 with test_tabs
 
@@ -39,6 +39,12 @@ test "a son who moves out is counted up to the day before" {
   expect rooms(tab) == ["Bo (38) and Ana (37)", "Di (6) and Ed (4)"]
   expect tab.texts(css(".away")) == ["Cy moved out on September 1, 2027. Rule 10"]
   expect heading(tab) == "You qualify for 3 bedrooms"
+
+  later = reopen_on(tab, "2027-09-01")
+  expect heading(later) == "You qualify for 2 bedrooms"
+  expect later.is_visible("That’s for a household of 4, as of September 1, 2027.")
+  later.click("Change answers")
+  expect later.texts(css(".people strong")).has("Cy") and later.is_visible("Moved out Sep 1, 2027")
 }
 
 test "a baby has an entry even if the count stays, and parts from a sister who turns 10" {

@@ -1,0 +1,26 @@
+// Asks the family to confirm each birth whose due date has come.
+import locale
+import ../family
+import ../rules/entry { Entry }
+import ./person_form { PersonForm }
+
+pub view BirthsToConfirm() {
+  var open_entry: Entry? = none
+
+  fn close() {
+    @open_entry = none
+    Window.focus("heading")  // The button that opened the form may have gone.
+  }
+
+  for baby in family.home.people if baby.plans.is_due and baby.born <= family.today {
+    <div class="birth">
+      <p class="alert warning" role="status">
+        <span>"{baby.name}’s due date was {locale.date(baby.born, :long)}. Please confirm the birth date and gender."</span>
+        <button class="small" aria-label="Confirm {baby.name}’s birth" on.click={@open_entry = Entry { ..Entry.correcting(baby), is_due: false }}>
+          "Confirm"
+        </button>
+      </p>
+    </div>
+  }
+  if @open_entry is some(start) { <PersonForm start={start} on.close={close()}/> }
+}
