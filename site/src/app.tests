@@ -7,7 +7,7 @@ test "each example shows what it says it will" {
   (name, bedrooms, first_change) = each(
     ("The Okafors", 3, "Amara turns 13. Up from 3 to 4 bedrooms."),
     ("The Lindqvists", 2, "Maja turns 10. Up from 2 to 3 bedrooms."),
-    ("The Nguyens", 5, "Minh turns 18. Up from 5 to 6 bedrooms."),
+    ("The Nguyens", 5, "Tuan moves in. It stays at 5 bedrooms."),
   )
   tab = open_tab("/")
   tab.click(name)

@@ -1,6 +1,6 @@
-import test_tabs { BrowserTab, css }
+import test_tabs { BrowserTab, css, open_tab }
 import ./explanations { Rule }
-import ./rules/helpers { adult, boy, girl, nights }
+import ./rules/helpers { adult, ana, baby, boy, girl, moving, nights }
 import ./rules/people { Person }
 import ./views/page_steps { heading, open_with, rooms }
 
@@ -87,4 +87,32 @@ test "a printout of a later day's rooms says which day, beside today's count" wi
   expect tab.is_visible("That’s for a household of 3, as of March 1, 2027.")
   expect tab.is_visible("Your rooms on July 1, 2027") and not tab.is_visible("Back to today")
   expect rooms(tab) == ["Ana (36)", "Ada (10)", "Ben (7)", "Overnight caregiver"]
+}
+
+test "the printout has an example's move and baby, and who isn't here yet" with test_tabs {
+  set_time_limit(120s)
+  tab = open_tab("/")
+  tab.click("The Nguyens")
+  tab.set_printing(true)
+  expect tab.texts(css(".summary")) == [
+    "Tuan moves in. It stays at 5 bedrooms.",
+    "Bean is due. Up from 5 to 6 bedrooms.",
+    "Minh turns 18. Up from 6 to 7 bedrooms.",
+  ]
+  expect tab.texts(css(".away"))
+    == ["Tuan moves in on June 1, 2027. Rule 10", "Bean is due on September 17, 2027. Rule 11"]
+  expect tab.is_visible(
+    "This assumes that people come and go only as planned, and that your answers stay the same."
+  )
+}
+
+test "the printout has the forecast's end, and a birth that isn't confirmed" with test_tabs {
+  set_time_limit(120s)
+  tab = open_with([moving(ana(), until: "2030-01-01"), baby("Bean", "2027-03-01")], "answer")
+  tab.set_printing(true)
+  expect tab.texts(css(".summary")) == ["Ana moves out. The forecast ends."]
+  expect tab.is_visible(
+    "Bean’s due date was March 1, 2027. Please confirm the birth date and gender."
+  )
+  expect tab.texts(css("button")) == ["Rule 2", "Rule 2", "Rule 12"]
 }

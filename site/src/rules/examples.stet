@@ -1,12 +1,12 @@
-// Households to try. Their births are counted back from today, so the children never grow up.
+// Households to try. Their dates are counted from today, so the children never grow up.
 import time { Date }
 import ./household { Household }
-import ./people { alternate_weeks, schedule_of }
+import ./people { Plans, alternate_weeks, schedule_of }
 
 pub table Example | title: Str       | summary: Str {
   growing         | "The Okafors"    | "Four children, and a count that goes up and down"
   blended         | "The Lindqvists" | "Two children who each have another home"
-  generations     | "The Nguyens"    | "Three generations and an overnight caregiver"
+  generations     | "The Nguyens"    | "A caregiver, a baby on the way and a partner moving in"
 }
 
 pub fn Example.household(self, today: Date) -> Household {
@@ -49,6 +49,11 @@ fn nguyens(today: Date) -> Household {
   home.add("Minh", born(today, 15, 140), :boy)
   home.add("Bao", born(today, 11, 30), :boy)
   home.add("Kai", born(today, 7, 210), :boy)
+  home.add("Tuan", born(today, 43, 10), none)
+  home.add("Bean", ahead(today, 200), none)
+  home.set_plans("Tuan", Plans { moves_in: ahead(today, 92) })
+  home.set_plans("Bean", Plans { is_due: true })
+  home.make_couple("Linh", "Tuan")
   home.set_care("Hoa", :regular)
   home.set_must_sleep_alone("Bao", true)
   home
@@ -56,4 +61,8 @@ fn nguyens(today: Date) -> Household {
 
 fn born(today: Date, years_ago: Int, and_days: Int) -> Date {
   today.plus_months(-12 * years_ago)?.plus_days(-and_days) else panic("the clock is far too early")
+}
+
+fn ahead(today: Date, days: Int) -> Date {
+  today.plus_days(days) else panic("the clock is far too late")
 }
