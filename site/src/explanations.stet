@@ -23,7 +23,7 @@ pub table Rule   | title: Str          | wording: Str {
   birthdays      | "Birthdays"         | "A new age counts from the birthday itself. For someone born on February 29, that’s March 1 in other years."
   moves          | "Moving in and out" | "A person lives here from the day they move in, up to the day before they move out. These rules apply on each day to those who live here that day. A couple shares only while both do, and the caregiver’s room comes and goes with those who need it."
   babies         | "A baby on the way" | "A baby is counted from the due date, which serves as the date of birth until the birth is confirmed. A child whose gender isn’t known yet shares only by rule 3, and never by rule 4."
-  applicant | "An adult at home" | "A household needs an adult who lives here full time. No count is given from the first day without one."
+  applicant      | "An adult at home"  | "A household needs an adult who lives here full time. No count is given from the first day without one."
 }
 
 pub fn Rule.number(self) -> Int { Int(self) + 1 }
@@ -36,7 +36,7 @@ table rule_for(verdict: Verdict) -> Rule {
   :couple or :not_a_couple           => :adults
   :both_young                        => :under_ten
   :same_gender or :different_genders => :from_ten
-  :gender_not_known => :babies
+  :gender_not_known                  => :babies
   :too_far_apart                     => :teenagers
   :medical_need                      => :sleeping_alone
 }
@@ -65,7 +65,12 @@ pub fn explain_room(room: Room, everyone: [Sleeper]) -> List<Explanation> {
     :single(only) => explain_single(only, everyone)
     :shared(a, b) => {
       verdict = judge(a, b)
-      [Explanation("They share because {grounds_for(verdict, [a.person, b.person])}.", rule_for(verdict))]
+      [
+        Explanation(
+          "They share because {grounds_for(verdict, [a.person, b.person])}.",
+          rule_for(verdict),
+        ),
+      ]
     }
   }
 }
@@ -99,7 +104,8 @@ fn explain_candidates(name: Str, group: Candidates, everyone: [Sleeper]) -> Expl
     )
   }
 
-  people: List<Person> = everyone.map(it => it.person).filter(it => it.name == name or group.names.has(it.name))
+  people: List<Person> =
+    everyone.map(it => it.person).filter(it => it.name == name or group.names.has(it.name))
   Explanation(
     "{name} can’t share with {others}, because {grounds_for(group.verdict, people)}.",
     rule_for(group.verdict),
@@ -124,8 +130,8 @@ pub fn explain_absence(person: Person, day: Date) -> Explanation? {
 }
 
 table verbs_for(event: Event) -> (Str, Str) {
-  :due => ("is due", "are due")
-  :move_in => ("moves in", "move in")
+  :due      => ("is due", "are due")
+  :move_in  => ("moves in", "move in")
   :move_out => ("moves out", "move out")
 }
 
@@ -159,9 +165,12 @@ pub fn explain_events(home: Household, day: Date) -> List<Explanation> {
 
   plan = plan_on(home, day)
   everyone = sleepers_on(home, day)
-  var explanations = people.filter(it => not it.is_counted_on(day)).map(it => explain_no_bed(it, day))
+  var explanations =
+    people.filter(it => not it.is_counted_on(day)).map(it => explain_no_bed(it, day))
   for room in plan.rooms {
-    if people.any(it => room.names().has(it.name)) { explanations.append(explain_arrival(room, everyone)) }
+    if people.any(it => room.names().has(it.name)) {
+      explanations.append(explain_arrival(room, everyone))
+    }
   }
 
   eve = eve_of(day) else panic("a change comes after today")
@@ -173,7 +182,9 @@ pub fn explain_events(home: Household, day: Date) -> List<Explanation> {
   }
 
   if not adults_just_in_time(home, day).is_empty() {
-    explanations.push(Explanation("That 18th birthday means that an adult still lives here full time.", :applicant))
+    explanations.push(
+      Explanation("That 18th birthday means that an adult still lives here full time.", :applicant)
+    )
   }
 
   explanations

@@ -2,12 +2,12 @@
 // compares those who are counted on it with the same people a day younger.
 import time { Date }
 import ./ages { Stage, birthday, eve_of, stage_on }
-import ./forecast { Change, has_event_on, is_real }
+import ./forecast { Change, has_event_on, nobody_moves_overnight, is_real }
 import ./household { Household }
 import ./interview { can_apply }
 import ./pairing { Room, arrange, beds_for, is_allowed, is_arrangement, need_at_least }
 import ./people { Person }
-import ./plan { counted_on, qualifies_for }
+import ./plan { counted_on, is_fewest }
 import ./policy { Sleeper, Verdict, judge, may_share, sleeper_on }
 
 part proofs/causes
@@ -79,6 +79,17 @@ pub fn causes_of(home: Household, day: Date) -> List<Cause> {
 
   claim result.is_empty() == (added == 0)
 
+  // So no entry is left blank, since forecast_from claims that each of its changes is real.
+  claim every change: Change {
+    if change.day == day and is_real(change, home) and not has_event_on(home, day) {
+      not result.is_empty() and added == change.to - change.from
+    }
+  } by {
+    if is_real(change, home) and not has_event_on(home, change.day) {
+      every_change_is_explained(home, change)
+    }
+  }
+
   eve = eve_of(day) else panic("a change comes after today")
   before = arrange(aged(home, day, eve))
   after = arrange(aged(home, day, day))
@@ -106,20 +117,15 @@ pub fn causes_of(home: Household, day: Date) -> List<Cause> {
   causes
 }
 
-// On a day without an event, birthdays explain the whole change, so no entry is left blank.
-pub proof fn every_change_is_explained(home: Household, change: Change) {
-  // forecast_from claims that each of its changes is real.
-  require is_real(change, home), not has_event_on(home, change.day)
-
-  claim rooms_from_birthdays(home, change.day) == change.to - change.from
-  claim not causes_of(home, change.day).is_empty()
-}
-
 // An 18th birthday also matters if the forecast would end without it.
 pub fn adults_just_in_time(home: Household, day: Date) -> List<Person> {
-  spec has_other_adult = any other in home.people { can_apply(other, day) and birthday(other.born, 18) != day }
+  spec has_other_adult = any other in home.people {
+    can_apply(other, day) and birthday(other.born, 18) != day
+  }
+
   claim every person: Person {
-    result.has(person) == (home.people.has(person) and can_apply(person, day) and not has_other_adult)
+    result.has(person)
+      == (home.people.has(person) and can_apply(person, day) and not has_other_adult)
   }
 
   adults = home.people.filter(person => can_apply(person, day))

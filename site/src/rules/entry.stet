@@ -92,8 +92,14 @@ pub fn Entry.birth_problem(self, home: Household, today: Date) -> Text? {
   if @is_due {
     if @keeps_due_date(home) { return none }
     days = time.days_between(today, born)
-    if days < 1 { return "A due date must be after today. If the baby has been born, untick the box." }
-    if days > max_days_to_birth { return "That’s over {max_days_to_birth} days ahead. Check the date." }
+    if days < 1 {
+      return "A due date must be after today. If the baby has been born, untick the box."
+    }
+
+    if days > max_days_to_birth {
+      return "That’s over {max_days_to_birth} days ahead. Check the date."
+    }
+
     return none
   }
 
@@ -143,7 +149,8 @@ pub fn Entry.is_valid(self, home: Household, today: Date) -> Bool {
   claim result
     == (not typed.is_empty()
       and (every person in home.people { @was == person.name or name_key(person.name) != typed })
-      and (@was is none or any person in home.people { @was == person.name })
+      and (@was is none
+        or any person in home.people { @was == person.name and @old_plans == person.plans })
       and @born is some(born)
       and (if @is_due {
         1 <= time.days_between(today, born) <= 300 or @keeps_due_date(home)

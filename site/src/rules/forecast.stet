@@ -6,6 +6,8 @@ import ./interview { has_applicant }
 import ./people { Event, Person }
 import ./plan { bedrooms_on, counted_on, qualifies_for }
 
+part proofs/forecast
+
 // The count may stay the same on the day of a due date or a move.
 pub data Change { key day: Date, from: Int, to: Int }
 
@@ -25,10 +27,12 @@ pub fn has_event_on(home: Household, day: Date) -> Bool {
 }
 
 pub spec fn is_milestone(home: Household, day: Date) -> Bool {
-  any person in home.people {
-    person.is_counted_on(day) and any stage: Stage {
-      stage != :preschooler and birthday(person.born, stage.first_age) == day
-    }
+  any person in home.people { begins_a_stage(person, day) }
+}
+
+spec fn begins_a_stage(person: Person, day: Date) -> Bool {
+  person.is_counted_on(day) and any stage: Stage {
+    stage != :preschooler and birthday(person.born, stage.first_age) == day
   }
 }
 
@@ -109,6 +113,7 @@ pub fn forecast_from(home: Household, today: Date) -> Forecast {
     }
 
     if has_applicant(home, reached) and not has_applicant(home, next) {
+      proof only_a_move_takes_the_last_adult(home, reached, next)
       return Forecast { now, changes, end: next }
     }
 
@@ -135,8 +140,18 @@ fn next_day_to_check(home: Household, after: Date) -> Date? {
     }
   }
 
+  claim every day: Date {
+    if is_between(after, day, result) { is_alike(home, after, day) }
+  } by {
+    if is_between(after, day, result) { quiet_days_are_alike(home, after, day) }
+  }
+
   var soonest: Date? = none
   for at, person in home.people {
+    invariant if soonest is some(next) {
+      next > after and (has_event_on(home, next) or is_milestone(home, next))
+    }
+
     invariant every earlier in home.people[..at] {
       every day: Date {
         if is_between(after, day, soonest) { is_unchanged(earlier, after, day) }
@@ -150,6 +165,10 @@ fn next_day_to_check(home: Household, after: Date) -> Date? {
 }
 
 fn next_day_for(person: Person, after: Date) -> Date? {
+  claim if result is some(next) {
+    next > after and (person.has_event_on(next) or begins_a_stage(person, next))
+  }
+
   claim every day: Date {
     if is_between(after, day, result) { is_unchanged(person, after, day) }
   }

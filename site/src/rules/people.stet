@@ -59,7 +59,8 @@ pub fn Person.date_of(self, event: Event) -> Date? {
 }
 
 pub fn Person.has_event_on(self, day: Date) -> Bool {
-  claim result == ((@plans.is_due and @born == day) or @plans.moves_in == day or @plans.moves_out == day)
+  claim result
+    == ((@plans.is_due and @born == day) or @plans.moves_in == day or @plans.moves_out == day)
 
   Event.all.any(event => @date_of(event) == day)
 }

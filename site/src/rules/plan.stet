@@ -85,4 +85,16 @@ pub proof fn only_residents_matter(a: Household, b: Household, day: Date) {
   }
 
   claim bedrooms_on(a, day) == bedrooms_on(b, day)
+
+  prove every sleeper: Sleeper {
+    sleepers_on(a, day).count_of(sleeper) == sleepers_on(b, day).count_of(sleeper)
+  } by {
+    if sleepers_on(a, day).has(sleeper) or sleepers_on(b, day).has(sleeper) {
+      prove sleeper == sleeper_on(sleeper.person, day) and sleeper.person.is_counted_on(day)
+      prove a.people.has(sleeper.person) and b.people.has(sleeper.person)
+    }
+  }
+
+  prove is_arrangement(plan_on(a, day).rooms, sleepers_on(b, day))
+  prove is_arrangement(plan_on(b, day).rooms, sleepers_on(a, day))
 }

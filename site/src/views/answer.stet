@@ -18,8 +18,15 @@ pub view Answer() {
 
   live outlook = forecast_from(family.home, family.today)
   live is_steady = @outlook.changes.is_empty() and @outlook.end is none
-  live has_plans = @outlook.end is not none or @outlook.changes.any(change => has_event_on(family.home, change.day))
-  live day = if @picked is some(picked) and picked > family.today and not @outlook.has_ended_by(picked) { picked } else { family.today }
+  live has_plans = @outlook.end is not none
+    or @outlook.changes.any(change => has_event_on(family.home, change.day))
+  live day = if @picked is some(picked)
+      and picked > family.today
+      and not @outlook.has_ended_by(picked) {
+    picked
+  } else {
+    family.today
+  }
 
   fn show_rooms_on(date: Date?) {
     @picked = date
@@ -34,7 +41,13 @@ pub view Answer() {
     }
     <Arrangement day={@day} on.back={show_rooms_on(none)}/>
     <section class="future">
-      <h2>if @has_plans { "What your plans and birthdays will change" } else { "When birthdays will change it" }</h2>
+      <h2>
+        if @has_plans {
+          "What your plans and birthdays will change"
+        } else {
+          "When birthdays will change it"
+        }
+      </h2>
       if @is_steady {
         <p class="steady">
           "No birthday will change your count. It stays at {words.bedrooms(@outlook.now)}."

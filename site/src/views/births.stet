@@ -15,8 +15,14 @@ pub view BirthsToConfirm() {
   for baby in family.home.people if baby.plans.is_due and baby.born <= family.today {
     <div class="birth">
       <p class="alert warning" role="status">
-        <span>"{baby.name}’s due date was {locale.date(baby.born, :long)}. Please confirm the birth date and gender."</span>
-        <button class="small" aria-label="Confirm {baby.name}’s birth" on.click={@open_entry = Entry { ..Entry.correcting(baby), is_due: false }}>
+        <span>
+          "{baby.name}’s due date was {locale.date(baby.born, :long)}. Please confirm the birth date and gender."
+        </span>
+        <button
+          class="small"
+          aria-label="Confirm {baby.name}’s birth"
+          on.click={@open_entry = Entry { ..Entry.correcting(baby), is_due: false }}
+        >
           "Confirm"
         </button>
       </p>

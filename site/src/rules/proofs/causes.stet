@@ -1,5 +1,12 @@
 part of causes
 
+proof fn nobody_is_counted_twice(home: Household, day: Date, as_on: Date, sleeper: Sleeper) {
+  claim aged(home, day, as_on).count_of(sleeper) <= 1
+
+  prove home.people.all_distinct(person => person)
+  prove aged(home, day, as_on).count_of(sleeper) <= home.people.count_of(sleeper.person) <= 1
+}
+
 proof fn roommates_are_listed(home: Household, day: Date, as_on: Date, a: Sleeper, b: Sleeper) {
   require arrange(aged(home, day, as_on)).has(:shared(a, b))
   claim home.people.has(a.person) and a.person.is_counted_on(day) and is_on(as_on, a)
@@ -7,6 +14,7 @@ proof fn roommates_are_listed(home: Household, day: Date, as_on: Date, a: Sleepe
   claim a.person.name != b.person.name and a.person.born <= b.person.born and may_share(a, b)
 
   rooms = arrange(aged(home, day, as_on))
+  nobody_is_counted_twice(home, day, as_on, a)
   prove beds_for(rooms, a) > Int(a == b) and beds_for(rooms, b) > 0
 }
 
@@ -69,4 +77,25 @@ proof fn same_rooms_will_do(home: Household, day: Date, from: Date, to: Date, ro
     moving_keeps_beds(rooms, from, to, sleeper)
     same_people_are_counted(home, day, from, to, sleeper)
   }
+}
+
+proof fn arrange_finds_the_fewest(sleepers: [Sleeper], room_count: Int) {
+  require is_fewest(sleepers, room_count)
+  claim arrange(sleepers).size == room_count
+}
+
+// On a day without an event, birthdays explain the whole change.
+proof fn every_change_is_explained(home: Household, change: Change) {
+  require is_real(change, home), not has_event_on(home, change.day)
+
+  claim rooms_from_birthdays(home, change.day) == change.to - change.from
+
+  day = change.day
+  eve = eve_of(day) else day
+  nobody_moves_overnight(home, eve, day)
+  has_caregiver = home.people.any(person => person.needs_caregiver_room_on(day))
+  prove has_caregiver == home.people.any(person => person.needs_caregiver_room_on(eve))
+  prove aged(home, day, eve) == counted_on(home, eve)
+  arrange_finds_the_fewest(aged(home, day, eve), change.from - Int(has_caregiver))
+  arrange_finds_the_fewest(aged(home, day, day), change.to - Int(has_caregiver))
 }
