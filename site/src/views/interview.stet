@@ -2,7 +2,7 @@
 import icons { Icon }
 import ../family
 import ../progress
-import ../rules/interview { asked_about, has_applicant }
+import ../rules/interview { asked_about, has_applicant, is_left_without_adult }
 import ./people_list { PeopleList }
 import ./questions { Caregivers, Couples, Custody, Sleeping }
 import ./so_far { SoFar }
@@ -96,9 +96,7 @@ view Heading(title: Str, children: view()) {
 view WayOn() {
   if not family.home.people.is_empty() and not has_applicant(family.home, family.today) {
     <p class="alert">
-      if family.home.people.any(
-        it => it.is_adult_on(family.today) and not it.lives_here_on(family.today)
-      ) {
+      if is_left_without_adult(family.home, family.today) {
         "The answer needs an adult who lives here now, full time. Add one, or check the move dates."
       } else {
         "To go on, add an adult who lives here full time."

@@ -148,6 +148,7 @@ test "there's no answer before the only adult moves in, or once they've left" {
   away = each(moving(ana(), from: "2027-03-02"), moving(ana(), until: "2027-03-01"))
   tab = open_with([away, cy()], "answer")
   expect heading(tab) == "Who lives in your home?" and tab.count(css(".steps button")) == 0
+  expect tab.texts(css(".so-far > p")) == ["There’s no count for today."] and rooms(tab).is_empty()
   expect tab.texts(css(".alert")) == [
     "The answer needs an adult who lives here now, full time. Add one, or check the move dates.",
   ]
