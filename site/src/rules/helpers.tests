@@ -123,6 +123,8 @@ pub fn family_with_plans(seed: u64) -> List<Person> {
     people.push(baby("Baby {number}", "{due}", gender: Gender.all.get(rng.below(6))))
   }
 
+  // Left to chance, a child nearly always grows up before the last adult leaves.
+  do_adults_leave = rng.below(4) == 0
   births = people.map(person => person.born)
   for edit person in people {
     var days = List<Date?>()
@@ -136,6 +138,10 @@ pub fn family_with_plans(seed: u64) -> List<Person> {
 
       previous = max(person.born, near?.plus_days([-1, 0, 0, 0, 1][rng.below(5)]) else today)
       days.push(if rng.below(3) == 0 { previous } else { none })
+    }
+
+    if do_adults_leave and person.is_adult_on(today) {
+      days[1] = today.plus_days(1 + rng.below(900))
     }
 
     if person.name != "Ana" { person.plans.moves_in = days[0] }

@@ -71,7 +71,8 @@ pub fn has_applicant(home: Household, day: Date) -> Bool {
 
 // There's no applicant, but an adult is listed who has left or is still to come.
 pub fn is_left_without_adult(home: Household, today: Date) -> Bool {
-  not has_applicant(home, today) and home.people.any(person => person.is_adult_on(today) and not person.lives_here_on(today))
+  not has_applicant(home, today)
+    and home.people.any(person => person.is_adult_on(today) and not person.lives_here_on(today))
 }
 
 pub fn steps_for(home: Household, today: Date) -> List<Step> {

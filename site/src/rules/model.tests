@@ -37,8 +37,10 @@ pub fn rule_against(a: Person, b: Person, day: Date) -> Int? {
     return if younger >= 18 and a.partner == b.name { none } else { 2 }
   }
 
-  if older >= 10 and (a.gender is none or a.gender != b.gender) { return 4 }
+  are_known = a.gender is not none and b.gender is not none
+  if older >= 10 and are_known and a.gender != b.gender { return 4 }
   if older >= 13 and younger < 5 { return 5 }
+  if older >= 10 and not are_known { return 11 }
   none
 }
 

@@ -2,7 +2,7 @@
 import test_tabs { BrowserTab, css, in_row, open_tab }
 import ../rules/helpers { awkward_family, today }
 import ../rules/model
-import ./page_steps { add_person, heading, saved_people }
+import ./page_steps { add_person, heading, saved_people, type_move }
 
 with test_tabs
 
@@ -93,4 +93,28 @@ test "each answer is saved for the right person, and a question that's skipped n
   }
 
   expect saved_people(tab) == given
+}
+
+test "the interview asks about a partner and a caregiver who are still to come" {
+  tab = open_tab("/")
+  add_person(tab, "Ana", "1990-05-01")
+  for (name, born, first) in [
+    ("Bo", "1989-02-01", "2027-06-01"), ("Gran", "1950-01-05", "2028-01-10"),
+  ] {
+    tab.click("Add a person")
+    tab.type("Name", name)
+    tab.type("Date of birth", born)
+    type_move(tab, "in", first)
+    if name == "Gran" { type_move(tab, "out", "2029-03-01") }
+    tab.click("Save")
+  }
+
+  tab.click("Continue")
+  tab.type("Ana’s partner", "Bo")
+  for _ in 0..2 { tab.click("Continue") }
+  tab.click(in_row("For Gran", "3 or more nights"))
+  tab.click("Continue")
+  tab.click("See your bedrooms")
+  expect heading(tab) == "You qualify for 1 bedroom"
+  expect tab.texts(css(".changes .count")) == ["1", "3", "1"]
 }

@@ -1,9 +1,9 @@
 // Reads the whole answer back for random families, and compares it with the plain model.
 import test_tabs { BrowserTab, css }
 import time { Date }
-import ../rules/helpers { awkward_family, today }
+import ../rules/helpers { awkward_family, family_with_plans, today }
 import ../rules/model
-import ../rules/people { Person }
+import ../rules/people { Person, Plans }
 import ./page_steps { heading, open_with, rooms }
 
 with test_tabs
@@ -38,12 +38,21 @@ table grounds(rule: Int) -> Str {
   else => "of a need to sleep alone"
 }
 
+fn not_known(children: [Person]) -> Text {
+  whose = listed(names_of(children).sorted().map(name => "{name}’s"), "and")
+  if children.size == 1 {
+    "{whose} gender isn’t known yet"
+  } else {
+    "{whose} genders aren’t known yet"
+  }
+}
+
 fn reasons_for_single(only: Person, counted: [Person], day: Date) -> List<Text> {
   name = only.name
   if only.must_sleep_alone { return ["{name} needs to sleep alone. Rule 6"] }
   if model.age(only, day) >= 18 {
-    partner =
-      only.partner else return ["{name} is an adult with no partner here to share with. Rule 2"]
+    partner = counted.first_where(it => only.partner == it.name)?.name
+      else return ["{name} is an adult with no partner here to share with. Rule 2"]
     return ["{name} could share only with {partner}, who needs to sleep alone. Rule 2"]
   }
 
@@ -64,7 +73,9 @@ fn reasons_for_single(only: Person, counted: [Person], day: Date) -> List<Text> 
     others = listed(names.sorted(), "or")
     rule = key.0
       else return "{name} could share with {others}, but that would leave someone else alone. Rule 1"
-    "{name} can’t share with {others}, because {grounds(rule)}. Rule {rule}"
+    unknown = counted.filter(it => it.gender is none and (it == only or names.has(it.name)))
+    why: Text = if rule == 11 { not_known(unknown) } else { grounds(rule) }
+    "{name} can’t share with {others}, because {why}. Rule {rule}"
   })
 }
 
@@ -184,5 +195,71 @@ test "the page has the right dates for any family, and the right rooms on each s
       change,
       if to > from { before } else { after },
     )
+  }
+}
+
+fn expect_away(tab: BrowserTab, people: [Person], day: Date) {
+  expect tab.texts(css(".away span"))
+    == people.filter(it => not model.lives_here(it, day)).map(it => {
+      if day < it.born { return "{it.name} is due on {written(it.born)}." }
+      if it.plans.moves_in is some(first) and day < first {
+        return "{it.name} moves in on {written(first)}."
+      }
+
+      "{it.name} moved out on {written(it.plans.moves_out else panic("they live here"))}."
+    })
+}
+
+// A title names everyone with a plan that day, and names a birthday only if one matters.
+fn expect_title(title: Str, people: [Person], day: Date) {
+  for person in people {
+    is_named = title.contains(person.name)
+    if model.planned_days(person).has(day) {
+      expect is_named
+    } else if is_named {
+      expect model.birthday(person, model.age(person, day)) == day
+    }
+  }
+
+  eve = day.plus_days(-1) else day
+  settled = model.counted(people, day).map(it => Person { ..it, plans: Plans { moves_in: eve } })
+  expect title.contains(" turn")
+    == (model.bedrooms(settled, eve) != model.bedrooms(settled, day)
+      or model.full_time_adults(settled, eve).is_empty())
+}
+
+test "the page follows any family's plans, up to the end of its forecast" {
+  people = family_with_plans(u64(each(0..60)))
+  changes = model.changes(people, today)
+  end = model.end(people, today)
+  var days = changes.map(change => change.0)
+  if end is some(last) { days.push(last) }
+
+  tab = open_with(people, "answer")
+  expect heading(tab) == "You qualify for {bedrooms(model.bedrooms(people, today))}"
+  expect tab.is_visible(
+    "That’s for a household of {model.counted(people, today).size}, as of March 1, 2027."
+  )
+  expect tab.texts(css(".changes time")) == days.map(written)
+
+  titles = tab.texts(css(".summary strong"))
+  counts = tab.texts(css(".changes .count"))
+  for i, day in days {
+    eve = day.plus_days(-1) else day
+    for shown in [eve, day].filter(it => end != it) {
+      tab.type("Slide to look ahead", "{time.days_between(today, shown)}")
+      expect tab.texts(css("output"))
+        == ["{bedrooms(model.bedrooms(people, shown))} on {written(shown)}"]
+      _ = expect_house(tab, people, shown)
+      expect_away(tab, people, shown)
+    }
+
+    if end == day {
+      expect counts[i] == "–"
+        and tab.attribute("Slide to look ahead", "max") == "{time.days_between(today, eve)}"
+    } else {
+      expect counts[i] == "{changes[i].2}"
+      expect_title(titles[i], people, day)
+    }
   }
 }
