@@ -147,19 +147,7 @@ fn next_day_to_check(home: Household, after: Date) -> Date? {
   }
 
   var soonest: Date? = none
-  for at, person in home.people {
-    invariant if soonest is some(next) {
-      next > after and (has_event_on(home, next) or is_milestone(home, next))
-    }
-
-    invariant every earlier in home.people[..at] {
-      every day: Date {
-        if is_between(after, day, soonest) { is_unchanged(earlier, after, day) }
-      }
-    }
-
-    soonest = sooner(soonest, next_day_for(person, after))
-  }
+  for person in home.people { soonest = sooner(soonest, next_day_for(person, after)) }
 
   soonest
 }

@@ -33,8 +33,6 @@ pub fn sleepers_on(home: Household, day: Date) -> List<Sleeper> {
     result.count_of(sleeper_on(person, day)) == Int(person.is_counted_on(day))
   }
 
-  prove home.people.all_distinct(person => person)
-  prove every person in home.people { home.people.count_of(person) == 1 }
   home.people.filter(person => person.is_counted_on(day)).map(person => sleeper_on(person, day))
 }
 

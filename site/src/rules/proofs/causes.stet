@@ -94,8 +94,6 @@ proof fn every_change_is_explained(home: Household, change: Change) {
   eve = eve_of(day) else day
   nobody_moves_overnight(home, eve, day)
   has_caregiver = home.people.any(person => person.needs_caregiver_room_on(day))
-  prove has_caregiver == home.people.any(person => person.needs_caregiver_room_on(eve))
-  prove aged(home, day, eve) == counted_on(home, eve)
   arrange_finds_the_fewest(aged(home, day, eve), change.from - Int(has_caregiver))
   arrange_finds_the_fewest(aged(home, day, day), change.to - Int(has_caregiver))
 }
