@@ -153,7 +153,8 @@ pub fn Entry.is_valid(self, home: Household, today: Date) -> Bool {
         or any person in home.people { @was == person.name and @old_plans == person.plans })
       and @born is some(born)
       and (if @is_due {
-        1 <= time.days_between(today, born) <= 300 or @keeps_due_date(home)
+        1 <= time.days_between(today, born) <= 300
+          or any person in home.people { @was == person.name and person.date_of(:due) == born }
       } else {
         born.year >= 1900 and born <= today and (age_on(born, today) >= 18 or @gender is not none)
       })
