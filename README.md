@@ -1,7 +1,8 @@
 # How Many Bedrooms
 
-A housing interview that works out how many bedrooms a household qualifies for, why, and which
-birthdays will change that. List who lives in the home, and answer the few questions that apply.
+A housing interview that works out how many bedrooms a household qualifies for, why, and how
+birthdays, moves and a baby on the way will change that. List who lives in the home or is going to,
+and answer the few questions that apply.
 You get one arrangement, drawn as a doll's house with the reason for each room, and the dates of
 every future change. A slider shows the house on later days, and the answer can be printed.
 There's no server, and the answers are saved only in the browser.
@@ -60,7 +61,10 @@ February 29, that's March 1). Moving out must be later than both birth and movin
 - A future birth is refused unless it's given as a due date, from tomorrow to 300 days ahead. Only a
   baby with a due date may have the gender "Not known yet".
 - From the due date, every step asks the family to confirm the birth date and gender. Until they do,
-  they can still correct the baby's other details, or give a new due date.
+  they can still correct the baby's other details, or give a new due date. An early birth is
+  confirmed by editing the baby.
+- A move has a box to tick, and is cleared by unticking it. So a half-typed date is refused, and is
+  never taken for no move.
 - An unknown gender is given as the reason only where knowing it could let the pair share. So for a
   teenager and a baby, the reason is rule 5.
 
@@ -76,7 +80,8 @@ Today is the date on the family's own device, and an open page notices midnight 
 A save that can't be read gives a notice and a fresh interview, and the browser keeps a copy of it.
 Start over is offered whenever anything is saved, and erases such copies too. Each answer is applied
 to the newest save, so an example never replaces a family from another tab, and a form that no
-longer fits the household stays open and says why.
+longer fits the household stays open and says why. That includes a form on someone whose moves have
+changed, or whose birth has been confirmed, since it was opened.
 
 ## What's proved
 
@@ -85,13 +90,15 @@ rules in site/src/rules, and not about what the page draws. They take today's da
 
 **The rooms**
 
-- Everyone who is counted is in exactly one bedroom, and nobody else is in any. The caregivers'
-  room is counted separately, by rule 8. (plan.stet)
+- On any day, everyone who is counted that day is in exactly one bedroom, and nobody else is in any.
+  The caregivers' room is counted separately, by rule 8. (plan.stet)
 - Every pair that shares is allowed by the policy, no allowed arrangement has fewer rooms, and no
   two people who sleep alone could have shared. (pairing.stet)
-- Two people may share exactly when rules 2 to 6 say so, and the grounds for allowing or refusing
-  a pair are true of them. (policy.stet)
+- Two people may share exactly when rules 2 to 6 and 11 say so, and the grounds for allowing or
+  refusing a pair are true of them. (policy.stet)
 - The count doesn't depend on the order of the people in the household. (plan.stet)
+- Nobody affects the count before they arrive or once they've left: two households get the same
+  count on a day if those who live in them that day have the same answers. (plan.stet)
 - Everyone who sleeps alone gets a reason, and it's true. For a child with no medical need, it names
   every other child who is counted, and any whom they could share with do have a roommate already.
   The proof stops at the choice of a reason, and doesn't cover its wording. (reasons.stet,
@@ -101,35 +108,47 @@ rules in site/src/rules, and not about what the page draws. They take today's da
 
 - A birthday falls on the month and day of birth, or on March 1 for February 29 in other years. An
   age goes up on that day and on no other. (ages.stet)
-- Someone is counted exactly when they have no other home, or sleep here at least 7 nights in 14.
-  So a child who spends every night in one of two homes is counted in at least one. (people.stet)
-- The forecast has the right count for today and every later day. Each change is a real one, and
-  falls on the 5th, 10th, 13th or 18th birthday of someone who is counted. (forecast.stet)
-- Every change has at least one cause. Each pair that's named is counted, and really must part on
-  that day, or may share from it. Anyone who is named as turning an age does so on that day, and
-  without those birthdays nothing would change for the pair. The proof stops short of the wording
-  here too, and doesn't say that every pair who are affected is named. (causes.stet)
+- Someone lives here from their due date and their move in, if they have those, up to the day before
+  they move out. They're counted on exactly those days, if they have no other home or sleep here at
+  least 7 nights in 14. So a child who spends every night in one of two homes has enough nights in
+  at least one. (people.stet)
+- The forecast has the right count for today and every later day until it ends. Until then, every
+  future due date and move has an entry, and no day has two. Any other entry changes the count, and
+  falls on the 5th, 10th, 13th or 18th birthday of someone who is counted that day. (forecast.stet)
+- If there's an answer today, the forecast ends on the first day with no full-time adult, and never
+  otherwise. Someone moves out on that day, and no entry gives a count from then on. (forecast.stet)
+- An entry blames a birthday for a pair exactly when those who are counted that day would need
+  another number of rooms at the ages of the day before. So one with no due date or move always
+  does. Each pair that's named is counted that day, and really must part on it, or may share from
+  it. Anyone who is named as turning an age does so on that day, and without those birthdays nothing
+  would change for the pair. An 18th birthday is also found when there's no other full-time adult.
+  The proof stops short of the wording here too, and doesn't say that every pair who are affected is
+  named. That an entry names those who arrive or leave is only tested. (causes.stet)
 
 **The interview**
 
-- The answer is offered exactly when an adult lives here full time. The interview then offers the
-  question about caregivers for everyone who is counted, about couples for any two counted adults,
-  and about sleeping alone for anyone who could ever be given a shared room. It doesn't make the
-  family open those steps. (interview.stet)
+- The answer is offered exactly when an adult lives here full time today. The interview then offers
+  the question about caregivers for everyone who is counted today or later, about couples for any
+  two of today's adults who will be counted together, and about sleeping alone for anyone who could
+  ever be given a shared room. It doesn't make the family open those steps. (interview.stet)
 - The question about two homes is offered for anyone who was still a child when one of the home's
-  full-time adults, other than their partner, was 18 or over. (interview.stet)
+  present full-time adults, other than their partner, was 18 or over, unless they've moved out.
+  (interview.stet)
 - A couple or a second home stays on offer, so it can be taken back, and so does a caregiver or a
   need to sleep alone for anyone who is counted. Until an adult lives here full time, that's only
-  claimed of an adult's second home. (interview.stet)
+  claimed of an adult's second home. Of someone who has moved out, it's only claimed of a couple.
+  (interview.stet)
 - No two names are exactly alike, and a partner always says the same in return. (household.stet)
 - Recording an answer, or adding, correcting or removing a person, does what was asked and leaves
   everyone else's answers as they were. The exception is who someone's partner is. That follows a
   new name or a new couple, and is cleared if the partner is removed, leaves the couple or is
   corrected into a child. Choosing a partner never parts a couple that the chooser isn't in.
   (household.stet, entry.stet)
-- The form is saved exactly when it has a name that's free, a birth from 1900 to today and a child's
-  gender, and anyone whom it corrects is still listed. Otherwise nothing changes. A correction never
-  adds a person. Which names count as blank or alike is only tested. (entry.stet)
+- The form is saved exactly when it has a name that's free, either a birth from 1900 to today and a
+  child's gender or a due date that the rules above allow, and only moves that they allow. Anyone
+  whom it corrects must still be listed, with the plans that it opened on. Otherwise nothing
+  changes. A correction never adds a person. Which names count as blank or alike is only tested.
+  (entry.stet)
 
 Two more are about the page, and rely on Stet's experimental model of how pages run.
 
@@ -142,6 +161,11 @@ Two more are about the page, and rely on Stet's experimental model of how pages 
   birthdays around today, tests read back the count, the rooms, each reason and each change, and
   the house on both sides of every change. They compare those with a second copy of the policy that
   tries every arrangement on every birthday. (views/read_back.tests, rules/model.tests)
+- The same for random families with babies and moves, whose tests read back the dates, the counts,
+  the house, who is away, who each entry names and where the slider ends. The sentences that explain
+  a move are tested only on the owner's cases and a few others. (views/plans.tests)
+- That the page asks to confirm a birth until that's done, and that an older save opens with the
+  same answers. (views/person_form.tests, app.tests)
 - That each control records its answer for the right person, and that questions which don't apply
   are left out without changing the result. (views/questions.tests, rules/interview.tests)
 - That a tab which has missed a save doesn't overwrite it with an example or an answer that it
