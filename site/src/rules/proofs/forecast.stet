@@ -13,6 +13,10 @@ proof fn quiet_days_are_alike(home: Household, start: Date, day: Date) {
   claim is_alike(home, start, day)
 
   prove counted_on(home, day) == counted_on(home, start)
+
+  // The same people are counted, so the caregiver's room stays as it was too.
+  prove home.people.any(person => person.needs_caregiver_room_on(day))
+    == home.people.any(person => person.needs_caregiver_room_on(start))
 }
 
 proof fn only_a_move_takes_the_last_adult(home: Household, start: Date, end: Date) {
