@@ -15,13 +15,9 @@ It's written in Stet, whose pages are experimental. It has been tried only in Ch
 
 ## Questions for the owner
 
-- **Should plans after the forecast's end be listed?** Every future move has an entry, but the
-  forecast ends on the first day with no full-time adult. Today the end wins, even if an adult
-  arrives a day later. The later dates still show in the list of people.
-- **Is a baby with a later move-in date counted from the due date?** Today it's from the move, as for
-  anyone else, and both days have an entry.
-- **Can someone have one partner who leaves and another who comes?** Today each person has one, so
-  the family has to come back and change that answer once the first has left.
+- **May a family's chosen pair cost a bedroom?** Keeping two children together can leave two others
+  who may not share. Today rule 1 wins: on such a day the two are apart, and the page says why. So a
+  choice never changes the count.
 
 ## The policy
 
@@ -44,8 +40,8 @@ The Alder Vale Housing Authority is invented, and so are its rules.
     count from the first later day without one.
 
 **The interview.** No two people may have the same name, and capitals, extra spaces and unseen
-characters don't make it another. Someone who is in a couple can't be chosen as anyone else's
-partner until that's taken back.
+characters don't make it another. A person has one partner at a time, so someone who is in a couple
+can't be chosen as anyone else's partner until that's taken back, even if one of them is leaving.
 
 - Rule 7 has no age limit. Any adult is asked about a second home if an older adult who isn't their
   partner lives here full time, or is going to.
@@ -60,6 +56,7 @@ February 29, that's March 1). Moving out must be later than both birth and movin
 
 - A future birth is refused unless it's given as a due date, from tomorrow to 300 days ahead. Only a
   baby with a due date may have the gender "Not known yet".
+- A baby with a later move-in date is counted from the move, and both days have an entry.
 - From the due date, every step asks the family to confirm the birth date and gender. Until they do,
   they can still correct the baby's other details, or give a new due date. An early birth is
   confirmed by editing the baby.
@@ -73,7 +70,22 @@ entry if it has a due date or a move, or if a birthday changes the count.
 
 - On a day with a move, a birthday matters if those who live here that day would get another count
   at the ages of the day before. So does an 18th birthday that keeps the forecast from ending.
+- Plans after the forecast's end have no entries, even if an adult arrives a day later.
 - Under the house, anyone who isn't living here on the day shown is named, with the date.
+
+**Keeping two children together.** Under the house, a family may choose two different children who
+are under 18 today and haven't moved out, including any still to come. That's offered when there are
+three such children, or a choice is saved. There's one pair at a time, and it can be taken back.
+
+- The policy comes first. The two share on every day when both are counted, they may share, and
+  everyone else still fits in the fewest bedrooms. So a choice changes no count and no date.
+- Their room says that the family asked for it. On any other day the rooms are those of a family
+  with no choice, and a line under the house says why the two aren't together. The house beside the
+  questions and the printout have the sentence or the line too.
+- The forecast's entries name the roommates whom the house has. An entry that gives one of the two
+  another roommate, or a room alone, has the line as well.
+- The choice follows a new name, and is cleared when either child is removed, or by Start over. It
+  stays when a child moves out, turns 18 or is corrected into an adult.
 
 Today is the date on the family's own device, and an open page notices midnight within a minute.
 
