@@ -2,7 +2,7 @@
 import time { Date }
 import unicode
 import ./ages { age_on, birthday, stage_on }
-import ./household { Household }
+import ./household { Household, follows_name }
 import ./people { Gender, Person, Plans }
 
 // Nobody living was born before this, so an earlier year is a slip such as 1019 for 2019.
@@ -207,6 +207,11 @@ pub fn Entry.save_in(self, edit home: Household, today: Date) fails InvalidEntry
         and home.people[i].partner == (if @is_child(today) { none } else { person.partner })
         and home.people[i].custody == person.custody
     }
+  }
+
+  // A chosen pair follows a new name, and is never lost.
+  claim if succeeds {
+    follows_name(@was else typed, typed, old home.chosen_pair, home.chosen_pair)
   }
 
   if not @is_valid(home, today) { fail InvalidEntry {} }

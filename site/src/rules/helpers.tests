@@ -49,13 +49,18 @@ pub fn ed() -> Person {
   Person { name: "Ed", born: date("2023-04-20"), gender: :boy }
 }
 
+// These are Di's sisters, in the cases about keeping two children together.
+pub fn eve() -> Person { Person { name: "Eve", born: date("2019-01-10"), gender: :girl } }
+pub fn fay() -> Person { Person { name: "Fay", born: date("2022-06-03"), gender: :girl } }
+pub fn gia() -> Person { Person { name: "Gia", born: date("2024-11-02"), gender: :girl } }
+
 pub fn nights(count: Int) -> Schedule {
   var schedule = [false; 14]
   for night in 0..count { schedule[night] = true }
   schedule
 }
 
-pub fn home_of(people: [Person]) -> Household {
+pub fn home_of(people: [Person], chosen: (Text, Text)? = none) -> Household {
   var home = Household()
   for person in people {
     home.add(person.name, person.born, person.gender)
@@ -66,6 +71,7 @@ pub fn home_of(people: [Person]) -> Household {
     if person.partner is some(partner) { home.make_couple(person.name, partner) }
   }
 
+  if chosen is some((first, second)) { home.choose_pair(first, second) }
   home
 }
 

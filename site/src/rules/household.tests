@@ -1,5 +1,5 @@
 import json
-import ./helpers { date, nights }
+import ./helpers { ana, date, di, eve, fay, home_of, nights }
 
 fn three_adults() -> Household {
   var home = Household()
@@ -55,4 +55,50 @@ test "a saved household reads back, unless it has been made to break a rule" {
   saved = json.encode(three_adults())
   expect json.try_decode<Household>(saved) == three_adults()
   expect json.try_decode<Household>(saved.replace("Cy", "Bo")) is none
+}
+
+fn three_sisters() -> Household { home_of([ana(), eve(), di(), fay()], chosen: ("Fay", "Eve")) }
+
+fn chosen(home: Household) -> Text {
+  (older, younger) = home.chosen_children() else return "nobody"
+  "{older.name} and {younger.name}"
+}
+
+test "a new pair replaces the old one, and can be taken back" {
+  var home = three_sisters()
+  expect chosen(home) == "Eve and Fay"
+  home.choose_pair("Di", "Fay")
+  expect chosen(home) == "Di and Fay"
+  home.take_back_pair()
+  expect home == home_of([ana(), eve(), di(), fay()])
+}
+
+test "a pair is two different people who are listed" {
+  var home = three_sisters()
+  (first, second) = each(("Di", "Di"), ("Di", "Gia"), ("Gia", "Di"))
+  home.choose_pair(first, second)
+  expect home == three_sisters()
+}
+
+test "a pair follows new names, and not whoever takes an old one" {
+  var home = three_sisters()
+  home.correct("Fay", "Faye", fay().born, :girl)
+  home.correct("Eve", "Evie", eve().born, :girl)
+  home.correct("Di", "Fay", di().born, :girl)
+  expect chosen(home) == "Evie and Faye"
+}
+
+test "a pair is cleared only if one of the two is removed" {
+  var home = three_sisters()
+  home.remove("Di")
+  expect chosen(home) == "Eve and Fay"
+  home.remove(each("Eve", "Fay"))
+  expect chosen(home) == "nobody"
+}
+
+test "a saved pair reads back, unless it isn't two people who are listed" {
+  saved = json.encode(three_sisters())
+  expect json.try_decode<Household>(saved) == three_sisters()
+  altered = saved.replace(`"first":"Fay"`, each(`"first":"Eve"`, `"first":"Gia"`))
+  expect json.try_decode<Household>(altered) is none
 }
