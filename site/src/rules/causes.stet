@@ -5,7 +5,9 @@ import ./ages { Stage, birthday, eve_of, stage_on }
 import ./forecast { Change, has_event_on, nobody_moves_overnight, is_real }
 import ./household { Household }
 import ./interview { can_apply }
-import ./pairing { Room, arrange, beds_for, is_allowed, is_arrangement, need_at_least }
+import ./pairing {
+  Room, arrange, arrange_around, beds_for, is_allowed, is_arrangement, need_at_least,
+}
 import ./people { Person }
 import ./plan { counted_on, is_fewest }
 import ./policy { Sleeper, Verdict, judge, may_share, sleeper_on }
@@ -91,8 +93,8 @@ pub fn causes_of(home: Household, day: Date) -> List<Cause> {
   }
 
   eve = eve_of(day) else panic("a change comes after today")
-  before = arrange(aged(home, day, eve))
-  after = arrange(aged(home, day, day))
+  before = arrange_around(home.chosen_pair, aged(home, day, eve))
+  after = arrange_around(home.chosen_pair, aged(home, day, day))
   if after.size == before.size { return [] }
 
   is_parting = after.size > before.size

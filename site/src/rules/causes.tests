@@ -39,3 +39,12 @@ test "every change has a cause, whose birthday it really is" (seed: u64) {
     }
   }
 }
+
+test "a birthday parts the roommates whom the house has, around a chosen pair" {
+  sisters = [girl("Ada", 17), girl("Bea", 9), girl("Cat", 8), girl("Di", 7)]
+  (chosen, roommate) = each((("Cat", "Di"), "Bea"), (("Bea", "Cat"), "Di"), (("Cat", "Ada"), "Cat"))
+  home = home_of(sisters, chosen: (chosen.0, chosen.1))
+  day = forecast_from(home, today).changes[0].day
+  expect causes_of(home, day).map(cause => "{cause.pair.0} and {cause.pair.1}")
+    == ["Ada and {roommate}"]
+}

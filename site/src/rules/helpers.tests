@@ -157,3 +157,11 @@ pub fn family_with_plans(seed: u64) -> List<Person> {
 
   people
 }
+
+// Any two of a family's children, or none if it hasn't two.
+pub fn random_pair(people: [Person], seed: u64) -> (Text, Text)? {
+  var children = people.filter(it => it.born.year > 2000), rng = random.new(seed +% 3)
+  rng.shuffle(edit children)
+  [first, second, ..] = children else return none
+  (first.name, second.name)
+}

@@ -51,6 +51,14 @@ pub fn bedrooms(people: [Person], day: Date) -> Int {
     + Int(not cared_for(people, day).is_empty())
 }
 
+// Two children are kept together if both are counted, they may share, and it takes no more rooms.
+pub fn are_kept_together(people: [Person], chosen: (Text, Text), day: Date) -> Bool {
+  sleepers = counted(people, day).map(it => Person { ..it, care: :not_needed })
+  [a, b] = sleepers.filter(it => it.name == chosen.0 or it.name == chosen.1) else return false
+  others = sleepers.filter(it => it != a and it != b)
+  rule_against(a, b, day) is none and 1 + bedrooms(others, day) == bedrooms(sleepers, day)
+}
+
 // Tries every arrangement of the people at these positions.
 fn fewest(waiting: [Int], may_share: [List<Bool>]) -> Int {
   first = waiting.first() else return 0

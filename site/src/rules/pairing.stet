@@ -1,6 +1,8 @@
 // Pairs people into the fewest bedrooms. The oldest who is waiting shares with the next oldest who
 // is allowed, and so on down. That wouldn't be best under every policy, but proofs/pairing.stet
 // shows that it is under this one.
+import time { Date }
+import ./household { Pair }
 import ./policy { Sleeper, may_share }
 
 part proofs/pairing
@@ -11,6 +13,16 @@ pub fn Room.names(self) -> List<Text> {
   match self {
     :single(only) => [only.person.name]
     :shared(a, b) => [a.person.name, b.person.name]
+  }
+}
+
+pub fn Room.is_shared_by(self, pair: Pair) -> Bool {
+  self is :shared(a, b) and pair.has(a.person.name) and pair.has(b.person.name)
+}
+
+fn Room.oldest(self) -> read Sleeper {
+  match self {
+    :single(oldest) | :shared(oldest, _) => oldest
   }
 }
 
@@ -59,8 +71,33 @@ pub fn arrange(sleepers: [Sleeper]) -> List<Room> {
   claim no_singles_may_share(result)
   claim every room in result { lists_older_first(room) }
 
-  // Names settle the order of twins, so that the order of entry never does.
-  pair_up(sleepers.sorted_by(it => (-Int(it.stage), it.person.born, it.person.name[..])))
+  pair_up(sleepers.sorted_by(it => seniority(it)))
+}
+
+// Names settle the order of twins, so that the order of entry never does.
+fn seniority(sleeper: Sleeper) -> (Int, Date, Str) {
+  (-Int(sleeper.stage), sleeper.person.born, sleeper.person.name[..])
+}
+
+// Gives a chosen pair one room and arranges the others around them, unless the two may not share or
+// that would take another room.
+pub fn arrange_around(chosen: Pair?, sleepers: [Sleeper]) -> List<Room> {
+  claim is_arrangement(result, sleepers)
+  claim result.size == arrange(sleepers).size
+  claim no_singles_may_share(result)
+  claim every room in result { lists_older_first(room) }
+  claim (chosen is some(pair) and result.any(room => room.is_shared_by(pair)))
+    or result == arrange(sleepers)
+
+  usual = arrange(sleepers)
+  pair = chosen else return usual
+  [theirs] = arrange(sleepers.filter(it => pair.has(it.person.name))) else return usual
+  if not theirs.is_shared_by(pair) { return usual }
+
+  var rooms = arrange(sleepers.filter(it => not pair.has(it.person.name)))
+  if rooms.size + 1 > usual.size { return usual }
+  rooms.insert(rooms.count(room => seniority(room.oldest()) < seniority(theirs.oldest())), theirs)
+  rooms
 }
 
 fn pair_up(waiting: [Sleeper]) -> List<Room> {

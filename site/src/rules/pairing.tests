@@ -2,8 +2,9 @@ import ./helpers { adult, boy, girl, today }
 import ./people { Person }
 import ./policy { sleeper_on }
 
-fn rooms_for(people: [Person]) -> List<Text> {
-  arrange(people.map(person => sleeper_on(person, today))).map(room => room.names().join(" and "))
+fn rooms_for(people: [Person], chosen: Pair? = none) -> List<Text> {
+  sleepers = people.map(person => sleeper_on(person, today))
+  arrange_around(chosen, sleepers).map(room => room.names().join(" and "))
 }
 
 test "nobody needs no rooms" { expect rooms_for([]).is_empty() }
@@ -26,4 +27,18 @@ test "a teenager takes the only sister who is old enough" {
 test "small children stay with their own gender where they can" {
   people = [girl("Ada", 9), boy("Ben", 8), girl("Cat", 7), boy("Dan", 6)]
   expect rooms_for(people) == ["Ada and Cat", "Ben and Dan"]
+}
+
+test "the others are arranged around a chosen pair, with the oldest still first" {
+  people = [
+    adult("Ana"), girl("Ada", 9), girl("Bea", 8), girl("Cat", 7), girl("Di", 6), boy("Ed", 1),
+  ]
+  expect rooms_for(people, chosen: Pair { first: "Cat", second: "Bea" })
+    == ["Ana", "Ada and Di", "Bea and Cat", "Ed"]
+}
+
+test "a chosen pair is parted if it may not share, or would take another room" {
+  people = [girl("Ada", 6), boy("Ben", 7), girl("Cat", 14), boy("Dan", 11)]
+  chosen = Pair { first: "Ben", second: each("Cat", "Ada") }
+  expect rooms_for(people, chosen: chosen) == ["Cat and Ada", "Dan and Ben"]
 }

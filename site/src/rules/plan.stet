@@ -2,7 +2,8 @@
 import time { Date }
 import ./household { Household }
 import ./pairing {
-  Room, arrange, beds_for, is_arrangement, lists_older_first, need_at_least, no_singles_may_share,
+  Room, arrange, arrange_around, beds_for, is_arrangement, lists_older_first, need_at_least,
+  no_singles_may_share,
 }
 import ./policy { Sleeper, sleeper_on }
 
@@ -50,8 +51,12 @@ pub fn plan_on(home: Household, day: Date) -> Plan {
     person.lives_here_on(day) and person.nights_here() >= 7 and person.care == :regular
   }
 
+  // Unless it has a chosen pair together, it's the house that the family would get with no choice.
+  claim (home.chosen_pair is some(pair) and result.rooms.any(room => room.is_shared_by(pair)))
+    or result.rooms == arrange(sleepers_on(home, day))
+
   Plan {
-    rooms: arrange(sleepers_on(home, day)),
+    rooms: arrange_around(home.chosen_pair, sleepers_on(home, day)),
     has_caregiver_room: home.people.any(person => person.needs_caregiver_room_on(day)),
   }
 }
@@ -62,6 +67,7 @@ pub fn bedrooms_on(home: Household, day: Date) -> Int {
   plan_on(home, day).bedrooms()
 }
 
+// The two may have chosen different pairs, or none, so a choice never changes the count either.
 pub proof fn order_of_entry_is_ignored(a: Household, b: Household, day: Date) {
   require is_permutation(a.people, b.people)
   claim bedrooms_on(a, day) == bedrooms_on(b, day)

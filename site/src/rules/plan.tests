@@ -1,5 +1,7 @@
+import ./forecast { forecast_from }
 import ./helpers {
-  adult, awkward_family, boy, family_with_plans, girl, home_of, nights, random_family, today,
+  adult, awkward_family, boy, family_with_plans, girl, home_of, nights, random_family, random_pair,
+  today,
 }
 import ./model
 import ./people { Person }
@@ -40,4 +42,27 @@ test "on any day, the count is what it would be if those who are away weren't li
   }
 
   expect bedrooms_on(home, day) == count
+}
+
+test "a chosen pair shares whenever a search finds that it can, and else nothing changes" (
+  seed: u64,
+) {
+  people = family_with_plans(seed)
+  (first, second) = random_pair(people, seed) else return
+  home = home_of(people, chosen: (first, second))
+  mirrored = home_of(people.reversed(), chosen: (second, first))
+  expect forecast_from(home, today) == forecast_from(home_of(people), today)
+  for years in 0..12 {
+    day = today.plus_months(12 * years) else today
+    (plan, usual) = (plan_on(home, day), plan_on(home_of(people), day))
+    theirs = [first, second].sorted()
+    is_together = plan.rooms.any(room => room.names().sorted() == theirs)
+    expect is_together == model.are_kept_together(people, (first, second), day)
+    expect plan.bedrooms() == usual.bedrooms() and plan == plan_on(mirrored, day)
+
+    // Choosing two who share anyway moves nobody.
+    if not is_together or usual.rooms.any(room => room.names().sorted() == theirs) {
+      expect plan == usual
+    }
+  }
 }

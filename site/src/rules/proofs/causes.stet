@@ -8,12 +8,12 @@ proof fn nobody_is_counted_twice(home: Household, day: Date, as_on: Date, sleepe
 }
 
 proof fn roommates_are_listed(home: Household, day: Date, as_on: Date, a: Sleeper, b: Sleeper) {
-  require arrange(aged(home, day, as_on)).has(:shared(a, b))
+  require arrange_around(home.chosen_pair, aged(home, day, as_on)).has(:shared(a, b))
   claim home.people.has(a.person) and a.person.is_counted_on(day) and is_on(as_on, a)
   claim home.people.has(b.person) and b.person.is_counted_on(day) and is_on(as_on, b)
   claim a.person.name != b.person.name and a.person.born <= b.person.born and may_share(a, b)
 
-  rooms = arrange(aged(home, day, as_on))
+  rooms = arrange_around(home.chosen_pair, aged(home, day, as_on))
   nobody_is_counted_twice(home, day, as_on, a)
   prove beds_for(rooms, a) > Int(a == b) and beds_for(rooms, b) > 0
 }
