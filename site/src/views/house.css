@@ -18,6 +18,8 @@
 
 .room { padding: 0.6rem 0.8rem 0.8rem; background: var(--sheet); break-inside: avoid }
 .room h3 { margin-top: 0.35rem; font: 600 0.92rem/1.3 var(--font-sans); text-align: center }
+.asked { margin-top: 0.35rem; color: var(--primary-text); font-size: 0.9rem; font-weight: 600; text-align: center }
+.apart { margin-top: 0.9rem; padding: 0.7rem 1rem; border: 1px solid var(--clay); border-radius: var(--radius) }
 
 /* The porch fills out the last floor, or has a floor of its own. */
 .porch { display: flex; align-items: end; justify-content: center; background: var(--siding) }

@@ -1,6 +1,6 @@
 // A doll's house, with a room for each bedroom in a plan.
 import time { Date }
-import ../explanations { explain_absence, explain_caregiver_room, explain_room }
+import ../explanations { explain_absence, explain_apart, explain_caregiver_room, explain_room }
 import ../rules/household { Household }
 import ../rules/plan { plan_on, sleepers_on }
 import ../words
@@ -23,6 +23,9 @@ pub view House(home: Household, day: Date, is_explained: Bool = false) {
               <Explained explanation={explanation}/>
             }
           }
+          if home.chosen_pair is some(pair) and room.is_shared_by(pair) {
+            <p class="asked">"You asked for them to share."</p>
+          }
         </li>
       }
       if @plan.has_caregiver_room {
@@ -37,6 +40,9 @@ pub view House(home: Household, day: Date, is_explained: Bool = false) {
       <li class="porch" aria-hidden="true"><Porch/></li>
     </ul>
     <div class="lawn"></div>
+    if explain_apart(home, day) is some(explanation) {
+      <div class="apart"><Explained explanation={explanation}/></div>
+    }
   </div>
 }
 

@@ -21,10 +21,10 @@ pub fn type_move(tab: BrowserTab, direction: Str, date: Str) {
   tab.type("Move-{direction} date", date)
 }
 
-pub fn open_with(people: [Person], step: Str, zone: Str = "UTC") -> BrowserTab {
+pub fn open_with(people: [Person], step: Str, zone: Str = "UTC", chosen: (Text, Text)? = none) -> BrowserTab {
   tab = open_blank_tab()
   tab.set_time_zone(zone)
-  tab.store(:local, "household", json.encode(home_of(people)))
+  tab.store(:local, "household", json.encode(home_of(people, chosen: chosen)))
   tab.visit("/?step={step}")
   tab
 }

@@ -1,0 +1,56 @@
+// Why the house may not have a family's chosen pair in one room.
+import time { Date }
+import ./household { Household, Pair }
+import ./pairing { Room, is_arrangement }
+import ./people { Person }
+import ./plan { plan_on, sleepers_on }
+import ./policy { Verdict, judge, may_share, sleeper_on }
+
+pub type Obstacle = not_counted(List<Person>) | not_allowed(Verdict) | takes_another_room
+
+// What each obstacle says of the two children.
+spec fn is_true(obstacle: Obstacle, a: Person, b: Person, home: Household, day: Date) -> Bool {
+  are_counted = a.is_counted_on(day) and b.is_counted_on(day)
+  match obstacle {
+    :not_counted(children) => not children.is_empty()
+      and every child in children { (child == a or child == b) and not child.is_counted_on(day) }
+    :not_allowed(verdict) => are_counted
+      and verdict == judge(sleeper_on(a, day), sleeper_on(b, day))
+      and not verdict.is_allowed
+    :takes_another_room => are_counted
+      and may_share(sleeper_on(a, day), sleeper_on(b, day))
+      and every rooms: List<Room> {
+        if is_arrangement(rooms, sleepers_on(home, day)) and has_together(rooms, a, b) {
+          rooms.size > plan_on(home, day).rooms.size
+        }
+      }
+  }
+}
+
+spec fn has_together(rooms: [Room], a: Person, b: Person) -> Bool {
+  any room in rooms {
+    room is :shared(x, y)
+      and ((x.person == a and y.person == b) or (x.person == b and y.person == a))
+  }
+}
+
+// Returns none if there's no choice, or the house has the two together.
+pub fn why_apart(home: Household, day: Date) -> Obstacle? {
+  // They're never apart without a true reason, so they're together whenever the policy has room.
+  claim if home.chosen_children() is some((a, b)) {
+    (result is none) == has_together(plan_on(home, day).rooms, a, b)
+      and if result is some(obstacle) { is_true(obstacle, a, b, home, day) }
+  } else {
+    result is none
+  }
+
+  pair = try home.chosen_pair
+  (a, b) = try home.chosen_children()
+  missing: List<Person> = [a, b].filter(child => not child.is_counted_on(day))
+  if not missing.is_empty() { return :not_counted(missing) }
+
+  verdict = judge(sleeper_on(a, day), sleeper_on(b, day))
+  if not verdict.is_allowed { return :not_allowed(verdict) }
+  if plan_on(home, day).rooms.any(room => room.is_shared_by(pair)) { return none }
+  :takes_another_room
+}
