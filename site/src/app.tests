@@ -1,5 +1,5 @@
 import test_tabs { BrowserTab, TabStorageArea, css, open_tab }
-import ./views/page_steps { add_person, heading, rooms }
+import ./views/page_steps { add_person, choose_pair, heading, rooms }
 
 with test_tabs
 
@@ -160,6 +160,8 @@ test "every step fits a phone" {
     tab.click("Change answers")
     add_person(tab, "Wolfeschlegelsteinhausenbergerdorff", "1950-01-01")
     add_person(tab, "Featherstonehaugh-Cholmondeley", "2020-01-01", gender: "Girl")
+    tab.visit("/?step=answer")
+    choose_pair(tab, "Oscar", "Featherstonehaugh-Cholmondeley")
   }
 
   for step in tab.texts(css(".steps button")) {

@@ -6,6 +6,7 @@ import ./rules/entry { Entry }
 import ./rules/examples { Example }
 import ./rules/household { Household }
 import ./rules/people { Care, Schedule, alternate_weeks }
+import ./rules/together
 
 const storage_key = "household"
 
@@ -67,6 +68,14 @@ pub fn set_care(name: Str, care: Care) { @saved.change(it => it.set_care(name, c
 pub fn set_must_sleep_alone(name: Str, must_sleep_alone: Bool) {
   @saved.change(it => it.set_must_sleep_alone(name, must_sleep_alone))
 }
+
+// Returns false unless the newest save has these as two different children who may be chosen.
+pub fn keep_together(first: Str, second: Str) -> Bool {
+  day = @today
+  @saved.change(it => together.keep_together(edit it, first, second, day))
+}
+
+pub fn take_back_pair() { @saved.change(it => it.take_back_pair()) }
 
 // Returns false if another tab has listed someone, whom an example must never replace.
 pub fn try_example(example: Example) -> Bool {

@@ -1,8 +1,8 @@
 import test_tabs { BrowserTab, css, open_tab }
 import ./explanations { Rule }
-import ./rules/helpers { adult, ana, baby, boy, girl, moving, nights }
+import ./rules/helpers { adult, ana, baby, boy, di, eve, fay, girl, moving, nights }
 import ./rules/people { Person }
-import ./views/page_steps { heading, open_with, rooms }
+import ./views/page_steps { choose_pair, heading, open_with, rooms }
 
 type FakePrinter {}
 
@@ -115,4 +115,27 @@ test "the printout has the forecast's end, and a birth that isn't confirmed" wit
     "Bean’s due date was March 1, 2027. Please confirm the birth date and gender."
   )
   expect tab.texts(css("button")) == ["Rule 2", "Rule 2", "Rule 12"]
+}
+
+test "the printout has a chosen pair's sentence or line, and no control for it" with test_tabs {
+  set_time_limit(120s)
+  (third, first, printed) = each(
+    (
+      fay(),
+      "Eve",
+      "Eve (8) and Fay (4) They share because they’re both under 10. [Rule 3] You asked for them to share.",
+    ),
+    (
+      baby("Bean", "2027-08-20", gender: :girl),
+      "Di",
+      "Di and Bean aren’t together because Bean isn’t here yet. [Rule 11]",
+    ),
+  )
+  tab = open_with([ana(), eve(), di(), third], "answer")
+  choose_pair(tab, first, third.name)
+  expect tab.is_visible("Keep two children together") and tab.is_visible(css("select"))
+  tab.set_printing(true)
+  expect tab.screen().contains(printed)
+  expect not tab.is_visible("Keep two children together") and not tab.is_visible(css("select"))
+  expect tab.texts(css("button")).all(label => label.starts_with("Rule "))
 }

@@ -1,10 +1,42 @@
-// Why the house may not have a family's chosen pair in one room.
+// Which two children a family may keep together, and why the house may still have them apart.
 import time { Date }
+import ./ages { age_on }
 import ./household { Household, Pair }
 import ./pairing { Room, is_arrangement }
 import ./people { Person }
 import ./plan { plan_on, sleepers_on }
 import ./policy { Verdict, judge, may_share, sleeper_on }
+
+pub fn children_to_choose(home: Household, today: Date) -> List<Person> {
+  claim result
+    == home.people.filter(it => age_on(it.born, today) < 18 and not it.has_left_by(today))
+
+  home.people.filter(it => not it.is_adult_on(today) and not it.has_left_by(today))
+}
+
+// A saved choice stays on offer whatever becomes of the children, so that it can be taken back.
+pub fn is_choice_offered(home: Household, today: Date) -> Bool {
+  claim result == (children_to_choose(home, today).size >= 3 or home.chosen_pair is not none)
+
+  home.chosen_pair is not none or children_to_choose(home, today).size >= 3
+}
+
+// Returns false, and changes nothing, unless these are two different children who may be chosen.
+pub fn keep_together(edit home: Household, first: Str, second: Str, today: Date) -> Bool {
+  claim result
+    == (first != second
+      and (any child in children_to_choose(old home, today) { child.name == first })
+      and any child in children_to_choose(old home, today) { child.name == second })
+  claim home.people == old home.people
+  claim home.chosen_pair == (if result { Pair { first, second } } else { old home.chosen_pair })
+
+  children = children_to_choose(home, today)
+  can_choose = first != second
+    and children.any(child => child.name == first)
+    and children.any(child => child.name == second)
+  if can_choose { home.choose_pair(first, second) }
+  can_choose
+}
 
 pub type Obstacle = not_counted(List<Person>) | not_allowed(Verdict) | takes_another_room
 

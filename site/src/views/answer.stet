@@ -7,10 +7,12 @@ import ../family
 import ../printer { Printer }
 import ../progress
 import ../rules/forecast { forecast_from, has_event_on }
+import ../rules/together { is_choice_offered }
 import ../words
 import ./changes { ChangeList }
 import ./chart { Chart }
 import ./house { Absences, House }
+import ./pair_choice { PairChoice }
 import ./policy_sheet { Explained, RuleList }
 
 pub view Answer() {
@@ -112,5 +114,6 @@ view Arrangement(day: Date, on.back) {
       </div>
     }
     <p class="muted">"This is one arrangement. Others may be allowed, but none has fewer rooms."</p>
+    if is_choice_offered(family.home, family.today) { <PairChoice/> }
   </section>
 }

@@ -3,7 +3,7 @@ import json
 import test_tabs { css, in_row }
 import ../rules/helpers { adult, date, girl, home_of, moving, nights }
 import ../rules/people { Person }
-import ./page_steps { heading, open_with, saved_people }
+import ./page_steps { choose_pair, heading, open_with, saved_people }
 
 with test_tabs
 
@@ -80,4 +80,20 @@ test "a form doesn't erase a move that was saved in another tab" {
   expect tab.texts(css(".problem"))
     == ["Di’s dates have been changed in another tab. Cancel, and check the list."]
   expect saved_people(tab) == elsewhere
+}
+
+test "a pair is saved beside another tab's answers, or refused if a child has gone" {
+  known: List<Person> = [adult("Ana"), girl("Di", 4), girl("Eve", 6), girl("Fay", 8)]
+  (elsewhere, can_save) = each(
+    (known + [adult("Zed")], true),
+    (known[..3] + [girl("Faye", 8)], false),
+    (known[..3] + [moving(known[3], until: "2027-03-01")], false),
+  )
+  tab = open_with(known, "answer")
+  saved = json.encode(home_of(elsewhere, chosen: ("Di", "Eve")))
+  tab.store(:local, "household", saved, is_heard: false)
+  choose_pair(tab, "Di", "Fay")
+  expect saved_people(tab) == elsewhere
+  expect tab.is_visible(if can_save { "You chose Fay and Di." } else { "You chose Eve and Di." })
+  expect tab.is_visible("The list of children has changed. Choose again.") == not can_save
 }

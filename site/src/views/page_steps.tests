@@ -21,6 +21,12 @@ pub fn type_move(tab: BrowserTab, direction: Str, date: Str) {
   tab.type("Move-{direction} date", date)
 }
 
+pub fn choose_pair(tab: BrowserTab, first: Str, second: Str) {
+  tab.type("One child", first)
+  tab.type("The other child", second)
+  tab.click("Keep them together")
+}
+
 pub fn open_with(people: [Person], step: Str, zone: Str = "UTC", chosen: (Text, Text)? = none) -> BrowserTab {
   tab = open_blank_tab()
   tab.set_time_zone(zone)

@@ -122,7 +122,7 @@ view MoveField(direction: Str, edit move: MoveEntry, problem: Text?) {
   </div>
 }
 
-view Problem(text: Text?) {
+pub view Problem(text: Text?) {
   if text is some(problem) {
     <small class="danger problem" role="alert">{problem}</small>
   }

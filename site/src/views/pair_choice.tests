@@ -1,0 +1,175 @@
+// The owner's cases about keeping two children together. The printout's is in printer.tests.
+import test_tabs { BrowserTab, css, open_tab }
+import ../rules/helpers { ana, baby, cy, di, eve, fay, gia, moving, nights }
+import ../rules/people { Person }
+import ./page_steps { add_person, choose_pair, heading, open_with, reopen_on, rooms }
+
+with test_tabs
+
+const offer = "Keep two children together"
+
+// The rooms that say that the family asked for them.
+fn asked_for(tab: BrowserTab) -> List<Text> { tab.texts(css(".room:has(.asked) h3")) }
+
+fn choice(tab: BrowserTab) -> List<Text> { tab.texts(css(".chosen strong")) }
+
+fn open_with_eve_and_fay(youngest: Person = fay()) -> BrowserTab {
+  tab = open_with([ana(), eve(), di(), youngest], "answer")
+  expect rooms(tab) == ["Ana (36)", "Eve (8) and Di (6)", "Fay (4)"] and choice(tab).is_empty()
+  choose_pair(tab, "Eve", "Fay")
+  tab
+}
+
+test "a chosen pair shares everywhere, until the choice is taken back" {
+  tab = open_with_eve_and_fay()
+  if each(false, true) { tab.reload() }
+  expect heading(tab) == "You qualify for 3 bedrooms" and choice(tab) == ["You chose Eve and Fay."]
+  expect rooms(tab) == ["Ana (36)", "Eve (8) and Fay (4)", "Di (6)"]
+  expect asked_for(tab) == ["Eve (8) and Fay (4)"]
+  expect tab.is_visible("Di could share with Eve or Fay, but that would leave someone else alone.")
+
+  tab.click("Change answers")
+  expect rooms(tab) == ["Ana (36)", "Eve (8) and Fay (4)", "Di (6)"]
+  expect asked_for(tab) == ["Eve (8) and Fay (4)"] and not tab.is_visible(offer)
+
+  tab.back()
+  tab.type("Slide to look ahead", "1096")
+  expect tab.is_visible("Your rooms on March 1, 2030")
+    and asked_for(tab) == ["Eve (11) and Fay (7)"]
+
+  tab.click("Take it back")
+  expect rooms(tab) == ["Ana (39)", "Eve (11) and Di (9)", "Fay (7)"]
+  expect asked_for(tab).is_empty()
+    and choice(tab).is_empty()
+    and tab.is_focused(css("#rooms-heading"))
+}
+
+test "a new choice replaces the old one, whichever child is picked first" {
+  tab = open_with([ana(), eve(), di(), fay(), gia()], "answer")
+  is_fay_first = each(false, true)
+  if is_fay_first { choose_pair(tab, "Fay", "Di") } else { choose_pair(tab, "Di", "Fay") }
+  expect rooms(tab) == ["Ana (36)", "Eve (8) and Gia (2)", "Di (6) and Fay (4)"]
+  expect choice(tab) == ["You chose Di and Fay."]
+  if is_fay_first { choose_pair(tab, "Fay", "Eve") } else { choose_pair(tab, "Eve", "Fay") }
+  expect rooms(tab) == ["Ana (36)", "Eve (8) and Fay (4)", "Di (6) and Gia (2)"]
+  expect asked_for(tab) == ["Eve (8) and Fay (4)"] and heading(tab) == "You qualify for 3 bedrooms"
+}
+
+test "a child can't be chosen alone or with herself, and the old choice stays" {
+  tab = open_with_eve_and_fay()
+  tab.type("One child", "Di")
+  if each(false, true) { tab.type("The other child", "Di") }
+  tab.click("Keep them together")
+  expect tab.texts(css(".problem")) == ["Choose two different children."]
+  expect choice(tab) == ["You chose Eve and Fay."]
+  tab.type("The other child", "Fay")
+  tab.click("Keep them together")
+  expect tab.count(css(".problem")) == 0 and choice(tab) == ["You chose Di and Fay."]
+}
+
+test "a choice outlasts a move out, and the line says why the two are apart" {
+  tab = open_with_eve_and_fay(youngest: moving(fay(), until: "2027-09-01"))
+  line = "Eve and Fay aren’t together because Fay has moved out."
+  tab.type("Slide to look ahead", "183")
+  expect tab.is_visible("Your rooms on August 31, 2027") and not tab.is_visible(line)
+  expect asked_for(tab) == ["Eve (8) and Fay (5)"]
+  tab.type("Slide to look ahead", "184")
+  expect rooms(tab) == ["Ana (37)", "Eve (8) and Di (6)"]
+  expect tab.is_visible(line) and asked_for(tab).is_empty()
+
+  later = reopen_on(tab, "2027-09-01")
+  expect later.is_visible(line) and choice(later) == ["You chose Eve and Fay."]
+  later.click("Take it back")
+  expect not later.is_visible(line) and not later.is_visible(offer)
+}
+
+test "a baby who is chosen shares from the due date, in the house and the forecast" {
+  tab = open_with([ana(), eve(), di(), baby("Bean", "2027-08-20", gender: :girl)], "answer")
+  choose_pair(tab, "Di", "Bean")
+  expect rooms(tab) == ["Ana (36)", "Eve (8) and Di (6)"] and asked_for(tab).is_empty()
+  expect tab.texts(css(".apart"))
+    == ["Di and Bean aren’t together because Bean isn’t here yet. Rule 11"]
+  expect tab.texts(css(".changes li:first-child p")) == [
+    "Bean is due. Up from 2 to 3 bedrooms.",
+    "Di and Bean share, because they’re both under 10. Rule 3",
+  ]
+
+  tab.click("See the rooms on August 20, 2027")
+  expect rooms(tab) == ["Ana (37)", "Eve (8)", "Di (6) and Bean (under 1)"]
+  expect asked_for(tab) == ["Di (6) and Bean (under 1)"] and tab.count(css(".apart")) == 0
+}
+
+test "a choice follows a new name, and goes only with one of the two" {
+  tab = open_with_eve_and_fay()
+  tab.click("Change answers")
+  tab.click("Edit Fay")
+  tab.type("Name", "Faye")
+  tab.click("Save")
+  expect asked_for(tab) == ["Eve (8) and Faye (4)"]
+
+  removed = each("Di", "Faye")
+  tab.click("Remove {removed}")
+  tab.click("Remove")
+  if removed == "Faye" { add_person(tab, "Faye", "2022-06-03", gender: "Girl") }
+  tab.visit("/?step=answer")
+  if removed == "Di" {
+    expect choice(tab) == ["You chose Eve and Faye."] and asked_for(tab).size == 1
+    tab.click("Take it back")
+  }
+
+  expect choice(tab).is_empty() and asked_for(tab).is_empty()
+  expect tab.is_visible(offer) == (removed == "Faye")
+}
+
+test "starting over clears the choice" {
+  tab = open_with_eve_and_fay()
+  tab.click("Start over")
+  tab.click("Erase")
+  expect tab.stored(:local, "household") is none
+}
+
+test "it takes three children who are under 18 and haven't moved out" {
+  (third, is_offered) = each(
+    (Person { ..cy(), born: ana().born }, false),
+    (moving(fay(), until: "2027-03-01"), false),
+    (moving(fay(), until: "2027-03-02"), true),
+    (moving(fay(), from: "2030-01-01"), true),
+    (Person { ..fay(), custody: nights(2) }, true),
+  )
+  tab = open_with([ana(), eve(), di(), third], "answer")
+  expect tab.is_visible(offer) == is_offered
+  if is_offered {
+    expect tab.texts(css("label:first-child option")) == ["Choose…", "Eve", "Di", "Fay"]
+  }
+}
+
+test "two children get no offer, and an older save of three has the offer and no choice" {
+  expect not open_with([ana(), eve(), di()], "answer").is_visible(offer)
+
+  tab = open_tab("/")
+  answers = `"care":"not_needed","must_sleep_alone":false,"plans":{"is_due":false}`
+  tab.store(
+    :local,
+    "household",
+    `{"people":[{"name":"Ana","born":"1990-05-01",`
+      + answers
+      + `},{"name":"Eve","born":"2019-01-10","gender":"girl",`
+      + answers
+      + `},{"name":"Di","born":"2020-09-15","gender":"girl",`
+      + answers
+      + `},{"name":"Fay","born":"2022-06-03","gender":"girl",`
+      + answers
+      + `}]}`,
+  )
+  tab.visit("/?step=answer")
+  expect rooms(tab) == ["Ana (36)", "Eve (8) and Di (6)", "Fay (4)"]
+  expect tab.is_visible(offer) and choice(tab).is_empty()
+}
+
+test "a choice can be taken back when no children are left to choose from" {
+  grown_up = [eve(), fay()].map(it => Person { ..it, born: ana().born, gender: none })
+  tab = open_with([ana()] + grown_up, "answer", chosen: ("Eve", "Fay"))
+  expect choice(tab) == ["You chose Eve and Fay."] and not tab.is_visible("Keep them together")
+  tab.click("Take it back")
+  expect not tab.is_visible(offer) and tab.count(css(".apart")) == 0
+}
