@@ -145,6 +145,14 @@ pub fn explain_apart(home: Household, day: Date) -> Explanation? {
   Explanation("{a.name} and {b.name} aren’t together because {why.text}.", why.rule)
 }
 
+// An entry needs that line too, if it gives another roommate or a room alone to one of the two.
+pub fn explain_apart_in_entry(home: Household, day: Date, causes: [Cause]) -> Explanation? {
+  pair = try home.chosen_pair
+  is_shown = causes.any(it => not it.is_parting and (pair.has(it.pair.0) or pair.has(it.pair.1)))
+    or plan_on(home, day).rooms.any(room => has_arrival(room, day) and room.names().any(name => pair.has(name)))
+  if is_shown { explain_apart(home, day) } else { none }
+}
+
 // Someone who isn't away is left out for having too few nights.
 table no_bed_wording(away: Event?) -> (Str, Str, Rule) {
   some(:due) => ("isn’t here yet", "aren’t here yet", :babies)
@@ -207,9 +215,7 @@ pub fn explain_events(home: Household, day: Date) -> List<Explanation> {
   var explanations =
     people.filter(it => not it.is_counted_on(day)).map(it => explain_no_bed(it, day))
   for room in plan.rooms {
-    if people.any(it => room.names().has(it.name)) {
-      explanations.append(explain_arrival(room, everyone))
-    }
+    if has_arrival(room, day) { explanations.append(explain_arrival(room, everyone)) }
   }
 
   eve = eve_of(day) else panic("a change comes after today")
@@ -234,6 +240,13 @@ pub fn explain_end(last_count: Int) -> Explanation {
     "You qualify for {words.bedrooms(last_count)} up to the day before. No count is given from this day, because no adult lives here full time.",
     :applicant,
   )
+}
+
+fn has_arrival(room: Room, day: Date) -> Bool {
+  match room {
+    :single(only) => only.person.has_event_on(day)
+    :shared(a, b) => a.person.has_event_on(day) or b.person.has_event_on(day)
+  }
 }
 
 fn explain_arrival(room: Room, everyone: [Sleeper]) -> List<Explanation> {

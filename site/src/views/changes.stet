@@ -1,7 +1,9 @@
 // The forecast's entries, each with what happens on its day and why that matters.
 import locale
 import time { Date }
-import ../explanations { change_title, explain_cause, explain_end, explain_events }
+import ../explanations {
+  change_title, explain_apart_in_entry, explain_cause, explain_end, explain_events,
+}
 import ../family
 import ../rules/causes { causes_of }
 import ../rules/forecast { Change, Forecast }
@@ -56,6 +58,9 @@ view ChangeCard(change: Change, on.pick) {
     }
     for i, cause in @why key i {
       <Explained explanation={explain_cause(cause, family.home)}/>
+    }
+    if explain_apart_in_entry(family.home, change.day, @why) is some(explanation) {
+      <Explained explanation={explanation}/>
     }
     <button class="small screen-only" aria-label="See the rooms on {@date}" on.click={on.pick()}>
       "See the rooms"

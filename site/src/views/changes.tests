@@ -1,5 +1,5 @@
 import test_tabs { css, wait }
-import ../rules/helpers { adult, boy, date, girl }
+import ../rules/helpers { adult, baby, boy, date, girl, moving }
 import ../rules/people { Person }
 import ./page_steps { heading, open_with, rooms }
 
@@ -53,4 +53,38 @@ test "a later day's reasons go by the ages on that day" {
   expect tab.texts(css(".changes .count")) == ["3", "2", "3"]
   tab.click("See the rooms on July 1, 2032")
   expect tab.is_visible("Bea is the only child counted, and can’t share with an adult.")
+}
+
+test "an entry that gives a chosen baby another roommate says why" {
+  people = [
+    adult("Ana"),
+    girl("Ada", 14),
+    girl("Bea", 3),
+    baby("Bean", "2027-08-20", gender: :girl),
+  ]
+  tab = open_with(people, "answer", chosen: ("Ada", "Bean"))
+  expect tab.texts(css(".changes li:first-child .explained")) == [
+    "Bea and Bean share, because they’re both under 10. Rule 3",
+    "Ada and Bean aren’t together because a teenager never shares with a child under 5. Rule 5",
+  ]
+}
+
+test "an entry says why if a birthday saves a room by parting a chosen pair" {
+  people = [adult("Ana"), girl("Ada", 14), boy("Dan", 14), boy("Ben", 7), girl("Bea", 4)]
+  tab = open_with(people, "answer", chosen: ("Ben", "Bea"))
+  expect tab.texts(css(".room:has(.asked) h3")) == ["Ben (7) and Bea (4)"]
+  expect tab.texts(css(".changes li:first-child p")) == [
+    "Bea turns 5. Down from 4 to 3 bedrooms.",
+    "Bea is now old enough to share with Ada. Rule 5",
+    "Ben and Bea aren’t together because that would take more bedrooms than you qualify for. Rule 1",
+  ]
+}
+
+test "an entry about the chosen two themselves, or about others, needs no more said" {
+  people = [adult("Ana"), girl("Ada", 9), boy("Ben", 6), moving(adult("Bo"), from: "2028-01-01")]
+  tab = open_with(people, "answer", chosen: ("Ada", "Ben"))
+  expect tab.texts(css(".changes .explained")) == [
+    "Ada and Ben can no longer share, because from 10, children share only with the same gender. Rule 4",
+    "Bo is an adult with no partner here to share with. Rule 2",
+  ]
 }
