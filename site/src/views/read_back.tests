@@ -1,7 +1,7 @@
 // Reads the whole answer back for random families, and compares it with the plain model.
 import test_tabs { BrowserTab, css }
 import time { Date }
-import ../rules/helpers { awkward_family, family_with_plans, today }
+import ../rules/helpers { awkward_family, family_with_plans, random_pair, today }
 import ../rules/model
 import ../rules/people { Person, Plans }
 import ./page_steps { heading, open_with, rooms }
@@ -260,6 +260,52 @@ test "the page follows any family's plans, up to the end of its forecast" {
     } else {
       expect counts[i] == "{changes[i].2}"
       expect_title(titles[i], people, day)
+    }
+  }
+}
+
+// Returns the number of the rule that keeps the chosen two apart, and some words that must be said.
+fn why_not_together(older: Person, younger: Person, day: Date) -> (Int, Text) {
+  for child in [older, younger] {
+    if day < child.born { return (11, "here yet") }
+    if child.plans.moves_out is some(out) and out <= day { return (10, "moved out") }
+    if not model.lives_here(child, day) { return (10, "here yet") }
+    if model.nights_at_home(child) < 7 { return (7, "less than half of the nights") }
+  }
+
+  match model.rule_against(older, younger, day) {
+    none => (1, "would take more bedrooms")
+    some(11) => (11, not_known([older, younger].filter(it => it.gender is none)))
+    some(rule) => (rule, grounds(rule))
+  }
+}
+
+test "any family's chosen pair is together, or the page says why not" {
+  seed = u64(each(0..40))
+  people = if seed % 2 == 0 { family_with_plans(seed) } else { awkward_family(seed) }
+  chosen = random_pair(people, seed) else return
+  [older, younger] = people
+      .filter(it => it.name == chosen.0 or it.name == chosen.1)
+      .sorted_by(it => (it.born, it.name[..]))
+    else panic("two were chosen")
+  changes = model.changes(people, today)
+  tab = open_with(people, "answer", chosen: chosen)
+  expect tab.texts(css(".changes .count"))[..changes.size] == changes.map(change => "{change.2}")
+
+  for day in changes.map(change => change.0) + [today] {
+    if not changes.is_empty() {
+      tab.type("Slide to look ahead", "{time.days_between(today, day)}")
+    }
+
+    _ = expect_house(tab, people, day)
+    (asked, lines) = (tab.texts(css(".room:has(.asked) h3")), tab.texts(css(".apart")))
+    if model.are_kept_together(people, chosen, day) {
+      expect asked == ["{label(older, day)} and {label(younger, day)}"] and lines.is_empty()
+    } else {
+      (rule, why) = why_not_together(older, younger, day)
+      expect asked.is_empty() and lines.size == 1
+      expect lines[0].starts_with("{older.name} and {younger.name} aren’t together because ")
+      expect lines[0].contains(why) and lines[0].ends_with(". Rule {rule}")
     }
   }
 }
