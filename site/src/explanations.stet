@@ -149,16 +149,17 @@ pub fn explain_apart(home: Household, day: Date) -> Explanation? {
 pub fn explain_apart_in_entry(home: Household, day: Date, causes: [Cause]) -> Explanation? {
   pair = try home.chosen_pair
   is_shown = causes.any(it => not it.is_parting and (pair.has(it.pair.0) or pair.has(it.pair.1)))
-    or plan_on(home, day).rooms.any(room => has_arrival(room, day) and room.names().any(name => pair.has(name)))
+    or plan_on(home, day).rooms
+      .any(room => has_arrival(room, day) and room.names().any(name => pair.has(name)))
   if is_shown { explain_apart(home, day) } else { none }
 }
 
 // Someone who isn't away is left out for having too few nights.
 table no_bed_wording(away: Event?) -> (Str, Str, Rule) {
-  some(:due) => ("isn’t here yet", "aren’t here yet", :babies)
-  some(:move_in) => ("isn’t here yet", "aren’t here yet", :moves)
+  some(:due)      => ("isn’t here yet", "aren’t here yet", :babies)
+  some(:move_in)  => ("isn’t here yet", "aren’t here yet", :moves)
   some(:move_out) => ("has moved out", "have moved out", :moves)
-  none => ("sleeps here less than half of the nights", "sleep here less than half of the nights", :two_homes)
+  none            => ("sleeps here less than half of the nights", "sleep here less than half of the nights", :two_homes)
 }
 
 // This follows "because", and cites the rule for the first child.

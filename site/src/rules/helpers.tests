@@ -50,9 +50,17 @@ pub fn ed() -> Person {
 }
 
 // These are Di's sisters, in the cases about keeping two children together.
-pub fn eve() -> Person { Person { name: "Eve", born: date("2019-01-10"), gender: :girl } }
-pub fn fay() -> Person { Person { name: "Fay", born: date("2022-06-03"), gender: :girl } }
-pub fn gia() -> Person { Person { name: "Gia", born: date("2024-11-02"), gender: :girl } }
+pub fn eve() -> Person {
+  Person { name: "Eve", born: date("2019-01-10"), gender: :girl }
+}
+
+pub fn fay() -> Person {
+  Person { name: "Fay", born: date("2022-06-03"), gender: :girl }
+}
+
+pub fn gia() -> Person {
+  Person { name: "Gia", born: date("2024-11-02"), gender: :girl }
+}
 
 pub fn nights(count: Int) -> Schedule {
   var schedule = [false; 14]

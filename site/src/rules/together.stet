@@ -2,10 +2,12 @@
 import time { Date }
 import ./ages { age_on }
 import ./household { Household, Pair }
-import ./pairing { Room, is_arrangement }
+import ./pairing { Room, arrange_around, beds_for, is_arrangement, pair_is_kept_if_it_fits }
 import ./people { Person }
 import ./plan { plan_on, sleepers_on }
-import ./policy { Verdict, judge, may_share, sleeper_on }
+import ./policy { Sleeper, Verdict, judge, may_share, sleeper_on }
+
+part proofs/together
 
 pub fn children_to_choose(home: Household, today: Date) -> List<Person> {
   claim result
@@ -78,11 +80,23 @@ pub fn why_apart(home: Household, day: Date) -> Obstacle? {
 
   pair = try home.chosen_pair
   (a, b) = try home.chosen_children()
+  rooms = plan_on(home, day).rooms
+  proof their_room_is_known_by_name(home, day, pair, a, b, rooms)
+  if rooms.any(room => room.is_shared_by(pair)) { return none }
+
   missing: List<Person> = [a, b].filter(child => not child.is_counted_on(day))
   if not missing.is_empty() { return :not_counted(missing) }
 
   verdict = judge(sleeper_on(a, day), sleeper_on(b, day))
   if not verdict.is_allowed { return :not_allowed(verdict) }
-  if plan_on(home, day).rooms.any(room => room.is_shared_by(pair)) { return none }
+
+  prove every others: List<Room> {
+    if is_arrangement(others, sleepers_on(home, day)) and has_together(others, a, b) {
+      others.size > rooms.size
+    }
+  } by {
+    they_are_together_if_they_fit(home, day, pair, a, b, others)
+  }
+
   :takes_another_room
 }

@@ -27,7 +27,12 @@ pub fn choose_pair(tab: BrowserTab, first: Str, second: Str) {
   tab.click("Keep them together")
 }
 
-pub fn open_with(people: [Person], step: Str, zone: Str = "UTC", chosen: (Text, Text)? = none) -> BrowserTab {
+pub fn open_with(
+  people: [Person],
+  step: Str,
+  zone: Str = "UTC",
+  chosen: (Text, Text)? = none,
+) -> BrowserTab {
   tab = open_blank_tab()
   tab.set_time_zone(zone)
   tab.store(:local, "household", json.encode(home_of(people, chosen: chosen)))

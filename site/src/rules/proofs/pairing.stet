@@ -124,3 +124,29 @@ proof fn first_room_is_needed(all: [Sleeper], first: Room, others: [Sleeper], le
     }
   }
 }
+
+// Take any arrangement that has the chosen two together. Its other rooms hold just the others, so
+// arranging those by themselves takes no more.
+pub proof fn pair_is_kept_if_it_fits(pair: Pair, sleepers: [Sleeper], rooms: [Room], at: Int) {
+  require is_arrangement(rooms, sleepers), 0 <= at < rooms.size, rooms[at].is_shared_by(pair)
+  require every sleeper: Sleeper {
+    if pair.has(sleeper.person.name) { sleepers.count_of(sleeper) == beds_in(rooms[at], sleeper) }
+  }
+
+  claim if arrange_around(pair, sleepers) returns kept {
+    rooms.size > kept.size or kept.any(room => room.is_shared_by(pair))
+  }
+
+  two = sleepers.filter(it => pair.has(it.person.name))
+  others = sleepers.filter(it => not pair.has(it.person.name))
+  prove is_split(sleepers, rooms[at], others)
+  prove is_arrangement([rooms[at]], two)
+  prove is_arrangement(rooms.without(at), others)
+  if rooms[at] is :shared(a, b) and arrange(two) returns theirs {
+    bound_applies(two, theirs.size, [rooms[at]])
+    prove beds_for(theirs, a) > 0 and beds_for(theirs, b) > Int(a == b)
+    prove theirs.size == 1 and theirs[0].is_shared_by(pair)
+  }
+
+  if arrange(others) returns rest { bound_applies(others, rest.size, rooms.without(at)) }
+}
