@@ -103,6 +103,7 @@ pub fn causes_of(home: Household, day: Date) -> List<Cause> {
 
   var causes = List<Cause>()
   for at, room in rooms {
+    // Until a cause is found, the rooms so far would do on the other day too.
     invariant if causes.is_empty() {
       every earlier in rooms[..at] { is_allowed(moved_to(apart, earlier)) }
     }
