@@ -4,7 +4,8 @@ A housing interview that works out how many bedrooms a household qualifies for, 
 birthdays, moves and a baby on the way will change that. List who lives in the home or is going to,
 and answer the few questions that apply.
 You get one arrangement, drawn as a doll's house with the reason for each room, and the dates of
-every future change. A slider shows the house on later days, and the answer can be printed.
+every future change. You can ask to keep two children together. A slider shows the house on later
+days, and the answer can be printed.
 There's no server, and the answers are saved only in the browser.
 
 It's written in Stet, whose pages are experimental. It has been tried only in Chromium.
@@ -83,7 +84,8 @@ three such children, or a choice is saved. There's one pair at a time, and it ca
   with no choice, and a line under the house says why the two aren't together. The house beside the
   questions and the printout have the sentence or the line too.
 - The forecast's entries name the roommates whom the house has. An entry that gives one of the two
-  another roommate, or a room alone, has the line as well.
+  another roommate, or a room alone, has the line as well. A day has no entry just because the two
+  come together or part on it.
 - The choice follows a new name, and is cleared when either child is removed, or by Start over. It
   stays when a child moves out, turns 18 or is corrected into an adult.
 
@@ -115,6 +117,21 @@ rules in site/src/rules, and not about what the page draws. They take today's da
   every other child who is counted, and any whom they could share with do have a roommate already.
   The proof stops at the choice of a reason, and doesn't cover its wording. (reasons.stet,
   ../explanations.stet)
+
+**A chosen pair**
+
+- All of the above holds whatever is chosen, and a choice never changes the count. On a day when the
+  two aren't together, or with no choice, the rooms are those of the plain pairing, which isn't
+  given the choice. (plan.stet, pairing.stet)
+- There's a reason exactly when the two aren't in one room, and it's true: one of them isn't counted,
+  they may not share, or every allowed arrangement that has them together takes more rooms. The proof
+  stops short of the wording, and of whether the page draws the line. (together.stet,
+  ../explanations.stet)
+- The choice is on offer exactly when one is saved, or three children are under 18 and haven't moved
+  out. A new one is accepted exactly when it's two different such children. (together.stet)
+- A saved pair is always two different people who are listed. It follows a new name, is cleared when
+  either is removed or it's taken back, and is left alone by every other answer. (household.stet,
+  entry.stet)
 
 **Ages and dates**
 
@@ -176,6 +193,11 @@ Two more are about the page, and rely on Stet's experimental model of how pages 
 - The same for random families with babies and moves, whose tests read back the dates, the counts,
   the house, who is away, who each entry names and where the slider ends. The sentences that explain
   a move are tested only on the owner's cases and a few others. (views/plans.tests)
+- That the page shows a chosen pair's sentence or line, and lets a saved choice be seen and taken
+  back. Random families' houses and lines are compared with the second copy of the policy. The line
+  in a forecast's entry, and the roommates whom an entry names around a pair, are tested only on a
+  few cases. (views/pair_choice.tests, views/house.tests, views/read_back.tests,
+  views/changes.tests, rules/causes.tests)
 - That the page asks to confirm a birth until that's done, and that an older save opens with the
   same answers. (views/person_form.tests, app.tests)
 - That each control records its answer for the right person, and that questions which don't apply
@@ -188,16 +210,19 @@ Two more are about the page, and rely on Stet's experimental model of how pages 
   is split into sheets of paper isn't tested. (printer.tests)
 - That Start over leaves no names in the browser's storage, even after a damaged save, a later
   version's save, or with no room left. (app.tests)
-- That the arrangement itself, and not just the count, ignores the order of entry.
+- That the arrangement itself, and not just the count, ignores the order of entry, and which child
+  of a pair was picked first. Also that choosing two who share anyway moves nobody.
 - The rest of what the page shows and does, including the form's messages, the notice of a damaged
   save, the chart and the saving.
 
 ## What's checked at run time
 
-A save is checked as it's read, and is refused if it repeats a name or has a one-sided couple.
+A save is checked as it's read, and is refused if it repeats a name, has a one-sided couple, or has a
+chosen pair who aren't two different people in it.
 
 ## Stet's parts
 
 The page uses the look, icons, avatar and the dialogs. It leaves out tabs, since the steps are a
 sequence with addresses, and toasts, since removing someone asks first in place of offering Undo.
-It has no tables.
+It leaves out the combobox's MultiSelect, since a pair is exactly two of a few names, which two plain
+selects ask for with no typing. It has no tables.
