@@ -84,8 +84,9 @@ three such children, or a choice is saved. There's one pair at a time, and it ca
   with no choice, and a line under the house says why the two aren't together. The house beside the
   questions and the printout have the sentence or the line too.
 - The forecast's entries name the roommates whom the house has. An entry that gives one of the two
-  another roommate, or a room alone, has the line as well. A day has no entry just because the two
-  come together or part on it.
+  another roommate, or a room alone, has the line as well. So does one that parts one of them from
+  another roommate while both are counted. A day has no entry just because the two come together or
+  part on it.
 - The choice follows a new name, and is cleared when either child is removed, or by Start over. It
   stays when a child moves out, turns 18 or is corrected into an adult.
 

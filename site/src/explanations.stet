@@ -145,13 +145,18 @@ pub fn explain_apart(home: Household, day: Date) -> Explanation? {
   Explanation("{a.name} and {b.name} aren’t together because {why.text}.", why.rule)
 }
 
-// An entry needs that line too, if it gives another roommate or a room alone to one of the two.
+// An entry needs that line too, if it gives another roommate or a room alone to one of the two. So
+// does one that parts them from another roommate, since the two may have parted with no entry.
 pub fn explain_apart_in_entry(home: Household, day: Date, causes: [Cause]) -> Explanation? {
   pair = try home.chosen_pair
-  is_shown = causes.any(it => not it.is_parting and (pair.has(it.pair.0) or pair.has(it.pair.1)))
-    or plan_on(home, day).rooms
-      .any(room => has_arrival(room, day) and room.names().any(name => pair.has(name)))
-  if is_shown { explain_apart(home, day) } else { none }
+  are_counted = home.people.all(it => it.is_counted_on(day) or not pair.has(it.name))
+  has_other_roommate = causes.any(
+    it => pair.has(it.pair.0) != pair.has(it.pair.1) and (are_counted or not it.is_parting)
+  )
+  has_room_shown = plan_on(home, day).rooms.any(
+    room => has_arrival(room, day) and room.names().any(name => pair.has(name))
+  )
+  if has_other_roommate or has_room_shown { explain_apart(home, day) } else { none }
 }
 
 // Someone who isn't away is left out for having too few nights.

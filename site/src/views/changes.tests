@@ -88,3 +88,14 @@ test "an entry about the chosen two themselves, or about others, needs no more s
     "Bo is an adult with no partner here to share with. Rule 2",
   ]
 }
+
+// Kai turns 10 and moves in with Minh a year earlier, which changes no count and so has no entry.
+test "an entry that parts a chosen child from another roommate says why the two are apart" {
+  people = [adult("Ana"), boy("Minh", 15), boy("Kai", 8), girl("Bea", 1)]
+  tab = open_with(people, "answer", chosen: ("Kai", "Bea"))
+  expect tab.texts(css(".room:has(.asked) h3")) == ["Kai (8) and Bea (1)"]
+  expect tab.texts(css(".changes .explained")) == [
+    "Minh and Kai can no longer share, because an adult shares only with a partner. Rule 2",
+    "Kai and Bea aren’t together because from 10, children share only with the same gender. Rule 4",
+  ]
+}
