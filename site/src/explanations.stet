@@ -153,9 +153,8 @@ pub fn explain_apart_in_entry(home: Household, day: Date, causes: [Cause]) -> Ex
   has_other_roommate = causes.any(
     it => pair.has(it.pair.0) != pair.has(it.pair.1) and (are_counted or not it.is_parting)
   )
-  has_room_shown = plan_on(home, day).rooms.any(
-    room => has_arrival(room, day) and room.names().any(name => pair.has(name))
-  )
+  has_room_shown = plan_on(home, day).rooms
+    .any(room => has_arrival(room, day) and room.names().any(name => pair.has(name)))
   if has_other_roommate or has_room_shown { explain_apart(home, day) } else { none }
 }
 
