@@ -100,8 +100,9 @@ changed, or whose birth has been confirmed, since it was opened.
 
 ## What's proved
 
-These hold for a household of any size, for every call that returns. They're claims about the
-rules in site/src/rules, and not about what the page draws. They take today's date as given.
+These hold for a household of any size, for every call that returns. They're about the rules in
+site/src/rules, and take today's date as given. They don't cover what the page draws, or how a
+reason is worded.
 
 **The rooms**
 
@@ -116,20 +117,18 @@ rules in site/src/rules, and not about what the page draws. They take today's da
   count on a day if those who live in them that day have the same answers. (plan.stet)
 - Everyone who sleeps alone gets a reason, and it's true. For a child with no medical need, it names
   every other child who is counted, and any whom they could share with do have a roommate already.
-  The proof stops at the choice of a reason, and doesn't cover its wording. (reasons.stet,
-  ../explanations.stet)
+  (reasons.stet, ../explanations.stet)
 
 **A chosen pair**
 
 - All of the above holds whatever is chosen, and a choice never changes the count. On a day when the
-  two aren't together, or with no choice, the rooms are those of the plain pairing, which isn't
-  given the choice. (plan.stet, pairing.stet)
-- There's a reason exactly when the two aren't in one room, and it's true: one of them isn't counted,
-  they may not share, or every allowed arrangement that has them together takes more rooms. The proof
-  stops short of the wording, and of whether the page draws the line. (together.stet,
-  ../explanations.stet)
-- The choice is on offer exactly when one is saved, or three children are under 18 and haven't moved
-  out. A new one is accepted exactly when it's two different such children. (together.stet)
+  two aren't together, the rooms are those of a family with no choice. (plan.stet, pairing.stet)
+- The house has a reason exactly when the two aren't in one room, and it's true: one of them isn't
+  counted, they may not share, or keeping them together would take more rooms. This isn't proved of
+  the forecast's entries. (together.stet, ../explanations.stet)
+- On the answer page, which needs a full-time adult, the choice is on offer exactly when one is saved,
+  or at least three children are under 18 and haven't moved out. A new one is accepted exactly when
+  it's two different such children. (together.stet)
 - A saved pair is always two different people who are listed. It follows a new name, is cleared when
   either is removed or it's taken back, and is left alone by every other answer. (household.stet,
   entry.stet)
@@ -147,13 +146,14 @@ rules in site/src/rules, and not about what the page draws. They take today's da
   falls on the 5th, 10th, 13th or 18th birthday of someone who is counted that day. (forecast.stet)
 - If there's an answer today, the forecast ends on the first day with no full-time adult, and never
   otherwise. Someone moves out on that day, and no entry gives a count from then on. (forecast.stet)
-- An entry blames a birthday for a pair exactly when those who are counted that day would need
-  another number of rooms at the ages of the day before. So one with no due date or move always
-  does. Each pair that's named is counted that day, and really must part on it, or may share from
-  it. Anyone who is named as turning an age does so on that day, and without those birthdays nothing
-  would change for the pair. An 18th birthday is also found when there's no other full-time adult.
-  The proof stops short of the wording here too, and doesn't say that every pair who are affected is
-  named. That an entry names those who arrive or leave is only tested. (causes.stet)
+- An entry blames a birthday for a pair exactly when birthdays change the number of rooms that the
+  day's household needs. So an entry with no due date or move always does. (causes.stet)
+- Both of that pair are counted that day, and the birthday that's named falls on it. That birthday
+  really does end, or begin, their being allowed to share. It isn't proved that they're roommates in
+  the house, and on a day with a move they may never have been (REVIEWS.md). Nor is it proved that
+  every pair who are affected is named. (causes.stet)
+- An 18th birthday is also picked out when there's no other full-time adult. That an entry names
+  those who arrive or leave is only tested. (causes.stet)
 
 **The interview**
 
@@ -164,9 +164,9 @@ rules in site/src/rules, and not about what the page draws. They take today's da
 - The question about two homes is offered for anyone who was still a child when one of the home's
   present full-time adults, other than their partner, was 18 or over, unless they've moved out.
   (interview.stet)
-- A couple or a second home stays on offer, so it can be taken back, and so does a caregiver or a
-  need to sleep alone for anyone who is counted. Until an adult lives here full time, that's only
-  claimed of an adult's second home. Of someone who has moved out, it's only claimed of a couple.
+- While there's an answer, these stay on offer, so that they can be taken back: any couple, the second
+  home of anyone who hasn't moved out, and a caregiver or a need to sleep alone for anyone who is
+  counted. With no answer, that's only proved of the second home of an adult who hasn't moved out.
   (interview.stet)
 - No two names are exactly alike, and a partner always says the same in return. (household.stet)
 - Recording an answer, or adding, correcting or removing a person, does what was asked and leaves
@@ -174,11 +174,13 @@ rules in site/src/rules, and not about what the page draws. They take today's da
   new name or a new couple, and is cleared if the partner is removed, leaves the couple or is
   corrected into a child. Choosing a partner never parts a couple that the chooser isn't in.
   (household.stet, entry.stet)
-- The form is saved exactly when it has a name that's free, either a birth from 1900 to today and a
-  child's gender or a due date that the rules above allow, and only moves that they allow. Anyone
-  whom it corrects must still be listed, with the plans that it opened on. Otherwise nothing
-  changes. A correction never adds a person. Which names count as blank or alike is only tested.
-  (entry.stet)
+- The form is saved exactly when the name is free, the dates and gender are allowed, and the form
+  isn't out of date. It needs a birth from 1900 to today, with a gender for a child, or else a due
+  date. Due dates and moves must follow the rules under Plans. A refused form changes nothing, and a
+  correction never adds a person. Which names count as blank or alike is only tested. (entry.stet)
+- A form is out of date if, since it was opened, its person's name has left the list, their moves
+  have changed, or "A baby on the way" has been ticked or unticked for them. A date of birth, due date
+  or gender from another tab isn't protected, and the form overwrites it (REVIEWS.md). (entry.stet)
 
 Two more are about the page, and rely on Stet's experimental model of how pages run.
 
