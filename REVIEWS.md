@@ -67,3 +67,62 @@ I tried these gaps, which README.md names. Each looks deliberate, and could stil
 - **One day with no adult hides the rest of the forecast.** Ana lives with Di, and moves out on
   January 1, 2028. Gran moves in on January 2. The forecast ends, and has no entry for Gran. The
   owner has settled this already.
+
+## January 9, 2027, of 8ef3462
+
+A second look at the same code. Two small bugs, and no wrong count or date for a family that's
+entered correctly. The three bugs above are still open. The people and today's date are as above.
+
+**What I tried,** all on the built page in Chromium, where the first review hadn't looked:
+
+- The printout as a PDF: upright and sideways, from dark mode, and for a family of 11 on four
+  sheets. No room or entry was cut or lost.
+- 672 random changes under an open page, from another tab, 205 of them with the date moved on too.
+  Each time, its words and controls matched a freshly opened page. After each of 300 changes of
+  partner among five adults, the selects matched the save.
+- Five languages, storage that's blocked, a refused form while nothing can be saved, Back with a
+  dialog open, and coming Back after another tab's Start over.
+- Dates typed key by key, the slider by mouse and keyboard, double taps on Continue, confirming a
+  birth, a phone held sideways, a slow script, a site in a subfolder, and high contrast.
+
+I didn't try another browser, a screen reader or a browser's translation of the page.
+
+### Bugs
+
+**1. A Turkish name can be listed twice, in other capitals.** It takes a slip by the family, and the
+list does show both.
+
+- Input: Ana, Di and İpek, a girl born on January 10, 2019, in 2 bedrooms. Add her again as "ipek".
+- Right answer: "İpek is already listed", as it says of "Ayşe" and "AYŞE". README.md says that
+  capitals don't make a name another, and İ is the Turkish capital of i.
+- What it did: it saved her twice, and the count became 3. "Işık" and "IŞIK" go the same way.
+
+**2. In high contrast, the current step's name can hardly be read.**
+
+- Input: Ana, Eve and Ed, on the answer page, with Chromium emulating `forced-colors: active`, which
+  is how a page sees Windows' contrast themes.
+- Right answer: a name that's as clear as those of the other steps, since the setting is for people
+  with poor sight.
+- What it did: "5 Your bedrooms" is nearly black on navy in the light theme, and nearly white on
+  cyan in the dark one. The chart's bars vanish too. The count, the rooms and the entries are clear.
+
+### For the owner to decide
+
+README.md names the first three, which look deliberate. It doesn't speak of the others.
+
+- **A skipped question changes the count with no warning.** Add Ana and her husband Bo, and press
+  "Your bedrooms" in the row of steps. It says "You qualify for 2 bedrooms", and that each has "no
+  partner here". A couple gets 1. Nothing on the answer says that a question wasn't seen.
+- **A partner who is 17 today can't be recorded, even if they'll be 18 when they move in.** Kim was
+  born on June 1, 2008. Her partner Lee, born on April 1, 2009, moves in on June 1, 2027. There's no
+  question about couples, and the forecast says "Up from 1 to 2 bedrooms". By rule 2 it stays at 1.
+- **Nights of care don't add up.** Ana and Di each have a caregiver on two different nights, so one
+  stays four nights a week. They get no room for that, and the answer doesn't mention the care.
+- **Every night here isn't "full time".** Ana lives with Di and Gran, who is older and moves out on
+  September 1, 2027. Tick Ana's other home, and all 14 nights here. The forecast ends on that day
+  "because no adult lives here full time". It doesn't say that the tick is what decides it.
+- **Nobody can leave and come back.** Zoe, who is 18, moves out on September 1, 2027, and back in on
+  June 1, 2028. The form refuses that: "Moving out must be later than moving in."
+- **An arrival's entry may not explain the extra room.** Ana lives with Di and Fay, and Eve moves in
+  on June 1, 2027. The entry says "Up from 2 to 3 bedrooms", and only that "Eve and Di share". That
+  Fay is left alone shows only in that day's house.
