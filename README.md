@@ -14,12 +14,6 @@ It's written in Stet, whose pages are experimental. It has been tried only in Ch
     stet prove --thorough && stet test --thorough --scripts
     stet release        # writes the site to site/dist
 
-## Questions for the owner
-
-- **May a family's chosen pair cost a bedroom?** Keeping two children together can leave two others
-  who may not share. Today rule 1 wins: on such a day the two are apart, and the page says why. So a
-  choice never changes the count.
-
 ## The policy
 
 The Alder Vale Housing Authority is invented, and so are its rules.
@@ -79,7 +73,8 @@ are under 18 today and haven't moved out, including any still to come. That's of
 three such children, or a choice is saved. There's one pair at a time, and it can be taken back.
 
 - The policy comes first. The two share on every day when both are counted, they may share, and
-  everyone else still fits in the fewest bedrooms. So a choice changes no count and no date.
+  everyone else still fits in the fewest bedrooms. So a chosen pair never costs a bedroom, and a
+  choice changes no count and no date.
 - Their room says that the family asked for it. On any other day the rooms are those of a family
   with no choice, and a line under the house says why the two aren't together. The house beside the
   questions and the printout have the sentence or the line too.
