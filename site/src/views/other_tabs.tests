@@ -1,7 +1,7 @@
 // What the page does when another tab has changed the household, whether or not it heard.
 import json
-import test_tabs { css, in_row }
-import ../rules/helpers { adult, date, girl, home_of, moving, nights }
+import test_tabs { BrowserTab, css, in_row }
+import ../rules/helpers { adult, ana, baby, date, di, ed, girl, home_of, moving, nights }
 import ../rules/people { Person }
 import ./page_steps { choose_pair, heading, open_with, saved_people }
 
@@ -80,6 +80,67 @@ test "a form doesn't erase a move that was saved in another tab" {
   expect tab.texts(css(".problem"))
     == ["Di’s dates have been changed in another tab. Cancel, and check the list."]
   expect saved_people(tab) == elsewhere
+}
+
+// Gives someone a new name, in a form that's open while another tab saves these people.
+fn rename_during(tab: BrowserTab, was: Str, name: Str, elsewhere: [Person]) {
+  tab.click("Edit {was}")
+  tab.store(:local, "household", json.encode(home_of(elsewhere)), is_heard: each(true, false))
+  tab.type("Name", name)
+  tab.click("Save")
+}
+
+test "a form doesn't undo a date of birth that was corrected in another tab" {
+  tab = open_with([ana(), di(), ed()], "people")
+  corrected = Person { ..di(), born: date("2016-09-15") }
+  rename_during(tab, "Di", "Diana", [ana(), corrected, ed()])
+  expect saved_people(tab) == [ana(), corrected, ed()] and tab.is_visible("3 bedrooms so far")
+  expect tab.texts(css("form .problem"))
+    == ["Di’s dates have been changed in another tab. Cancel, and check the list."]
+
+  tab.click("Cancel")
+  tab.click("Edit Di")
+  tab.type("Name", "Diana")
+  tab.click("Save")
+  expect saved_people(tab) == [ana(), Person { ..corrected, name: "Diana" }, ed()]
+}
+
+fn bean() -> Person { baby("Bean", "2027-08-20", gender: :girl) }
+
+test "a form doesn't undo a new due date or gender from another tab" {
+  (changed, what) = each(
+    (Person { ..bean(), born: date("2027-09-10") }, "dates have"),
+    (Person { ..bean(), gender: :boy }, "gender has"),
+    (Person { ..bean(), gender: none }, "gender has"),
+  )
+  tab = open_with([ana(), di(), bean()], "people")
+  rename_during(tab, "Bean", "Beanie", [ana(), di(), changed])
+  expect saved_people(tab) == [ana(), di(), changed]
+  expect tab.texts(css("form .problem"))
+    == ["Bean’s {what} been changed in another tab. Cancel, and check the list."]
+}
+
+test "confirming a birth doesn't undo a new due date from another tab" {
+  overdue = Person { ..bean(), born: date("2027-02-25") }
+  tab = open_with([ana(), overdue], "answer")
+  tab.click("Confirm Bean’s birth")
+  elsewhere = [ana(), Person { ..overdue, born: date("2027-03-05") }]
+  tab.store(:local, "household", json.encode(home_of(elsewhere)), is_heard: each(true, false))
+  tab.click("Save")
+  expect saved_people(tab) == elsewhere
+  expect tab.texts(css("form .problem"))
+    == ["Bean’s dates have been changed in another tab. Cancel, and check the list."]
+}
+
+test "a form is saved beside a change to someone else, or to an answer that isn't on it" {
+  (sister, changed) = each(
+    (Person { ..di(), born: date("2016-09-15") }, bean()),
+    (di(), Person { ..bean(), must_sleep_alone: true }),
+  )
+  tab = open_with([ana(), di(), bean()], "people")
+  rename_during(tab, "Bean", "Beanie", [ana(), sister, changed])
+  expect saved_people(tab) == [ana(), sister, Person { ..changed, name: "Beanie" }]
+  expect tab.count(css("form")) == 0
 }
 
 test "a pair is saved beside another tab's answers, or refused if a child has gone" {
