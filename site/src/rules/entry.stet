@@ -227,3 +227,28 @@ pub fn Entry.save_in(self, edit home: Household, today: Date) fails InvalidEntry
 
   home.set_plans(name, @plans())
 }
+
+// A save overwrites all but the four answers that save_in keeps. So whatever has been typed, a form
+// is saved only if the rest of the person is just as it was shown, and no other tab's work is lost.
+pub proof fn a_form_undoes_nothing(shown: Person, typed: Entry, home: Household, today: Date) {
+  spec form = Entry {
+    ..Entry.correcting(shown),
+    name: typed.name,
+    is_due: typed.is_due,
+    born: typed.born,
+    gender: typed.gender,
+    move_in: typed.move_in,
+    move_out: typed.move_out,
+  }
+
+  require form.is_valid(home, today)
+
+  claim home.find(shown.name) is some(saved)
+    and saved == Person {
+      ..shown,
+      partner: saved.partner,
+      custody: saved.custody,
+      care: saved.care,
+      must_sleep_alone: saved.must_sleep_alone,
+    }
+}
