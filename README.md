@@ -90,8 +90,9 @@ Today is the date on the family's own device, and an open page notices midnight 
 A save that can't be read gives a notice and a fresh interview, and the browser keeps a copy of it.
 Start over is offered whenever anything is saved, and erases such copies too. Each answer is applied
 to the newest save, so an example never replaces a family from another tab, and a form that no
-longer fits the household stays open and says why. That includes a form on someone whose moves have
-changed, or whose birth has been confirmed, since it was opened.
+longer fits the household stays open and says why. That includes a form on someone whose date of
+birth, due date, gender or moves have changed, or whose birth has been confirmed, since it was opened.
+A change to someone else, or to an answer that isn't on the form, doesn't stop it.
 
 ## What's proved
 
@@ -173,9 +174,10 @@ reason is worded.
   isn't out of date. It needs a birth from 1900 to today, with a gender for a child, or else a due
   date. Due dates and moves must follow the rules under Plans. A refused form changes nothing, and a
   correction never adds a person. Which names count as blank or alike is only tested. (entry.stet)
-- A form is out of date if, since it was opened, its person's name has left the list, their moves
-  have changed, or "A baby on the way" has been ticked or unticked for them. A date of birth, due date
-  or gender from another tab isn't protected, and the form overwrites it (REVIEWS.md). (entry.stet)
+- A form is out of date exactly if, since it was opened, its person's name has left the list, their
+  date of birth, due date, gender or moves have changed, or "A baby on the way" has been ticked or
+  unticked for them. So a form is only ever saved over the details that it showed. That it's checked
+  against the newest save is only tested. (entry.stet)
 
 Two more are about the page, and rely on Stet's experimental model of how pages run.
 

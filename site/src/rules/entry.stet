@@ -21,8 +21,7 @@ fn MoveEntry.date(self) -> Date? {
 }
 
 pub data Entry {
-  was: Text? = none,  // The name that they had, if this corrects someone who is already listed.
-  old_plans: Plans = Plans {},  // These were their plans when the form was opened.
+  original: Person? = none,  // Whoever this corrects, as they were when the form was opened.
   name: Text = "",
   is_due: Bool = false,
   born: Date? = none,
@@ -33,8 +32,7 @@ pub data Entry {
 
 pub fn Entry.correcting(person: Person) -> Entry {
   Entry {
-    was: person.name,
-    old_plans: person.plans,
+    original: person,
     name: person.name,
     is_due: person.plans.is_due,
     born: person.born,
@@ -43,6 +41,9 @@ pub fn Entry.correcting(person: Person) -> Entry {
     move_out: MoveEntry.of(person.plans.moves_out),
   }
 }
+
+// The name that they had, if this corrects someone who is already listed.
+fn Entry.was(self) -> Text? { @original?.name }
 
 fn Entry.plans(self) -> Plans {
   Plans { is_due: @is_due, moves_in: @move_in.date(), moves_out: @move_out.date() }
@@ -67,24 +68,31 @@ fn name_key(name: Str) -> Text {
   unicode.name_key(unicode.words(shown).join(" "))
 }
 
-pub fn Entry.name_problem(self, home: Household) -> Text? {
-  if @was is some(was) and not home.has(was) {
-    return "{was} has been renamed or removed in another tab. Cancel, and check the list."
+// Says what another tab has done to this person that saving the form would undo.
+fn change_to(original: Person, home: Household) -> Text? {
+  name = original.name
+  saved = home.find(name) else return "{name} has been renamed or removed"
+  if saved.born != original.born or saved.plans != original.plans {
+    return "{name}’s dates have been changed"
   }
 
-  if home.people.first_where(it => @was == it.name and it.plans != @old_plans) is some(person) {
-    return "{person.name}’s dates have been changed in another tab. Cancel, and check the list."
+  if saved.gender != original.gender { "{name}’s gender has been changed" } else { none }
+}
+
+pub fn Entry.name_problem(self, home: Household) -> Text? {
+  if @original is some(original) and change_to(original, home) is some(change) {
+    return "{change} in another tab. Cancel, and check the list."
   }
 
   typed = name_key(@tidy_name())
   if typed.is_empty() { return "Enter a name. A first name or a nickname will do." }
-  namesake = try home.people.first_where(it => @was != it.name and name_key(it.name) == typed)
+  namesake = try home.people.first_where(it => @was() != it.name and name_key(it.name) == typed)
   "{namesake.name} is already listed. If there are two, add an initial or “Jr.”"
 }
 
 // A baby who is overdue can be corrected in other ways, without being given a birth.
 fn Entry.keeps_due_date(self, home: Household) -> Bool {
-  home.people.any(it => @was == it.name and it.plans.is_due and @born == it.born)
+  home.people.any(it => @was() == it.name and it.plans.is_due and @born == it.born)
 }
 
 pub fn Entry.birth_problem(self, home: Household, today: Date) -> Text? {
@@ -148,13 +156,17 @@ pub fn Entry.is_valid(self, home: Household, today: Date) -> Bool {
   spec typed = name_key(@tidy_name())
   claim result
     == (not typed.is_empty()
-      and (every person in home.people { @was == person.name or name_key(person.name) != typed })
-      and (@was is none
-        or any person in home.people { @was == person.name and @old_plans == person.plans })
+      and (every person in home.people { @was() == person.name or name_key(person.name) != typed })
+      and (if @original is some(original) {
+        any person in home.people {
+          (person.name, person.born, person.gender, person.plans)
+            == (original.name, original.born, original.gender, original.plans)
+        }
+      })
       and @born is some(born)
       and (if @is_due {
         1 <= time.days_between(today, born) <= 300
-          or any person in home.people { @was == person.name and person.date_of(:due) == born }
+          or any person in home.people { @was() == person.name and person.date_of(:due) == born }
       } else {
         born.year >= 1900 and born <= today and (age_on(born, today) >= 18 or @gender is not none)
       })
@@ -177,7 +189,7 @@ pub fn Entry.save_in(self, edit home: Household, today: Date) fails InvalidEntry
   claim if fails {
     identical(home, old home)
   } else {
-    home.people.size == old home.people.size + Int(@was is none) and any person in home.people {
+    home.people.size == old home.people.size + Int(@was() is none) and any person in home.people {
       person.name == typed
         and @born == person.born
         and person.gender == (if @is_child(today) { @gender } else { none })
@@ -189,8 +201,8 @@ pub fn Entry.save_in(self, edit home: Household, today: Date) fails InvalidEntry
 
   // Everyone else is as they were. A partner follows a new name, but can't be a child's partner.
   claim every i, person in old home.people {
-    if succeeds and @was != person.name {
-      if @was is not none and person.partner == @was {
+    if succeeds and @was() != person.name {
+      if @was() is not none and person.partner == @was() {
         home.people[i] == Person { ..person, partner: if @is_child(today) { none } else { typed } }
       } else {
         home.people[i] == person
@@ -200,7 +212,7 @@ pub fn Entry.save_in(self, edit home: Household, today: Date) fails InvalidEntry
 
   // Someone who is corrected keeps every answer, except that a child has no partner.
   claim every i, person in old home.people {
-    if succeeds and @was == person.name {
+    if succeeds and @was() == person.name {
       home.people[i].name == typed
         and home.people[i].care == person.care
         and home.people[i].must_sleep_alone == person.must_sleep_alone
@@ -211,14 +223,14 @@ pub fn Entry.save_in(self, edit home: Household, today: Date) fails InvalidEntry
 
   // A chosen pair follows a new name, and is never lost.
   claim if succeeds {
-    follows_name(@was else typed, typed, old home.chosen_pair, home.chosen_pair)
+    follows_name(@was() else typed, typed, old home.chosen_pair, home.chosen_pair)
   }
 
   if not @is_valid(home, today) { fail InvalidEntry {} }
   name = @tidy_name()
   born = @born else panic("a valid entry has a date")
   gender = if @is_child(today) { @gender } else { none }
-  if @was is some(was) {
+  if @was() is some(was) {
     home.correct(was, name, born, gender)
     if @is_child(today) { home.make_single(name) }
   } else {

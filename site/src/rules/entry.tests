@@ -9,7 +9,7 @@ test "a correction to a name that's taken changes nobody" {
   ]
   (name, born) = each(("Ana", "2022-07-01"), ("Cat", "1990-01-01"))
   var home = home_of(people)
-  entry = Entry { was: "Di", name, born: date(born), gender: :girl }
+  entry = Entry { original: people[3], name, born: date(born), gender: :girl }
   expect entry.save_in(edit home, today) fails InvalidEntry {}
   expect home.people == people
 }
@@ -34,5 +34,5 @@ test "names are told apart by what shows, and by nothing else" (
   expect Entry { name: filler }.name_problem(home) is not none
   expect Entry { name: "{typed} B." }.name_problem(home) is none
   expect Entry { name: "AnaMaria" }.name_problem(home) is none
-  expect Entry { name: typed, was: listed }.name_problem(home) is none
+  expect Entry { name: typed, original: adult(listed) }.name_problem(home) is none
 }

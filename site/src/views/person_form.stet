@@ -10,9 +10,9 @@ pub view PersonForm(start: Entry, on.close) {
   var entry = copy start
   var has_tried = false
 
-  live title = match start.was {
-    some(name) if start.old_plans.is_due and not start.is_due => "Confirm {name}’s birth"
-    some(name) => "Edit {name}"
+  live title = match start.original {
+    some(baby) if baby.plans.is_due and not start.is_due => "Confirm {baby.name}’s birth"
+    some(person) => "Edit {person.name}"
     none => "Add a person"
   }
 
