@@ -1,6 +1,6 @@
 import test_tabs { BrowserTab, css, open_tab }
 import ./explanations { Rule }
-import ./rules/helpers { adult, ana, baby, boy, di, eve, fay, girl, moving, nights }
+import ./rules/helpers { adult, ana, baby, boy, di, ed, eve, fay, girl, moving, nights }
 import ./rules/people { Person }
 import ./views/page_steps { choose_pair, heading, open_with, rooms }
 
@@ -138,4 +138,16 @@ test "the printout has a chosen pair's sentence or line, and no control for it" 
   expect tab.screen().contains(printed)
   expect not tab.is_visible("Keep two children together") and not tab.is_visible(css("select"))
   expect tab.texts(css("button")).all(label => label.starts_with("Rule "))
+}
+
+test "the printout says when a chosen pair must part" with test_tabs {
+  set_time_limit(120s)
+  tab = open_with([ana(), eve(), di(), ed()], "answer", chosen: ("Eve", "Ed"))
+  tab.set_printing(true)
+  expect tab.screen()
+    .lines()
+    .has(
+      "Eve and Ed will have to part on January 10, 2029, because from 10, children share only with "
+        + "the same gender. [Rule 4]"
+    )
 }
