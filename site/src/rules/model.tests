@@ -92,13 +92,17 @@ pub fn end(people: [Person], today: Date) -> Date? {
   none
 }
 
-// Tries everyone's plans, and their birthdays up to the 19th. Returns each change's day and its two
-// counts.
+// Everyone's plans, and their birthdays up to the 19th, in order.
+fn days_to_try(people: [Person]) -> List<Date> {
+  birthdays = people.flat_map(person => List.filled_by(20, years => birthday(person, years)))
+  (birthdays + people.flat_map(planned_days)).sorted()
+}
+
+// Returns each change's day and its two counts.
 pub fn changes(people: [Person], today: Date) -> List<(Date, Int, Int)> {
   var found = List<(Date, Int, Int)>(), count = bedrooms(people, today), reached = today
-  birthdays = people.flat_map(person => List.filled_by(20, years => birthday(person, years)))
   planned = people.flat_map(planned_days)
-  for day in (birthdays + planned).sorted() {
+  for day in days_to_try(people) {
     if day <= reached { continue }
     if full_time_adults(people, day).is_empty() { break }
     next = bedrooms(people, day)
@@ -107,4 +111,14 @@ pub fn changes(people: [Person], today: Date) -> List<(Date, Int, Int)> {
   }
 
   found
+}
+
+// Returns the first later day on which two children are apart, unless the forecast has ended by then.
+pub fn parting(people: [Person], chosen: (Text, Text), after: Date) -> Date? {
+  for day in days_to_try(people).filter(it => it > after) {
+    if full_time_adults(people, day).is_empty() { break }
+    if not are_kept_together(people, chosen, day) { return day }
+  }
+
+  none
 }

@@ -280,7 +280,19 @@ fn why_not_together(older: Person, younger: Person, day: Date) -> (Int, Text) {
   }
 }
 
-test "any family's chosen pair is together, or the page says why not" {
+fn expect_parting(tab: BrowserTab, older: Person, younger: Person, parting: Date?) {
+  lines = tab.texts(css(".parting"))
+  expect lines.size == Int(parting is not none)
+  day = parting else return
+  (rule, why) = why_not_together(older, younger, day)
+  expect lines[0].starts_with(
+    "{older.name} and {younger.name} will have to part on {written(day)}, because "
+  )
+  expect lines[0].contains(if rule == 10 { " out." } else { why[..] })
+  expect lines[0].ends_with(". Rule {rule}")
+}
+
+test "any family's chosen pair is together until the day that's given, or the page says why not" {
   seed = u64(each(0..40))
   people = if seed % 2 == 0 { family_with_plans(seed) } else { awkward_family(seed) }
   chosen = random_pair(people, seed) else return
@@ -301,7 +313,9 @@ test "any family's chosen pair is together, or the page says why not" {
     (asked, lines) = (tab.texts(css(".room:has(.asked) h3")), tab.texts(css(".apart")))
     if model.are_kept_together(people, chosen, day) {
       expect asked == ["{label(older, day)} and {label(younger, day)}"] and lines.is_empty()
+      expect_parting(tab, older, younger, model.parting(people, chosen, day))
     } else {
+      expect_parting(tab, older, younger, none)
       (rule, why) = why_not_together(older, younger, day)
       expect asked.is_empty() and lines.size == 1
       expect lines[0].starts_with("{older.name} and {younger.name} aren’t together because ")
