@@ -78,6 +78,9 @@ three such children, or a choice is saved. There's one pair at a time, and it ca
 - Their room says that the family asked for it. On any other day the rooms are those of a family
   with no choice, and a line under the house says why the two aren't together. The house beside the
   questions and the printout have the sentence or the line too.
+- While the answer's house has the two together, a line under it gives the first later day on which it
+  has them apart, with that day's reason and rule. It follows the slider and is printed, but isn't
+  beside the questions. There's none if they're together until the forecast ends, or for good.
 - The forecast's entries name the roommates whom the house has. An entry that gives one of the two
   another roommate, or a room alone, has the line as well. So does one that parts one of them from
   another roommate while both are counted. A day has no entry just because the two come together or
@@ -122,6 +125,9 @@ reason is worded.
 - The house has a reason exactly when the two aren't in one room, and it's true: one of them isn't
   counted, they may not share, or keeping them together would take more rooms. This isn't proved of
   the forecast's entries. (together.stet, ../explanations.stet)
+- From a day when the two are together, the day that's given for their parting is exactly the first
+  later day on which the house has them apart, and its reason is that day's. None is given exactly
+  when they stay together until the forecast ends, or for good. (together.stet)
 - On the answer page, which needs a full-time adult, the choice is on offer exactly when one is saved,
   or at least three children are under 18 and haven't moved out. A new one is accepted exactly when
   it's two different such children. (together.stet)
@@ -193,11 +199,11 @@ Two more are about the page, and rely on Stet's experimental model of how pages 
 - The same for random families with babies and moves, whose tests read back the dates, the counts,
   the house, who is away, who each entry names and where the slider ends. The sentences that explain
   a move are tested only on the owner's cases and a few others. (views/plans.tests)
-- That the page shows a chosen pair's sentence or line, and lets a saved choice be seen and taken
+- That the page shows a chosen pair's sentence and lines, and lets a saved choice be seen and taken
   back. Random families' houses and lines are compared with the second copy of the policy. The line
   in a forecast's entry, and the roommates whom an entry names around a pair, are tested only on a
-  few cases. (views/pair_choice.tests, views/house.tests, views/read_back.tests,
-  views/changes.tests, rules/causes.tests)
+  few cases. (views/pair_choice.tests, views/house.tests, views/parting.tests,
+  views/read_back.tests, views/changes.tests, rules/causes.tests)
 - That the page asks to confirm a birth until that's done, and that an older save opens with the
   same answers. (views/person_form.tests, app.tests)
 - That each control records its answer for the right person, and that questions which don't apply

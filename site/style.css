@@ -161,6 +161,7 @@ fieldset { border: 0; padding: 0; min-width: 0 }
 .arrangement > header button { flex: none; margin-block: -0.3rem }
 .steady { padding: 1rem 1.2rem; border-radius: var(--radius); background: var(--tint) }
 .not-counted, .away { padding: 0.7rem 1rem; border: 1px dashed var(--muted-foreground); border-radius: var(--radius) }
+.parting { padding: 0.7rem 1rem; border: 1px solid var(--clay); border-radius: var(--radius) }
 .explained { color: var(--muted-foreground); font-size: 0.9rem; line-height: 1.4 }
 .room .explained { margin-top: 0.35rem; text-align: center }
 .rule { font-size: inherit; white-space: nowrap }

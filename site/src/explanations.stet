@@ -9,7 +9,7 @@ import ./rules/people { Event, Person }
 import ./rules/plan { plan_on, sleepers_on }
 import ./rules/policy { Sleeper, Verdict, judge }
 import ./rules/reasons { Candidates, why_alone }
-import ./rules/together { why_apart }
+import ./rules/together { Parting, why_apart }
 import ./words
 
 pub table Rule   | title: Str          | wording: Str {
@@ -156,6 +156,22 @@ pub fn explain_apart_in_entry(home: Household, day: Date, causes: [Cause]) -> Ex
   has_room_shown = plan_on(home, day).rooms
     .any(room => has_arrival(room, day) and room.names().any(name => pair.has(name)))
   if has_other_roommate or has_room_shown { explain_apart(home, day) } else { none }
+}
+
+pub fn explain_parting(parting: Parting, home: Household) -> Explanation {
+  (a, b) = home.chosen_children() else panic("only a chosen pair has a parting")
+  why = match parting.obstacle {
+    :not_counted(children) =>
+      Explanation(words.clause(children.map(it => "{it.name}"), "moves out", "move out"), :moves)
+    :not_allowed(verdict) => Explanation(grounds_for(verdict, [a, b]), rule_for(verdict))
+    :takes_another_room => Explanation(
+      "keeping them together would take more bedrooms than you qualify for",
+      :fewest_rooms,
+    )
+  }
+
+  date = locale.date(parting.day, :long)
+  Explanation("{a.name} and {b.name} will have to part on {date}, because {why.text}.", why.rule)
 }
 
 // Someone who isn't away is left out for having too few nights.

@@ -129,7 +129,7 @@ pub fn forecast_from(home: Household, today: Date) -> Forecast {
 }
 
 // Finds the next day that has an event, or on which someone who is counted begins a new stage.
-fn next_day_to_check(home: Household, after: Date) -> Date? {
+pub fn next_day_to_check(home: Household, after: Date) -> Date? {
   claim if result is some(next) {
     next > after and (has_event_on(home, next) or is_milestone(home, next))
   }
@@ -176,7 +176,7 @@ fn next_stage_begins(born: Date, after: Date) -> Date? {
   birthday(born, next_stage.first_age)
 }
 
-spec fn is_between(start: Date, day: Date, end: Date?) -> Bool {
+pub spec fn is_between(start: Date, day: Date, end: Date?) -> Bool {
   start <= day and if end is some(limit) { day < limit } else { true }
 }
 
@@ -186,7 +186,7 @@ fn sooner(a: Date?, b: Date?) -> Date? {
 }
 
 // Nothing that the count or the forecast goes by has happened to this person by the later day.
-spec fn is_unchanged(person: Person, start: Date, day: Date) -> Bool {
+pub spec fn is_unchanged(person: Person, start: Date, day: Date) -> Bool {
   (day == start or not person.has_event_on(day))
     and person.lives_here_on(day) == person.lives_here_on(start)
     and if person.is_counted_on(start) {

@@ -113,7 +113,8 @@ pub fn changes(people: [Person], today: Date) -> List<(Date, Int, Int)> {
   found
 }
 
-// Returns the first later day on which two children are apart, unless the forecast has ended by then.
+// Returns the first later day on which two children are apart, unless the forecast has ended by
+// then.
 pub fn parting(people: [Person], chosen: (Text, Text), after: Date) -> Date? {
   for day in days_to_try(people).filter(it => it > after) {
     if full_time_adults(people, day).is_empty() { break }

@@ -1,10 +1,11 @@
 // Which two children a family may keep together, and why the house may still have them apart.
 import time { Date }
-import ./ages { age_on }
+import ./ages { age_on, eve_of }
+import ./forecast { Forecast, is_between, is_unchanged, next_day_to_check }
 import ./household { Household, Pair }
 import ./pairing { Room, arrange_around, beds_for, is_arrangement, pair_is_kept_if_it_fits }
 import ./people { Person }
-import ./plan { plan_on, sleepers_on }
+import ./plan { counted_on, plan_on, sleepers_on }
 import ./policy { Sleeper, Verdict, judge, may_share, sleeper_on }
 
 part proofs/together
@@ -99,4 +100,50 @@ pub fn why_apart(home: Household, day: Date) -> Obstacle? {
   }
 
   :takes_another_room
+}
+
+pub data Parting { day: Date, obstacle: Obstacle }
+
+// Finds when a chosen pair who are together on this day are next apart. That needn't change the
+// count, so it may fall between the forecast's entries.
+pub fn next_parting(home: Household, day: Date, forecast: Forecast) -> Parting? {
+  spec are_together = home.chosen_pair is not none and why_apart(home, day) is none
+  claim if result is some(parting) {
+    are_together
+      and parting.day > day
+      and not forecast.has_ended_by(parting.day)
+      and why_apart(home, parting.day) == parting.obstacle
+  }
+
+  // No earlier day has them apart. If no day is given, none does before the forecast ends.
+  claim every later: Date {
+    if are_together and is_between(day, later, result?.day) and not forecast.has_ended_by(later) {
+      why_apart(home, later) is none
+    }
+  }
+
+  // A child who had a bed can only lose it by moving out.
+  claim if result is some(parting) and parting.obstacle is :not_counted(children) {
+    every child in children { child.plans.moves_out == parting.day }
+  }
+
+  if home.chosen_pair is none or why_apart(home, day) is not none { return none }
+  var reached = day
+  while next_day_to_check(home, reached) is some(next) and not forecast.has_ended_by(next) {
+    invariant reached >= day
+    invariant every later: Date {
+      if day <= later <= reached { why_apart(home, later) is none }
+    }
+
+    proof together_until_the_next_check(home, reached)
+    if why_apart(home, next) is some(obstacle) {
+      proof only_a_move_takes_a_bed(home, reached, next)
+      return Parting { day: next, obstacle }
+    }
+
+    reached = next
+  }
+
+  proof together_until_the_next_check(home, reached)
+  none
 }

@@ -2,12 +2,12 @@
 import icons { Icon }
 import locale
 import time { Date }
-import ../explanations { Explanation }
+import ../explanations { Explanation, explain_parting }
 import ../family
 import ../printer { Printer }
 import ../progress
-import ../rules/forecast { forecast_from, has_event_on }
-import ../rules/together { is_choice_offered }
+import ../rules/forecast { Forecast, forecast_from, has_event_on }
+import ../rules/together { is_choice_offered, next_parting }
 import ../words
 import ./changes { ChangeList }
 import ./chart { Chart }
@@ -41,7 +41,7 @@ pub view Answer() {
     if not @is_steady {
       <Chart forecast={@outlook} today={family.today} day={@day} on.pick={@picked = value}/>
     }
-    <Arrangement day={@day} on.back={show_rooms_on(none)}/>
+    <Arrangement forecast={@outlook} day={@day} on.back={show_rooms_on(none)}/>
     <section class="future">
       <h2>
         if @has_plans {
@@ -91,7 +91,7 @@ view Headline(bedrooms: Int) {
   </header>
 }
 
-view Arrangement(day: Date, on.back) {
+view Arrangement(forecast: Forecast, day: Date, on.back) {
   <section class="arrangement" id="arrangement">
     <header>
       <h2 id="rooms-heading" tabindex="-1">
@@ -106,6 +106,9 @@ view Arrangement(day: Date, on.back) {
       }
     </header>
     <House home={family.home} day={day} is_explained={true}/>
+    if next_parting(family.home, day, forecast) is some(parting) {
+      <div class="parting"><Explained explanation={explain_parting(parting, family.home)}/></div>
+    }
     <Absences home={family.home} day={day}/>
     for person in family.home.people
         if person.lives_here_on(day) and not person.has_enough_nights() {

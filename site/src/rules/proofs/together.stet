@@ -66,3 +66,39 @@ proof fn they_are_together_if_they_fit(
   if rooms[at] is :shared(x, y) { roommates_are_counted(home, day, rooms, x, y) }
   pair_is_kept_if_it_fits(pair, sleepers_on(home, day), rooms, at)
 }
+
+// The search for a parting skips from one event or milestone to the next, as the forecast does.
+
+proof fn quiet_days_part_nobody(home: Household, start: Date, day: Date) {
+  require every person in home.people { is_unchanged(person, start, day) }
+  require why_apart(home, start) is none
+  claim why_apart(home, day) is none
+
+  prove counted_on(home, day) == counted_on(home, start)
+  prove plan_on(home, day).rooms == plan_on(home, start).rooms
+}
+
+proof fn together_until_the_next_check(home: Household, start: Date) {
+  require why_apart(home, start) is none
+  claim every day: Date {
+    if is_between(start, day, next_day_to_check(home, start)) { why_apart(home, day) is none }
+  } by {
+    if is_between(start, day, next_day_to_check(home, start)) {
+      quiet_days_part_nobody(home, start, day)
+    }
+  }
+}
+
+proof fn only_a_move_takes_a_bed(home: Household, start: Date, day: Date) {
+  require next_day_to_check(home, start) == day, why_apart(home, start) is none
+  claim if why_apart(home, day) is some(:not_counted(children)) {
+    every child in children { child.plans.moves_out == day }
+  }
+
+  eve = eve_of(day) else day
+  prove is_between(start, eve, day)
+  if home.chosen_pair is some(pair) and home.chosen_children() is some((a, b)) {
+    their_room_is_known_by_name(home, start, pair, a, b, plan_on(home, start).rooms)
+    prove a.is_counted_on(eve) and b.is_counted_on(eve)
+  }
+}
