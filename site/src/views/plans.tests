@@ -1,7 +1,7 @@
 // The owner's cases about babies and moves. Each gives all of its forecast's entries.
 import json
 import test_tabs { BrowserTab, css }
-import ../rules/helpers { ana, baby, bo, cy, di, ed, gran, home_of, moving, nights }
+import ../rules/helpers { ana, baby, bo, cy, date, di, ed, eve, gran, home_of, moving, nights }
 import ../rules/people { Person }
 import ./page_steps { heading, open_with, reopen_on, rooms }
 
@@ -107,6 +107,71 @@ test "a move and a birthday that cancel out are both named" {
     "Gran moves out, and Di turns 10. It stays at 3 bedrooms.",
     "Gran isn’t counted from this day. Rule 10",
     "Di and Ed can no longer share, because from 10, children share only with the same gender. Rule 4",
+  ]
+}
+
+const eve_turns_10 = "2029-01-10"
+const rule_4 = "because from 10, children share only with the same gender. Rule 4"
+
+fn first_entry(people: [Person], chosen: (Text, Text)? = none) -> List<Text> {
+  open_with(people, "answer", chosen: chosen).texts(css(".changes li:first-child p"))
+}
+
+test "two who didn't share the day before aren't said to share no longer" {
+  people = [ana(), eve(), moving(di(), until: eve_turns_10), ed()]
+  expect first_entry(people) == [
+    "Di moves out, and Eve turns 10. It stays at 3 bedrooms.",
+    "Di isn’t counted from this day. Rule 10",
+    "Eve and Ed can’t share, {rule_4}",
+  ]
+}
+
+test "the same family's entry says no longer if the two were chosen, and so did share" {
+  people = [ana(), eve(), moving(di(), until: eve_turns_10), ed()]
+  expect first_entry(people, chosen: ("Eve", "Ed")) == [
+    "Di moves out, and Eve turns 10. It stays at 3 bedrooms.",
+    "Di isn’t counted from this day. Rule 10",
+    "Eve and Ed can no longer share, {rule_4}",
+  ]
+}
+
+test "an entry says just once that two can't share, whichever of them arrives" {
+  (sister, brother) = (moving(eve(), from: eve_turns_10), moving(ed(), from: eve_turns_10))
+  (children, summary) = each(
+    ([eve(), brother], "Ed moves in, and Eve turns 10. Up from 2 to 3 bedrooms."),
+    ([sister, ed()], "Eve moves in, and Eve turns 10. Up from 2 to 3 bedrooms."),
+    ([sister, brother], "Ed and Eve move in, and Eve turns 10. Up from 1 to 3 bedrooms."),
+  )
+  expect first_entry([ana()] + children) == [summary, "Eve and Ed can’t share, {rule_4}"]
+}
+
+test "an arrival's entry still names the other children whom they can't share with" {
+  teenagers = ["Ada", "Amy"].map(name => Person { ..eve(), name, born: date("2014-07-01") })
+  expect first_entry([ana(), eve(), moving(ed(), from: eve_turns_10)] + teenagers) == [
+    "Ed moves in, and Eve turns 10. Up from 3 to 4 bedrooms.",
+    "Ed can’t share with Ada or Amy, {rule_4}",
+    "Eve and Ed can’t share, {rule_4}",
+  ]
+}
+
+// A couple can be saved on an 18th birthday, and opened on a device whose date is earlier.
+test "an arrival on an 18th birthday says just once that the two can't share" {
+  (children, who) = each(
+    ([eve(), moving(di(), from: "2037-01-10")], "Di"),
+    ([moving(eve(), from: "2037-01-10"), Person { ..di(), partner: "Eve" }], "Eve"),
+  )
+  expect first_entry([ana()] + children) == [
+    "{who} moves in, and Eve turns 18. Up from 2 to 3 bedrooms.",
+    "Eve and Di can’t share, because an adult shares only with a partner. Rule 2",
+  ]
+}
+
+test "roommates can no longer share, though someone else moves in that day" {
+  visitor = moving(Person { name: "Gran", born: date("1960-01-01") }, from: eve_turns_10)
+  expect first_entry([ana(), eve(), ed(), visitor]) == [
+    "Gran moves in, and Eve turns 10. Up from 2 to 4 bedrooms.",
+    "Gran is an adult with no partner here to share with. Rule 2",
+    "Eve and Ed can no longer share, {rule_4}",
   ]
 }
 
