@@ -1,6 +1,7 @@
 import random
 import time { Date }
 import ./household { Household }
+import ./model
 import ./people { Care, Gender, Person, Plans, Schedule }
 
 pub fn date(text: Str) -> Date { Date.parse(text) else panic("not a date") }
@@ -164,6 +165,26 @@ pub fn family_with_plans(seed: u64) -> List<Person> {
   }
 
   people
+}
+
+// A random family in which many people move on a day when a child turns 10, 13 or 18, and that day.
+pub fn family_moving_on_a_birthday(seed: u64) -> (List<Person>, Date)? {
+  var people = awkward_family(seed), rng = random.new(seed +% 4)
+  birthdays = people
+    .flat_map(person => [10, 13, 18].map(years => model.birthday(person, years)))
+    .filter(day => day > today)
+  if birthdays.is_empty() { return none }
+  day = birthdays[rng.below(birthdays.size)]
+  for edit person in people {
+    if person.name == "Ana" { continue }
+    match rng.below(5) {
+      0 | 1 => person.plans.moves_in = day
+      2 => person.plans.moves_out = day
+      else => {}
+    }
+  }
+
+  (people, day)
 }
 
 // Any two of a family's children, or none if it hasn't two.

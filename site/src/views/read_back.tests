@@ -1,7 +1,9 @@
 // Reads the whole answer back for random families, and compares it with the plain model.
 import test_tabs { BrowserTab, css }
 import time { Date }
-import ../rules/helpers { awkward_family, family_with_plans, random_pair, today }
+import ../rules/helpers {
+  awkward_family, family_moving_on_a_birthday, family_with_plans, random_pair, today,
+}
 import ../rules/model
 import ../rules/people { Person, Plans }
 import ./page_steps { heading, open_with, rooms }
@@ -262,6 +264,49 @@ test "the page follows any family's plans, up to the end of its forecast" {
       expect_title(titles[i], people, day)
     }
   }
+}
+
+fn says_they_cannot_share(sentence: Str, a: Person, b: Person) -> Bool {
+  sentence.contains(a.name)
+    and sentence.contains(b.name)
+    and [a, b].any(it => sentence.starts_with(it.name))
+    and (sentence.contains("can’t share") or sentence.contains("can no longer share"))
+}
+
+test "an entry says once that two can't share, and no longer only if the house had them together" {
+  seed = u64(each(0..400))
+  (people, day) = family_moving_on_a_birthday(seed) else return
+  eve = day.plus_days(-1) else day
+  counted = model.counted(people, day)
+  settled = counted.map(it => Person { ..it, plans: Plans {} })
+
+  // The birthday adds a room for about one family in ten.
+  if model.bedrooms(settled, day) <= model.bedrooms(settled, eve) { return }
+
+  tab = open_with(
+    people,
+    "answer",
+    chosen: if seed % 2 == 0 { random_pair(people, seed) } else { none },
+  )
+  tab.type("Slide to look ahead", "{time.days_between(today, eve)}")
+  roommates = expect_house(tab, people, eve)
+  tab.click("See the rooms on {written(day)}")
+  sentences = tab.texts(css(".changes [aria-current] .explained"))
+
+  var pairs_named = 0
+  for older in counted {
+    for younger in counted {
+      opening = "{older.name} and {younger.name} can"
+      if not sentences.any(it => it.starts_with(opening)) { continue }
+      rule = model.rule_against(older, younger, day) else panic("they may share")
+      verb = if roommates.has((older, younger)) { " no longer share" } else { "’t share" }
+      expect sentences.filter(it => says_they_cannot_share(it, older, younger))
+        == ["{opening}{verb}, because {grounds(rule)}. Rule {rule}"]
+      pairs_named += 1
+    }
+  }
+
+  expect pairs_named > 0
 }
 
 // Returns the number of the rule that keeps the chosen two apart, and some words that must be said.
