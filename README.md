@@ -65,6 +65,8 @@ entry if it has a due date or a move, or if a birthday changes the count.
 
 - On a day with a move, a birthday matters if those who live here that day would get another count
   at the ages of the day before. So does an 18th birthday that keeps the forecast from ending.
+- An entry says "can no longer share" only of two whom the house had in one room the day before. Of
+  any other two whom a birthday keeps apart, it says that they can't share, and why, just once.
 - Plans after the forecast's end have no entries, even if an adult arrives a day later.
 - Under the house, anyone who isn't living here on the day shown is named, with the date.
 
@@ -83,8 +85,8 @@ three such children, or a choice is saved. There's one pair at a time, and it ca
   beside the questions. There's none if they're together until the forecast ends, or for good.
 - The forecast's entries name the roommates whom the house has. An entry that gives one of the two
   another roommate, or a room alone, has the line as well. So does one that parts one of them from
-  another roommate while both are counted. A day has no entry just because the two come together or
-  part on it.
+  another roommate while both are counted. The line is left out if the entry says that a birthday
+  means that the two can't share. A day has no entry just because they come together or part on it.
 - The choice follows a new name, and is cleared when either child is removed, or by Start over. It
   stays when a child moves out, turns 18 or is corrected into an adult.
 
@@ -151,9 +153,9 @@ reason is worded.
 - An entry blames a birthday for a pair exactly when birthdays change the number of rooms that the
   day's household needs. So an entry with no due date or move always does. (causes.stet)
 - Both of that pair are counted that day, and the birthday that's named falls on it. That birthday
-  really does end, or begin, their being allowed to share. It isn't proved that they're roommates in
-  the house, and on a day with a move they may never have been (REVIEWS.md). Nor is it proved that
-  every pair who are affected is named. (causes.stet)
+  really does end, or begin, their being allowed to share. On a day with a move they may never have
+  been roommates, and that the entry is worded to match is only tested. Nor is it proved that every
+  pair who are affected is named. (causes.stet)
 - An 18th birthday is also picked out when there's no other full-time adult. That an entry names
   those who arrive or leave is only tested. (causes.stet)
 
@@ -197,8 +199,10 @@ Two more are about the page, and rely on Stet's experimental model of how pages 
   the house on both sides of every change. They compare those with a second copy of the policy that
   tries every arrangement on every birthday. (views/read_back.tests, rules/model.tests)
 - The same for random families with babies and moves, whose tests read back the dates, the counts,
-  the house, who is away, who each entry names and where the slider ends. The sentences that explain
-  a move are tested only on the owner's cases and a few others. (views/plans.tests)
+  the house, who is away, who each entry names and where the slider ends. The other sentences
+  that explain a move are tested only on the owner's cases and a few others. (views/plans.tests)
+- That an entry says "can no longer share" only of the day before's roommates, and says just once
+  that another two can't share, for random families who move on a birthday. (views/read_back.tests)
 - That the page shows a chosen pair's sentence and lines, and lets a saved choice be seen and taken
   back. Random families' houses and lines are compared with the second copy of the policy. The line
   in a forecast's entry, and the roommates whom an entry names around a pair, are tested only on a

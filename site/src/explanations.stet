@@ -149,6 +149,12 @@ pub fn explain_apart(home: Household, day: Date) -> Explanation? {
 // does one that parts them from another roommate, since the two may have parted with no entry.
 pub fn explain_apart_in_entry(home: Household, day: Date, causes: [Cause]) -> Explanation? {
   pair = try home.chosen_pair
+
+  // The entry says just once that the two can't share.
+  if causes.any(it => it.is_about(pair.first, pair.second) and not it.were_roommates(home, day)) {
+    return none
+  }
+
   are_counted = home.people.all(it => it.is_counted_on(day) or not pair.has(it.name))
   has_other_roommate = causes.any(
     it => pair.has(it.pair.0) != pair.has(it.pair.1) and (are_counted or not it.is_parting)
@@ -227,7 +233,7 @@ pub fn change_title(home: Household, day: Date, causes: [Cause]) -> Text {
 }
 
 // Says what this day means for each person who arrives or leaves, and for those who stay.
-pub fn explain_events(home: Household, day: Date) -> List<Explanation> {
+pub fn explain_events(home: Household, day: Date, causes: [Cause]) -> List<Explanation> {
   people = home.people.filter(it => it.has_event_on(day)).sorted_by(it => it.name[..])
   if people.is_empty() { return [] }
 
@@ -236,7 +242,7 @@ pub fn explain_events(home: Household, day: Date) -> List<Explanation> {
   var explanations =
     people.filter(it => not it.is_counted_on(day)).map(it => explain_no_bed(it, day))
   for room in plan.rooms {
-    if has_arrival(room, day) { explanations.append(explain_arrival(room, everyone)) }
+    if has_arrival(room, day) { explanations.append(explain_arrival(room, everyone, causes)) }
   }
 
   eve = eve_of(day) else panic("a change comes after today")
@@ -270,11 +276,39 @@ fn has_arrival(room: Room, day: Date) -> Bool {
   }
 }
 
-fn explain_arrival(room: Room, everyone: [Sleeper]) -> List<Explanation> {
-  :shared(a, b) = room else return explain_room(room, everyone)
-  verdict = judge(a, b)
-  grounds = grounds_for(verdict, [a.person, b.person])
-  [Explanation("{a.person.name} and {b.person.name} share, because {grounds}.", rule_for(verdict))]
+fn explain_arrival(room: Room, everyone: [Sleeper], causes: [Cause]) -> List<Explanation> {
+  match room {
+    :single(only) => explain_lone_arrival(only, everyone, causes)
+    :shared(a, b) => {
+      verdict = judge(a, b)
+      grounds = grounds_for(verdict, [a.person, b.person])
+      [
+        Explanation(
+          "{a.person.name} and {b.person.name} share, because {grounds}.",
+          rule_for(verdict),
+        ),
+      ]
+    }
+  }
+}
+
+// A cause has a sentence of its own, so this doesn't say again that those two can't share.
+fn explain_lone_arrival(only: Sleeper, everyone: [Sleeper], causes: [Cause]) -> List<Explanation> {
+  name = only.person.name
+  other = everyone.first_where(it => causes.any(cause => cause.is_about(name, it.person.name)))
+    else return explain_single(only, everyone)
+  match why_alone(only, everyone) {
+    :only_child => []
+    :partner_is_under_18(partner) if partner == other.person.name => []
+    :no_child_is_free(groups) => groups
+      .map(group => Candidates {
+        ..group,
+        names: group.names.filter(it => it != other.person.name),
+      })
+      .filter(group => not group.names.is_empty())
+      .map(group => explain_candidates(name, group, everyone))
+    else => explain_single(only, everyone)
+  }
 }
 
 fn explain_no_bed(person: Person, day: Date) -> Explanation {
@@ -287,11 +321,12 @@ fn explain_no_bed(person: Person, day: Date) -> Explanation {
   Explanation("{person.name} isn’t counted {when}.", :moves)
 }
 
-pub fn explain_cause(cause: Cause, home: Household) -> Explanation {
+pub fn explain_cause(cause: Cause, home: Household, day: Date) -> Explanation {
   (older, younger) = cause.pair
   text = if cause.is_parting {
     pair = home.people.filter(it => it.name == older or it.name == younger)
-    "{older} and {younger} can no longer share, because {grounds_for(cause.obstacle, pair)}."
+    cannot = if cause.were_roommates(home, day) { "can no longer" } else { "can’t" }
+    "{older} and {younger} {cannot} share, because {grounds_for(cause.obstacle, pair)}."
   } else {
     "{younger} is now old enough to share with {older}."
   }

@@ -9,18 +9,22 @@ import ./pairing {
   Room, arrange, arrange_around, beds_for, is_allowed, is_arrangement, need_at_least,
 }
 import ./people { Person }
-import ./plan { counted_on, is_fewest }
+import ./plan { counted_on, is_fewest, plan_on }
 import ./policy { Sleeper, Verdict, judge, may_share, sleeper_on }
 
 part proofs/causes
 
-// A pair who have to part, or who may now share. One or both of them are turning `age`.
+// A pair who may no longer share, or who now may. One or both of them are turning `age`.
 pub data Cause {
   pair: (Text, Text),
   is_parting: Bool,
   obstacle: Verdict,
   turning: List<Text>,
   age: u8,
+}
+
+pub fn Cause.is_about(self, one: Str, other: Str) -> Bool {
+  (@pair.0 == one and @pair.1 == other) or (@pair.0 == other and @pair.1 == one)
 }
 
 // The cause names two people who are counted, and is true of them.
@@ -118,6 +122,12 @@ pub fn causes_of(home: Household, day: Date) -> List<Cause> {
 
   proof if causes.is_empty() { same_rooms_will_do(home, day, together, apart, rooms) }
   causes
+}
+
+// With people coming and going, the pair that a birthday parts needn't be one that the house had.
+pub fn Cause.were_roommates(self, home: Household, day: Date) -> Bool {
+  eve = eve_of(day) else panic("a change comes after today")
+  plan_on(home, eve).rooms.any(it => it.names() is [a, b] and @is_about(a, b))
 }
 
 // An 18th birthday also matters if the forecast would end without it.

@@ -53,11 +53,11 @@ view ChangeCard(change: Change, on.pick) {
       <strong>"{change_title(family.home, change.day, @why)}."</strong>
       " {words.count_change(change.from, change.to)}"
     </p>
-    for i, explanation in explain_events(family.home, change.day) key i {
+    for i, explanation in explain_events(family.home, change.day, @why) key i {
       <Explained explanation={explanation}/>
     }
     for i, cause in @why key i {
-      <Explained explanation={explain_cause(cause, family.home)}/>
+      <Explained explanation={explain_cause(cause, family.home, change.day)}/>
     }
     if explain_apart_in_entry(family.home, change.day, @why) is some(explanation) {
       <Explained explanation={explanation}/>

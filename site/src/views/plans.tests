@@ -142,7 +142,8 @@ test "an entry says just once that two can't share, whichever of them arrives" {
     ([sister, ed()], "Eve moves in, and Eve turns 10. Up from 2 to 3 bedrooms."),
     ([sister, brother], "Ed and Eve move in, and Eve turns 10. Up from 1 to 3 bedrooms."),
   )
-  expect first_entry([ana()] + children) == [summary, "Eve and Ed can’t share, {rule_4}"]
+  expect first_entry([ana()] + children, chosen: each(none, some(("Eve", "Ed"))))
+    == [summary, "Eve and Ed can’t share, {rule_4}"]
 }
 
 test "an arrival's entry still names the other children whom they can't share with" {
