@@ -115,6 +115,50 @@ def faults_in_the_answer(tab, theme):
             yield f"{code} is {found}, and not {expected}"
 
 
+def faults_on_screen(tab, theme):
+    tab.set_colors(theme, "none")
+    tab.run("let painted = paintedBoxes()")
+    tab.set_colors(theme, "active")
+    for fault, code in [
+        ("is hard to read", "elementsWithText().filter(it => textContrast(it) < 4.5)"),
+        ("has no edge", "painted.filter(it => !hasEdge(it))"),
+        ("doesn't stand out", "all(marked).filter(it => !standsOut(it))"),
+    ]:
+        for name in tab.run(f"[...new Set({code}.map(nameOf))]"):
+            yield f"{name} {fault}"
+
+
+def faults_on_any_screen(tab, theme):
+    """Whatever the ordinary look shows by color has to show with forced colors too."""
+    people = [
+        ANA,
+        person("Bo", "1989-02-01"),
+        EVE,
+        {**ED, "custody": [True] * 7 + [False] * 7},
+        person("Bean", "2027-03-01", gender="girl", plans={"is_due": True}),
+    ]
+    tab.open_with("people", people=[])
+    yield from faults_on_screen(tab, theme)
+
+    # Each screen is a step, with a button to press and something that it brings up.
+    for step, *press in [
+        ("people",),
+        ("people", "[aria-label='Edit Eve']", "dialog[open]"),
+        ("couples",),
+        ("custody",),
+        ("caregivers",),
+        ("sleeping",),
+        ("answer",),
+        ("answer", ".changes .small", ".changes [aria-current]"),
+        ("answer", ".rule", "dialog[open] .cited"),
+    ]:
+        tab.open_with(step, people=people, chosen_pair={"first": "Eve", "second": "Ed"})
+        if press:
+            tab.run(f"all({press[0]!r})[0].click()")
+            tab.wait_for(press[1])
+        yield from faults_on_screen(tab, theme)
+
+
 class QuietHandler(http.server.SimpleHTTPRequestHandler):
     def log_message(self, *_):
         pass
@@ -127,14 +171,15 @@ def main():
     with tempfile.TemporaryDirectory(ignore_cleanup_errors=True) as profile:
         tab = Tab(f"http://127.0.0.1:{server.server_port}/", profile)
         try:
-            faults = [
+            faults = {
                 f"{theme}: {fault}"
                 for theme in ["light", "dark"]
-                for fault in faults_in_the_answer(tab, theme)
-            ]
+                for check in [faults_in_the_answer, faults_on_any_screen]
+                for fault in check(tab, theme)
+            }
         finally:
             tab.close()
-    sys.exit("\n".join(faults) or None)
+    sys.exit("\n".join(sorted(faults)) or None)
 
 
 main()

@@ -64,3 +64,25 @@ function standsOut(element) {
     !isFilled(other) && (isFilled(element) || borderWidth(element) > borderWidth(other))
   )
 }
+
+// Forced colors leave an SVG's fills as they are.
+function elementsWithText() {
+  return all("body *:not(svg *)").filter(element =>
+    [...element.childNodes].some(it => it.nodeType == Node.TEXT_NODE && it.data.trim())
+  )
+}
+
+// The browser draws its own fields, and the others mean the same without their backgrounds.
+const mayLoseBackground = "input, .rooms, .porch, .lawn, .count, .chosen, .masthead > svg"
+
+// The elements whose background sets them off from what's around them.
+function paintedBoxes() {
+  return all(`body *:not(${mayLoseBackground})`).filter(element =>
+    contrastOn(element.parentElement, getComputedStyle(element).backgroundColor) > 1
+  )
+}
+
+function nameOf(element) {
+  const own = [element.localName, ...element.classList].join(".")
+  return element.classList.length > 0 ? own : `${nameOf(element.parentElement)} > ${own}`
+}
