@@ -218,6 +218,9 @@ Two more are about the page, and rely on Stet's experimental model of how pages 
   (family.tests)
 - That the Print button reaches the printer, and what the page holds in its print styles. How that
   is split into sheets of paper isn't tested. (printer.tests)
+- That with forced colors, light and dark, every screen's text can be read, bars and rooms have
+  outlines, and the current step, bar and entry stand out. That goes by the styles that Chromium
+  works out while it emulates the setting. (test/high_contrast.py, which needs Python 3)
 - That Start over leaves no names in the browser's storage, even after a damaged save, a later
   version's save, or with no room left. (app.tests)
 - That the arrangement itself, and not just the count, ignores the order of entry, and which child

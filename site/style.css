@@ -178,6 +178,12 @@ fieldset { border: 0; padding: 0; min-width: 0 }
 .rules p { margin-top: 0.15rem; color: var(--muted-foreground); font-size: 0.92rem; line-height: 1.4 }
 .rules .cited { background: var(--tint) }
 
+/* Forced colors take away backgrounds, but the look leaves the current step's colors to us. */
+@media (forced-colors: active) {
+  .steps [aria-current] { border-color: CanvasText; background: CanvasText; color: Canvas }
+  .rules .cited { border: 3px solid Highlight }
+}
+
 @media screen {
   .answer .print-only { display: none }
 }

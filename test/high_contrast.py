@@ -132,7 +132,7 @@ def faults_on_any_screen(tab, theme):
     """Whatever the ordinary look shows by color has to show with forced colors too."""
     people = [
         ANA,
-        person("Bo", "1989-02-01"),
+        person("Bo", "1989-02-01", plans={"moves_out": "2030-01-01"}),
         EVE,
         {**ED, "custody": [True] * 7 + [False] * 7},
         person("Bean", "2027-03-01", gender="girl", plans={"is_due": True}),

@@ -28,3 +28,7 @@ button { margin-top: 0.3rem; border: 1px solid var(--line); background: var(--pa
   clip-path: polygon(50% 0, 100% 38%, 90% 38%, 90% 100%, 10% 100%, 10% 38%, 0 38%);
   print-color-adjust: exact;
 }
+
+@media (forced-colors: active) {
+  li[aria-current] { border: 3px solid Highlight }
+}

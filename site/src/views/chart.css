@@ -30,6 +30,11 @@ input { display: block; width: 100%; height: 1.6rem; min-height: 0; margin: 0; p
   header { flex-direction: column }
 }
 
+@media (forced-colors: active) {
+  .bar { border: 1px solid CanvasText }
+  .bar.current { forced-color-adjust: none; background: Highlight; color: HighlightText; box-shadow: none }
+}
+
 @media print {
   .chart { display: none }
 }

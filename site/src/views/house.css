@@ -31,6 +31,11 @@
 .shrub { fill: #7fa873 }
 .lawn { height: 0.6rem; border-radius: 1rem; background: #7fa873; print-color-adjust: exact }
 
+/* The walls are a background, which forced colors take away. */
+@media (forced-colors: active) {
+  .room { border: 2px solid CanvasText }
+}
+
 @media (prefers-reduced-motion: no-preference) {
   .room { animation: light-up 0.35s ease-out }
 }
