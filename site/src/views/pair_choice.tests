@@ -67,6 +67,30 @@ test "a child can't be chosen alone or with herself, and the old choice stays" {
   expect tab.count(css(".problem")) == 0 and choice(tab) == ["You chose Di and Fay."]
 }
 
+fn pick(tab: BrowserTab, first: Str, second: Str) {
+  tab.type("One child", first)
+  tab.type("The other child", second)
+}
+
+test "a double click saves a pair with no error" {
+  tab = open_with([ana(), eve(), di(), fay(), gia()], "answer", chosen: ("Eve", "Fay"))
+  pick(tab, "Di", "Fay")
+  tab.double_click("Keep them together")
+  expect choice(tab) == ["You chose Di and Fay."] and tab.count(css(".problem")) == 0
+
+  choose_pair(tab, "Di", "Di")
+  expect choice(tab) == ["You chose Di and Fay."]
+  expect tab.texts(css(".problem")) == ["Choose two different children."]
+}
+
+test "taking a choice back clears the error" {
+  tab = open_with_eve_and_fay()
+  choose_pair(tab, "Di", "Di")
+  expect tab.count(css(".problem")) == 1
+  tab.click("Take it back")
+  expect choice(tab).is_empty() and tab.count(css(".problem")) == 0
+}
+
 test "a choice outlasts a move out, and the line says why the two are apart" {
   tab = open_with_eve_and_fay(youngest: moving(fay(), until: "2027-09-01"))
   line = "Eve and Fay aren’t together because Fay has moved out."
