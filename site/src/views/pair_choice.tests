@@ -1,6 +1,7 @@
 // The owner's cases about keeping two children together. The printout's is in printer.tests.
+import json
 import test_tabs { BrowserTab, css, open_tab }
-import ../rules/helpers { ana, baby, cy, di, eve, fay, gia, moving, nights }
+import ../rules/helpers { ana, baby, cy, di, eve, fay, gia, home_of, moving, nights }
 import ../rules/people { Person }
 import ./page_steps { add_person, choose_pair, heading, open_with, reopen_on, rooms }
 
@@ -89,6 +90,33 @@ test "taking a choice back clears the error" {
   expect tab.count(css(".problem")) == 1
   tab.click("Take it back")
   expect choice(tab).is_empty() and tab.count(css(".problem")) == 0
+}
+
+test "whatever is picked, a second press changes nothing, and no error outlasts Take it back" {
+  people = [ana(), eve(), di(), fay(), gia()]
+  (first, second) = (each("Choose…", "Di"), each("Choose…", "Di", "Gia"))
+
+  // Another tab may have removed Gia, unheard.
+  saved = json.encode(home_of(people[..each(4, 5)], chosen: ("Eve", "Fay")))
+  var outcomes = List<(Text, Text?)>()
+  for way in ["once", "double click", "two taps"] {
+    tab = open_with(people, "answer", chosen: ("Eve", "Fay"))
+    tab.store(:local, "household", saved, is_heard: false)
+    pick(tab, first, second)
+    if way == "double click" {
+      tab.double_click("Keep them together")
+    } else {
+      tab.click("Keep them together")
+    }
+
+    if way == "two taps" { tab.click("Keep them together") }
+    outcomes.push((tab.texts(css("main")).join(""), tab.stored(:local, "household")))
+    expect outcomes.last() == outcomes.first()
+
+    tab.click("Take it back")
+    expect choice(tab).is_empty() and tab.count(css(".problem")) == 0
+    tab.close()
+  }
 }
 
 test "a choice outlasts a move out, and the line says why the two are apart" {
