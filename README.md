@@ -87,6 +87,7 @@ three such children, or a choice is saved. There's one pair at a time, and it ca
   another roommate, or a room alone, has the line as well. So does one that parts one of them from
   another roommate while both are counted. The line is left out if the entry says that a birthday
   means that the two can't share. A day has no entry just because they come together or part on it.
+- A double click or tap on "Keep them together" does what one does. Take it back clears any error.
 - The choice follows a new name, and is cleared when either child is removed, or by Start over. It
   stays when a child moves out, turns 18 or is corrected into an adult.
 

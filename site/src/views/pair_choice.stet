@@ -4,11 +4,16 @@ import ../rules/people { Person }
 import ../rules/together { children_to_choose }
 import ./person_form { Problem }
 
+const double_press_time = 1s
+
 pub view PairChoice() {
+  var problem: Text? = none
+
   live children = children_to_choose(family.home, family.today)
 
   fn take_back() {
     family.take_back_pair()
+    @problem = none
     Window.focus("rooms-heading")  // The button goes, and the whole offer may go with it.
   }
 
@@ -25,26 +30,39 @@ pub view PairChoice() {
         </p>
       }
     </div>
-    if @children.size >= 2 { <PairForm children={@children}/> }
+    if @children.size >= 2 { <PairForm children={@children} problem={edit @problem}/> }
   </section>
 }
 
-view PairForm(children: [Person]) {
+view PairForm(children: [Person], edit problem: Text?) {
   var first: Text? = none
   var second: Text? = none
-  var problem: Text? = none
+
+  // The second half of a double click or tap finds the fields empty, which is no mistake.
+  action clear_fields() {
+    restart if running
+
+    (@first, @second) = (none, none)
+    await sleep(double_press_time)
+  }
 
   fn submit() {
+    if clear_fields.running and @first is none and @second is none { return }
     if (@first, @second) is (some(one), some(other)) and one != other {
       is_saved = family.keep_together(one, other)
       @problem = if is_saved { none } else { "The list of children has changed. Choose again." }
-      (@first, @second) = (none, none)
+      clear_fields()
     } else {
       @problem = "Choose two different children."
     }
   }
 
-  <form on.submit={submit()} on.change={@problem = none}>
+  // Saving moves the form, so that second half may also land on a field, and mustn't open it.
+  <form
+    on.submit={submit()}
+    on.change={@problem = none}
+    on.mousedown={if clear_fields.running and event.click_count > 1 { event.prevent_default() }}
+  >
     <ChildField label="One child" children={children} name={edit @first}/>
     <ChildField label="The other child" children={children} name={edit @second}/>
     <Problem text={@problem}/>

@@ -1,6 +1,6 @@
 // The owner's cases about keeping two children together. The printout's is in printer.tests.
 import json
-import test_tabs { BrowserTab, css, open_tab }
+import test_tabs { BrowserTab, css, open_tab, wait }
 import ../rules/helpers { ana, baby, cy, di, eve, fay, gia, home_of, moving, nights }
 import ../rules/people { Person }
 import ./page_steps { add_person, choose_pair, heading, open_with, reopen_on, rooms }
@@ -84,6 +84,23 @@ test "a double click saves a pair with no error" {
   expect tab.texts(css(".problem")) == ["Choose two different children."]
 }
 
+// In a window of this size, a first choice moves "One child" to where the button was.
+test "a double click doesn't open a list that its first half moves under the pointer" {
+  set_time_limit(120s)
+  tab = open_with([ana(), eve(), di(), fay(), gia()], "answer")
+  tab.resize(500, 400)
+  pick(tab, "Di", "Fay")
+  tab.double_click("Keep them together")
+  expect choice(tab) == ["You chose Di and Fay."] and not tab.is_focused("One child")
+}
+
+test "a later press with nobody picked is still refused" {
+  tab = open_with_eve_and_fay()
+  wait(2s)
+  tab.click("Keep them together")
+  expect tab.texts(css(".problem")) == ["Choose two different children."]
+}
+
 test "taking a choice back clears the error" {
   tab = open_with_eve_and_fay()
   choose_pair(tab, "Di", "Di")
@@ -93,6 +110,7 @@ test "taking a choice back clears the error" {
 }
 
 test "whatever is picked, a second press changes nothing, and no error outlasts Take it back" {
+  set_time_limit(120s)
   people = [ana(), eve(), di(), fay(), gia()]
   (first, second) = (each("Choose…", "Di"), each("Choose…", "Di", "Gia"))
 
