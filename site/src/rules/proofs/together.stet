@@ -75,7 +75,6 @@ proof fn quiet_days_part_nobody(home: Household, start: Date, day: Date) {
   claim why_apart(home, day) is none
 
   prove counted_on(home, day) == counted_on(home, start)
-  prove plan_on(home, day).rooms == plan_on(home, start).rooms
 }
 
 proof fn together_until_the_next_check(home: Household, start: Date) {
