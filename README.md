@@ -35,8 +35,9 @@ The Alder Vale Housing Authority is invented, and so are its rules.
     count from the first later day without one.
 
 **The interview.** No two people may have the same name, and capitals, extra spaces and unseen
-characters don't make it another. A person has one partner at a time, so someone who is in a couple
-can't be chosen as anyone else's partner until that's taken back, even if one of them is leaving.
+characters don't make it another, though Turkish İ and ı count as letters apart from i and I. A
+person has one partner at a time, so someone who is in a couple can't be chosen as anyone else's
+partner until that's taken back, even if one of them is leaving.
 
 - Rule 7 has no age limit. Any adult is asked about a second home if an older adult who isn't their
   partner lives here full time, or is going to.
@@ -203,12 +204,13 @@ Two more are about the page, and rely on Stet's experimental model of how pages 
   the house, who is away, who each entry names and where the slider ends. The other sentences
   that explain a move are tested only on the owner's cases and a few others. (views/plans.tests)
 - That an entry says "can no longer share" only of the day before's roommates, and says just once
-  that another two can't share, for random families who move on a birthday. (views/read_back.tests)
+  that any other two can't share, for random families who move on a birthday. (views/read_back.tests)
 - That the page shows a chosen pair's sentence and lines, and lets a saved choice be seen and taken
   back. Random families' houses and lines are compared with the second copy of the policy. The line
   in a forecast's entry, and the roommates whom an entry names around a pair, are tested only on a
   few cases. (views/pair_choice.tests, views/house.tests, views/parting.tests,
   views/read_back.tests, views/changes.tests, rules/causes.tests)
+- That two presses of "Keep them together" do what one does. (views/pair_choice.tests)
 - That the page asks to confirm a birth until that's done, and that an older save opens with the
   same answers. (views/person_form.tests, app.tests)
 - That each control records its answer for the right person, and that questions which don't apply
