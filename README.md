@@ -32,7 +32,8 @@ The Alder Vale Housing Authority is invented, and so are its rules.
 11. A baby on the way is counted from the due date, which serves as the date of birth. A child whose
     gender isn't known shares only by rule 3.
 12. A household needs an adult who lives here full time. There's no answer without one today, and no
-    count from the first later day without one.
+    count from the first later day without one. Someone with another home isn't full time, even with
+    all 14 nights here.
 
 **The interview.** No two people may have the same name, and capitals, extra spaces and unseen
 characters don't make it another, though Turkish İ and ı count as letters apart from i and I. A
@@ -48,7 +49,8 @@ partner until that's taken back, even if one of them is leaving.
   answers, but isn't asked about, except that a couple can still be taken back.
 
 **Plans.** A move may be in the past, but not before the person's birth or over 30 years ahead (from
-February 29, that's March 1). Moving out must be later than both birth and moving in.
+February 29, that's March 1). Moving out must be later than both birth and moving in, so nobody can
+move out and later back in.
 
 - A future birth is refused unless it's given as a due date, from tomorrow to 300 days ahead. Only a
   baby with a due date may have the gender "Not known yet".
@@ -68,6 +70,7 @@ entry if it has a due date or a move, or if a birthday changes the count.
   at the ages of the day before. So does an 18th birthday that keeps the forecast from ending.
 - An entry says "can no longer share" only of two whom the house had in one room the day before. Of
   any other two whom a birthday keeps apart, it says that they can't share, and why, just once.
+- An arrival's entry gives the newcomer's room, but not who is left alone by it.
 - Plans after the forecast's end have no entries, even if an adult arrives a day later.
 - Under the house, anyone who isn't living here on the day shown is named, with the date.
 
