@@ -1,5 +1,5 @@
 import test_tabs { css, wait }
-import ../rules/helpers { adult, baby, boy, date, girl, moving }
+import ../rules/helpers { adult, ana, baby, boy, date, di, ed, eve, fay, girl, moving, nights }
 import ../rules/people { Person }
 import ./page_steps { heading, open_with, rooms }
 
@@ -97,5 +97,33 @@ test "an entry that parts a chosen child from another roommate says why the two 
   expect tab.texts(css(".changes .explained")) == [
     "Minh and Kai can no longer share, because an adult shares only with a partner. Rule 2",
     "Kai and Bea aren’t together because from 10, children share only with the same gender. Rule 4",
+  ]
+}
+
+test "an entry's line gives that day's reason, which needn't be today's" {
+  children = [di(), Person { ..eve(), custody: nights(6) }, moving(fay(), from: "2027-06-01")]
+  tab = open_with([ana()] + children, "answer", chosen: ("Eve", "Fay"))
+  line = "Eve and Fay aren’t together because Eve sleeps here less than half of the nights"
+  expect heading(tab) == "You qualify for 2 bedrooms"
+  expect tab.texts(css(".apart")) == ["{line} and Fay isn’t here yet. Rule 7"]
+  expect tab.texts(css(".changes time"))[0] == "June 1, 2027"
+  expect tab.texts(css(".changes li:first-child p")) == [
+    "Fay moves in. It stays at 2 bedrooms.",
+    "Di and Fay share, because they’re both under 10. Rule 3",
+    "{line}. Rule 7",
+  ]
+}
+
+test "an entry that gives one of the two a new roommate has the line after can no longer share" {
+  day = "2029-01-10"
+  twins = [boy("Al", 0), boy("Ben", 0)].map(it => Person { ..it, born: date("2011-01-10") })
+  people = [ana(), eve(), ed(), moving(di(), from: day)] + twins
+  tab = open_with(people, "answer", chosen: ("Eve", "Ed"))
+  rule_4 = "because from 10, children share only with the same gender. Rule 4"
+  expect tab.texts(css(".changes li:first-child .explained")) == [
+    "Eve and Di share, because they’re children of the same gender. Rule 4",
+    "Al and Ben can no longer share, because an adult shares only with a partner. Rule 2",
+    "Eve and Ed can no longer share, {rule_4}",
+    "Eve and Ed aren’t together {rule_4}",
   ]
 }

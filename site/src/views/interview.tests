@@ -161,3 +161,19 @@ test "the nights of a child who is still to come are about the future" {
   tab.click("Ed, Monday of week 1")
   expect tab.is_visible("6 of 14 nights is less than half, so Ed won’t be counted.")
 }
+
+test "a question that's skipped counts as a no, until it's answered" {
+  tab = open_tab("/")
+  add_person(tab, "Ana", "1990-05-01")
+  add_person(tab, "Bo", "1989-02-01")
+  tab.click("Your bedrooms")
+  expect heading(tab) == "You qualify for 2 bedrooms"
+  expect tab.texts(css(".room .explained")) == [
+    "Bo is an adult with no partner here to share with. Rule 2",
+    "Ana is an adult with no partner here to share with. Rule 2",
+  ]
+  tab.click("Couples")
+  tab.click("A couple")
+  tab.click("Your bedrooms")
+  expect heading(tab) == "You qualify for 1 bedroom"
+}

@@ -158,3 +158,17 @@ test "a pair is saved beside another tab's answers, or refused if a child has go
   expect tab.is_visible(if can_save { "You chose Fay and Di." } else { "You chose Eve and Di." })
   expect tab.is_visible("The list of children has changed. Choose again.") == not can_save
 }
+
+test "a form that's out of date says so under Name, in place of asking for one" {
+  tab = open_with([ana(), di(), ed()], "people")
+  tab.click("Edit Di")
+  elsewhere = [ana(), Person { ..di(), born: date("2016-09-15") }, ed()]
+  tab.store(:local, "household", json.encode(home_of(elsewhere)), is_heard: each(true, false))
+  tab.type("Name", "")
+  tab.type("Date of birth", "")
+  tab.click("Save")
+  expect tab.texts(css("#name + .problem"))
+    == ["Di’s dates have been changed in another tab. Cancel, and check the list."]
+  expect tab.texts(css("#born + .problem")) == ["Enter the whole date, with a four-digit year."]
+  expect tab.count(css(".problem")) == 2 and tab.is_focused("Name")
+}

@@ -93,3 +93,17 @@ test "two who were chosen and then corrected into a couple are together for good
   tab = open_with(couple + [di(), ed()], "answer", chosen: ("Ana", "Eve"))
   expect tab.count(css(".asked")) == 1 and lines(tab).is_empty()
 }
+
+test "a baby whose gender isn't known has to part from a chosen sister who turns 10" {
+  tab = open_with(
+    [ana(), eve(), di(), baby("Bean", "2027-08-20")],
+    "answer",
+    chosen: ("Di", "Bean"),
+  )
+  slide_to(tab, "2027-08-20")
+  expect lines(tab) == [
+    "Di and Bean will have to part on September 15, 2030, because Bean’s gender isn’t known yet. "
+      + "Rule 11",
+  ]
+  expect tab.texts(css(".changes time")) == ["August 20, 2027", "January 10, 2037"]
+}

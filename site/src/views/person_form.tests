@@ -161,3 +161,24 @@ test "a baby who comes early is confirmed from the list" {
   tab.click("Save")
   expect details(tab) == ["Boy, under 1 · born Mar 1, 2027"] and rooms(tab).size == 2
 }
+
+test "Save shows every mistake at once, and the focus goes to the first that's left" {
+  tab = open_with([ana()], "people")
+  tab.click("Add a person")
+  tab.type("Name", "Di")
+  tab.type("Date of birth", "2020-09-15")
+  tab.click("Moving in, or has moved in")
+  type_move(tab, "out", "2020-09-15")
+  expect tab.count(css(".problem")) == 0
+
+  problems: List<Text> = [
+    "Choose one.",
+    "Enter the whole date, with a four-digit year. If there’s no move, untick the box.",
+    "Moving out must be later than their birth.",
+  ]
+  tab.click("Save")
+  expect tab.texts(css(".problem")) == problems and tab.is_focused("Girl")
+  tab.click("Girl")
+  tab.click("Save")
+  expect tab.texts(css(".problem")) == problems[1..] and tab.is_focused("Move-in date")
+}

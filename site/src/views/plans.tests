@@ -1,7 +1,7 @@
 // The owner's cases about babies and moves. Each gives all of its forecast's entries.
 import json
 import test_tabs { BrowserTab, css }
-import ../rules/helpers { ana, baby, bo, cy, date, di, ed, eve, gran, home_of, moving, nights }
+import ../rules/helpers { ana, baby, bo, cy, date, di, ed, eve, fay, gran, home_of, moving, nights }
 import ../rules/people { Person }
 import ./page_steps { heading, open_with, reopen_on, rooms }
 
@@ -261,4 +261,36 @@ test "the house goes back to today if another tab ends the forecast by the day t
     ed(),
   ])))
   expect tab.is_visible("Your rooms today") and tab.is_visible("2 bedrooms on March 1, 2027")
+}
+
+test "two who move in together each get a sentence, if no birthday is the cause" {
+  children = [eve(), ed()].map(it => moving(it, from: "2029-06-01"))
+  tab = open_answer([ana()] + children, "1 bedroom", 1)
+  expect entries(tab) == [
+    "June 1, 2029",
+    "Ed and Eve move in. Up from 1 to 3 bedrooms.",
+    "Eve can’t share with Ed, {rule_4}",
+    "Ed can’t share with Eve, {rule_4}",
+  ]
+}
+
+test "an arrival's entry gives the newcomer's room, and only the house shows who is left alone" {
+  tab = open_answer([ana(), di(), fay(), moving(eve(), from: "2027-06-01")], "2 bedrooms", 3)
+  expect tab.texts(css(".changes li:first-child p")) == [
+    "Eve moves in. Up from 2 to 3 bedrooms.",
+    "Eve and Di share, because they’re both under 10. Rule 3",
+  ]
+  tab.click("See the rooms on June 1, 2027")
+  expect rooms(tab) == ["Ana (37)", "Eve (8) and Di (6)", "Fay (4)"]
+}
+
+test "an adult with another home isn't full time, even with every night here" {
+  leaver = moving(Person { ..gran(), born: date("1960-01-01") }, until: "2027-09-01")
+  tab = open_answer([Person { ..ana(), custody: nights(14) }, di(), leaver], "3 bedrooms", 3)
+  expect entries(tab) == [
+    "September 1, 2027",
+    "Gran moves out. The forecast ends.",
+    "You qualify for 3 bedrooms up to the day before. No count is given from this day, because no "
+      + "adult lives here full time. Rule 12",
+  ]
 }
