@@ -10,7 +10,7 @@ FakePrinter is Printer {
   fn print(self) {}
 }
 
-fn open_answer() -> BrowserTab {
+fn open_family_to_print() -> BrowserTab {
   open_with(
     [
       Person { ..adult("Ana"), care: :regular },
@@ -23,7 +23,7 @@ fn open_answer() -> BrowserTab {
 }
 
 test "each press of Print prints once" with test_tabs, Printer = FakePrinter {} {
-  tab = open_answer()
+  tab = open_family_to_print()
   expect Printer.print.calls.size == 0
   tab.click("Print")
   expect Printer.print.calls.size == 1
@@ -33,7 +33,7 @@ test "each press of Print prints once" with test_tabs, Printer = FakePrinter {} 
 
 test "the printout has the whole answer and the policy, and no controls" with test_tabs {
   set_time_limit(120s)
-  tab = open_answer()
+  tab = open_family_to_print()
   expect not tab.is_visible("The bedroom policy")
   tab.set_printing(true)
   lines = tab.screen().lines()
@@ -79,7 +79,7 @@ test "the printout has the whole answer and the policy, and no controls" with te
 
 test "a printout of a later day's rooms says which day, beside today's count" with test_tabs {
   set_time_limit(120s)
-  tab = open_answer()
+  tab = open_family_to_print()
   tab.click("See the rooms on July 1, 2027")
   expect tab.is_visible("Back to today")
   tab.set_printing(true)

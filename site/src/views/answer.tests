@@ -1,7 +1,7 @@
 import test_tabs { BrowserTab, css, open_tab }
 import ../rules/helpers { adult, ana, baby, bo, boy, cy, girl, moving, nights }
 import ../rules/people { Person }
-import ./page_steps { add_person, heading, open_with, rooms }
+import ./page_steps { add_person, heading, open_with, rooms, rule_4 }
 
 with test_tabs
 
@@ -62,7 +62,7 @@ test "a child who is left over hears about each of the others" {
     "They share because they’re a couple. Rule 2",
     "They share because they’re children of the same gender. Rule 4",
     "Eve could share with Cat or Di, but that would leave someone else alone. Rule 1",
-    "Eve can’t share with Gus, because from 10, children share only with the same gender. Rule 4",
+    "Eve can’t share with Gus, {rule_4}",
     "Eve can’t share with Fay, because a teenager never shares with a child under 5. Rule 5",
     "They share because they’re both under 10. Rule 3",
   ]

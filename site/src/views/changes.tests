@@ -1,7 +1,7 @@
 import test_tabs { css, wait }
 import ../rules/helpers { adult, ana, baby, boy, date, di, ed, eve, fay, girl, moving, nights }
 import ../rules/people { Person }
-import ./page_steps { heading, open_with, rooms }
+import ./page_steps { heading, open_with, rooms, rooms_asked_for, rule_4 }
 
 with test_tabs
 
@@ -72,7 +72,7 @@ test "an entry that gives a chosen baby another roommate says why" {
 test "an entry says why if a birthday saves a room by parting a chosen pair" {
   people = [adult("Ana"), girl("Ada", 14), boy("Dan", 14), boy("Ben", 7), girl("Bea", 4)]
   tab = open_with(people, "answer", chosen: ("Ben", "Bea"))
-  expect tab.texts(css(".room:has(.asked) h3")) == ["Ben (7) and Bea (4)"]
+  expect rooms_asked_for(tab) == ["Ben (7) and Bea (4)"]
   expect tab.texts(css(".changes li:first-child p")) == [
     "Bea turns 5. Down from 4 to 3 bedrooms.",
     "Bea is now old enough to share with Ada. Rule 5",
@@ -84,7 +84,7 @@ test "an entry about the chosen two themselves, or about others, needs no more s
   people = [adult("Ana"), girl("Ada", 9), boy("Ben", 6), moving(adult("Bo"), from: "2028-01-01")]
   tab = open_with(people, "answer", chosen: ("Ada", "Ben"))
   expect tab.texts(css(".changes .explained")) == [
-    "Ada and Ben can no longer share, because from 10, children share only with the same gender. Rule 4",
+    "Ada and Ben can no longer share, {rule_4}",
     "Bo is an adult with no partner here to share with. Rule 2",
   ]
 }
@@ -93,10 +93,10 @@ test "an entry about the chosen two themselves, or about others, needs no more s
 test "an entry that parts a chosen child from another roommate says why the two are apart" {
   people = [adult("Ana"), boy("Minh", 15), boy("Kai", 8), girl("Bea", 1)]
   tab = open_with(people, "answer", chosen: ("Kai", "Bea"))
-  expect tab.texts(css(".room:has(.asked) h3")) == ["Kai (8) and Bea (1)"]
+  expect rooms_asked_for(tab) == ["Kai (8) and Bea (1)"]
   expect tab.texts(css(".changes .explained")) == [
     "Minh and Kai can no longer share, because an adult shares only with a partner. Rule 2",
-    "Kai and Bea aren’t together because from 10, children share only with the same gender. Rule 4",
+    "Kai and Bea aren’t together {rule_4}",
   ]
 }
 
@@ -119,7 +119,6 @@ test "an entry that gives one of the two a new roommate has the line after can n
   twins = [boy("Al", 0), boy("Ben", 0)].map(it => Person { ..it, born: date("2011-01-10") })
   people = [ana(), eve(), ed(), moving(di(), from: day)] + twins
   tab = open_with(people, "answer", chosen: ("Eve", "Ed"))
-  rule_4 = "because from 10, children share only with the same gender. Rule 4"
   expect tab.texts(css(".changes li:first-child .explained")) == [
     "Eve and Di share, because they’re children of the same gender. Rule 4",
     "Al and Ben can no longer share, because an adult shares only with a partner. Rule 2",

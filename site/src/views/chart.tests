@@ -1,6 +1,6 @@
 import test_tabs { css }
 import ../rules/helpers { adult, girl }
-import ./page_steps { open_with, rooms }
+import ./page_steps { open_with, rooms, slide_to }
 
 with test_tabs
 
@@ -17,10 +17,10 @@ test "the bars are drawn to scale" {
 
 test "the slider changes the house on the birthday, and not on its eve" {
   tab = open_with([adult("Ana"), girl("Bea", 2), girl("Ada", 12)], "answer")
-  tab.type("Slide to look ahead", "121")
+  slide_to(tab, "2027-06-30")
   expect tab.is_visible("2 bedrooms on June 30, 2027")
   expect rooms(tab) == ["Ana (35)", "Ada (12) and Bea (2)"]
-  tab.type("Slide to look ahead", "122")
+  slide_to(tab, "2027-07-01")
   expect tab.is_visible("3 bedrooms on July 1, 2027") and tab.texts(css(".bar.current")) == ["3"]
   expect rooms(tab) == ["Ana (36)", "Ada (13)", "Bea (3)"]
   tab.click("Back to today")

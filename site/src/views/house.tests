@@ -1,8 +1,8 @@
 // What the house says about a chosen pair.
-import test_tabs { BrowserTab, css }
+import test_tabs { css }
 import ../rules/helpers { ana, baby, boy, di, eve, fay, girl, moving, nights }
 import ../rules/people { Person }
-import ./page_steps { open_with, rooms }
+import ./page_steps { open_with, rooms, rule_4 }
 
 with test_tabs
 
@@ -30,10 +30,7 @@ test "only the chosen pair's room says that the family asked for it" {
 
 test "the line says which rule keeps a chosen pair apart" {
   (other, why) = each(
-    (
-      boy("Ben", 6),
-      "Ada and Ben aren’t together because from 10, children share only with the same gender. Rule 4",
-    ),
+    (boy("Ben", 6), "Ada and Ben aren’t together {rule_4}"),
     (
       girl("Bea", 2),
       "Ada and Bea aren’t together because a teenager never shares with a child under 5. Rule 5",

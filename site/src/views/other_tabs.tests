@@ -1,9 +1,8 @@
 // What the page does when another tab has changed the household, whether or not it heard.
-import json
 import test_tabs { BrowserTab, css, in_row }
-import ../rules/helpers { adult, ana, baby, date, di, ed, girl, home_of, moving, nights }
+import ../rules/helpers { adult, ana, baby, date, di, ed, girl, moving, nights }
 import ../rules/people { Person }
-import ./page_steps { choose_pair, heading, open_with, saved_people }
+import ./page_steps { choose_pair, heading, open_with, save_in_another_tab, saved_people }
 
 with test_tabs
 
@@ -17,7 +16,7 @@ test "the form either saves just what was typed, or stays open and says why not"
 
   children: List<Text> = each([], ["Di"], ["Bo"], ["Cy"], ["Di", "Bo"], ["Di", "Cy"])
   elsewhere: List<Person> = [adult("Ana")] + children.map(child => girl(child, 4))
-  tab.store(:local, "household", json.encode(home_of(elsewhere)), is_heard: each(true, false))
+  save_in_another_tab(tab, elsewhere, is_heard: each(true, false))
   tab.click("Save")
 
   is_taken =
@@ -34,7 +33,7 @@ test "the form either saves just what was typed, or stays open and says why not"
 
 test "an example doesn't replace a family that was entered in another tab" {
   tab = open_with([], "people")
-  tab.store(:local, "household", json.encode(home_of([adult("Ana")])), is_heard: false)
+  save_in_another_tab(tab, [adult("Ana")], is_heard: false)
   tab.click("The Okafors")
   expect saved_people(tab) == [adult("Ana")]
   expect heading(tab) == "Who lives in your home?" and tab.texts(css(".people strong")) == ["Ana"]
@@ -43,7 +42,7 @@ test "an example doesn't replace a family that was entered in another tab" {
 test "saying again that a child has two homes keeps the nights from another tab" {
   tab = open_with([adult("Ana"), girl("Di", 4)], "custody")
   elsewhere = [adult("Ana"), Person { ..girl("Di", 4), custody: nights(4) }]
-  tab.store(:local, "household", json.encode(home_of(elsewhere)), is_heard: false)
+  save_in_another_tab(tab, elsewhere, is_heard: false)
   tab.click("Di also lives in another home")
   expect tab.is_visible("4 of 14 nights is less than half, so Di isn’t counted.")
 }
@@ -65,7 +64,7 @@ test "no control loses an answer that its tab has missed" {
     ("sleeping", "Di needs to sleep alone"),
   )
   tab = open_with(if control.starts_with("The ") { [] } else { known }, step)
-  tab.store(:local, "household", json.encode(home_of(elsewhere)), is_heard: false)
+  save_in_another_tab(tab, elsewhere, is_heard: false)
   tab.click(control)
   if tab.is_visible("Save") { tab.click("Save") }
   expect saved_people(tab) == elsewhere
@@ -75,7 +74,7 @@ test "a form doesn't erase a move that was saved in another tab" {
   tab = open_with([adult("Ana"), girl("Di", 4)], "people")
   tab.click("Edit Di")
   elsewhere = [adult("Ana"), moving(girl("Di", 4), until: "2030-01-01")]
-  tab.store(:local, "household", json.encode(home_of(elsewhere)), is_heard: each(true, false))
+  save_in_another_tab(tab, elsewhere, is_heard: each(true, false))
   tab.click("Save")
   expect tab.texts(css(".problem"))
     == ["Di’s dates have been changed in another tab. Cancel, and check the list."]
@@ -85,7 +84,7 @@ test "a form doesn't erase a move that was saved in another tab" {
 // Gives someone a new name, in a form that's open while another tab saves these people.
 fn rename_during(tab: BrowserTab, was: Str, name: Str, elsewhere: [Person]) {
   tab.click("Edit {was}")
-  tab.store(:local, "household", json.encode(home_of(elsewhere)), is_heard: each(true, false))
+  save_in_another_tab(tab, elsewhere, is_heard: each(true, false))
   tab.type("Name", name)
   tab.click("Save")
 }
@@ -125,7 +124,7 @@ test "confirming a birth doesn't undo a new due date from another tab" {
   tab = open_with([ana(), overdue], "answer")
   tab.click("Confirm Bean’s birth")
   elsewhere = [ana(), Person { ..overdue, born: date("2027-03-05") }]
-  tab.store(:local, "household", json.encode(home_of(elsewhere)), is_heard: each(true, false))
+  save_in_another_tab(tab, elsewhere, is_heard: each(true, false))
   tab.click("Save")
   expect saved_people(tab) == elsewhere
   expect tab.texts(css("form .problem"))
@@ -151,8 +150,7 @@ test "a pair is saved beside another tab's answers, or refused if a child has go
     (known[..3] + [moving(known[3], until: "2027-03-01")], false),
   )
   tab = open_with(known, "answer")
-  saved = json.encode(home_of(elsewhere, chosen: ("Di", "Eve")))
-  tab.store(:local, "household", saved, is_heard: false)
+  save_in_another_tab(tab, elsewhere, chosen: ("Di", "Eve"), is_heard: false)
   choose_pair(tab, "Di", "Fay")
   expect saved_people(tab) == elsewhere
   expect tab.is_visible(if can_save { "You chose Fay and Di." } else { "You chose Eve and Di." })
@@ -163,7 +161,7 @@ test "a form that's out of date says so under Name, in place of asking for one" 
   tab = open_with([ana(), di(), ed()], "people")
   tab.click("Edit Di")
   elsewhere = [ana(), Person { ..di(), born: date("2016-09-15") }, ed()]
-  tab.store(:local, "household", json.encode(home_of(elsewhere)), is_heard: each(true, false))
+  save_in_another_tab(tab, elsewhere, is_heard: each(true, false))
   tab.type("Name", "")
   tab.type("Date of birth", "")
   tab.click("Save")

@@ -6,6 +6,8 @@ import ../rules/helpers { date, home_of, today }
 import ../rules/household { Household }
 import ../rules/people { Person }
 
+pub const rule_4 = "because from 10, children share only with the same gender. Rule 4"
+
 pub fn add_person(tab: BrowserTab, name: Str, born: Str, gender: Str = "") {
   tab.click("Add a person")
   tab.type("Name", name)
@@ -21,10 +23,18 @@ pub fn type_move(tab: BrowserTab, direction: Str, date: Str) {
   tab.type("Move-{direction} date", date)
 }
 
-pub fn choose_pair(tab: BrowserTab, first: Str, second: Str) {
+pub fn pick_pair(tab: BrowserTab, first: Str, second: Str) {
   tab.type("One child", first)
   tab.type("The other child", second)
+}
+
+pub fn choose_pair(tab: BrowserTab, first: Str, second: Str) {
+  pick_pair(tab, first, second)
   tab.click("Keep them together")
+}
+
+pub fn slide_to(tab: BrowserTab, day: Str) {
+  tab.type("Slide to look ahead", "{time.days_between(today, date(day))}")
 }
 
 pub fn open_with(
@@ -35,9 +45,19 @@ pub fn open_with(
 ) -> BrowserTab {
   tab = open_blank_tab()
   tab.set_time_zone(zone)
-  tab.store(:local, "household", json.encode(home_of(people, chosen: chosen)))
+  save_in_another_tab(tab, people, chosen: chosen)
   tab.visit("/?step={step}")
   tab
+}
+
+// Replaces the save, as another tab would. A tab that's frozen doesn't hear of that.
+pub fn save_in_another_tab(
+  tab: BrowserTab,
+  people: [Person],
+  chosen: (Text, Text)? = none,
+  is_heard: Bool = true,
+) {
+  tab.store(:local, "household", json.encode(home_of(people, chosen: chosen)), is_heard: is_heard)
 }
 
 // Closes a tab that was opened today, and opens the answer from the same save on a later day.
@@ -54,3 +74,6 @@ pub fn saved_people(tab: BrowserTab) -> List<Person> {
 
 pub fn rooms(tab: BrowserTab) -> List<Text> { tab.texts(css(".room h3")) }
 pub fn heading(tab: BrowserTab) -> Text { tab.texts(css("h1")).join(" | ") }
+
+// The rooms that say that the family asked for them.
+pub fn rooms_asked_for(tab: BrowserTab) -> List<Text> { tab.texts(css(".room:has(.asked) h3")) }

@@ -1,16 +1,15 @@
 // The owner's cases about keeping two children together. The printout's is in printer.tests.
-import json
 import test_tabs { BrowserTab, css, open_tab, wait }
-import ../rules/helpers { ana, baby, cy, di, eve, fay, gia, home_of, moving, nights }
+import ../rules/helpers { ana, baby, cy, di, eve, fay, gia, moving, nights }
 import ../rules/people { Person }
-import ./page_steps { add_person, choose_pair, heading, open_with, reopen_on, rooms }
+import ./page_steps {
+  add_person, choose_pair, heading, open_with, pick_pair, reopen_on, rooms, rooms_asked_for,
+  save_in_another_tab, slide_to,
+}
 
 with test_tabs
 
 const offer = "Keep two children together"
-
-// The rooms that say that the family asked for them.
-fn asked_for(tab: BrowserTab) -> List<Text> { tab.texts(css(".room:has(.asked) h3")) }
 
 fn choice(tab: BrowserTab) -> List<Text> { tab.texts(css(".chosen strong")) }
 
@@ -26,21 +25,21 @@ test "a chosen pair shares everywhere, until the choice is taken back" {
   if each(false, true) { tab.reload() }
   expect heading(tab) == "You qualify for 3 bedrooms" and choice(tab) == ["You chose Eve and Fay."]
   expect rooms(tab) == ["Ana (36)", "Eve (8) and Fay (4)", "Di (6)"]
-  expect asked_for(tab) == ["Eve (8) and Fay (4)"]
+  expect rooms_asked_for(tab) == ["Eve (8) and Fay (4)"]
   expect tab.is_visible("Di could share with Eve or Fay, but that would leave someone else alone.")
 
   tab.click("Change answers")
   expect rooms(tab) == ["Ana (36)", "Eve (8) and Fay (4)", "Di (6)"]
-  expect asked_for(tab) == ["Eve (8) and Fay (4)"] and not tab.is_visible(offer)
+  expect rooms_asked_for(tab) == ["Eve (8) and Fay (4)"] and not tab.is_visible(offer)
 
   tab.back()
-  tab.type("Slide to look ahead", "1096")
+  slide_to(tab, "2030-03-01")
   expect tab.is_visible("Your rooms on March 1, 2030")
-    and asked_for(tab) == ["Eve (11) and Fay (7)"]
+    and rooms_asked_for(tab) == ["Eve (11) and Fay (7)"]
 
   tab.click("Take it back")
   expect rooms(tab) == ["Ana (39)", "Eve (11) and Di (9)", "Fay (7)"]
-  expect asked_for(tab).is_empty()
+  expect rooms_asked_for(tab).is_empty()
     and choice(tab).is_empty()
     and tab.is_focused(css("#rooms-heading"))
 }
@@ -53,7 +52,8 @@ test "a new choice replaces the old one, whichever child is picked first" {
   expect choice(tab) == ["You chose Di and Fay."]
   if is_fay_first { choose_pair(tab, "Fay", "Eve") } else { choose_pair(tab, "Eve", "Fay") }
   expect rooms(tab) == ["Ana (36)", "Eve (8) and Fay (4)", "Di (6) and Gia (2)"]
-  expect asked_for(tab) == ["Eve (8) and Fay (4)"] and heading(tab) == "You qualify for 3 bedrooms"
+  expect rooms_asked_for(tab) == ["Eve (8) and Fay (4)"]
+    and heading(tab) == "You qualify for 3 bedrooms"
 }
 
 test "a child can't be chosen alone or with herself, and the old choice stays" {
@@ -68,14 +68,9 @@ test "a child can't be chosen alone or with herself, and the old choice stays" {
   expect tab.count(css(".problem")) == 0 and choice(tab) == ["You chose Di and Fay."]
 }
 
-fn pick(tab: BrowserTab, first: Str, second: Str) {
-  tab.type("One child", first)
-  tab.type("The other child", second)
-}
-
 test "a double click saves a pair with no error" {
   tab = open_with([ana(), eve(), di(), fay(), gia()], "answer", chosen: ("Eve", "Fay"))
-  pick(tab, "Di", "Fay")
+  pick_pair(tab, "Di", "Fay")
   tab.double_click("Keep them together")
   expect choice(tab) == ["You chose Di and Fay."] and tab.count(css(".problem")) == 0
 
@@ -89,7 +84,7 @@ test "a double click doesn't open a list that its first half moves under the poi
   set_time_limit(120s)
   tab = open_with([ana(), eve(), di(), fay(), gia()], "answer")
   tab.resize(500, 400)
-  pick(tab, "Di", "Fay")
+  pick_pair(tab, "Di", "Fay")
   tab.double_click("Keep them together")
   expect choice(tab) == ["You chose Di and Fay."] and not tab.is_focused("One child")
 }
@@ -115,12 +110,12 @@ test "whatever is picked, a second press changes nothing, and no error outlasts 
   (first, second) = (each("Choose…", "Di"), each("Choose…", "Di", "Gia"))
 
   // Another tab may have removed Gia, unheard.
-  saved = json.encode(home_of(people[..each(4, 5)], chosen: ("Eve", "Fay")))
+  elsewhere = people[..each(4, 5)]
   var outcomes = List<(Text, Text?)>()
   for way in ["once", "double click", "two taps"] {
     tab = open_with(people, "answer", chosen: ("Eve", "Fay"))
-    tab.store(:local, "household", saved, is_heard: false)
-    pick(tab, first, second)
+    save_in_another_tab(tab, elsewhere, chosen: ("Eve", "Fay"), is_heard: false)
+    pick_pair(tab, first, second)
     if way == "double click" {
       tab.double_click("Keep them together")
     } else {
@@ -140,12 +135,12 @@ test "whatever is picked, a second press changes nothing, and no error outlasts 
 test "a choice outlasts a move out, and the line says why the two are apart" {
   tab = open_with_eve_and_fay(youngest: moving(fay(), until: "2027-09-01"))
   line = "Eve and Fay aren’t together because Fay has moved out."
-  tab.type("Slide to look ahead", "183")
+  slide_to(tab, "2027-08-31")
   expect tab.is_visible("Your rooms on August 31, 2027") and not tab.is_visible(line)
-  expect asked_for(tab) == ["Eve (8) and Fay (5)"]
-  tab.type("Slide to look ahead", "184")
+  expect rooms_asked_for(tab) == ["Eve (8) and Fay (5)"]
+  slide_to(tab, "2027-09-01")
   expect rooms(tab) == ["Ana (37)", "Eve (8) and Di (6)"]
-  expect tab.is_visible(line) and asked_for(tab).is_empty()
+  expect tab.is_visible(line) and rooms_asked_for(tab).is_empty()
 
   later = reopen_on(tab, "2027-09-01")
   expect later.is_visible(line) and choice(later) == ["You chose Eve and Fay."]
@@ -156,7 +151,7 @@ test "a choice outlasts a move out, and the line says why the two are apart" {
 test "a baby who is chosen shares from the due date, in the house and the forecast" {
   tab = open_with([ana(), eve(), di(), baby("Bean", "2027-08-20", gender: :girl)], "answer")
   choose_pair(tab, "Di", "Bean")
-  expect rooms(tab) == ["Ana (36)", "Eve (8) and Di (6)"] and asked_for(tab).is_empty()
+  expect rooms(tab) == ["Ana (36)", "Eve (8) and Di (6)"] and rooms_asked_for(tab).is_empty()
   expect tab.texts(css(".apart"))
     == ["Di and Bean aren’t together because Bean isn’t here yet. Rule 11"]
   expect tab.texts(css(".changes li:first-child p")) == [
@@ -166,7 +161,7 @@ test "a baby who is chosen shares from the due date, in the house and the foreca
 
   tab.click("See the rooms on August 20, 2027")
   expect rooms(tab) == ["Ana (37)", "Eve (8)", "Di (6) and Bean (under 1)"]
-  expect asked_for(tab) == ["Di (6) and Bean (under 1)"] and tab.count(css(".apart")) == 0
+  expect rooms_asked_for(tab) == ["Di (6) and Bean (under 1)"] and tab.count(css(".apart")) == 0
 }
 
 test "a choice follows a new name, and goes only with one of the two" {
@@ -175,7 +170,7 @@ test "a choice follows a new name, and goes only with one of the two" {
   tab.click("Edit Fay")
   tab.type("Name", "Faye")
   tab.click("Save")
-  expect asked_for(tab) == ["Eve (8) and Faye (4)"]
+  expect rooms_asked_for(tab) == ["Eve (8) and Faye (4)"]
 
   removed = each("Di", "Faye")
   tab.click("Remove {removed}")
@@ -183,11 +178,11 @@ test "a choice follows a new name, and goes only with one of the two" {
   if removed == "Faye" { add_person(tab, "Faye", "2022-06-03", gender: "Girl") }
   tab.visit("/?step=answer")
   if removed == "Di" {
-    expect choice(tab) == ["You chose Eve and Faye."] and asked_for(tab).size == 1
+    expect choice(tab) == ["You chose Eve and Faye."] and rooms_asked_for(tab).size == 1
     tab.click("Take it back")
   }
 
-  expect choice(tab).is_empty() and asked_for(tab).is_empty()
+  expect choice(tab).is_empty() and rooms_asked_for(tab).is_empty()
   expect tab.is_visible(offer) == (removed == "Faye")
 }
 

@@ -1,24 +1,17 @@
 // The line under the answer's house that says when a chosen pair must part. The printout's is in
 // printer.tests.
 import test_tabs { BrowserTab, css }
-import time
-import ../rules/helpers { ana, baby, date, di, ed, eve, fay, moving, today }
+import ../rules/helpers { ana, baby, date, di, ed, eve, fay, moving }
 import ../rules/people { Gender, Person }
-import ./page_steps { open_with }
+import ./page_steps { open_with, rooms_asked_for, rule_4, slide_to }
 
 with test_tabs
 
 fn lines(tab: BrowserTab) -> List<Text> { tab.texts(css(".apart, .parting")) }
 
-fn slide_to(tab: BrowserTab, day: Str) {
-  tab.type("Slide to look ahead", "{time.days_between(today, date(day))}")
-}
-
 fn child(name: Str, born: Str, gender: Gender) -> Person {
   Person { name, born: date(born), gender }
 }
-
-const rule_4 = "because from 10, children share only with the same gender. Rule 4"
 
 test "the answer gives the day that parts a chosen pair, though it has no entry" {
   tab = open_with([ana(), eve(), di(), ed()], "answer", chosen: ("Eve", "Ed"))
@@ -48,7 +41,7 @@ test "someone else's move can part a pair who may still share" {
     moving(child("Amy", "2012-07-01", :girl), until: "2027-09-01"),
   ]
   tab = open_with([ana()] + children, "answer", chosen: ("Ben", "Di"))
-  expect tab.texts(css(".room:has(.asked) h3")) == ["Ben (7) and Di (6)"]
+  expect rooms_asked_for(tab) == ["Ben (7) and Di (6)"]
   expect lines(tab) == [
     "Ben and Di will have to part on September 1, 2027, because keeping them together would take "
       + "more bedrooms than you qualify for. Rule 1",

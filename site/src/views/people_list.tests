@@ -1,7 +1,6 @@
-import json
 import test_tabs { css, open_tab }
 import ../rules/helpers { adult, girl, home_of }
-import ./page_steps { add_person, open_with, rooms }
+import ./page_steps { add_person, open_with, rooms, save_in_another_tab }
 
 with test_tabs
 
@@ -86,8 +85,8 @@ test "two tabs can't add the same person" {
 
 test "a tab that has missed a save can't part a couple by taking one of their names" {
   tab = open_with([adult("Ana"), girl("Di", 4)], "people")
-  elsewhere = home_of([adult("Ana"), girl("Di", 4), adult("Bo", partner: "Ana")])
-  tab.store(:local, "household", json.encode(elsewhere), is_heard: false)
+  elsewhere = [adult("Ana"), girl("Di", 4), adult("Bo", partner: "Ana")]
+  save_in_another_tab(tab, elsewhere, is_heard: false)
   tab.click("Edit Di")
   tab.type("Name", "Bo")
   tab.click("Save")
@@ -97,8 +96,8 @@ test "a tab that has missed a save can't part a couple by taking one of their na
 
 test "a tab that has missed a save says that a name is taken, and keeps what was typed" {
   tab = open_with([adult("Ana"), girl("Di", 4)], "people")
-  elsewhere = home_of([adult("Ana"), girl("Di", 4), adult("Bo")])
-  tab.store(:local, "household", json.encode(elsewhere), is_heard: false)
+  elsewhere = [adult("Ana"), girl("Di", 4), adult("Bo")]
+  save_in_another_tab(tab, elsewhere, is_heard: false)
   (button, name) = each(("Add a person", "Bo"), ("Edit Di", "Bo"), ("Add a person", "BO"))
   tab.click(button)
   tab.type("Name", name)

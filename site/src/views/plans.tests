@@ -1,15 +1,15 @@
 // The owner's cases about babies and moves. Each gives all of its forecast's entries.
-import json
 import test_tabs { BrowserTab, css }
-import ../rules/helpers { ana, baby, bo, cy, date, di, ed, eve, fay, gran, home_of, moving, nights }
+import ../rules/helpers { ana, baby, bo, cy, date, di, ed, eve, fay, gran, moving, nights }
 import ../rules/people { Person }
-import ./page_steps { heading, open_with, reopen_on, rooms }
+import ./page_steps { heading, open_with, reopen_on, rooms, rule_4, save_in_another_tab, slide_to }
 
 with test_tabs
 
 fn entries(tab: BrowserTab) -> List<Text> { tab.texts(css(".changes time, .changes p")) }
 
-fn open_answer(people: [Person], bedrooms: Str, size: Int) -> BrowserTab {
+// Opens the answer, and checks today's count and the size of the household.
+fn open_in_either_order(people: [Person], bedrooms: Str, size: Int) -> BrowserTab {
   tab = open_with(if each(false, true) { people.reversed() } else { people }, "answer")
   expect heading(tab) == "You qualify for {bedrooms}"
   expect tab.is_visible("That’s for a household of {size}, as of March 1, 2027.")
@@ -17,7 +17,7 @@ fn open_answer(people: [Person], bedrooms: Str, size: Int) -> BrowserTab {
 }
 
 test "a son who moves out is counted up to the day before" {
-  tab = open_answer(
+  tab = open_in_either_order(
     [Person { ..ana(), partner: "Bo" }, bo(), moving(cy(), until: "2027-09-01"), di(), ed()],
     "3 bedrooms",
     5,
@@ -28,13 +28,13 @@ test "a son who moves out is counted up to the day before" {
     "Cy isn’t counted from this day. Rule 10",
     "September 15, 2030",
     "Di turns 10. Up from 2 to 3 bedrooms.",
-    "Di and Ed can no longer share, because from 10, children share only with the same gender. Rule 4",
+    "Di and Ed can no longer share, {rule_4}",
   ]
 
-  tab.type("Slide to look ahead", "183")
+  slide_to(tab, "2027-08-31")
   expect tab.is_visible("3 bedrooms on August 31, 2027") and tab.count(css(".away")) == 0
   expect rooms(tab) == ["Bo (38) and Ana (37)", "Cy (18)", "Di (6) and Ed (4)"]
-  tab.type("Slide to look ahead", "184")
+  slide_to(tab, "2027-09-01")
   expect tab.is_visible("2 bedrooms on September 1, 2027")
   expect rooms(tab) == ["Bo (38) and Ana (37)", "Di (6) and Ed (4)"]
   expect tab.texts(css(".away")) == ["Cy moved out on September 1, 2027. Rule 10"]
@@ -48,7 +48,7 @@ test "a son who moves out is counted up to the day before" {
 }
 
 test "a baby has an entry even if the count stays, and parts from a sister who turns 10" {
-  tab = open_answer([ana(), di(), baby("Bean", "2027-08-20")], "2 bedrooms", 2)
+  tab = open_in_either_order([ana(), di(), baby("Bean", "2027-08-20")], "2 bedrooms", 2)
   expect entries(tab) == [
     "August 20, 2027",
     "Bean is due. It stays at 2 bedrooms.",
@@ -60,14 +60,22 @@ test "a baby has an entry even if the count stays, and parts from a sister who t
 }
 
 test "a baby girl shares until her sister turns 18" {
-  tab = open_answer([ana(), di(), baby("Bean", "2027-08-20", gender: :girl)], "2 bedrooms", 2)
+  tab = open_in_either_order(
+    [ana(), di(), baby("Bean", "2027-08-20", gender: :girl)],
+    "2 bedrooms",
+    2,
+  )
   expect tab.texts(css(".changes time")) == ["August 20, 2027", "September 15, 2038"]
   expect tab.texts(css(".summary"))
     == ["Bean is due. It stays at 2 bedrooms.", "Di turns 18. Up from 2 to 3 bedrooms."]
 }
 
 test "twins who are due have one entry, and part at 10 if their genders aren't known" {
-  tab = open_answer([ana(), baby("Bean", "2027-08-20"), baby("Pip", "2027-08-20")], "1 bedroom", 1)
+  tab = open_in_either_order(
+    [ana(), baby("Bean", "2027-08-20"), baby("Pip", "2027-08-20")],
+    "1 bedroom",
+    1,
+  )
   expect entries(tab) == [
     "August 20, 2027",
     "Bean and Pip are due. Up from 1 to 2 bedrooms.",
@@ -80,7 +88,7 @@ test "twins who are due have one entry, and part at 10 if their genders aren't k
 
 test "a partner moves into the same room, and a caregiver's room comes and goes" {
   visitor = Person { ..moving(gran(), from: "2028-01-10", until: "2029-03-01"), care: :regular }
-  tab = open_answer(
+  tab = open_in_either_order(
     [Person { ..ana(), partner: "Bo" }, moving(bo(), from: "2027-06-01"), visitor],
     "1 bedroom",
     1,
@@ -101,17 +109,20 @@ test "a partner moves into the same room, and a caregiver's room comes and goes"
 }
 
 test "a move and a birthday that cancel out are both named" {
-  tab = open_answer([ana(), moving(gran(), until: "2030-09-15"), di(), ed()], "3 bedrooms", 4)
+  tab = open_in_either_order(
+    [ana(), moving(gran(), until: "2030-09-15"), di(), ed()],
+    "3 bedrooms",
+    4,
+  )
   expect entries(tab) == [
     "September 15, 2030",
     "Gran moves out, and Di turns 10. It stays at 3 bedrooms.",
     "Gran isn’t counted from this day. Rule 10",
-    "Di and Ed can no longer share, because from 10, children share only with the same gender. Rule 4",
+    "Di and Ed can no longer share, {rule_4}",
   ]
 }
 
 const eve_turns_10 = "2029-01-10"
-const rule_4 = "because from 10, children share only with the same gender. Rule 4"
 
 fn first_entry(people: [Person], chosen: (Text, Text)? = none) -> List<Text> {
   open_with(people, "answer", chosen: chosen).texts(css(".changes li:first-child p"))
@@ -177,22 +188,22 @@ test "roommates can no longer share, though someone else moves in that day" {
 }
 
 test "a birthday isn't named if the roommate leaves that day anyway" {
-  tab = open_answer([ana(), di(), moving(ed(), until: "2030-09-15")], "2 bedrooms", 3)
+  tab = open_in_either_order([ana(), di(), moving(ed(), until: "2030-09-15")], "2 bedrooms", 3)
   expect tab.texts(css(".summary")) == ["Ed moves out. It stays at 2 bedrooms."]
 }
 
 test "a birthday has no entry before the child whom it would affect moves in" {
-  tab = open_answer([ana(), di(), moving(ed(), from: "2031-01-01")], "2 bedrooms", 2)
+  tab = open_in_either_order([ana(), di(), moving(ed(), from: "2031-01-01")], "2 bedrooms", 2)
   expect entries(tab) == [
     "January 1, 2031",
     "Ed moves in. Up from 2 to 3 bedrooms.",
-    "Ed can’t share with Di, because from 10, children share only with the same gender. Rule 4",
+    "Ed can’t share with Di, {rule_4}",
   ]
 }
 
 test "a child who moves in for too few nights has an entry that says so" {
   visitor = Person { ..moving(ed(), from: "2031-01-01"), custody: nights(6) }
-  tab = open_answer([ana(), di(), visitor], "2 bedrooms", 2)
+  tab = open_in_either_order([ana(), di(), visitor], "2 bedrooms", 2)
   expect entries(tab) == [
     "January 1, 2031",
     "Ed moves in. It stays at 2 bedrooms.",
@@ -202,7 +213,7 @@ test "a child who moves in for too few nights has an entry that says so" {
 
 test "a due date or a move has an entry even for someone who isn't counted" {
   visitor = Person { ..moving(ed(), until: "2027-08-20"), custody: nights(6) }
-  tab = open_answer(
+  tab = open_in_either_order(
     [ana(), visitor, moving(baby("Bean", "2027-08-20"), from: "2027-10-01")],
     "1 bedroom",
     1,
@@ -219,7 +230,7 @@ test "a due date or a move has an entry even for someone who isn't counted" {
 }
 
 test "the forecast and the chart end when the last adult leaves" {
-  tab = open_answer([moving(ana(), until: "2027-06-09"), cy()], "2 bedrooms", 2)
+  tab = open_in_either_order([moving(ana(), until: "2027-06-09"), cy()], "2 bedrooms", 2)
   expect entries(tab) == [
     "June 9, 2027",
     "Ana moves out. The forecast ends.",
@@ -228,12 +239,12 @@ test "the forecast and the chart end when the last adult leaves" {
   ]
   expect tab.is_visible("The forecast ends on June 9, 2027.") and tab.texts(css(".bar")) == ["2"]
   expect tab.attribute("Slide to look ahead", "max") == "99"
-  tab.type("Slide to look ahead", "99")
+  slide_to(tab, "2027-06-08")
   expect tab.is_visible("2 bedrooms on June 8, 2027")
 }
 
 test "the forecast goes on if a child turns 18 on the day that the last adult leaves" {
-  tab = open_answer([moving(ana(), until: "2027-06-10"), cy()], "2 bedrooms", 2)
+  tab = open_in_either_order([moving(ana(), until: "2027-06-10"), cy()], "2 bedrooms", 2)
   expect entries(tab) == [
     "June 10, 2027",
     "Ana moves out, and Cy turns 18. Down from 2 to 1 bedroom.",
@@ -243,7 +254,7 @@ test "the forecast goes on if a child turns 18 on the day that the last adult le
 }
 
 test "a single day with no adult ends the forecast for good" {
-  tab = open_answer(
+  tab = open_in_either_order(
     [moving(ana(), until: "2027-03-02"), moving(gran(), from: "2027-03-03")],
     "1 bedroom",
     1,
@@ -253,19 +264,15 @@ test "a single day with no adult ends the forecast for good" {
 }
 
 test "the house goes back to today if another tab ends the forecast by the day that's shown" {
-  tab = open_answer([ana(), di(), ed()], "2 bedrooms", 3)
+  tab = open_in_either_order([ana(), di(), ed()], "2 bedrooms", 3)
   tab.click("See the rooms on September 15, 2030")
-  tab.store(:local, "household", json.encode(home_of([
-    moving(ana(), until: "2030-09-15"),
-    di(),
-    ed(),
-  ])))
+  save_in_another_tab(tab, [moving(ana(), until: "2030-09-15"), di(), ed()])
   expect tab.is_visible("Your rooms today") and tab.is_visible("2 bedrooms on March 1, 2027")
 }
 
 test "two who move in together each get a sentence, if no birthday is the cause" {
   children = [eve(), ed()].map(it => moving(it, from: "2029-06-01"))
-  tab = open_answer([ana()] + children, "1 bedroom", 1)
+  tab = open_in_either_order([ana()] + children, "1 bedroom", 1)
   expect entries(tab) == [
     "June 1, 2029",
     "Ed and Eve move in. Up from 1 to 3 bedrooms.",
@@ -275,7 +282,11 @@ test "two who move in together each get a sentence, if no birthday is the cause"
 }
 
 test "an arrival's entry gives the newcomer's room, and only the house shows who is left alone" {
-  tab = open_answer([ana(), di(), fay(), moving(eve(), from: "2027-06-01")], "2 bedrooms", 3)
+  tab = open_in_either_order(
+    [ana(), di(), fay(), moving(eve(), from: "2027-06-01")],
+    "2 bedrooms",
+    3,
+  )
   expect tab.texts(css(".changes li:first-child p")) == [
     "Eve moves in. Up from 2 to 3 bedrooms.",
     "Eve and Di share, because they’re both under 10. Rule 3",
@@ -286,7 +297,11 @@ test "an arrival's entry gives the newcomer's room, and only the house shows who
 
 test "an adult with another home isn't full time, even with every night here" {
   leaver = moving(Person { ..gran(), born: date("1960-01-01") }, until: "2027-09-01")
-  tab = open_answer([Person { ..ana(), custody: nights(14) }, di(), leaver], "3 bedrooms", 3)
+  tab = open_in_either_order(
+    [Person { ..ana(), custody: nights(14) }, di(), leaver],
+    "3 bedrooms",
+    3,
+  )
   expect entries(tab) == [
     "September 1, 2027",
     "Gran moves out. The forecast ends.",

@@ -6,7 +6,7 @@ import ../rules/helpers {
 }
 import ../rules/model
 import ../rules/people { Person, Plans }
-import ./page_steps { heading, open_with, rooms }
+import ./page_steps { heading, open_with, rooms, rooms_asked_for, slide_to }
 
 with test_tabs
 
@@ -182,7 +182,7 @@ test "the page has the right dates for any family, and the right rooms on each s
   for i, change in changes {
     (day, from, to) = change
     eve = day.plus_days(-1) else day
-    tab.type("Slide to look ahead", "{time.days_between(today, eve)}")
+    slide_to(tab, "{eve}")
     expect tab.texts(css("output")) == ["{bedrooms(from)} on {written(eve)}"]
     before = expect_house(tab, people, eve)
 
@@ -249,7 +249,7 @@ test "the page follows any family's plans, up to the end of its forecast" {
   for i, day in days {
     eve = day.plus_days(-1) else day
     for shown in [eve, day].filter(it => end != it) {
-      tab.type("Slide to look ahead", "{time.days_between(today, shown)}")
+      slide_to(tab, "{shown}")
       expect tab.texts(css("output"))
         == ["{bedrooms(model.bedrooms(people, shown))} on {written(shown)}"]
       _ = expect_house(tab, people, shown)
@@ -288,7 +288,7 @@ test "an entry says once that two can't share, and no longer only if the house h
     "answer",
     chosen: if seed % 2 == 0 { random_pair(people, seed) } else { none },
   )
-  tab.type("Slide to look ahead", "{time.days_between(today, eve)}")
+  slide_to(tab, "{eve}")
   roommates = expect_house(tab, people, eve)
   tab.click("See the rooms on {written(day)}")
   sentences = tab.texts(css(".changes [aria-current] .explained"))
@@ -350,12 +350,10 @@ test "any family's chosen pair is together until the day that's given, or the pa
   expect tab.texts(css(".changes .count"))[..changes.size] == changes.map(change => "{change.2}")
 
   for day in changes.map(change => change.0) + [today] {
-    if not changes.is_empty() {
-      tab.type("Slide to look ahead", "{time.days_between(today, day)}")
-    }
+    if not changes.is_empty() { slide_to(tab, "{day}") }
 
     _ = expect_house(tab, people, day)
-    (asked, lines) = (tab.texts(css(".room:has(.asked) h3")), tab.texts(css(".apart")))
+    (asked, lines) = (rooms_asked_for(tab), tab.texts(css(".apart")))
     if model.are_kept_together(people, chosen, day) {
       expect asked == ["{label(older, day)} and {label(younger, day)}"] and lines.is_empty()
       expect_parting(tab, older, younger, model.parting(people, chosen, day))
