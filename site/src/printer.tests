@@ -1,6 +1,7 @@
 import test_tabs { BrowserTab, css, open_tab }
 import ./explanations { Rule }
-import ./rules/helpers { adult, ana, baby, boy, di, ed, eve, fay, girl, moving, nights }
+import ./rules/helpers { adult, baby, boy, girl, moving, nights }
+import ./rules/named_people { ana, di, ed, eve, fay }
 import ./rules/people { Person }
 import ./views/page_steps { choose_pair, heading, open_with, rooms }
 

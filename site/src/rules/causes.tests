@@ -1,5 +1,6 @@
 import ./forecast { forecast_from }
-import ./helpers { adult, boy, girl, home_of, random_family, today }
+import ./helpers { adult, boy, girl, home_of, today }
+import ./random_families { random_family }
 
 fn causes_for(children: [Person]) -> List<Text> {
   home = home_of(children)

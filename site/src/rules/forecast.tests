@@ -1,8 +1,7 @@
-import ./helpers {
-  adult, awkward_family, boy, date, family_with_plans, girl, home_of, random_family, today,
-}
+import ./helpers { adult, boy, date, girl, home_of, today }
 import ./model
 import ./people { Person }
+import ./random_families { awkward_family, family_with_plans, random_family }
 
 fn changes_for(children: [Person]) -> List<Text> {
   changes = forecast_from(home_of([adult("Ana")] + children), today).changes

@@ -1,5 +1,6 @@
 import json
-import ./helpers { ana, date, di, eve, fay, home_of, nights }
+import ./helpers { date, home_of, nights }
+import ./named_people { ana, di, eve, fay }
 
 fn three_adults() -> Household {
   var home = Household()

@@ -1,4 +1,5 @@
-import ./helpers { adult, ana, baby, bo, boy, cy, di, girl, gran, home_of, moving, nights, today }
+import ./helpers { adult, baby, boy, girl, home_of, moving, nights, today }
+import ./named_people { ana, bo, cy, di, gran }
 
 fn steps(people: [Person]) -> Text {
   steps_for(home_of(people), today).map(step => step.name).join(" ")

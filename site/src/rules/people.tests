@@ -1,4 +1,5 @@
-import ./helpers { baby, date, girl, gran, moving, nights, today }
+import ./helpers { baby, date, girl, moving, nights, today }
+import ./named_people { gran }
 
 test "a child with two homes is counted from seven nights in fourteen" {
   ada = girl("Ada", 8)

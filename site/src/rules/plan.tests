@@ -1,10 +1,8 @@
 import ./forecast { forecast_from }
-import ./helpers {
-  adult, awkward_family, boy, family_with_plans, girl, home_of, nights, random_family, random_pair,
-  today,
-}
+import ./helpers { adult, boy, girl, home_of, nights, today }
 import ./model
 import ./people { Person }
+import ./random_families { awkward_family, family_with_plans, random_family, random_pair }
 
 test "a child who is mostly elsewhere gets no room" {
   visitor = Person { ..boy("Ben", 12), custody: nights(6) }

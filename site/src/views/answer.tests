@@ -1,5 +1,6 @@
 import test_tabs { BrowserTab, css, open_tab }
-import ../rules/helpers { adult, ana, baby, bo, boy, cy, girl, moving, nights }
+import ../rules/helpers { adult, baby, boy, girl, moving, nights }
+import ../rules/named_people { ana, bo, cy }
 import ../rules/people { Person }
 import ./page_steps { add_person, heading, open_with, rooms, rule_4 }
 

@@ -1,5 +1,6 @@
 import test_tabs { css, wait }
-import ../rules/helpers { adult, ana, baby, boy, date, di, ed, eve, fay, girl, moving, nights }
+import ../rules/helpers { adult, baby, boy, date, girl, moving, nights }
+import ../rules/named_people { ana, di, ed, eve, fay }
 import ../rules/people { Person }
 import ./page_steps { heading, open_with, rooms, rooms_asked_for, rule_4 }
 

@@ -1,6 +1,7 @@
 // What the house says about a chosen pair.
 import test_tabs { css }
-import ../rules/helpers { ana, baby, boy, di, eve, fay, girl, moving, nights }
+import ../rules/helpers { baby, boy, girl, moving, nights }
+import ../rules/named_people { ana, di, eve, fay }
 import ../rules/people { Person }
 import ./page_steps { open_with, rooms, rule_4 }
 

@@ -1,6 +1,7 @@
 import test_tabs { css, open_tab }
+import ../rules/named_people { ana, cy, ed }
 import ./page_steps { add_person, heading, open_with, rooms }
-import ../rules/helpers { adult, ana, boy, cy, ed, girl, moving, nights }
+import ../rules/helpers { adult, boy, girl, moving, nights }
 import ../rules/people { Person }
 
 with test_tabs

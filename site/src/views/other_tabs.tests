@@ -1,6 +1,7 @@
 // What the page does when another tab has changed the household, whether or not it heard.
 import test_tabs { BrowserTab, css, in_row }
-import ../rules/helpers { adult, ana, baby, date, di, ed, girl, moving, nights }
+import ../rules/helpers { adult, baby, date, girl, moving, nights }
+import ../rules/named_people { ana, di, ed }
 import ../rules/people { Person }
 import ./page_steps { choose_pair, heading, open_with, save_in_another_tab, saved_people }
 

@@ -1,6 +1,7 @@
 // The owner's cases about keeping two children together. The printout's is in printer.tests.
 import test_tabs { BrowserTab, css, open_tab, wait }
-import ../rules/helpers { ana, baby, cy, di, eve, fay, gia, moving, nights }
+import ../rules/helpers { baby, moving, nights }
+import ../rules/named_people { ana, cy, di, eve, fay, gia }
 import ../rules/people { Person }
 import ./page_steps {
   add_person, choose_pair, heading, open_with, pick_pair, reopen_on, rooms, rooms_asked_for,

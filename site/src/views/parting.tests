@@ -1,17 +1,14 @@
 // The line under the answer's house that says when a chosen pair must part. The printout's is in
 // printer.tests.
 import test_tabs { BrowserTab, css }
-import ../rules/helpers { ana, baby, date, di, ed, eve, fay, moving }
-import ../rules/people { Gender, Person }
+import ../rules/helpers { baby, child, moving }
+import ../rules/named_people { ana, di, ed, eve, fay }
+import ../rules/people { Person }
 import ./page_steps { open_with, rooms_asked_for, rule_4, slide_to }
 
 with test_tabs
 
 fn lines(tab: BrowserTab) -> List<Text> { tab.texts(css(".apart, .parting")) }
-
-fn child(name: Str, born: Str, gender: Gender) -> Person {
-  Person { name, born: date(born), gender }
-}
 
 test "the answer gives the day that parts a chosen pair, though it has no entry" {
   tab = open_with([ana(), eve(), di(), ed()], "answer", chosen: ("Eve", "Ed"))

@@ -1,5 +1,6 @@
 import test_tabs { BrowserTab, css }
-import ../rules/helpers { ana, baby, bo, cy, date, di, ed, moving }
+import ../rules/helpers { baby, date, moving }
+import ../rules/named_people { ana, bo, cy, di, ed }
 import ../rules/people { Person }
 import ./page_steps { heading, open_with, reopen_on, rooms, saved_people, type_move }
 

@@ -1,6 +1,7 @@
 // The owner's cases about babies and moves. Each gives all of its forecast's entries.
 import test_tabs { BrowserTab, css }
-import ../rules/helpers { ana, baby, bo, cy, date, di, ed, eve, fay, gran, moving, nights }
+import ../rules/helpers { baby, date, moving, nights }
+import ../rules/named_people { ana, bo, cy, di, ed, eve, fay, gran }
 import ../rules/people { Person }
 import ./page_steps { heading, open_with, reopen_on, rooms, rule_4, save_in_another_tab, slide_to }
 

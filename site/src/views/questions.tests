@@ -1,7 +1,8 @@
 // Takes random families through the whole interview, by its own controls.
 import test_tabs { BrowserTab, css, in_row, open_tab }
-import ../rules/helpers { awkward_family, today }
+import ../rules/helpers { today }
 import ../rules/model
+import ../rules/random_families { awkward_family }
 import ./page_steps { add_person, heading, saved_people, type_move }
 
 with test_tabs

@@ -1,11 +1,12 @@
 // Reads the whole answer back for random families, and compares it with the plain model.
 import test_tabs { BrowserTab, css }
 import time { Date }
-import ../rules/helpers {
-  awkward_family, family_moving_on_a_birthday, family_with_plans, random_pair, today,
-}
+import ../rules/helpers { today }
 import ../rules/model
 import ../rules/people { Person, Plans }
+import ../rules/random_families {
+  awkward_family, family_moving_on_a_birthday, family_with_plans, random_pair,
+}
 import ./page_steps { heading, open_with, rooms, rooms_asked_for, slide_to }
 
 with test_tabs
