@@ -1,4 +1,5 @@
-// The owner's cases about keeping two children together. The printout's is in printer.tests.
+// Choosing two children to keep together, and taking that back. What the page then says about the
+// two is in pair_lines.tests.
 import test_tabs { BrowserTab, css, open_tab, wait }
 import ../rules/helpers { baby, moving, nights }
 import ../rules/named_people { ana, cy, di, eve, fay, gia }
