@@ -65,3 +65,15 @@ test "a baby can be added from the day of birth where the family is" {
   add_person(tab, "Di", tomorrow, gender: "Girl")
   expect tab.texts(css(".people strong")) == ["Cleo", "Di"]
 }
+
+test "a page that's left open overnight notices the birthday" {
+  tab = open_with(
+    [adult("Ana"), Person { ..girl("Ada", 0), born: date("2017-03-02") }, boy("Ben", 6)],
+    "answer",
+  )
+  expect heading(tab) == "You qualify for 2 bedrooms"
+  expect tab.texts(css(".changes h3")) == ["March 2, 2027 tomorrow"]
+  wait(24h)
+  expect heading(tab) == "You qualify for 3 bedrooms"
+  expect tab.is_visible("No birthday will change your count. It stays at 3 bedrooms.")
+}

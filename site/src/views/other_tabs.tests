@@ -1,9 +1,12 @@
 // What the page does when another tab has changed the household, whether or not it heard.
-import test_tabs { BrowserTab, css, in_row }
+import test_tabs { BrowserTab, css, in_row, open_tab }
 import ../rules/helpers { adult, baby, date, girl, moving, nights }
 import ../rules/named_people { ana, di, ed }
 import ../rules/people { Person }
-import ./page_steps { choose_pair, heading, open_with, save_in_another_tab, saved_people }
+import ./page_steps {
+  add_person, choose_pair, heading, open_in_either_order, open_with, rooms, save_in_another_tab,
+  saved_people,
+}
 
 with test_tabs
 
@@ -30,6 +33,54 @@ test "the form either saves just what was typed, or stays open and says why not"
   expect saved_people(tab) == expected
   expect tab.count(css("form")) == Int(not can_save)
     and tab.count(css(".problem")) == Int(not can_save)
+}
+
+test "two tabs can't add the same person" {
+  tab = open_tab("/")
+  tab.click("Add a person")
+  tab.type("Name", "Ana")
+  tab.type("Date of birth", "1990-03-01")
+  add_person(open_tab("/"), "Ana", "1990-03-01")
+  tab.click("Save")
+  expect tab.has_text(css(".problem"), "Ana is already listed.")
+}
+
+test "a tab that has missed a save can't part a couple by taking one of their names" {
+  tab = open_with([adult("Ana"), girl("Di", 4)], "people")
+  elsewhere = [adult("Ana"), girl("Di", 4), adult("Bo", partner: "Ana")]
+  save_in_another_tab(tab, elsewhere, is_heard: false)
+  tab.click("Edit Di")
+  tab.type("Name", "Bo")
+  tab.click("Save")
+  tab.reload()
+  expect rooms(tab) == ["Ana (35) and Bo (35)", "Di (4)"]
+}
+
+test "a tab that has missed a save says that a name is taken, and keeps what was typed" {
+  tab = open_with([adult("Ana"), girl("Di", 4)], "people")
+  elsewhere = [adult("Ana"), girl("Di", 4), adult("Bo")]
+  save_in_another_tab(tab, elsewhere, is_heard: false)
+  (button, name) = each(("Add a person", "Bo"), ("Edit Di", "Bo"), ("Add a person", "BO"))
+  tab.click(button)
+  tab.type("Name", name)
+  tab.type("Date of birth", "1990-03-01")
+  tab.click("Save")
+  expect tab.texts(css(".problem"))
+    == ["Bo is already listed. If there are two, add an initial or “Jr.”"]
+  expect tab.value("Date of birth") == "1990-03-01" and tab.is_focused("Name")
+}
+
+test "someone who was renamed in another tab isn't listed twice by an open form" {
+  tab = open_with([adult("Ana")], "people")
+  tab.click("Edit Ana")
+  other = open_tab("/")
+  other.click("Edit Ana")
+  other.type("Name", "Anna")
+  other.click("Save")
+  tab.click("Save")
+  expect rooms(other) == ["Anna (35)"]
+  expect tab.texts(css(".problem"))
+    == ["Ana has been renamed or removed in another tab. Cancel, and check the list."]
 }
 
 test "an example doesn't replace a family that was entered in another tab" {
@@ -143,6 +194,20 @@ test "a form is saved beside a change to someone else, or to an answer that isn'
   expect tab.count(css("form")) == 0
 }
 
+test "a form that's out of date says so under Name, in place of asking for one" {
+  tab = open_with([ana(), di(), ed()], "people")
+  tab.click("Edit Di")
+  elsewhere = [ana(), Person { ..di(), born: date("2016-09-15") }, ed()]
+  save_in_another_tab(tab, elsewhere, is_heard: each(true, false))
+  tab.type("Name", "")
+  tab.type("Date of birth", "")
+  tab.click("Save")
+  expect tab.texts(css("#name + .problem"))
+    == ["Di’s dates have been changed in another tab. Cancel, and check the list."]
+  expect tab.texts(css("#born + .problem")) == ["Enter the whole date, with a four-digit year."]
+  expect tab.count(css(".problem")) == 2 and tab.is_focused("Name")
+}
+
 test "a pair is saved beside another tab's answers, or refused if a child has gone" {
   known: List<Person> = [adult("Ana"), girl("Di", 4), girl("Eve", 6), girl("Fay", 8)]
   (elsewhere, can_save) = each(
@@ -158,16 +223,9 @@ test "a pair is saved beside another tab's answers, or refused if a child has go
   expect tab.is_visible("The list of children has changed. Choose again.") == not can_save
 }
 
-test "a form that's out of date says so under Name, in place of asking for one" {
-  tab = open_with([ana(), di(), ed()], "people")
-  tab.click("Edit Di")
-  elsewhere = [ana(), Person { ..di(), born: date("2016-09-15") }, ed()]
-  save_in_another_tab(tab, elsewhere, is_heard: each(true, false))
-  tab.type("Name", "")
-  tab.type("Date of birth", "")
-  tab.click("Save")
-  expect tab.texts(css("#name + .problem"))
-    == ["Di’s dates have been changed in another tab. Cancel, and check the list."]
-  expect tab.texts(css("#born + .problem")) == ["Enter the whole date, with a four-digit year."]
-  expect tab.count(css(".problem")) == 2 and tab.is_focused("Name")
+test "the house goes back to today if another tab ends the forecast by the day that's shown" {
+  tab = open_in_either_order([ana(), di(), ed()], "2 bedrooms", 3)
+  tab.click("See the rooms on September 15, 2030")
+  save_in_another_tab(tab, [moving(ana(), until: "2030-09-15"), di(), ed()])
+  expect tab.is_visible("Your rooms today") and tab.is_visible("2 bedrooms on March 1, 2027")
 }

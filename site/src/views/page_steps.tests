@@ -50,6 +50,14 @@ pub fn open_with(
   tab
 }
 
+// Opens the answer, and checks today's count and the size of the household.
+pub fn open_in_either_order(people: [Person], bedrooms: Str, size: Int) -> BrowserTab {
+  tab = open_with(if each(false, true) { people.reversed() } else { people }, "answer")
+  expect heading(tab) == "You qualify for {bedrooms}"
+  expect tab.is_visible("That’s for a household of {size}, as of March 1, 2027.")
+  tab
+}
+
 // Replaces the save, as another tab would. A tab that's frozen doesn't hear of that.
 pub fn save_in_another_tab(
   tab: BrowserTab,

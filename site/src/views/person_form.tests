@@ -1,8 +1,9 @@
-import test_tabs { BrowserTab, css }
-import ../rules/helpers { baby, date, moving }
+// What the form accepts, and what it says of a mistake. Two tabs are in other_tabs.tests.
+import test_tabs { BrowserTab, css, open_tab }
+import ../rules/helpers { adult, baby, date, moving, today }
 import ../rules/named_people { ana, bo, cy, di, ed }
 import ../rules/people { Person }
-import ./page_steps { heading, open_with, reopen_on, rooms, saved_people, type_move }
+import ./page_steps { add_person, heading, open_with, reopen_on, rooms, saved_people, type_move }
 
 with test_tabs
 
@@ -14,6 +15,92 @@ fn expect_refusal(tab: BrowserTab, field: Str, reason: Str) {
 }
 
 fn details(tab: BrowserTab) -> List<Text> { tab.texts(css(".people li:last-child small")) }
+
+test "an edit changes nothing until it's saved" {
+  tab = open_tab("/")
+  add_person(tab, "Ana", "1990-03-01")
+  tab.click("Edit Ana")
+  tab.type("Name", "Anya")
+  tab.press("escape")
+  tab.click("Edit Ana")
+  expect tab.value("Name") == "Ana"
+  tab.type("Date of birth", "1991-03-01")
+  tab.click("Save")
+  expect tab.texts(css(".people small")) == ["Adult, 36 · born Mar 1, 1991"]
+}
+
+test "each mistake in the form is explained, and adds nobody" {
+  tab = open_tab("/")
+  add_person(tab, "Ana", "1990-03-01")
+  add_person(tab, " ", "")
+  expect tab.texts(css(".problem")) == [
+    "Enter a name. A first name or a nickname will do.",
+    "Enter the whole date, with a four-digit year.",
+  ]
+  expect tab.is_focused("Name")
+
+  tab.type("Name", "ANA")
+  tab.type("Date of birth", "2027-03-02")
+  expect tab.texts(css(".problem")) == [
+    "Ana is already listed. If there are two, add an initial or “Jr.”",
+    "That date is in the future. If it’s a due date, tick “A baby on the way”.",
+  ]
+
+  tab.type("Name", "Ana Jr.")
+  tab.type("Date of birth", "0019-05-05")
+  expect tab.texts(css(".problem")) == ["Enter the whole date, with a four-digit year."]
+  tab.type("Date of birth", "1019-05-05")
+  tab.click("Save")
+  expect tab.texts(css(".problem")) == ["That’s too long ago. Check the year."]
+
+  tab.type("Date of birth", "2019-05-05")
+  tab.click("Save")
+  expect tab.texts(css(".problem")) == ["Choose one."]
+  tab.click("Cancel")
+  expect tab.texts(css(".people strong")) == ["Ana"]
+}
+
+test "Save shows every mistake at once, and the focus goes to the first that's left" {
+  tab = open_with([ana()], "people")
+  tab.click("Add a person")
+  tab.type("Name", "Di")
+  tab.type("Date of birth", "2020-09-15")
+  tab.click("Moving in, or has moved in")
+  type_move(tab, "out", "2020-09-15")
+  expect tab.count(css(".problem")) == 0
+
+  problems: List<Text> = [
+    "Choose one.",
+    "Enter the whole date, with a four-digit year. If there’s no move, untick the box.",
+    "Moving out must be later than their birth.",
+  ]
+  tab.click("Save")
+  expect tab.texts(css(".problem")) == problems and tab.is_focused("Girl")
+  tab.click("Girl")
+  tab.click("Save")
+  expect tab.texts(css(".problem")) == problems[1..] and tab.is_focused("Move-in date")
+}
+
+test "a mistake in the form saves nothing, and loses nobody who couldn't be saved" {
+  tab = open_tab("/")
+  add_person(tab, "Ana", "")
+  expect tab.stored_keys(:local).is_empty()
+  tab.click("Cancel")
+  add_person(tab, "Ana", "1990-03-01")
+  tab.set_storage_full(true)
+  add_person(tab, "Bo", "1990-03-01")
+  add_person(tab, "Cy", "")
+  expect tab.texts(css(".people strong")) == ["Ana", "Bo"]
+}
+
+test "a doubled space doesn't make a second person, and a name has to show" {
+  tab = open_with([adult("Ana Maria")], "people")
+  add_person(tab, "Ana  Maria", "1991-07-01")
+  expect tab.texts(css(".people strong")) == ["Ana Maria"]
+  expect tab.has_text(css(".problem"), "Ana Maria is already listed.")
+  tab.type("Name", "\u{200b}")
+  expect tab.texts(css(".problem")) == ["Enter a name. A first name or a nickname will do."]
+}
 
 test "moves are listed, and can be changed or cleared" {
   tab = open_with([ana(), cy()], "people")
@@ -161,25 +248,4 @@ test "a baby who comes early is confirmed from the list" {
   tab.type("Date of birth", "2027-03-01")
   tab.click("Save")
   expect details(tab) == ["Boy, under 1 · born Mar 1, 2027"] and rooms(tab).size == 2
-}
-
-test "Save shows every mistake at once, and the focus goes to the first that's left" {
-  tab = open_with([ana()], "people")
-  tab.click("Add a person")
-  tab.type("Name", "Di")
-  tab.type("Date of birth", "2020-09-15")
-  tab.click("Moving in, or has moved in")
-  type_move(tab, "out", "2020-09-15")
-  expect tab.count(css(".problem")) == 0
-
-  problems: List<Text> = [
-    "Choose one.",
-    "Enter the whole date, with a four-digit year. If there’s no move, untick the box.",
-    "Moving out must be later than their birth.",
-  ]
-  tab.click("Save")
-  expect tab.texts(css(".problem")) == problems and tab.is_focused("Girl")
-  tab.click("Girl")
-  tab.click("Save")
-  expect tab.texts(css(".problem")) == problems[1..] and tab.is_focused("Move-in date")
 }

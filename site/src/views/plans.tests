@@ -1,21 +1,13 @@
-// The owner's cases about babies and moves. Each gives all of its forecast's entries.
+// How due dates and moves show in the forecast, and how the last adult's move ends it.
 import test_tabs { BrowserTab, css }
 import ../rules/helpers { baby, date, moving, nights }
 import ../rules/named_people { ana, bo, cy, di, ed, eve, fay, gran }
 import ../rules/people { Person }
-import ./page_steps { heading, open_with, reopen_on, rooms, rule_4, save_in_another_tab, slide_to }
+import ./page_steps { heading, open_in_either_order, reopen_on, rooms, rule_4, slide_to }
 
 with test_tabs
 
 fn entries(tab: BrowserTab) -> List<Text> { tab.texts(css(".changes time, .changes p")) }
-
-// Opens the answer, and checks today's count and the size of the household.
-fn open_in_either_order(people: [Person], bedrooms: Str, size: Int) -> BrowserTab {
-  tab = open_with(if each(false, true) { people.reversed() } else { people }, "answer")
-  expect heading(tab) == "You qualify for {bedrooms}"
-  expect tab.is_visible("That’s for a household of {size}, as of March 1, 2027.")
-  tab
-}
 
 test "a son who moves out is counted up to the day before" {
   tab = open_in_either_order(
@@ -109,6 +101,31 @@ test "a partner moves into the same room, and a caregiver's room comes and goes"
   ]
 }
 
+test "two who move in together each get a sentence, if no birthday is the cause" {
+  children = [eve(), ed()].map(it => moving(it, from: "2029-06-01"))
+  tab = open_in_either_order([ana()] + children, "1 bedroom", 1)
+  expect entries(tab) == [
+    "June 1, 2029",
+    "Ed and Eve move in. Up from 1 to 3 bedrooms.",
+    "Eve can’t share with Ed, {rule_4}",
+    "Ed can’t share with Eve, {rule_4}",
+  ]
+}
+
+test "an arrival's entry gives the newcomer's room, and only the house shows who is left alone" {
+  tab = open_in_either_order(
+    [ana(), di(), fay(), moving(eve(), from: "2027-06-01")],
+    "2 bedrooms",
+    3,
+  )
+  expect tab.texts(css(".changes li:first-child p")) == [
+    "Eve moves in. Up from 2 to 3 bedrooms.",
+    "Eve and Di share, because they’re both under 10. Rule 3",
+  ]
+  tab.click("See the rooms on June 1, 2027")
+  expect rooms(tab) == ["Ana (37)", "Eve (8) and Di (6)", "Fay (4)"]
+}
+
 test "a move and a birthday that cancel out are both named" {
   tab = open_in_either_order(
     [ana(), moving(gran(), until: "2030-09-15"), di(), ed()],
@@ -120,71 +137,6 @@ test "a move and a birthday that cancel out are both named" {
     "Gran moves out, and Di turns 10. It stays at 3 bedrooms.",
     "Gran isn’t counted from this day. Rule 10",
     "Di and Ed can no longer share, {rule_4}",
-  ]
-}
-
-const eve_turns_10 = "2029-01-10"
-
-fn first_entry(people: [Person], chosen: (Text, Text)? = none) -> List<Text> {
-  open_with(people, "answer", chosen: chosen).texts(css(".changes li:first-child p"))
-}
-
-test "two who didn't share the day before aren't said to share no longer" {
-  people = [ana(), eve(), moving(di(), until: eve_turns_10), ed()]
-  expect first_entry(people) == [
-    "Di moves out, and Eve turns 10. It stays at 3 bedrooms.",
-    "Di isn’t counted from this day. Rule 10",
-    "Eve and Ed can’t share, {rule_4}",
-  ]
-}
-
-test "the same family's entry says no longer if the two were chosen, and so did share" {
-  people = [ana(), eve(), moving(di(), until: eve_turns_10), ed()]
-  expect first_entry(people, chosen: ("Eve", "Ed")) == [
-    "Di moves out, and Eve turns 10. It stays at 3 bedrooms.",
-    "Di isn’t counted from this day. Rule 10",
-    "Eve and Ed can no longer share, {rule_4}",
-  ]
-}
-
-test "an entry says just once that two can't share, whichever of them arrives" {
-  (sister, brother) = (moving(eve(), from: eve_turns_10), moving(ed(), from: eve_turns_10))
-  (children, summary) = each(
-    ([eve(), brother], "Ed moves in, and Eve turns 10. Up from 2 to 3 bedrooms."),
-    ([sister, ed()], "Eve moves in, and Eve turns 10. Up from 2 to 3 bedrooms."),
-    ([sister, brother], "Ed and Eve move in, and Eve turns 10. Up from 1 to 3 bedrooms."),
-  )
-  expect first_entry([ana()] + children, chosen: each(none, some(("Eve", "Ed"))))
-    == [summary, "Eve and Ed can’t share, {rule_4}"]
-}
-
-test "an arrival's entry still names the other children whom they can't share with" {
-  teenagers = ["Ada", "Amy"].map(name => Person { ..eve(), name, born: date("2014-07-01") })
-  expect first_entry([ana(), eve(), moving(ed(), from: eve_turns_10)] + teenagers) == [
-    "Ed moves in, and Eve turns 10. Up from 3 to 4 bedrooms.",
-    "Ed can’t share with Ada or Amy, {rule_4}",
-    "Eve and Ed can’t share, {rule_4}",
-  ]
-}
-
-// A couple can be saved on an 18th birthday, and opened on a device whose date is earlier.
-test "an arrival on an 18th birthday says just once that the two can't share" {
-  (children, who) = each(
-    ([eve(), moving(di(), from: "2037-01-10")], "Di"),
-    ([moving(eve(), from: "2037-01-10"), Person { ..di(), partner: "Eve" }], "Eve"),
-  )
-  expect first_entry([ana()] + children) == [
-    "{who} moves in, and Eve turns 18. Up from 2 to 3 bedrooms.",
-    "Eve and Di can’t share, because an adult shares only with a partner. Rule 2",
-  ]
-}
-
-test "roommates can no longer share, though someone else moves in that day" {
-  visitor = moving(Person { name: "Gran", born: date("1960-01-01") }, from: eve_turns_10)
-  expect first_entry([ana(), eve(), ed(), visitor]) == [
-    "Gran moves in, and Eve turns 10. Up from 2 to 4 bedrooms.",
-    "Gran is an adult with no partner here to share with. Rule 2",
-    "Eve and Ed can no longer share, {rule_4}",
   ]
 }
 
@@ -262,38 +214,6 @@ test "a single day with no adult ends the forecast for good" {
   )
   expect tab.texts(css(".summary")) == ["Ana moves out. The forecast ends."]
   expect tab.texts(css(".away")) == ["Gran moves in on March 3, 2027. Rule 10"]
-}
-
-test "the house goes back to today if another tab ends the forecast by the day that's shown" {
-  tab = open_in_either_order([ana(), di(), ed()], "2 bedrooms", 3)
-  tab.click("See the rooms on September 15, 2030")
-  save_in_another_tab(tab, [moving(ana(), until: "2030-09-15"), di(), ed()])
-  expect tab.is_visible("Your rooms today") and tab.is_visible("2 bedrooms on March 1, 2027")
-}
-
-test "two who move in together each get a sentence, if no birthday is the cause" {
-  children = [eve(), ed()].map(it => moving(it, from: "2029-06-01"))
-  tab = open_in_either_order([ana()] + children, "1 bedroom", 1)
-  expect entries(tab) == [
-    "June 1, 2029",
-    "Ed and Eve move in. Up from 1 to 3 bedrooms.",
-    "Eve can’t share with Ed, {rule_4}",
-    "Ed can’t share with Eve, {rule_4}",
-  ]
-}
-
-test "an arrival's entry gives the newcomer's room, and only the house shows who is left alone" {
-  tab = open_in_either_order(
-    [ana(), di(), fay(), moving(eve(), from: "2027-06-01")],
-    "2 bedrooms",
-    3,
-  )
-  expect tab.texts(css(".changes li:first-child p")) == [
-    "Eve moves in. Up from 2 to 3 bedrooms.",
-    "Eve and Di share, because they’re both under 10. Rule 3",
-  ]
-  tab.click("See the rooms on June 1, 2027")
-  expect rooms(tab) == ["Ana (37)", "Eve (8) and Di (6)", "Fay (4)"]
 }
 
 test "an adult with another home isn't full time, even with every night here" {
