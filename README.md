@@ -140,7 +140,7 @@ reason is worded.
   it's two different such children. (together.stet)
 - A saved pair is always two different people who are listed. It follows a new name, is cleared when
   either is removed or it's taken back, and is left alone by every other answer. (household.stet,
-  entry.stet)
+  form.stet)
 
 **Ages and dates**
 
@@ -182,15 +182,15 @@ reason is worded.
   everyone else's answers as they were. The exception is who someone's partner is. That follows a
   new name or a new couple, and is cleared if the partner is removed, leaves the couple or is
   corrected into a child. Choosing a partner never parts a couple that the chooser isn't in.
-  (household.stet, entry.stet)
+  (household.stet, form.stet)
 - The form is saved exactly when the name is free, the dates and gender are allowed, and the form
   isn't out of date. It needs a birth from 1900 to today, with a gender for a child, or else a due
   date. Due dates and moves must follow the rules under Plans. A refused form changes nothing, and a
-  correction never adds a person. Which names count as blank or alike is only tested. (entry.stet)
+  correction never adds a person. Which names count as blank or alike is only tested. (form.stet)
 - A form is out of date exactly if, since it was opened, its person's name has left the list, their
   date of birth, due date, gender or moves have changed, or "A baby on the way" has been ticked or
   unticked for them. So a form is only ever saved over the details that it showed. That it's checked
-  against the newest save is only tested. (entry.stet)
+  against the newest save is only tested. (form.stet)
 
 Two more are about the page, and rely on Stet's experimental model of how pages run.
 

@@ -2,7 +2,7 @@
 import locale
 import storage
 import time { Date }
-import ./rules/entry { Entry }
+import ./rules/form { Form }
 import ./rules/examples { Example }
 import ./rules/household { Household }
 import ./rules/people { Care, Schedule, alternate_weeks }
@@ -29,11 +29,11 @@ task follow_the_calendar {
   }
 }
 
-// The entry is checked against the newest save, which this tab may have missed. If it's refused,
+// The form is checked against the newest save, which this tab may have missed. If it's refused,
 // `home` is brought up to date, so that the form can say why.
-pub fn save(entry: Entry) -> Bool {
+pub fn save(form: Form) -> Bool {
   day = @today
-  @saved.change(it => entry.save_in(edit it, day)) catch _ {
+  @saved.change(it => form.save_in(edit it, day)) catch _ {
     @saved.read_again()
     return false
   }

@@ -1,14 +1,14 @@
 // Asks the family to confirm each birth whose due date has come.
 import locale
 import ../family
-import ../rules/entry { Entry }
+import ../rules/form { Form }
 import ./person_form { PersonForm }
 
 pub view BirthsToConfirm() {
-  var open_entry: Entry? = none
+  var open_form: Form? = none
 
   fn close() {
-    @open_entry = none
+    @open_form = none
     Window.focus("heading")  // The button that opened the form may have gone.
   }
 
@@ -21,12 +21,12 @@ pub view BirthsToConfirm() {
         <button
           class="small"
           aria-label="Confirm {baby.name}’s birth"
-          on.click={@open_entry = Entry { ..Entry.correcting(baby), is_due: false }}
+          on.click={@open_form = Form { ..Form.correcting(baby), is_due: false }}
         >
           "Confirm"
         </button>
       </p>
     </div>
   }
-  if @open_entry is some(start) { <PersonForm start={start} on.close={close()}/> }
+  if @open_form is some(start) { <PersonForm start={start} on.close={close()}/> }
 }

@@ -1,33 +1,33 @@
 import icons { Icon }
 import widgets/dialog
 import ../family
-import ../rules/entry { Entry }
+import ../rules/form { Form }
 import ../rules/people { Person }
 import ../words
 import ./badges { Initials }
 import ./person_form { PersonForm }
 
 pub view PeopleList() {
-  var open_entry: Entry? = none
+  var open_form: Form? = none
 
   <ul class="people" aria-label="People" tabindex="-1">
     for person in family.home.people {
-      <PersonRow person={person} on.correct={@open_entry = value}/>
+      <PersonRow person={person} on.correct={@open_form = value}/>
     }
   </ul>
   <button
     class="add-person"
     class.primary={family.home.people.is_empty()}
-    on.click={@open_entry = Entry {}}
+    on.click={@open_form = Form {}}
   >
     <Icon name={icons.plus}/>"Add a person"
   </button>
-  if @open_entry is some(start) {
-    <PersonForm start={start} on.close={@open_entry = none}/>
+  if @open_form is some(start) {
+    <PersonForm start={start} on.close={@open_form = none}/>
   }
 }
 
-view PersonRow(person: Person, on.correct: Entry) {
+view PersonRow(person: Person, on.correct: Form) {
   <li>
     <Initials name={person.name}/>
     <div>
@@ -38,7 +38,7 @@ view PersonRow(person: Person, on.correct: Entry) {
     <button
       class="ghost icon"
       aria-label="Edit {person.name}"
-      on.click={on.correct(Entry.correcting(person))}
+      on.click={on.correct(Form.correcting(person))}
     >
       <Icon name={icons.pencil}/>
     </button>

@@ -1,13 +1,13 @@
 import widgets/dialog
 import ../family
-import ../rules/entry { Entry, MoveEntry }
+import ../rules/form { Form, TypedMove }
 import ../rules/people { Gender }
 import ../words
 import ./choice { Choice }
 
 // A click outside doesn't close this, so that it can't lose a half-filled form.
-pub view PersonForm(start: Entry, on.close) {
-  var entry = copy start
+pub view PersonForm(start: Form, on.close) {
+  var form = copy start
   var has_tried = false
 
   live title = match start.original {
@@ -16,19 +16,19 @@ pub view PersonForm(start: Entry, on.close) {
     none => "Add a person"
   }
 
-  live name_problem = if @has_tried { @entry.name_problem(family.home) } else { none }
+  live name_problem = if @has_tried { @form.name_problem(family.home) } else { none }
   live birth_problem = if @has_tried {
-    @entry.birth_problem(family.home, family.today)
+    @form.birth_problem(family.home, family.today)
   } else {
     none
   }
 
-  live gender_problem = if @has_tried { @entry.gender_problem(family.today) } else { none }
-  live move_in_problem = if @has_tried { @entry.move_in_problem(family.today) } else { none }
-  live move_out_problem = if @has_tried { @entry.move_out_problem(family.today) } else { none }
+  live gender_problem = if @has_tried { @form.gender_problem(family.today) } else { none }
+  live move_in_problem = if @has_tried { @form.move_in_problem(family.today) } else { none }
+  live move_out_problem = if @has_tried { @form.move_out_problem(family.today) } else { none }
 
   fn submit() {
-    if family.save(@entry) { return on.close() }
+    if family.save(@form) { return on.close() }
     @has_tried = true
     if @name_problem is not none { return Window.focus("name") }
     if @birth_problem is not none { return Window.focus("born") }
@@ -46,26 +46,26 @@ pub view PersonForm(start: Entry, on.close) {
           id="name"
           autofocus
           autocomplete="off"
-          value={edit @entry.name}
+          value={edit @form.name}
           aria-invalid={@name_problem is not none}
         />
         <Problem text={@name_problem}/>
       </div>
-      <label><input type="checkbox" checked={edit @entry.is_due}/>"A baby on the way"</label>
+      <label><input type="checkbox" checked={edit @form.is_due}/>"A baby on the way"</label>
       <div class="field">
         <label for="born">
-          if @entry.is_due { "Due date" } else { "Date of birth" }
+          if @form.is_due { "Due date" } else { "Date of birth" }
         </label>
         <input
           id="born"
           type="date"
-          max={if not @entry.is_due { "{family.today}" }}
-          value={edit @entry.born}
+          max={if not @form.is_due { "{family.today}" }}
+          value={edit @form.born}
           aria-invalid={@birth_problem is not none}
         />
         <Problem text={@birth_problem}/>
       </div>
-      if @entry.is_child(family.today) {
+      if @form.is_child(family.today) {
         <fieldset class="field">
           <legend>"Gender"</legend>
           <div class="choices">
@@ -74,16 +74,16 @@ pub view PersonForm(start: Entry, on.close) {
                 label={words.gender_label(gender)}
                 name="gender"
                 id="gender-{gender.name}"
-                checked={@entry.gender == gender}
-                on.change={@entry.gender = gender}
+                checked={@form.gender == gender}
+                on.change={@form.gender = gender}
               />
             }
-            if @entry.is_due {
+            if @form.is_due {
               <Choice
                 label="Not known yet"
                 name="gender"
-                checked={@entry.gender is none}
-                on.change={@entry.gender = none}
+                checked={@form.gender is none}
+                on.change={@form.gender = none}
               />
             }
           </div>
@@ -93,8 +93,8 @@ pub view PersonForm(start: Entry, on.close) {
           <Problem text={@gender_problem}/>
         </fieldset>
       }
-      <MoveField direction="in" move={edit @entry.move_in} problem={@move_in_problem}/>
-      <MoveField direction="out" move={edit @entry.move_out} problem={@move_out_problem}/>
+      <MoveField direction="in" move={edit @form.move_in} problem={@move_in_problem}/>
+      <MoveField direction="out" move={edit @form.move_out} problem={@move_out_problem}/>
       <footer>
         <button type="button" on.click={on.close()}>"Cancel"</button>
         <button class="primary">"Save"</button>
@@ -103,7 +103,7 @@ pub view PersonForm(start: Entry, on.close) {
   </dialog.AlertDialog>
 }
 
-view MoveField(direction: Str, edit move: MoveEntry, problem: Text?) {
+view MoveField(direction: Str, edit move: TypedMove, problem: Text?) {
   <div class="field">
     <label>
       <input type="checkbox" checked={edit @move.is_ticked}/>

@@ -1,4 +1,5 @@
-// Checks what has been typed about a person.
+// The form on which a person is added or corrected: what has been typed, and whether it can be
+// saved.
 import time { Date }
 import unicode
 import ./ages { age_on, birthday, stage_on }
@@ -12,50 +13,50 @@ const max_years_to_move = 30
 const max_days_to_birth = 300
 
 // A half-typed date reads as none, so the family says separately whether there's a move at all.
-pub data MoveEntry { is_ticked: Bool = false, typed: Date? = none }
+pub data TypedMove { is_ticked: Bool = false, typed: Date? = none }
 
-fn MoveEntry.of(date: Date?) -> MoveEntry { MoveEntry { is_ticked: date is not none, typed: date } }
+fn TypedMove.of(date: Date?) -> TypedMove { TypedMove { is_ticked: date is not none, typed: date } }
 
-fn MoveEntry.date(self) -> Date? {
+fn TypedMove.date(self) -> Date? {
   if @is_ticked { @typed } else { none }
 }
 
-pub data Entry {
+pub data Form {
   original: Person? = none,  // Whoever this corrects, as they were when the form was opened.
   name: Text = "",
   is_due: Bool = false,
   born: Date? = none,
   gender: Gender? = none,
-  move_in: MoveEntry = MoveEntry {},
-  move_out: MoveEntry = MoveEntry {},
+  move_in: TypedMove = TypedMove {},
+  move_out: TypedMove = TypedMove {},
 }
 
-pub fn Entry.correcting(person: Person) -> Entry {
-  Entry {
+pub fn Form.correcting(person: Person) -> Form {
+  Form {
     original: person,
     name: person.name,
     is_due: person.plans.is_due,
     born: person.born,
     gender: person.gender,
-    move_in: MoveEntry.of(person.plans.moves_in),
-    move_out: MoveEntry.of(person.plans.moves_out),
+    move_in: TypedMove.of(person.plans.moves_in),
+    move_out: TypedMove.of(person.plans.moves_out),
   }
 }
 
 // The name that they had, if this corrects someone who is already listed.
-fn Entry.was(self) -> Text? { @original?.name }
+fn Form.was(self) -> Text? { @original?.name }
 
-fn Entry.plans(self) -> Plans {
+fn Form.plans(self) -> Plans {
   Plans { is_due: @is_due, moves_in: @move_in.date(), moves_out: @move_out.date() }
 }
 
-pub type InvalidEntry {}
+pub type InvalidForm {}
 
 const incomplete_date = "Enter the whole date, with a four-digit year."
 
-pub fn Entry.tidy_name(self) -> Text { unicode.trim(@name) }
+pub fn Form.tidy_name(self) -> Text { unicode.trim(@name) }
 
-pub fn Entry.is_child(self, today: Date) -> Bool {
+pub fn Form.is_child(self, today: Date) -> Bool {
   claim result == (@is_due or (@born is some(born) and born <= today and age_on(born, today) < 18))
 
   @is_due or (@born is some(born) and born <= today and stage_on(born, today) != :adult)
@@ -79,7 +80,7 @@ fn change_to(original: Person, home: Household) -> Text? {
   if saved.gender != original.gender { "{name}’s gender has been changed" } else { none }
 }
 
-pub fn Entry.name_problem(self, home: Household) -> Text? {
+pub fn Form.name_problem(self, home: Household) -> Text? {
   if @original is some(original) and change_to(original, home) is some(change) {
     return "{change} in another tab. Cancel, and check the list."
   }
@@ -91,11 +92,11 @@ pub fn Entry.name_problem(self, home: Household) -> Text? {
 }
 
 // A baby who is overdue can be corrected in other ways, without being given a birth.
-fn Entry.keeps_due_date(self, home: Household) -> Bool {
+fn Form.keeps_due_date(self, home: Household) -> Bool {
   home.people.any(it => @was() == it.name and it.plans.is_due and @born == it.born)
 }
 
-pub fn Entry.birth_problem(self, home: Household, today: Date) -> Text? {
+pub fn Form.birth_problem(self, home: Household, today: Date) -> Text? {
   born = @born else return incomplete_date
   if @is_due {
     if @keeps_due_date(home) { return none }
@@ -119,11 +120,11 @@ pub fn Entry.birth_problem(self, home: Household, today: Date) -> Text? {
   none
 }
 
-pub fn Entry.gender_problem(self, today: Date) -> Text? {
+pub fn Form.gender_problem(self, today: Date) -> Text? {
   if @is_child(today) and not @is_due and @gender is none { "Choose one." } else { none }
 }
 
-fn MoveEntry.problem(self, born: Date?, today: Date) -> Text? {
+fn TypedMove.problem(self, born: Date?, today: Date) -> Text? {
   if not @is_ticked { return none }
   date = @typed else return "{incomplete_date} If there’s no move, untick the box."
   if born is some(birth) and date < birth { return "A move can’t come before their birth." }
@@ -134,9 +135,9 @@ fn MoveEntry.problem(self, born: Date?, today: Date) -> Text? {
   none
 }
 
-pub fn Entry.move_in_problem(self, today: Date) -> Text? { @move_in.problem(@born, today) }
+pub fn Form.move_in_problem(self, today: Date) -> Text? { @move_in.problem(@born, today) }
 
-pub fn Entry.move_out_problem(self, today: Date) -> Text? {
+pub fn Form.move_out_problem(self, today: Date) -> Text? {
   if @move_out.date() is some(out) {
     if @born is some(born) and out <= born { return "Moving out must be later than their birth." }
     if @move_in.date() is some(first) and out <= first {
@@ -147,12 +148,12 @@ pub fn Entry.move_out_problem(self, today: Date) -> Text? {
   @move_out.problem(@born, today)
 }
 
-spec fn is_in_range(move: MoveEntry, born: Date, today: Date) -> Bool {
+spec fn is_in_range(move: TypedMove, born: Date, today: Date) -> Bool {
   not move.is_ticked
     or (move.typed is some(date) and born <= date <= (birthday(today, 30) else date))
 }
 
-pub fn Entry.is_valid(self, home: Household, today: Date) -> Bool {
+pub fn Form.is_valid(self, home: Household, today: Date) -> Bool {
   spec typed = name_key(@tidy_name())
   claim result
     == (not typed.is_empty()
@@ -181,7 +182,7 @@ pub fn Entry.is_valid(self, home: Household, today: Date) -> Bool {
     and @move_out_problem(today) is none
 }
 
-pub fn Entry.save_in(self, edit home: Household, today: Date) fails InvalidEntry {
+pub fn Form.save_in(self, edit home: Household, today: Date) fails InvalidForm {
   spec typed = @tidy_name()
   claim succeeds == @is_valid(old home, today)
 
@@ -226,9 +227,9 @@ pub fn Entry.save_in(self, edit home: Household, today: Date) fails InvalidEntry
     follows_name(@was() else typed, typed, old home.chosen_pair, home.chosen_pair)
   }
 
-  if not @is_valid(home, today) { fail InvalidEntry {} }
+  if not @is_valid(home, today) { fail InvalidForm {} }
   name = @tidy_name()
-  born = @born else panic("a valid entry has a date")
+  born = @born else panic("a valid form has a date")
   gender = if @is_child(today) { @gender } else { none }
   if @was() is some(was) {
     home.correct(was, name, born, gender)
@@ -242,9 +243,9 @@ pub fn Entry.save_in(self, edit home: Household, today: Date) fails InvalidEntry
 
 // A save overwrites all but the four answers that save_in keeps. So whatever has been typed, a form
 // is saved only if the rest of the person is just as it was shown, and no other tab's work is lost.
-pub proof fn a_form_undoes_nothing(shown: Person, typed: Entry, home: Household, today: Date) {
-  spec form = Entry {
-    ..Entry.correcting(shown),
+pub proof fn a_form_undoes_nothing(shown: Person, typed: Form, home: Household, today: Date) {
+  spec form = Form {
+    ..Form.correcting(shown),
     name: typed.name,
     is_due: typed.is_due,
     born: typed.born,

@@ -9,8 +9,8 @@ test "a correction to a name that's taken changes nobody" {
   ]
   (name, born) = each(("Ana", "2022-07-01"), ("Cat", "1990-01-01"))
   var home = home_of(people)
-  entry = Entry { original: people[3], name, born: date(born), gender: :girl }
-  expect entry.save_in(edit home, today) fails InvalidEntry {}
+  form = Form { original: people[3], name, born: date(born), gender: :girl }
+  expect form.save_in(edit home, today) fails InvalidForm {}
   expect home.people == people
 }
 
@@ -30,9 +30,9 @@ test "names are told apart by what shows, and by nothing else" (
   padded = "{filler}An{spelled([], unseen)}a{filler} Maria{filler}"
   (listed, typed) = each(("Ana Maria", padded[..]), (padded[..], "ana maria"))
   home = home_of([adult(listed)])
-  expect Entry { name: typed }.name_problem(home) is not none
-  expect Entry { name: filler }.name_problem(home) is not none
-  expect Entry { name: "{typed} B." }.name_problem(home) is none
-  expect Entry { name: "AnaMaria" }.name_problem(home) is none
-  expect Entry { name: typed, original: adult(listed) }.name_problem(home) is none
+  expect Form { name: typed }.name_problem(home) is not none
+  expect Form { name: filler }.name_problem(home) is not none
+  expect Form { name: "{typed} B." }.name_problem(home) is none
+  expect Form { name: "AnaMaria" }.name_problem(home) is none
+  expect Form { name: typed, original: adult(listed) }.name_problem(home) is none
 }
