@@ -149,7 +149,7 @@ def faults_on_any_screen(tab, theme):
         ("caregivers",),
         ("sleeping",),
         ("answer",),
-        ("answer", ".changes .small", ".changes [aria-current]"),
+        ("answer", ".entries .small", ".entries [aria-current]"),
         ("answer", ".rule", "dialog[open] .cited"),
     ]:
         tab.open_with(step, people=people, chosen_pair={"first": "Eve", "second": "Ed"})

@@ -4,7 +4,7 @@ import ./views/page_steps { add_person, choose_pair, heading, rooms }
 with test_tabs
 
 test "each example shows what it says it will" {
-  (name, bedrooms, first_change) = each(
+  (name, bedrooms, first_entry) = each(
     ("The Okafors", 3, "Amara turns 13. Up from 3 to 4 bedrooms."),
     ("The Lindqvists", 2, "Maja turns 10. Up from 2 to 3 bedrooms."),
     ("The Nguyens", 5, "Tuan moves in. It stays at 5 bedrooms."),
@@ -12,7 +12,7 @@ test "each example shows what it says it will" {
   tab = open_tab("/")
   tab.click(name)
   expect heading(tab) == "You qualify for {bedrooms} bedrooms" and rooms(tab).size == bedrooms
-  expect tab.texts(css(".summary"))[0] == first_change
+  expect tab.texts(css(".summary"))[0] == first_entry
 }
 
 test "a save from before there were plans opens with the same answers" {

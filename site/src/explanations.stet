@@ -210,7 +210,7 @@ table verbs_for(event: Event) -> (Str, Str) {
 }
 
 // Names everyone who arrives or leaves on this day, and then the birthdays that matter.
-pub fn change_title(home: Household, day: Date, causes: [Cause]) -> Text {
+pub fn entry_title(home: Household, day: Date, causes: [Cause]) -> Text {
   var titles = List<Text>()
   for event in Event.all {
     names: List<Text> = home.people.filter(it => it.date_of(event) == day).map(it => it.name)
@@ -245,7 +245,7 @@ pub fn explain_events(home: Household, day: Date, causes: [Cause]) -> List<Expla
     if has_arrival(room, day) { explanations.append(explain_arrival(room, everyone, causes)) }
   }
 
-  eve = eve_of(day) else panic("a change comes after today")
+  eve = eve_of(day) else panic("an entry comes after today")
   had_caregiver_room = home.people.any(it => it.needs_caregiver_room_on(eve))
   if plan.has_caregiver_room and not had_caregiver_room {
     explanations.push(explain_caregiver_room(everyone, day))

@@ -26,14 +26,14 @@ test "the count changes at the family's own midnight" {
   expect heading(tab) == "You qualify for 2 bedrooms"
   expect tab.is_visible("That’s for a household of 3, as of {eve}.")
   expect rooms(tab) == ["Ana (35)", "Ada (9) and Ben (6)"]
-  expect tab.texts(css(".changes h3")) == ["{birthday} tomorrow"]
+  expect tab.texts(css(".entries h3")) == ["{birthday} tomorrow"]
 
   wait(2m)
   if is_reloaded { tab.reload() }
   expect heading(tab) == "You qualify for 3 bedrooms"
   expect tab.is_visible("That’s for a household of 3, as of {birthday}.")
   expect rooms(tab) == ["Ana (35)", "Ada (10)", "Ben (6)"]
-  expect tab.count(css(".changes h3")) == 0
+  expect tab.count(css(".entries h3")) == 0
 }
 
 test "midnight is still midnight after the clocks go forward" {
@@ -72,7 +72,7 @@ test "a page that's left open overnight notices the birthday" {
     "answer",
   )
   expect heading(tab) == "You qualify for 2 bedrooms"
-  expect tab.texts(css(".changes h3")) == ["March 2, 2027 tomorrow"]
+  expect tab.texts(css(".entries h3")) == ["March 2, 2027 tomorrow"]
   wait(24h)
   expect heading(tab) == "You qualify for 3 bedrooms"
   expect tab.is_visible("No birthday will change your count. It stays at 3 bedrooms.")

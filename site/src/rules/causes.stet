@@ -2,7 +2,7 @@
 // compares those who are counted on it with the same people a day younger.
 import time { Date }
 import ./ages { Stage, birthday, eve_of, stage_on }
-import ./forecast { Change, has_event_on, nobody_moves_overnight, is_real }
+import ./forecast { Entry, has_event_on, nobody_moves_overnight, is_real }
 import ./household { Household }
 import ./interview { can_apply }
 import ./pairing {
@@ -85,18 +85,18 @@ pub fn causes_of(home: Household, day: Date) -> List<Cause> {
 
   claim result.is_empty() == (added == 0)
 
-  // So no entry is left blank, since forecast_from claims that each of its changes is real.
-  claim every change: Change {
-    if change.day == day and is_real(change, home) and not has_event_on(home, day) {
-      not result.is_empty() and added == change.to - change.from
+  // So no entry is left blank, since forecast_from claims that each of its entries is real.
+  claim every entry: Entry {
+    if entry.day == day and is_real(entry, home) and not has_event_on(home, day) {
+      not result.is_empty() and added == entry.to - entry.from
     }
   } by {
-    if is_real(change, home) and not has_event_on(home, change.day) {
-      every_change_is_explained(home, change)
+    if is_real(entry, home) and not has_event_on(home, entry.day) {
+      every_entry_is_explained(home, entry)
     }
   }
 
-  eve = eve_of(day) else panic("a change comes after today")
+  eve = eve_of(day) else panic("an entry comes after today")
   before = arrange_around(home.chosen_pair, aged(home, day, eve))
   after = arrange_around(home.chosen_pair, aged(home, day, day))
   if after.size == before.size { return [] }
@@ -126,7 +126,7 @@ pub fn causes_of(home: Household, day: Date) -> List<Cause> {
 
 // With people coming and going, the pair that a birthday parts needn't be one that the house had.
 pub fn Cause.were_roommates(self, home: Household, day: Date) -> Bool {
-  eve = eve_of(day) else panic("a change comes after today")
+  eve = eve_of(day) else panic("an entry comes after today")
   plan_on(home, eve).rooms.any(it => it.names() is [a, b] and @is_about(a, b))
 }
 

@@ -4,7 +4,7 @@ import ./random_families { random_family }
 
 fn causes_for(children: [Person]) -> List<Text> {
   home = home_of(children)
-  causes = forecast_from(home, today).changes.flat_map(change => causes_of(home, change.day))
+  causes = forecast_from(home, today).entries.flat_map(entry => causes_of(home, entry.day))
   causes.map(cause => "{cause.turning.join(" and ")} at {cause.age}: {cause.obstacle.name}")
 }
 
@@ -27,15 +27,15 @@ test "an adult isn't named when their partner turns 18" {
     == ["Bo at 18: not_a_couple"]
 }
 
-test "every change has a cause, whose birthday it really is" (seed: u64) {
+test "every entry has a cause, whose birthday it really is" (seed: u64) {
   home = home_of(random_family(seed))
-  for change in forecast_from(home, today).changes {
-    causes = causes_of(home, change.day)
+  for entry in forecast_from(home, today).entries {
+    causes = causes_of(home, entry.day)
     expect not causes.is_empty()
     for cause in causes {
       expect not cause.turning.is_empty()
       for name in cause.turning {
-        expect home.find(name) is some(person) and birthday(person.born, cause.age) == change.day
+        expect home.find(name) is some(person) and birthday(person.born, cause.age) == entry.day
       }
     }
   }
@@ -45,7 +45,7 @@ test "a birthday parts the roommates whom the house has, around a chosen pair" {
   sisters = [girl("Ada", 17), girl("Bea", 9), girl("Cat", 8), girl("Di", 7)]
   (chosen, roommate) = each((("Cat", "Di"), "Bea"), (("Bea", "Cat"), "Di"), (("Cat", "Ada"), "Cat"))
   home = home_of(sisters, chosen: (chosen.0, chosen.1))
-  day = forecast_from(home, today).changes[0].day
+  day = forecast_from(home, today).entries[0].day
   expect causes_of(home, day).map(cause => "{cause.pair.0} and {cause.pair.1}")
     == ["Ada and {roommate}"]
 }

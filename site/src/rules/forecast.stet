@@ -8,18 +8,19 @@ import ./plan { bedrooms_on, counted_on, qualifies_for }
 
 part proofs/forecast
 
-// The count may stay the same on the day of a due date or a move.
-pub data Change { key day: Date, from: Int, to: Int }
+// One day of the forecast, with the counts before it and from it. They may be the same on the day
+// of a due date or a move.
+pub data Entry { key day: Date, from: Int, to: Int }
 
 // The end is the day on which the household loses its last full-time adult, if it ever does.
-pub data Forecast { now: Int, changes: List<Change>, end: Date? }
+pub data Forecast { now: Int, entries: List<Entry>, end: Date? }
 
 pub fn Forecast.has_ended_by(self, day: Date) -> Bool { @end is some(end) and end <= day }
 
 // The count that a family would read from the forecast for this day.
-pub spec fn promised(now: Int, changes: [Change], day: Date) -> Int {
-  last = changes.last() else return now
-  if last.day <= day { last.to } else { promised(now, changes[..changes.size - 1], day) }
+pub spec fn promised(now: Int, entries: [Entry], day: Date) -> Int {
+  last = entries.last() else return now
+  if last.day <= day { last.to } else { promised(now, entries[..entries.size - 1], day) }
 }
 
 pub fn has_event_on(home: Household, day: Date) -> Bool {
@@ -37,40 +38,40 @@ spec fn begins_a_stage(person: Person, day: Date) -> Bool {
 }
 
 // The counts are those of the day before and the day itself. Without an event, they differ.
-pub spec fn is_real(change: Change, home: Household) -> Bool {
-  (change.from != change.to or has_event_on(home, change.day))
-    and eve_of(change.day) is some(eve)
-    and qualifies_for(home, eve, change.from)
-    and qualifies_for(home, change.day, change.to)
+pub spec fn is_real(entry: Entry, home: Household) -> Bool {
+  (entry.from != entry.to or has_event_on(home, entry.day))
+    and eve_of(entry.day) is some(eve)
+    and qualifies_for(home, eve, entry.from)
+    and qualifies_for(home, entry.day, entry.to)
 }
 
-// Each change comes after the one before it, and starts from the count that that left.
-pub spec fn follow_on(today: Date, now: Int, changes: [Change]) -> Bool {
-  every i, change in changes {
-    change.from == (if i == 0 { now } else { changes[i - 1].to })
-      and change.day > (if i == 0 { today } else { changes[i - 1].day })
+// Each entry comes after the one before it, and starts from the count that that left.
+pub spec fn follow_on(today: Date, now: Int, entries: [Entry]) -> Bool {
+  every i, entry in entries {
+    entry.from == (if i == 0 { now } else { entries[i - 1].to })
+      and entry.day > (if i == 0 { today } else { entries[i - 1].day })
   }
 }
 
 pub fn forecast_from(home: Household, today: Date) -> Forecast {
-  // The forecast is right about every day until it ends, so no change is early, late or missing.
+  // The forecast is right about every day until it ends, so no entry is early, late or missing.
   claim every day: Date {
     if day >= today and not result.has_ended_by(day) {
-      qualifies_for(home, day, promised(result.now, result.changes, day))
+      qualifies_for(home, day, promised(result.now, result.entries, day))
     }
   }
 
-  claim every change in result.changes {
-    has_event_on(home, change.day) or is_milestone(home, change.day)
+  claim every entry in result.entries {
+    has_event_on(home, entry.day) or is_milestone(home, entry.day)
   }
 
-  claim every change in result.changes { is_real(change, home) }
-  claim follow_on(today, result.now, result.changes)
+  claim every entry in result.entries { is_real(entry, home) }
+  claim follow_on(today, result.now, result.entries)
 
   // Every due date and move is listed, whatever it does to the count.
   claim every day: Date {
     if day > today and not result.has_ended_by(day) and has_event_on(home, day) {
-      any change in result.changes { change.day == day }
+      any entry in result.entries { entry.day == day }
     }
   }
 
@@ -85,20 +86,20 @@ pub fn forecast_from(home: Household, today: Date) -> Forecast {
     end > today
       and not has_applicant(home, end)
       and (any person in home.people { person.plans.moves_out == end })
-      and every change in result.changes { change.day < end }
+      and every entry in result.entries { entry.day < end }
   }
 
   now = bedrooms_on(home, today)
-  var changes = List<Change>(), reached = today, count = now
+  var entries = List<Entry>(), reached = today, count = now
   while next_day_to_check(home, reached) is some(next) {
     invariant reached >= today and qualifies_for(home, reached, count)
     invariant every day: Date {
-      if today <= day <= reached { qualifies_for(home, day, promised(now, changes, day)) }
+      if today <= day <= reached { qualifies_for(home, day, promised(now, entries, day)) }
     }
 
     invariant every day: Date {
       if today < day <= reached and has_event_on(home, day) {
-        any change in changes { change.day == day }
+        any entry in entries { entry.day == day }
       }
     }
 
@@ -106,7 +107,7 @@ pub fn forecast_from(home: Household, today: Date) -> Forecast {
       if has_applicant(home, today) and today <= day <= reached { has_applicant(home, day) }
     }
 
-    invariant if changes.last() is some(last) {
+    invariant if entries.last() is some(last) {
       last.day <= reached and last.to == count
     } else {
       count == now
@@ -114,18 +115,18 @@ pub fn forecast_from(home: Household, today: Date) -> Forecast {
 
     if has_applicant(home, reached) and not has_applicant(home, next) {
       proof only_a_move_takes_the_last_adult(home, reached, next)
-      return Forecast { now, changes, end: next }
+      return Forecast { now, entries, end: next }
     }
 
     to = bedrooms_on(home, next)
     if to != count or has_event_on(home, next) {
-      changes.push(Change { day: next, from: count, to })
+      entries.push(Entry { day: next, from: count, to })
     }
 
     (reached, count) = (next, to)
   }
 
-  Forecast { now, changes, end: none }
+  Forecast { now, entries, end: none }
 }
 
 // Finds the next day that has an event, or on which someone who is counted begins a new stage.

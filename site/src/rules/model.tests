@@ -98,8 +98,8 @@ fn days_to_try(people: [Person]) -> List<Date> {
   (birthdays + people.flat_map(planned_days)).sorted()
 }
 
-// Returns each change's day and its two counts.
-pub fn changes(people: [Person], today: Date) -> List<(Date, Int, Int)> {
+// Returns each entry's day and its two counts.
+pub fn entries(people: [Person], today: Date) -> List<(Date, Int, Int)> {
   var found = List<(Date, Int, Int)>(), count = bedrooms(people, today), reached = today
   planned = people.flat_map(planned_days)
   for day in days_to_try(people) {

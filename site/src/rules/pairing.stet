@@ -74,7 +74,7 @@ pub fn arrange(sleepers: [Sleeper]) -> List<Room> {
   pair_up(sleepers.sorted_by(it => seniority(it)))
 }
 
-// Names settle the order of twins, so that the order of entry never does.
+// Names settle the order of twins, so that the order of the list never does.
 fn seniority(sleeper: Sleeper) -> (Int, Date, Str) {
   (-Int(sleeper.stage), sleeper.person.born, sleeper.person.name[..])
 }

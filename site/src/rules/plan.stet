@@ -68,7 +68,7 @@ pub fn bedrooms_on(home: Household, day: Date) -> Int {
 }
 
 // The two may have chosen different pairs, or none, so a choice never changes the count either.
-pub proof fn order_of_entry_is_ignored(a: Household, b: Household, day: Date) {
+pub proof fn order_of_people_is_ignored(a: Household, b: Household, day: Date) {
   require is_permutation(a.people, b.people)
   claim bedrooms_on(a, day) == bedrooms_on(b, day)
 

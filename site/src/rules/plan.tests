@@ -20,7 +20,7 @@ test "the count matches a search of every arrangement" (seed: u64) {
   }
 }
 
-test "even who shares with whom doesn't depend on the order of entry" (seed: u64) {
+test "even who shares with whom doesn't depend on the order of the list" (seed: u64) {
   people = random_family(seed) + [girl("Ada", 7), girl("Bea", 7), girl("Cat", 7)]
   expect plan_on(home_of(people), today) == plan_on(home_of(people.reversed()), today)
 }

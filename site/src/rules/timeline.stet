@@ -8,9 +8,9 @@ pub data Period { key start: Date, days: Int, bedrooms: Int }
 // If the last period never ends, it's given just enough length to be seen.
 pub fn periods_of(forecast: Forecast, today: Date) -> List<Period> {
   var periods = List<Period>(), start = today, bedrooms = forecast.now
-  for change in forecast.changes {
-    periods.push(Period { start, days: time.days_between(start, change.day), bedrooms })
-    (start, bedrooms) = (change.day, change.to)
+  for entry in forecast.entries {
+    periods.push(Period { start, days: time.days_between(start, entry.day), bedrooms })
+    (start, bedrooms) = (entry.day, entry.to)
   }
 
   days = match forecast.end {

@@ -9,7 +9,7 @@ import ../progress
 import ../rules/forecast { Forecast, forecast_from, has_event_on }
 import ../rules/together { is_choice_offered, next_parting }
 import ../words
-import ./changes { ChangeList }
+import ./entries { EntryList }
 import ./chart { Chart }
 import ./house { Absences, House }
 import ./pair_choice { PairChoice }
@@ -18,13 +18,13 @@ import ./policy_sheet { Explained, RuleList }
 pub view Answer() {
   var picked: Date? = none
 
-  live outlook = forecast_from(family.home, family.today)
-  live is_steady = @outlook.changes.is_empty() and @outlook.end is none
-  live has_plans = @outlook.end is not none
-    or @outlook.changes.any(change => has_event_on(family.home, change.day))
+  live forecast = forecast_from(family.home, family.today)
+  live is_steady = @forecast.entries.is_empty() and @forecast.end is none
+  live has_plans = @forecast.end is not none
+    or @forecast.entries.any(entry => has_event_on(family.home, entry.day))
   live day = if @picked is some(picked)
       and picked > family.today
-      and not @outlook.has_ended_by(picked) {
+      and not @forecast.has_ended_by(picked) {
     picked
   } else {
     family.today
@@ -37,11 +37,11 @@ pub view Answer() {
   }
 
   <main class="answer">
-    <Headline bedrooms={@outlook.now}/>
+    <Headline bedrooms={@forecast.now}/>
     if not @is_steady {
-      <Chart forecast={@outlook} today={family.today} day={@day} on.pick={@picked = value}/>
+      <Chart forecast={@forecast} today={family.today} day={@day} on.pick={@picked = value}/>
     }
-    <Arrangement forecast={@outlook} day={@day} on.back={show_rooms_on(none)}/>
+    <Arrangement forecast={@forecast} day={@day} on.back={show_rooms_on(none)}/>
     <section class="future">
       <h2>
         if @has_plans {
@@ -52,10 +52,10 @@ pub view Answer() {
       </h2>
       if @is_steady {
         <p class="steady">
-          "No birthday will change your count. It stays at {words.bedrooms(@outlook.now)}."
+          "No birthday will change your count. It stays at {words.bedrooms(@forecast.now)}."
         </p>
       } else {
-        <ChangeList forecast={@outlook} day={@day} on.pick={show_rooms_on(value)}/>
+        <EntryList forecast={@forecast} day={@day} on.pick={show_rooms_on(value)}/>
       }
       <p class="muted">
         if @has_plans {

@@ -156,7 +156,7 @@ test "a baby who is chosen shares from the due date, in the house and the foreca
   expect rooms(tab) == ["Ana (36)", "Eve (8) and Di (6)"] and rooms_asked_for(tab).is_empty()
   expect tab.texts(css(".apart"))
     == ["Di and Bean aren’t together because Bean isn’t here yet. Rule 11"]
-  expect tab.texts(css(".changes li:first-child p")) == [
+  expect tab.texts(css(".entries li:first-child p")) == [
     "Bean is due. Up from 2 to 3 bedrooms.",
     "Di and Bean share, because they’re both under 10. Rule 3",
   ]

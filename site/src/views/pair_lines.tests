@@ -82,7 +82,7 @@ fn lines(tab: BrowserTab) -> List<Text> { tab.texts(css(".apart, .parting")) }
 test "the answer gives the day that parts a chosen pair, though it has no entry" {
   tab = open_with([ana(), eve(), di(), ed()], "answer", chosen: ("Eve", "Ed"))
   line = "Eve and Ed will have to part on January 10, 2029, {rule_4}"
-  expect lines(tab) == [line] and tab.texts(css(".changes time")) == ["January 10, 2037"]
+  expect lines(tab) == [line] and tab.texts(css(".entries time")) == ["January 10, 2037"]
   slide_to(tab, "2029-01-09")
   expect lines(tab) == [line]
   slide_to(tab, "2029-01-10")
@@ -164,7 +164,7 @@ test "a baby whose gender isn't known has to part from a chosen sister who turns
     "Di and Bean will have to part on September 15, 2030, because Bean’s gender isn’t known yet. "
       + "Rule 11",
   ]
-  expect tab.texts(css(".changes time")) == ["August 20, 2027", "January 10, 2037"]
+  expect tab.texts(css(".entries time")) == ["August 20, 2027", "January 10, 2037"]
 }
 
 test "an entry that gives a chosen baby another roommate says why" {
@@ -175,7 +175,7 @@ test "an entry that gives a chosen baby another roommate says why" {
     baby("Bean", "2027-08-20", gender: :girl),
   ]
   tab = open_with(people, "answer", chosen: ("Ada", "Bean"))
-  expect tab.texts(css(".changes li:first-child .explained")) == [
+  expect tab.texts(css(".entries li:first-child .explained")) == [
     "Bea and Bean share, because they’re both under 10. Rule 3",
     "Ada and Bean aren’t together because a teenager never shares with a child under 5. Rule 5",
   ]
@@ -185,7 +185,7 @@ test "an entry says why if a birthday saves a room by parting a chosen pair" {
   people = [adult("Ana"), girl("Ada", 14), boy("Dan", 14), boy("Ben", 7), girl("Bea", 4)]
   tab = open_with(people, "answer", chosen: ("Ben", "Bea"))
   expect rooms_asked_for(tab) == ["Ben (7) and Bea (4)"]
-  expect tab.texts(css(".changes li:first-child p")) == [
+  expect tab.texts(css(".entries li:first-child p")) == [
     "Bea turns 5. Down from 4 to 3 bedrooms.",
     "Bea is now old enough to share with Ada. Rule 5",
     "Ben and Bea aren’t together because that would take more bedrooms than you qualify for. Rule 1",
@@ -195,7 +195,7 @@ test "an entry says why if a birthday saves a room by parting a chosen pair" {
 test "an entry about the chosen two themselves, or about others, needs no more said" {
   people = [adult("Ana"), girl("Ada", 9), boy("Ben", 6), moving(adult("Bo"), from: "2028-01-01")]
   tab = open_with(people, "answer", chosen: ("Ada", "Ben"))
-  expect tab.texts(css(".changes .explained")) == [
+  expect tab.texts(css(".entries .explained")) == [
     "Ada and Ben can no longer share, {rule_4}",
     "Bo is an adult with no partner here to share with. Rule 2",
   ]
@@ -206,7 +206,7 @@ test "an entry that parts a chosen child from another roommate says why the two 
   people = [adult("Ana"), boy("Minh", 15), boy("Kai", 8), girl("Bea", 1)]
   tab = open_with(people, "answer", chosen: ("Kai", "Bea"))
   expect rooms_asked_for(tab) == ["Kai (8) and Bea (1)"]
-  expect tab.texts(css(".changes .explained")) == [
+  expect tab.texts(css(".entries .explained")) == [
     "Minh and Kai can no longer share, because an adult shares only with a partner. Rule 2",
     "Kai and Bea aren’t together {rule_4}",
   ]
@@ -218,8 +218,8 @@ test "an entry's line gives that day's reason, which needn't be today's" {
   line = "Eve and Fay aren’t together because Eve sleeps here less than half of the nights"
   expect heading(tab) == "You qualify for 2 bedrooms"
   expect tab.texts(css(".apart")) == ["{line} and Fay isn’t here yet. Rule 7"]
-  expect tab.texts(css(".changes time"))[0] == "June 1, 2027"
-  expect tab.texts(css(".changes li:first-child p")) == [
+  expect tab.texts(css(".entries time"))[0] == "June 1, 2027"
+  expect tab.texts(css(".entries li:first-child p")) == [
     "Fay moves in. It stays at 2 bedrooms.",
     "Di and Fay share, because they’re both under 10. Rule 3",
     "{line}. Rule 7",
@@ -231,7 +231,7 @@ test "an entry that gives one of the two a new roommate has the line after can n
   twins = [boy("Al", 0), boy("Ben", 0)].map(it => Person { ..it, born: date("2011-01-10") })
   people = [ana(), eve(), ed(), moving(di(), from: day)] + twins
   tab = open_with(people, "answer", chosen: ("Eve", "Ed"))
-  expect tab.texts(css(".changes li:first-child .explained")) == [
+  expect tab.texts(css(".entries li:first-child .explained")) == [
     "Eve and Di share, because they’re children of the same gender. Rule 4",
     "Al and Ben can no longer share, because an adult shares only with a partner. Rule 2",
     "Eve and Ed can no longer share, {rule_4}",

@@ -218,7 +218,7 @@ test "from the due date a baby is counted, and every step asks until the birth i
   tab.click("Save")
   expect saved_people(tab)[2] == Person { name: "Bean", born: date("2027-08-18"), gender: :girl }
   expect not tab.is_visible(notice) and tab.is_focused(css("h1"))
-  expect tab.texts(css(".changes time")) == ["September 15, 2038"]
+  expect tab.texts(css(".entries time")) == ["September 15, 2038"]
 }
 
 test "an overdue baby can be renamed or given a new due date, without being confirmed" {

@@ -7,7 +7,7 @@ import ./page_steps { heading, open_in_either_order, reopen_on, rooms, rule_4, s
 
 with test_tabs
 
-fn entries(tab: BrowserTab) -> List<Text> { tab.texts(css(".changes time, .changes p")) }
+fn entries(tab: BrowserTab) -> List<Text> { tab.texts(css(".entries time, .entries p")) }
 
 test "a son who moves out is counted up to the day before" {
   tab = open_in_either_order(
@@ -58,7 +58,7 @@ test "a baby girl shares until her sister turns 18" {
     "2 bedrooms",
     2,
   )
-  expect tab.texts(css(".changes time")) == ["August 20, 2027", "September 15, 2038"]
+  expect tab.texts(css(".entries time")) == ["August 20, 2027", "September 15, 2038"]
   expect tab.texts(css(".summary"))
     == ["Bean is due. It stays at 2 bedrooms.", "Di turns 18. Up from 2 to 3 bedrooms."]
 }
@@ -118,7 +118,7 @@ test "an arrival's entry gives the newcomer's room, and only the house shows who
     "2 bedrooms",
     3,
   )
-  expect tab.texts(css(".changes li:first-child p")) == [
+  expect tab.texts(css(".entries li:first-child p")) == [
     "Eve moves in. Up from 2 to 3 bedrooms.",
     "Eve and Di share, because they’re both under 10. Rule 3",
   ]

@@ -72,7 +72,7 @@ test "each answer is saved for the right person, and a question that's skipped n
   tab.click("See your bedrooms")
   count = model.bedrooms(people, today)
   expect heading(tab) == "You qualify for {count.with_noun("bedroom", "bedrooms")}"
-  expect tab.texts(css(".changes .count")) == model.changes(people, today).map(it => "{it.2}")
+  expect tab.texts(css(".entries .count")) == model.entries(people, today).map(it => "{it.2}")
 
   tab.click("Change answers")
   renamed = copy given[0].name
@@ -117,5 +117,5 @@ test "the interview asks about a partner and a caregiver who are still to come" 
   tab.click("Continue")
   tab.click("See your bedrooms")
   expect heading(tab) == "You qualify for 1 bedroom"
-  expect tab.texts(css(".changes .count")) == ["1", "3", "1"]
+  expect tab.texts(css(".entries .count")) == ["1", "3", "1"]
 }

@@ -140,9 +140,9 @@ test "the page has the right count and rooms for any family" (seed: u64) {
     )
 }
 
-// Checks a change's card, given the pairs who share on whichever side of it has fewer rooms.
-fn expect_card(tab: BrowserTab, card: Str, change: (Date, Int, Int), pairs: [(Person, Person)]) {
-  (day, from, to) = change
+// Checks an entry's card, given the pairs who share on whichever side of it has fewer rooms.
+fn expect_card(tab: BrowserTab, card: Str, entry: (Date, Int, Int), pairs: [(Person, Person)]) {
+  (day, from, to) = entry
   apart = if to > from { day } else { day.plus_days(-1) else day }
   var sentences = List<Text>(), turning = Map<Int, List<Text>>()
   for (older, younger) in pairs {
@@ -174,14 +174,14 @@ fn expect_card(tab: BrowserTab, card: Str, change: (Date, Int, Int), pairs: [(Pe
 
 test "the page has the right dates for any family, and the right rooms on each side" (seed: u64) {
   people = awkward_family(seed)
-  changes = model.changes(people, today)
+  entries = model.entries(people, today)
   tab = open_with(people, "answer")
-  expect tab.texts(css(".changes time")) == changes.map(change => written(change.0))
-  expect tab.texts(css(".changes .count")) == changes.map(change => "{change.2}")
-  expect tab.count(css(".steady")) == Int(changes.is_empty())
+  expect tab.texts(css(".entries time")) == entries.map(entry => written(entry.0))
+  expect tab.texts(css(".entries .count")) == entries.map(entry => "{entry.2}")
+  expect tab.count(css(".steady")) == Int(entries.is_empty())
 
-  for i, change in changes {
-    (day, from, to) = change
+  for i, entry in entries {
+    (day, from, to) = entry
     eve = day.plus_days(-1) else day
     slide_to(tab, "{eve}")
     expect tab.texts(css("output")) == ["{bedrooms(from)} on {written(eve)}"]
@@ -190,12 +190,12 @@ test "the page has the right dates for any family, and the right rooms on each s
     tab.click("See the rooms on {written(day)}")
     expect tab.texts(css("output")) == ["{bedrooms(to)} on {written(day)}"]
     expect tab.texts(css(".arrangement h2")) == ["Your rooms on {written(day)}"]
-    expect tab.texts(css(".changes [aria-current] time")) == [written(day)]
+    expect tab.texts(css(".entries [aria-current] time")) == [written(day)]
     after = expect_house(tab, people, day)
     expect_card(
       tab,
-      ".changes li:nth-child({i + 1})",
-      change,
+      ".entries li:nth-child({i + 1})",
+      entry,
       if to > from { before } else { after },
     )
   }
@@ -233,9 +233,9 @@ fn expect_title(title: Str, people: [Person], day: Date) {
 
 test "the page follows any family's plans, up to the end of its forecast" {
   people = family_with_plans(u64(each(0..60)))
-  changes = model.changes(people, today)
+  entries = model.entries(people, today)
   end = model.end(people, today)
-  var days = changes.map(change => change.0)
+  var days = entries.map(entry => entry.0)
   if end is some(last) { days.push(last) }
 
   tab = open_with(people, "answer")
@@ -243,10 +243,10 @@ test "the page follows any family's plans, up to the end of its forecast" {
   expect tab.is_visible(
     "That’s for a household of {model.counted(people, today).size}, as of March 1, 2027."
   )
-  expect tab.texts(css(".changes time")) == days.map(written)
+  expect tab.texts(css(".entries time")) == days.map(written)
 
   titles = tab.texts(css(".summary strong"))
-  counts = tab.texts(css(".changes .count"))
+  counts = tab.texts(css(".entries .count"))
   for i, day in days {
     eve = day.plus_days(-1) else day
     for shown in [eve, day].filter(it => end != it) {
@@ -261,7 +261,7 @@ test "the page follows any family's plans, up to the end of its forecast" {
       expect counts[i] == "–"
         and tab.attribute("Slide to look ahead", "max") == "{time.days_between(today, eve)}"
     } else {
-      expect counts[i] == "{changes[i].2}"
+      expect counts[i] == "{entries[i].2}"
       expect_title(titles[i], people, day)
     }
   }
@@ -292,7 +292,7 @@ test "an entry says once that two can't share, and no longer only if the house h
   slide_to(tab, "{eve}")
   roommates = expect_house(tab, people, eve)
   tab.click("See the rooms on {written(day)}")
-  sentences = tab.texts(css(".changes [aria-current] .explained"))
+  sentences = tab.texts(css(".entries [aria-current] .explained"))
 
   var pairs_named = 0
   for older in counted {
@@ -346,12 +346,12 @@ test "any family's chosen pair is together until the day that's given, or the pa
       .filter(it => it.name == chosen.0 or it.name == chosen.1)
       .sorted_by(it => (it.born, it.name[..]))
     else panic("two were chosen")
-  changes = model.changes(people, today)
+  entries = model.entries(people, today)
   tab = open_with(people, "answer", chosen: chosen)
-  expect tab.texts(css(".changes .count"))[..changes.size] == changes.map(change => "{change.2}")
+  expect tab.texts(css(".entries .count"))[..entries.size] == entries.map(entry => "{entry.2}")
 
-  for day in changes.map(change => change.0) + [today] {
-    if not changes.is_empty() { slide_to(tab, "{day}") }
+  for day in entries.map(entry => entry.0) + [today] {
+    if not entries.is_empty() { slide_to(tab, "{day}") }
 
     _ = expect_house(tab, people, day)
     (asked, lines) = (rooms_asked_for(tab), tab.texts(css(".apart")))

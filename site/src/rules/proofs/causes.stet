@@ -84,16 +84,16 @@ proof fn arrange_finds_the_fewest(sleepers: [Sleeper], room_count: Int) {
   claim arrange(sleepers).size == room_count
 }
 
-// On a day without an event, birthdays explain the whole change.
-proof fn every_change_is_explained(home: Household, change: Change) {
-  require is_real(change, home), not has_event_on(home, change.day)
+// On a day without an event, birthdays explain the whole change of count.
+proof fn every_entry_is_explained(home: Household, entry: Entry) {
+  require is_real(entry, home), not has_event_on(home, entry.day)
 
-  claim rooms_from_birthdays(home, change.day) == change.to - change.from
+  claim rooms_from_birthdays(home, entry.day) == entry.to - entry.from
 
-  day = change.day
+  day = entry.day
   eve = eve_of(day) else day
   nobody_moves_overnight(home, eve, day)
   has_caregiver = home.people.any(person => person.needs_caregiver_room_on(day))
-  arrange_finds_the_fewest(aged(home, day, eve), change.from - Int(has_caregiver))
-  arrange_finds_the_fewest(aged(home, day, day), change.to - Int(has_caregiver))
+  arrange_finds_the_fewest(aged(home, day, eve), entry.from - Int(has_caregiver))
+  arrange_finds_the_fewest(aged(home, day, day), entry.to - Int(has_caregiver))
 }

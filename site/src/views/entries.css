@@ -1,4 +1,4 @@
-.changes { display: grid; gap: 0.6rem; margin: 0; padding: 0; list-style: none }
+.entries { display: grid; gap: 0.6rem; margin: 0; padding: 0; list-style: none }
 li {
   display: flex;
   gap: 0.9rem;

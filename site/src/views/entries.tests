@@ -8,14 +8,14 @@ import ./page_steps { heading, open_with, rooms, rule_4 }
 
 with test_tabs
 
-test "each change has its date, its birthday and its rooms" {
+test "each entry has its date, its birthday and its rooms" {
   tab = open_with([adult("Ana"), girl("Bea", 2), girl("Ada", 12)], "answer")
-  expect tab.texts(css(".changes h3")) == [
+  expect tab.texts(css(".entries h3")) == [
     "July 1, 2027 in 4 months",
     "July 1, 2029 in 2 years, 4 months",
     "July 1, 2032 in 5 years, 4 months",
   ]
-  expect tab.texts(css(".changes p")) == [
+  expect tab.texts(css(".entries p")) == [
     "Ada turns 13. Up from 2 to 3 bedrooms.",
     "Ada and Bea can no longer share, because a teenager never shares with a child under 5. Rule 5",
     "Bea turns 5. Down from 3 to 2 bedrooms.",
@@ -35,13 +35,13 @@ test "each change has its date, its birthday and its rooms" {
 test "twins who were born on a leap day part on March 1" {
   twins = [girl("Ada", 0), boy("Ben", 0)].map(twin => Person { ..twin, born: date("2020-02-29") })
   tab = open_with([adult("Ana")] + twins, "answer")
-  expect tab.texts(css(".changes time")) == ["March 1, 2030"]
+  expect tab.texts(css(".entries time")) == ["March 1, 2030"]
   expect tab.texts(css(".summary")) == ["Ada and Ben turn 10. Up from 2 to 3 bedrooms."]
 }
 
 test "a later day's reasons go by the ages on that day" {
   tab = open_with([adult("Ana"), girl("Bea", 2), girl("Ada", 12)], "answer")
-  expect tab.texts(css(".changes .count")) == ["3", "2", "3"]
+  expect tab.texts(css(".entries .count")) == ["3", "2", "3"]
   tab.click("See the rooms on July 1, 2032")
   expect tab.is_visible("Bea is the only child counted, and can’t share with an adult.")
 }
@@ -49,7 +49,7 @@ test "a later day's reasons go by the ages on that day" {
 const eve_turns_10 = "2029-01-10"
 
 fn first_entry(people: [Person], chosen: (Text, Text)? = none) -> List<Text> {
-  open_with(people, "answer", chosen: chosen).texts(css(".changes li:first-child p"))
+  open_with(people, "answer", chosen: chosen).texts(css(".entries li:first-child p"))
 }
 
 test "two who didn't share the day before aren't said to share no longer" {
