@@ -113,14 +113,14 @@ reason is worded.
 **The rooms**
 
 - On any day, everyone who is counted that day is in exactly one bedroom, and nobody else is in any.
-  The caregivers' room is counted separately, by rule 8. (plan.stet)
+  The caregivers' room is counted separately, by rule 8. (house.stet)
 - Every pair that shares is allowed by the policy, no allowed arrangement has fewer rooms, and no
   two people who sleep alone could have shared. (pairing.stet)
 - Two people may share exactly when rules 2 to 6 and 11 say so, and the grounds for allowing or
   refusing a pair are true of them. (policy.stet)
-- The count doesn't depend on the order of the people in the household. (plan.stet)
+- The count doesn't depend on the order of the people in the household. (house.stet)
 - Nobody affects the count before they arrive or once they've left: two households get the same
-  count on a day if those who live in them that day have the same answers. (plan.stet)
+  count on a day if those who live in them that day have the same answers. (house.stet)
 - Everyone who sleeps alone gets a reason, and it's true. For a child with no medical need, it names
   every other child who is counted, and any whom they could share with do have a roommate already.
   (reasons.stet, ../explanations.stet)
@@ -128,7 +128,7 @@ reason is worded.
 **A chosen pair**
 
 - All of the above holds whatever is chosen, and a choice never changes the count. On a day when the
-  two aren't together, the rooms are those of a family with no choice. (plan.stet, pairing.stet)
+  two aren't together, the rooms are those of a family with no choice. (house.stet, pairing.stet)
 - The house has a reason exactly when the two aren't in one room, and it's true: one of them isn't
   counted, they may not share, or keeping them together would take more rooms. This isn't proved of
   the forecast's entries. (together.stet, ../explanations.stet)

@@ -3,10 +3,10 @@ import locale
 import time { Date }
 import ./rules/ages { age_on, eve_of }
 import ./rules/causes { Cause, adults_just_in_time }
+import ./rules/house { house_on, sleepers_on }
 import ./rules/household { Household }
 import ./rules/pairing { Room }
 import ./rules/people { Event, Person }
-import ./rules/plan { plan_on, sleepers_on }
 import ./rules/policy { Sleeper, Verdict, judge }
 import ./rules/reasons { Candidates, why_alone }
 import ./rules/together { Parting, why_apart }
@@ -159,7 +159,7 @@ pub fn explain_apart_in_entry(home: Household, day: Date, causes: [Cause]) -> Ex
   has_other_roommate = causes.any(
     it => pair.has(it.pair.0) != pair.has(it.pair.1) and (are_counted or not it.is_parting)
   )
-  has_room_shown = plan_on(home, day).rooms
+  has_room_shown = house_on(home, day).rooms
     .any(room => has_arrival(room, day) and room.names().any(name => pair.has(name)))
   if has_other_roommate or has_room_shown { explain_apart(home, day) } else { none }
 }
@@ -237,19 +237,19 @@ pub fn explain_events(home: Household, day: Date, causes: [Cause]) -> List<Expla
   people = home.people.filter(it => it.has_event_on(day)).sorted_by(it => it.name[..])
   if people.is_empty() { return [] }
 
-  plan = plan_on(home, day)
+  house = house_on(home, day)
   everyone = sleepers_on(home, day)
   var explanations =
     people.filter(it => not it.is_counted_on(day)).map(it => explain_no_bed(it, day))
-  for room in plan.rooms {
+  for room in house.rooms {
     if has_arrival(room, day) { explanations.append(explain_arrival(room, everyone, causes)) }
   }
 
   eve = eve_of(day) else panic("an entry comes after today")
   had_caregiver_room = home.people.any(it => it.needs_caregiver_room_on(eve))
-  if plan.has_caregiver_room and not had_caregiver_room {
+  if house.has_caregiver_room and not had_caregiver_room {
     explanations.push(explain_caregiver_room(everyone, day))
-  } else if had_caregiver_room and not plan.has_caregiver_room {
+  } else if had_caregiver_room and not house.has_caregiver_room {
     explanations.push(Explanation("The caregiver’s room is no longer needed.", :caregivers))
   }
 

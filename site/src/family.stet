@@ -2,8 +2,8 @@
 import locale
 import storage
 import time { Date }
-import ./rules/form { Form }
 import ./rules/examples { Example }
+import ./rules/form { Form }
 import ./rules/household { Household }
 import ./rules/people { Care, Schedule, alternate_weeks }
 import ./rules/together

@@ -3,13 +3,13 @@
 import time { Date }
 import ./ages { Stage, birthday, eve_of, stage_on }
 import ./forecast { Entry, has_event_on, nobody_moves_overnight, is_real }
+import ./house { counted_on, is_fewest, house_on }
 import ./household { Household }
 import ./interview { can_apply }
 import ./pairing {
   Room, arrange, arrange_around, beds_for, is_allowed, is_arrangement, need_at_least,
 }
 import ./people { Person }
-import ./plan { counted_on, is_fewest, plan_on }
 import ./policy { Sleeper, Verdict, judge, may_share, sleeper_on }
 
 part proofs/causes
@@ -127,7 +127,7 @@ pub fn causes_of(home: Household, day: Date) -> List<Cause> {
 // With people coming and going, the pair that a birthday parts needn't be one that the house had.
 pub fn Cause.were_roommates(self, home: Household, day: Date) -> Bool {
   eve = eve_of(day) else panic("an entry comes after today")
-  plan_on(home, eve).rooms.any(it => it.names() is [a, b] and @is_about(a, b))
+  house_on(home, eve).rooms.any(it => it.names() is [a, b] and @is_about(a, b))
 }
 
 // An 18th birthday also matters if the forecast would end without it.

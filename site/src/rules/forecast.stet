@@ -1,10 +1,10 @@
 // The days on which someone arrives or leaves, or a birthday changes a household's count.
 import time { Date }
 import ./ages { Stage, birthday, eve_of, stage_on }
+import ./house { bedrooms_on, counted_on, qualifies_for }
 import ./household { Household }
 import ./interview { has_applicant }
 import ./people { Event, Person }
-import ./plan { bedrooms_on, counted_on, qualifies_for }
 
 part proofs/forecast
 

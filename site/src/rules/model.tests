@@ -81,7 +81,7 @@ pub fn full_time_adults(people: [Person], day: Date) -> List<Person> {
   people.filter(it => lives_here(it, day) and it.custody is none and age(it, day) >= 18)
 }
 
-// Tries every day up to the last plan.
+// Tries every day up to the last due date or move.
 pub fn end(people: [Person], today: Date) -> Date? {
   last = try people.flat_map(planned_days).max()
   grown_up = people.filter(it => it.custody is none).map(it => (it, birthday(it, 18)))

@@ -1,9 +1,9 @@
 // Why someone has a bedroom to themselves.
 import time { Date }
+import ./house { house_on, sleepers_on }
 import ./household { Household }
 import ./pairing { Room, beds_for, beds_in, is_arrangement, no_singles_may_share }
 import ./people { are_partners }
-import ./plan { plan_on, sleepers_on }
 import ./policy { Sleeper, Verdict, judge, may_share }
 
 part proofs/reasons
@@ -68,7 +68,7 @@ spec fn has_roommate(rooms: [Room], sleeper: Sleeper) -> Bool {
 }
 
 pub proof fn every_unshared_room_has_a_true_reason(home: Household, day: Date, only: Sleeper) {
-  spec rooms = plan_on(home, day).rooms
+  spec rooms = house_on(home, day).rooms
   spec everyone = sleepers_on(home, day)
 
   require rooms.has(:single(only))

@@ -2,10 +2,10 @@
 import time { Date }
 import ./ages { age_on, eve_of }
 import ./forecast { Forecast, is_between, is_unchanged, next_day_to_check }
+import ./house { counted_on, house_on, sleepers_on }
 import ./household { Household, Pair }
 import ./pairing { Room, arrange_around, beds_for, is_arrangement, pair_is_kept_if_it_fits }
 import ./people { Person }
-import ./plan { counted_on, plan_on, sleepers_on }
 import ./policy { Sleeper, Verdict, judge, may_share, sleeper_on }
 
 part proofs/together
@@ -56,7 +56,7 @@ spec fn is_true(obstacle: Obstacle, a: Person, b: Person, home: Household, day: 
       and may_share(sleeper_on(a, day), sleeper_on(b, day))
       and every rooms: List<Room> {
         if is_arrangement(rooms, sleepers_on(home, day)) and has_together(rooms, a, b) {
-          rooms.size > plan_on(home, day).rooms.size
+          rooms.size > house_on(home, day).rooms.size
         }
       }
   }
@@ -73,7 +73,7 @@ spec fn has_together(rooms: [Room], a: Person, b: Person) -> Bool {
 pub fn why_apart(home: Household, day: Date) -> Obstacle? {
   // They're never apart without a true reason, so they're together whenever the policy has room.
   claim if home.chosen_children() is some((a, b)) {
-    (result is none) == has_together(plan_on(home, day).rooms, a, b)
+    (result is none) == has_together(house_on(home, day).rooms, a, b)
       and if result is some(obstacle) { is_true(obstacle, a, b, home, day) }
   } else {
     result is none
@@ -81,7 +81,7 @@ pub fn why_apart(home: Household, day: Date) -> Obstacle? {
 
   pair = try home.chosen_pair
   (a, b) = try home.chosen_children()
-  rooms = plan_on(home, day).rooms
+  rooms = house_on(home, day).rooms
   proof their_room_is_known_by_name(home, day, pair, a, b, rooms)
   if rooms.any(room => room.is_shared_by(pair)) { return none }
 

@@ -9,9 +9,9 @@ import ../progress
 import ../rules/forecast { Forecast, forecast_from, has_event_on }
 import ../rules/together { is_choice_offered, next_parting }
 import ../words
-import ./entries { EntryList }
 import ./chart { Chart }
-import ./house { Absences, House }
+import ./dolls_house { Absences, DollsHouse }
+import ./entries { EntryList }
 import ./pair_choice { PairChoice }
 import ./policy_sheet { Explained, RuleList }
 
@@ -105,7 +105,7 @@ view Arrangement(forecast: Forecast, day: Date, on.back) {
         <button class="small screen-only" on.click={on.back()}>"Back to today"</button>
       }
     </header>
-    <House home={family.home} day={day} is_explained={true}/>
+    <DollsHouse home={family.home} day={day} is_explained={true}/>
     if next_parting(family.home, day, forecast) is some(parting) {
       <div class="parting"><Explained explanation={explain_parting(parting, family.home)}/></div>
     }

@@ -1,8 +1,8 @@
 import test_tabs { css, open_tab }
-import ../rules/named_people { ana, cy, ed }
-import ./page_steps { add_person, heading, open_with, rooms }
 import ../rules/helpers { adult, boy, girl, moving, nights }
+import ../rules/named_people { ana, cy, ed }
 import ../rules/people { Person }
+import ./page_steps { add_person, heading, open_with, rooms }
 
 with test_tabs
 

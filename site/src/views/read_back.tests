@@ -213,7 +213,8 @@ fn expect_away(tab: BrowserTab, people: [Person], day: Date) {
     })
 }
 
-// A title names everyone with a plan that day, and names a birthday only if one matters.
+// A title names everyone with a due date or a move that day, and names a birthday only if one
+// matters.
 fn expect_title(title: Str, people: [Person], day: Date) {
   for person in people {
     is_named = title.contains(person.name)

@@ -1,8 +1,8 @@
 import ../family
+import ../rules/house { bedrooms_on }
 import ../rules/interview { is_left_without_adult }
-import ../rules/plan { bedrooms_on }
 import ../words
-import ./house { Absences, House }
+import ./dolls_house { Absences, DollsHouse }
 
 // The house beside the questions, which follows each answer as it's given.
 pub view SoFar() {
@@ -12,7 +12,7 @@ pub view SoFar() {
     if is_left_without_adult(family.home, family.today) {
       <p role="status">"There’s no count for today."</p>
     } else {
-      <House home={family.home} day={family.today}/>
+      <DollsHouse home={family.home} day={family.today}/>
       <p role="status">"{words.bedrooms(@count)} so far"</p>
     }
     <Absences home={family.home} day={family.today}/>

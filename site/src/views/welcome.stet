@@ -2,7 +2,7 @@
 import ../family
 import ../progress
 import ../rules/examples { Example }
-import ./house { House }
+import ./dolls_house { DollsHouse }
 
 pub view Examples() {
   <h2 class="examples-title">"Or see how it works for another family"</h2>
@@ -22,7 +22,7 @@ pub view Examples() {
 
 pub view SampleHouse() {
   <aside class="so-far" aria-label="An example">
-    <House home={Example.growing.household(family.today)} day={family.today}/>
+    <DollsHouse home={Example.growing.household(family.today)} day={family.today}/>
     <p>"This is how the Okafors fit. Your own home will take shape here as you answer."</p>
   </aside>
 }

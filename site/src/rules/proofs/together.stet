@@ -97,7 +97,7 @@ proof fn only_a_move_takes_a_bed(home: Household, start: Date, day: Date) {
   eve = eve_of(day) else day
   prove is_between(start, eve, day)
   if home.chosen_pair is some(pair) and home.chosen_children() is some((a, b)) {
-    their_room_is_known_by_name(home, start, pair, a, b, plan_on(home, start).rooms)
+    their_room_is_known_by_name(home, start, pair, a, b, house_on(home, start).rooms)
     prove a.is_counted_on(eve) and b.is_counted_on(eve)
   }
 }

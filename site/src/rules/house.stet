@@ -1,4 +1,4 @@
-// The bedrooms that a household qualifies for on one day.
+// The house: the bedrooms that a household qualifies for on one day, and who sleeps in each.
 import time { Date }
 import ./household { Household }
 import ./pairing {
@@ -7,9 +7,9 @@ import ./pairing {
 }
 import ./policy { Sleeper, sleeper_on }
 
-pub data Plan { rooms: List<Room>, has_caregiver_room: Bool }
+pub data House { rooms: List<Room>, has_caregiver_room: Bool }
 
-pub fn Plan.bedrooms(self) -> Int { @rooms.size + Int(@has_caregiver_room) }
+pub fn House.bedrooms(self) -> Int { @rooms.size + Int(@has_caregiver_room) }
 
 pub spec fn counted_on(home: Household, day: Date) -> [Sleeper] {
   home.people.filter(person => person.is_counted_on(day)).map(person => sleeper_on(person, day))
@@ -37,7 +37,7 @@ pub fn sleepers_on(home: Household, day: Date) -> List<Sleeper> {
   home.people.filter(person => person.is_counted_on(day)).map(person => sleeper_on(person, day))
 }
 
-pub fn plan_on(home: Household, day: Date) -> Plan {
+pub fn house_on(home: Household, day: Date) -> House {
   // Everyone who is counted is in exactly one bedroom, and anyone else is in none.
   claim every person in home.people {
     beds_for(result.rooms, sleeper_on(person, day)) == Int(person.is_counted_on(day))
@@ -55,7 +55,7 @@ pub fn plan_on(home: Household, day: Date) -> Plan {
   claim (home.chosen_pair is some(pair) and result.rooms.any(room => room.is_shared_by(pair)))
     or result.rooms == arrange(sleepers_on(home, day))
 
-  Plan {
+  House {
     rooms: arrange_around(home.chosen_pair, sleepers_on(home, day)),
     has_caregiver_room: home.people.any(person => person.needs_caregiver_room_on(day)),
   }
@@ -64,7 +64,7 @@ pub fn plan_on(home: Household, day: Date) -> Plan {
 pub fn bedrooms_on(home: Household, day: Date) -> Int {
   claim qualifies_for(home, day, result)
 
-  plan_on(home, day).bedrooms()
+  house_on(home, day).bedrooms()
 }
 
 // The two may have chosen different pairs, or none, so a choice never changes the count either.
@@ -74,8 +74,8 @@ pub proof fn order_of_people_is_ignored(a: Household, b: Household, day: Date) {
 
   // Each one's rooms would do for the other, so neither can have more.
   prove is_permutation(sleepers_on(a, day), sleepers_on(b, day))
-  prove is_arrangement(plan_on(a, day).rooms, sleepers_on(b, day))
-  prove is_arrangement(plan_on(b, day).rooms, sleepers_on(a, day))
+  prove is_arrangement(house_on(a, day).rooms, sleepers_on(b, day))
+  prove is_arrangement(house_on(b, day).rooms, sleepers_on(a, day))
 }
 
 // Nobody affects the count before they arrive or once they've left, whatever their answers are.
@@ -99,6 +99,6 @@ pub proof fn only_residents_matter(a: Household, b: Household, day: Date) {
     }
   }
 
-  prove is_arrangement(plan_on(a, day).rooms, sleepers_on(b, day))
-  prove is_arrangement(plan_on(b, day).rooms, sleepers_on(a, day))
+  prove is_arrangement(house_on(a, day).rooms, sleepers_on(b, day))
+  prove is_arrangement(house_on(b, day).rooms, sleepers_on(a, day))
 }

@@ -1,20 +1,20 @@
-// A doll's house, with a room for each bedroom in a plan.
+// Draws one day's house, with the reason for each room and the lines under it.
 import time { Date }
 import ../explanations { explain_absence, explain_apart, explain_caregiver_room, explain_room }
+import ../rules/house { house_on, sleepers_on }
 import ../rules/household { Household }
-import ../rules/plan { plan_on, sleepers_on }
 import ../words
 import ./beds { CaregiverFurniture, Furniture }
 import ./policy_sheet { Explained }
 
-pub view House(home: Household, day: Date, is_explained: Bool = false) {
-  live plan = plan_on(home, day)
+pub view DollsHouse(home: Household, day: Date, is_explained: Bool = false) {
+  live house = house_on(home, day)
   live everyone = sleepers_on(home, day)
 
   <div class="house">
-    <Roof bedrooms={@plan.bedrooms()}/>
+    <Roof bedrooms={@house.bedrooms()}/>
     <ul class="rooms" aria-label="Bedrooms">
-      for room in @plan.rooms key room.names() {
+      for room in @house.rooms key room.names() {
         <li class="room">
           <Furniture home={home} room={room}/>
           <h3>{words.occupants(room, day)}</h3>
@@ -28,7 +28,7 @@ pub view House(home: Household, day: Date, is_explained: Bool = false) {
           }
         </li>
       }
-      if @plan.has_caregiver_room {
+      if @house.has_caregiver_room {
         <li class="room">
           <CaregiverFurniture/>
           <h3>"Overnight caregiver"</h3>

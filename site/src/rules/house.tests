@@ -22,7 +22,7 @@ test "the count matches a search of every arrangement" (seed: u64) {
 
 test "even who shares with whom doesn't depend on the order of the list" (seed: u64) {
   people = random_family(seed) + [girl("Ada", 7), girl("Bea", 7), girl("Cat", 7)]
-  expect plan_on(home_of(people), today) == plan_on(home_of(people.reversed()), today)
+  expect house_on(home_of(people), today) == house_on(home_of(people.reversed()), today)
 }
 
 test "on any day, the count is what it would be if those who are away weren't listed" (
@@ -34,7 +34,7 @@ test "on any day, the count is what it would be if those who are away weren't li
   var home = home_of(people)
   count = bedrooms_on(home, day)
   expect count == model.bedrooms(people, day)
-  expect plan_on(home, day) == plan_on(home_of(people.reversed()), day)
+  expect house_on(home, day) == house_on(home_of(people.reversed()), day)
   for person in people {
     if not model.lives_here(person, day) { home.remove(person.name) }
   }
@@ -52,15 +52,15 @@ test "a chosen pair shares whenever a search finds that it can, and else nothing
   expect forecast_from(home, today) == forecast_from(home_of(people), today)
   for years in 0..12 {
     day = today.plus_months(12 * years) else today
-    (plan, usual) = (plan_on(home, day), plan_on(home_of(people), day))
+    (house, usual) = (house_on(home, day), house_on(home_of(people), day))
     theirs = [first, second].sorted()
-    is_together = plan.rooms.any(room => room.names().sorted() == theirs)
+    is_together = house.rooms.any(room => room.names().sorted() == theirs)
     expect is_together == model.are_kept_together(people, (first, second), day)
-    expect plan.bedrooms() == usual.bedrooms() and plan == plan_on(mirrored, day)
+    expect house.bedrooms() == usual.bedrooms() and house == house_on(mirrored, day)
 
     // Choosing two who share anyway moves nobody.
     if not is_together or usual.rooms.any(room => room.names().sorted() == theirs) {
-      expect plan == usual
+      expect house == usual
     }
   }
 }
