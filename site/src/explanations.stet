@@ -151,13 +151,12 @@ pub fn explain_apart_in_entry(home: Household, day: Date, causes: [Cause]) -> Ex
   pair = try home.chosen_pair
 
   // The entry says just once that the two can't share.
-  if causes.any(it => it.is_about(pair.first, pair.second) and not it.were_roommates(home, day)) {
-    return none
-  }
+  if causes.any(it => it.pair.has_both(pair) and not it.were_roommates(home, day)) { return none }
 
   are_counted = home.people.all(it => it.is_counted_on(day) or not pair.has(it.name))
   has_other_roommate = causes.any(
-    it => pair.has(it.pair.0) != pair.has(it.pair.1) and (are_counted or not it.is_parting)
+    it => pair.has(it.pair.first) != pair.has(it.pair.second)
+      and (are_counted or not it.ends_sharing)
   )
   has_room_shown = house_on(home, day).rooms
     .any(room => has_arrival(room, day) and room.names().any(name => pair.has(name)))
@@ -295,16 +294,13 @@ fn explain_arrival(room: Room, everyone: [Sleeper], causes: [Cause]) -> List<Exp
 // A cause has a sentence of its own, so this doesn't say again that those two can't share.
 fn explain_lone_arrival(only: Sleeper, everyone: [Sleeper], causes: [Cause]) -> List<Explanation> {
   name = only.person.name
-  other = everyone.first_where(it => causes.any(cause => cause.is_about(name, it.person.name)))
-    else return explain_single(only, everyone)
+  pair =
+    causes.first_where(it => it.pair.has(name))?.pair else return explain_single(only, everyone)
   match why_alone(only, everyone) {
     :only_child => []
-    :partner_is_under_18(partner) if partner == other.person.name => []
+    :partner_is_under_18(partner) if pair.has(partner) => []
     :no_child_is_free(groups) => groups
-      .map(group => Candidates {
-        ..group,
-        names: group.names.filter(it => it != other.person.name),
-      })
+      .map(group => Candidates { ..group, names: group.names.filter(it => not pair.has(it)) })
       .filter(group => not group.names.is_empty())
       .map(group => explain_candidates(name, group, everyone))
     else => explain_single(only, everyone)
@@ -322,14 +318,14 @@ fn explain_no_bed(person: Person, day: Date) -> Explanation {
 }
 
 pub fn explain_cause(cause: Cause, home: Household, day: Date) -> Explanation {
-  (older, younger) = cause.pair
-  text = if cause.is_parting {
-    pair = home.people.filter(it => it.name == older or it.name == younger)
+  (older, younger) = (cause.pair.first, cause.pair.second)
+  text = if cause.ends_sharing {
+    pair = home.people.filter(it => cause.pair.has(it.name))
     cannot = if cause.were_roommates(home, day) { "can no longer" } else { "can’t" }
-    "{older} and {younger} {cannot} share, because {grounds_for(cause.obstacle, pair)}."
+    "{older} and {younger} {cannot} share, because {grounds_for(cause.verdict, pair)}."
   } else {
     "{younger} is now old enough to share with {older}."
   }
 
-  Explanation(text, rule_for(cause.obstacle))
+  Explanation(text, rule_for(cause.verdict))
 }

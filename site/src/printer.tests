@@ -1,6 +1,7 @@
 import test_tabs { BrowserTab, css, open_tab }
 import ./explanations { Rule }
 import ./rules/helpers { adult, baby, boy, girl, moving, nights }
+import ./rules/household { Pair }
 import ./rules/named_people { ana, di, ed, eve, fay }
 import ./rules/people { Person }
 import ./views/page_steps { choose_pair, heading, open_with, rooms }
@@ -143,7 +144,7 @@ test "the printout has a chosen pair's sentence or line, and no control for it" 
 
 test "the printout says when a chosen pair must part" with test_tabs {
   set_time_limit(120s)
-  tab = open_with([ana(), eve(), di(), ed()], "answer", chosen: ("Eve", "Ed"))
+  tab = open_with([ana(), eve(), di(), ed()], "answer", chosen: Pair("Eve", "Ed"))
   tab.set_printing(true)
   expect tab.screen()
     .lines()

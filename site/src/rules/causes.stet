@@ -4,7 +4,7 @@ import time { Date }
 import ./ages { Stage, birthday, eve_of, stage_on }
 import ./forecast { Entry, has_event_on, nobody_moves_overnight, is_real }
 import ./house { counted_on, is_fewest, house_on }
-import ./household { Household }
+import ./household { Household, Pair }
 import ./interview { can_apply }
 import ./pairing {
   Room, arrange, arrange_around, beds_for, is_allowed, is_arrangement, need_at_least,
@@ -16,15 +16,11 @@ part proofs/causes
 
 // A pair who may no longer share, or who now may. One or both of them are turning `age`.
 pub data Cause {
-  pair: (Text, Text),
-  is_parting: Bool,
-  obstacle: Verdict,
+  pair: Pair,  // The older is first.
+  ends_sharing: Bool,
+  verdict: Verdict,  // Why they may not share, from this day or up to it.
   turning: List<Text>,
   age: u8,
-}
-
-pub fn Cause.is_about(self, one: Str, other: Str) -> Bool {
-  (@pair.0 == one and @pair.1 == other) or (@pair.0 == other and @pair.1 == one)
 }
 
 // The cause names two people who are counted, and is true of them.
@@ -41,7 +37,7 @@ pub spec fn is_true(cause: Cause, home: Household, day: Date) -> Bool {
 
 spec fn is_true_of(older: Person, younger: Person, cause: Cause, day: Date) -> Bool {
   eve = eve_of(day) else return false
-  is_parting = cause.is_parting
+  ends_sharing = cause.ends_sharing
   before = judge(sleeper_on(older, eve), sleeper_on(younger, eve))
   after = judge(sleeper_on(older, day), sleeper_on(younger, day))
 
@@ -51,13 +47,13 @@ spec fn is_true_of(older: Person, younger: Person, cause: Cause, day: Date) -> B
     sleeper_on(younger, if cause.turning.has(younger.name) { eve } else { day }),
   )
 
-  cause.pair == (older.name, younger.name)
+  cause.pair == Pair { first: older.name, second: younger.name }
     and older.born <= younger.born
-    and before.is_allowed == is_parting
-    and after.is_allowed != is_parting
+    and before.is_allowed == ends_sharing
+    and after.is_allowed != ends_sharing
     and without_the_birthday == before.is_allowed
-    and cause.obstacle == (if is_parting { after } else { before })
-    and cause.turning.has(if is_parting { older.name } else { younger.name })
+    and cause.verdict == (if ends_sharing { after } else { before })
+    and cause.turning.has(if ends_sharing { older.name } else { younger.name })
     and every name in cause.turning {
       (name == older.name and birthday(older.born, cause.age) == day)
         or (name == younger.name and birthday(younger.born, cause.age) == day)
@@ -80,7 +76,7 @@ pub spec fn rooms_from_birthdays(home: Household, day: Date) -> Int {
 pub fn causes_of(home: Household, day: Date) -> List<Cause> {
   spec added = rooms_from_birthdays(home, day)
   claim every cause in result {
-    is_true(cause, home, day) and cause.is_parting == (added > 0)
+    is_true(cause, home, day) and cause.ends_sharing == (added > 0)
   }
 
   claim result.is_empty() == (added == 0)
@@ -101,9 +97,9 @@ pub fn causes_of(home: Household, day: Date) -> List<Cause> {
   after = arrange_around(home.chosen_pair, aged(home, day, day))
   if after.size == before.size { return [] }
 
-  is_parting = after.size > before.size
-  spec together = if is_parting { eve } else { day }
-  (rooms, apart) = if is_parting { (before, day) } else { (after, eve) }
+  ends_sharing = after.size > before.size
+  spec together = if ends_sharing { eve } else { day }
+  (rooms, apart) = if ends_sharing { (before, day) } else { (after, eve) }
 
   var causes = List<Cause>()
   for at, room in rooms {
@@ -114,9 +110,9 @@ pub fn causes_of(home: Household, day: Date) -> List<Cause> {
 
     :shared(a, b) = room else continue
     proof roommates_are_listed(home, day, together, a, b)
-    obstacle = judge(sleeper_on(a.person, apart), sleeper_on(b.person, apart))
-    if not obstacle.is_allowed {
-      causes.push(cause_for(a.person, b.person, obstacle, day, is_parting))
+    verdict = judge(sleeper_on(a.person, apart), sleeper_on(b.person, apart))
+    if not verdict.is_allowed {
+      causes.push(cause_for(a.person, b.person, verdict, day, ends_sharing))
     }
   }
 
@@ -127,7 +123,7 @@ pub fn causes_of(home: Household, day: Date) -> List<Cause> {
 // With people coming and going, the pair that a birthday parts needn't be one that the house had.
 pub fn Cause.were_roommates(self, home: Household, day: Date) -> Bool {
   eve = eve_of(day) else panic("an entry comes after today")
-  house_on(home, eve).rooms.any(it => it.names() is [a, b] and @is_about(a, b))
+  house_on(home, eve).rooms.any(room => room.is_shared_by(@pair))
 }
 
 // An 18th birthday also matters if the forecast would end without it.
@@ -145,26 +141,26 @@ pub fn adults_just_in_time(home: Household, day: Date) -> List<Person> {
   if adults.all(adult => birthday(adult.born, Stage.adult.first_age) == day) { adults } else { [] }
 }
 
-// An obstacle comes when the older one grows into it, and goes when the younger grows out of it.
+// Sharing ends when the older one grows into a rule, and begins when the younger grows out of it.
 fn cause_for(
   older: Person,
   younger: Person,
-  obstacle: Verdict,
+  verdict: Verdict,
   day: Date,
-  is_parting: Bool,
+  ends_sharing: Bool,
 ) -> Cause {
   claim if older.born <= younger.born and older.name != younger.name and eve_of(day) is some(eve) {
     before = judge(sleeper_on(older, eve), sleeper_on(younger, eve))
     after = judge(sleeper_on(older, day), sleeper_on(younger, day))
-    (allowed, refused) = if is_parting { (before, after) } else { (after, before) }
-    if allowed.is_allowed and obstacle == refused and not refused.is_allowed {
+    (allowed, refused) = if ends_sharing { (before, after) } else { (after, before) }
+    if allowed.is_allowed and verdict == refused and not refused.is_allowed {
       is_true_of(older, younger, result, day)
     }
   }
 
-  born = if is_parting { older.born } else { younger.born }
+  born = if ends_sharing { older.born } else { younger.born }
   age = stage_on(born, day).first_age
   turning: List<Text> =
     [older, younger].filter(it => birthday(it.born, age) == day).map(it => it.name)
-  Cause { pair: (older.name, younger.name), is_parting, obstacle, turning, age }
+  Cause { pair: Pair(older.name, younger.name), ends_sharing, verdict, turning, age }
 }

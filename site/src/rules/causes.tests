@@ -5,7 +5,7 @@ import ./random_families { random_family }
 fn causes_for(children: [Person]) -> List<Text> {
   home = home_of(children)
   causes = forecast_from(home, today).entries.flat_map(entry => causes_of(home, entry.day))
-  causes.map(cause => "{cause.turning.join(" and ")} at {cause.age}: {cause.obstacle.name}")
+  causes.map(cause => "{cause.turning.join(" and ")} at {cause.age}: {cause.verdict.name}")
 }
 
 test "the older child parts a pair, and the younger reunites it" {
@@ -43,9 +43,10 @@ test "every entry has a cause, whose birthday it really is" (seed: u64) {
 
 test "a birthday parts the roommates whom the house has, around a chosen pair" {
   sisters = [girl("Ada", 17), girl("Bea", 9), girl("Cat", 8), girl("Di", 7)]
-  (chosen, roommate) = each((("Cat", "Di"), "Bea"), (("Bea", "Cat"), "Di"), (("Cat", "Ada"), "Cat"))
-  home = home_of(sisters, chosen: (chosen.0, chosen.1))
+  (chosen, roommate) =
+    each((Pair("Cat", "Di"), "Bea"), (Pair("Bea", "Cat"), "Di"), (Pair("Cat", "Ada"), "Cat"))
+  home = home_of(sisters, chosen: chosen)
   day = forecast_from(home, today).entries[0].day
-  expect causes_of(home, day).map(cause => "{cause.pair.0} and {cause.pair.1}")
+  expect causes_of(home, day).map(cause => "{cause.pair.first} and {cause.pair.second}")
     == ["Ada and {roommate}"]
 }

@@ -1,6 +1,6 @@
 // Short ways for a test to write a date, a person or a household.
 import time { Date }
-import ./household { Household }
+import ./household { Household, Pair }
 import ./people { Gender, Person, Plans, Schedule }
 
 pub fn date(text: Str) -> Date { Date.parse(text) else panic("not a date") }
@@ -38,7 +38,7 @@ pub fn nights(count: Int) -> Schedule {
   schedule
 }
 
-pub fn home_of(people: [Person], chosen: (Text, Text)? = none) -> Household {
+pub fn home_of(people: [Person], chosen: Pair? = none) -> Household {
   var home = Household()
   for person in people {
     home.add(person.name, person.born, person.gender)
@@ -49,6 +49,6 @@ pub fn home_of(people: [Person], chosen: (Text, Text)? = none) -> Household {
     if person.partner is some(partner) { home.make_couple(person.name, partner) }
   }
 
-  if chosen is some((first, second)) { home.choose_pair(first, second) }
+  if chosen is some(pair) { home.choose_pair(pair.first, pair.second) }
   home
 }

@@ -1,5 +1,6 @@
 import ./forecast { forecast_from }
 import ./helpers { adult, boy, girl, home_of, nights, today }
+import ./household { Pair }
 import ./model
 import ./people { Person }
 import ./random_families { awkward_family, family_with_plans, random_family, random_pair }
@@ -46,16 +47,16 @@ test "a chosen pair shares whenever a search finds that it can, and else nothing
   seed: u64,
 ) {
   people = family_with_plans(seed)
-  (first, second) = random_pair(people, seed) else return
-  home = home_of(people, chosen: (first, second))
-  mirrored = home_of(people.reversed(), chosen: (second, first))
+  Pair { first, second } = random_pair(people, seed) else return
+  home = home_of(people, chosen: Pair(first, second))
+  mirrored = home_of(people.reversed(), chosen: Pair(second, first))
   expect forecast_from(home, today) == forecast_from(home_of(people), today)
   for years in 0..12 {
     day = today.plus_months(12 * years) else today
     (house, usual) = (house_on(home, day), house_on(home_of(people), day))
     theirs = [first, second].sorted()
     is_together = house.rooms.any(room => room.names().sorted() == theirs)
-    expect is_together == model.are_kept_together(people, (first, second), day)
+    expect is_together == model.are_kept_together(people, Pair(first, second), day)
     expect house.bedrooms() == usual.bedrooms() and house == house_on(mirrored, day)
 
     // Choosing two who share anyway moves nobody.

@@ -3,12 +3,16 @@ import json { Json }
 import time { Date }
 import ./people { Care, Gender, Person, Plans, Schedule, nights_in_schedule }
 
-// The names of two children whom the family wants in one room. Their order means nothing.
+// The names of two people. In the pair that a family chooses, their order means nothing.
 pub data Pair { first: Text, second: Text }
 
 pub Pair is Json
 
+pub fn Pair.new(first: Str, second: Str) -> Pair { Pair { first, second } }
+
 pub fn Pair.has(self, name: Str) -> Bool { @first == name or @second == name }
+
+pub fn Pair.has_both(self, other: Pair) -> Bool { @has(other.first) and @has(other.second) }
 
 fn Pair.renaming(self, was: Str, name: Str) -> Pair {
   Pair {

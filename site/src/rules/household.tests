@@ -58,7 +58,9 @@ test "a saved household reads back, unless it has been made to break a rule" {
   expect json.try_decode<Household>(saved.replace("Cy", "Bo")) is none
 }
 
-fn three_sisters() -> Household { home_of([ana(), eve(), di(), fay()], chosen: ("Fay", "Eve")) }
+fn three_sisters() -> Household {
+  home_of([ana(), eve(), di(), fay()], chosen: Pair("Fay", "Eve"))
+}
 
 fn chosen(home: Household) -> Text {
   (older, younger) = home.chosen_children() else return "nobody"

@@ -1,5 +1,6 @@
 // The policy again, slowly and from its wording. It calls none of the rules that it checks.
 import time { Date }
+import ./household { Pair }
 import ./people { Person }
 
 pub fn birthday(person: Person, years: Int) -> Date {
@@ -52,9 +53,10 @@ pub fn bedrooms(people: [Person], day: Date) -> Int {
 }
 
 // Two children are kept together if both are counted, they may share, and it takes no more rooms.
-pub fn are_kept_together(people: [Person], chosen: (Text, Text), day: Date) -> Bool {
+pub fn are_kept_together(people: [Person], chosen: Pair, day: Date) -> Bool {
   sleepers = counted(people, day).map(it => Person { ..it, care: :not_needed })
-  [a, b] = sleepers.filter(it => it.name == chosen.0 or it.name == chosen.1) else return false
+  [a, b] =
+    sleepers.filter(it => it.name == chosen.first or it.name == chosen.second) else return false
   others = sleepers.filter(it => it != a and it != b)
   rule_against(a, b, day) is none and 1 + bedrooms(others, day) == bedrooms(sleepers, day)
 }
@@ -115,7 +117,7 @@ pub fn entries(people: [Person], today: Date) -> List<(Date, Int, Int)> {
 
 // Returns the first later day on which two children are apart, unless the forecast has ended by
 // then.
-pub fn parting(people: [Person], chosen: (Text, Text), after: Date) -> Date? {
+pub fn parting(people: [Person], chosen: Pair, after: Date) -> Date? {
   for day in days_to_try(people).filter(it => it > after) {
     if full_time_adults(people, day).is_empty() { break }
     if not are_kept_together(people, chosen, day) { return day }

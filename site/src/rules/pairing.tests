@@ -33,12 +33,11 @@ test "the others are arranged around a chosen pair, with the oldest still first"
   people = [
     adult("Ana"), girl("Ada", 9), girl("Bea", 8), girl("Cat", 7), girl("Di", 6), boy("Ed", 1),
   ]
-  expect rooms_for(people, chosen: Pair { first: "Cat", second: "Bea" })
-    == ["Ana", "Ada and Di", "Bea and Cat", "Ed"]
+  expect rooms_for(people, chosen: Pair("Cat", "Bea")) == ["Ana", "Ada and Di", "Bea and Cat", "Ed"]
 }
 
 test "a chosen pair is parted if it may not share, or would take another room" {
   people = [girl("Ada", 6), boy("Ben", 7), girl("Cat", 14), boy("Dan", 11)]
-  chosen = Pair { first: "Ben", second: each("Cat", "Ada") }
+  chosen = Pair("Ben", each("Cat", "Ada"))
   expect rooms_for(people, chosen: chosen) == ["Cat and Ada", "Dan and Ben"]
 }

@@ -2,6 +2,7 @@
 import random
 import time { Date }
 import ./helpers { adult, baby, date, nights, today }
+import ./household { Pair }
 import ./model
 import ./people { Care, Gender, Person }
 
@@ -109,9 +110,9 @@ pub fn family_moving_on_a_birthday(seed: u64) -> (List<Person>, Date)? {
 }
 
 // Any two of a family's children, or none if it hasn't two.
-pub fn random_pair(people: [Person], seed: u64) -> (Text, Text)? {
+pub fn random_pair(people: [Person], seed: u64) -> Pair? {
   var children = people.filter(it => it.born.year > 2000), rng = random.new(seed +% 3)
   rng.shuffle(edit children)
   [first, second, ..] = children else return none
-  (first.name, second.name)
+  Pair(first.name, second.name)
 }

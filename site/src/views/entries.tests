@@ -2,6 +2,7 @@
 // are in plans.tests.
 import test_tabs { css }
 import ../rules/helpers { adult, boy, date, girl, moving }
+import ../rules/household { Pair }
 import ../rules/named_people { ana, di, ed, eve }
 import ../rules/people { Person }
 import ./page_steps { heading, open_with, rooms, rule_4 }
@@ -48,7 +49,7 @@ test "a later day's reasons go by the ages on that day" {
 
 const eve_turns_10 = "2029-01-10"
 
-fn first_entry(people: [Person], chosen: (Text, Text)? = none) -> List<Text> {
+fn first_entry(people: [Person], chosen: Pair? = none) -> List<Text> {
   open_with(people, "answer", chosen: chosen).texts(css(".entries li:first-child p"))
 }
 
@@ -63,7 +64,7 @@ test "two who didn't share the day before aren't said to share no longer" {
 
 test "the same family's entry says no longer if the two were chosen, and so did share" {
   people = [ana(), eve(), moving(di(), until: eve_turns_10), ed()]
-  expect first_entry(people, chosen: ("Eve", "Ed")) == [
+  expect first_entry(people, chosen: Pair("Eve", "Ed")) == [
     "Di moves out, and Eve turns 10. It stays at 3 bedrooms.",
     "Di isn’t counted from this day. Rule 10",
     "Eve and Ed can no longer share, {rule_4}",
@@ -86,7 +87,7 @@ test "an entry says just once that two can't share, whichever of them arrives" {
     ([sister, ed()], "Eve moves in, and Eve turns 10. Up from 2 to 3 bedrooms."),
     ([sister, brother], "Ed and Eve move in, and Eve turns 10. Up from 1 to 3 bedrooms."),
   )
-  expect first_entry([ana()] + children, chosen: each(none, some(("Eve", "Ed"))))
+  expect first_entry([ana()] + children, chosen: each(none, some(Pair("Eve", "Ed"))))
     == [summary, "Eve and Ed can’t share, {rule_4}"]
 }
 

@@ -1,6 +1,7 @@
 // What the page does when another tab has changed the household, whether or not it heard.
 import test_tabs { BrowserTab, css, in_row, open_tab }
 import ../rules/helpers { adult, baby, date, girl, moving, nights }
+import ../rules/household { Pair }
 import ../rules/named_people { ana, di, ed }
 import ../rules/people { Person }
 import ./page_steps {
@@ -216,7 +217,7 @@ test "a pair is saved beside another tab's answers, or refused if a child has go
     (known[..3] + [moving(known[3], until: "2027-03-01")], false),
   )
   tab = open_with(known, "answer")
-  save_in_another_tab(tab, elsewhere, chosen: ("Di", "Eve"), is_heard: false)
+  save_in_another_tab(tab, elsewhere, chosen: Pair("Di", "Eve"), is_heard: false)
   choose_pair(tab, "Di", "Fay")
   expect saved_people(tab) == elsewhere
   expect tab.is_visible(if can_save { "You chose Fay and Di." } else { "You chose Eve and Di." })

@@ -3,7 +3,7 @@ import json
 import test_tabs { BrowserTab, css, open_blank_tab, open_tab, wait }
 import time
 import ../rules/helpers { date, home_of, today }
-import ../rules/household { Household }
+import ../rules/household { Household, Pair }
 import ../rules/people { Person }
 
 pub const rule_4 = "because from 10, children share only with the same gender. Rule 4"
@@ -41,7 +41,7 @@ pub fn open_with(
   people: [Person],
   step: Str,
   zone: Str = "UTC",
-  chosen: (Text, Text)? = none,
+  chosen: Pair? = none,
 ) -> BrowserTab {
   tab = open_blank_tab()
   tab.set_time_zone(zone)
@@ -62,7 +62,7 @@ pub fn open_in_either_order(people: [Person], bedrooms: Str, size: Int) -> Brows
 pub fn save_in_another_tab(
   tab: BrowserTab,
   people: [Person],
-  chosen: (Text, Text)? = none,
+  chosen: Pair? = none,
   is_heard: Bool = true,
 ) {
   tab.store(:local, "household", json.encode(home_of(people, chosen: chosen)), is_heard: is_heard)

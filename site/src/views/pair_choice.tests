@@ -2,6 +2,7 @@
 // two is in pair_lines.tests.
 import test_tabs { BrowserTab, css, open_tab, wait }
 import ../rules/helpers { baby, moving, nights }
+import ../rules/household { Pair }
 import ../rules/named_people { ana, cy, di, eve, fay, gia }
 import ../rules/people { Person }
 import ./page_steps {
@@ -71,7 +72,7 @@ test "a child can't be chosen alone or with herself, and the old choice stays" {
 }
 
 test "a double click saves a pair with no error" {
-  tab = open_with([ana(), eve(), di(), fay(), gia()], "answer", chosen: ("Eve", "Fay"))
+  tab = open_with([ana(), eve(), di(), fay(), gia()], "answer", chosen: Pair("Eve", "Fay"))
   pick_pair(tab, "Di", "Fay")
   tab.double_click("Keep them together")
   expect choice(tab) == ["You chose Di and Fay."] and tab.count(css(".problem")) == 0
@@ -115,8 +116,8 @@ test "whatever is picked, a second press changes nothing, and no error outlasts 
   elsewhere = people[..each(4, 5)]
   var outcomes = List<(Text, Text?)>()
   for way in ["once", "double click", "two taps"] {
-    tab = open_with(people, "answer", chosen: ("Eve", "Fay"))
-    save_in_another_tab(tab, elsewhere, chosen: ("Eve", "Fay"), is_heard: false)
+    tab = open_with(people, "answer", chosen: Pair("Eve", "Fay"))
+    save_in_another_tab(tab, elsewhere, chosen: Pair("Eve", "Fay"), is_heard: false)
     pick_pair(tab, first, second)
     if way == "double click" {
       tab.double_click("Keep them together")
@@ -235,7 +236,7 @@ test "two children get no offer, and an older save of three has the offer and no
 
 test "a choice can be taken back when no children are left to choose from" {
   grown_up = [eve(), fay()].map(it => Person { ..it, born: ana().born, gender: none })
-  tab = open_with([ana()] + grown_up, "answer", chosen: ("Eve", "Fay"))
+  tab = open_with([ana()] + grown_up, "answer", chosen: Pair("Eve", "Fay"))
   expect choice(tab) == ["You chose Eve and Fay."] and not tab.is_visible("Keep them together")
   tab.click("Take it back")
   expect not tab.is_visible(offer) and tab.count(css(".apart")) == 0

@@ -2,6 +2,7 @@
 import test_tabs { BrowserTab, css }
 import time { Date }
 import ../rules/helpers { today }
+import ../rules/household { Pair }
 import ../rules/model
 import ../rules/people { Person, Plans }
 import ../rules/random_families {
@@ -344,7 +345,7 @@ test "any family's chosen pair is together until the day that's given, or the pa
   people = if seed % 2 == 0 { family_with_plans(seed) } else { awkward_family(seed) }
   chosen = random_pair(people, seed) else return
   [older, younger] = people
-      .filter(it => it.name == chosen.0 or it.name == chosen.1)
+      .filter(it => it.name == chosen.first or it.name == chosen.second)
       .sorted_by(it => (it.born, it.name[..]))
     else panic("two were chosen")
   entries = model.entries(people, today)
