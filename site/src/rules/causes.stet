@@ -2,10 +2,10 @@
 // compares those who are counted on it with the same people a day younger.
 import time { Date }
 import ./ages { Stage, birthday, eve_of, stage_on }
+import ./applicant { can_apply }
 import ./forecast { Entry, has_event_on, nobody_moves_overnight, is_real }
 import ./house { counted_on, is_fewest, house_on }
 import ./household { Household, Pair }
-import ./interview { can_apply }
 import ./pairing {
   Room, arrange, arrange_around, beds_for, is_allowed, is_arrangement, need_at_least,
 }

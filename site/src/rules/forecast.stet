@@ -1,9 +1,9 @@
 // The days on which someone arrives or leaves, or a birthday changes a household's count.
 import time { Date }
 import ./ages { Stage, birthday, eve_of, stage_on }
+import ./applicant { has_applicant }
 import ./house { bedrooms_on, counted_on, qualifies_for }
 import ./household { Household }
-import ./interview { has_applicant }
 import ./people { Event, Person }
 
 part proofs/forecast

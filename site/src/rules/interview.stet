@@ -1,6 +1,6 @@
 // Which questions a household is asked, and about whom.
 import time { Date }
-import ./ages { age_on }
+import ./applicant { can_apply, has_applicant }
 import ./household { Household }
 import ./people { Person }
 import ./policy { may_share, sleeper_on }
@@ -55,24 +55,6 @@ fn might_be_grown_child(adult: Person, home: Household, today: Date) -> Bool {
 
 pub fn asked_about(step: Step, home: Household, today: Date) -> List<Person> {
   home.people.filter(person => is_asked_about(person, step, home, today))
-}
-
-// An application needs an adult who lives here, and has no other home.
-pub fn can_apply(person: Person, day: Date) -> Bool {
-  claim result
-    == (age_on(person.born, day) >= 18 and person.custody is none and person.lives_here_on(day))
-
-  person.is_adult_on(day) and person.custody is none and person.lives_here_on(day)
-}
-
-pub fn has_applicant(home: Household, day: Date) -> Bool {
-  home.people.any(person => can_apply(person, day))
-}
-
-// There's no applicant, but an adult is listed who has left or is still to come.
-pub fn is_left_without_adult(home: Household, today: Date) -> Bool {
-  not has_applicant(home, today)
-    and home.people.any(person => person.is_adult_on(today) and not person.lives_here_on(today))
 }
 
 pub fn steps_for(home: Household, today: Date) -> List<Step> {

@@ -2,7 +2,8 @@
 import icons { Icon }
 import ../family
 import ../progress
-import ../rules/interview { asked_about, has_applicant, is_left_without_adult }
+import ../rules/applicant { has_applicant, is_left_without_adult }
+import ../rules/interview { asked_about }
 import ./people_list { PeopleList }
 import ./questions { Caregivers, Couples, Custody, Sleeping }
 import ./so_far { SoFar }

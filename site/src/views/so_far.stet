@@ -1,6 +1,6 @@
 import ../family
+import ../rules/applicant { is_left_without_adult }
 import ../rules/house { bedrooms_on }
-import ../rules/interview { is_left_without_adult }
 import ../words
 import ./dolls_house { Absences, DollsHouse }
 
