@@ -123,7 +123,7 @@ reason is worded.
   count on a day if those who live in them that day have the same answers. (house.stet)
 - Everyone who sleeps alone gets a reason, and it's true. For a child with no medical need, it names
   every other child who is counted, and any whom they could share with do have a roommate already.
-  (reasons.stet, ../explanations.stet)
+  (reasons.stet, ../explanations/rooms.stet)
 
 **A chosen pair**
 
@@ -131,7 +131,7 @@ reason is worded.
   two aren't together, the rooms are those of a family with no choice. (house.stet, pairing.stet)
 - The house has a reason exactly when the two aren't in one room, and it's true: one of them isn't
   counted, they may not share, or keeping them together would take more rooms. This isn't proved of
-  the forecast's entries. (together.stet, ../explanations.stet)
+  the forecast's entries. (together.stet, ../explanations/chosen_pair.stet)
 - From a day when the two are together, the day that's given for their parting is exactly the first
   later day on which the house has them apart, and its reason is that day's. None is given exactly
   when they stay together until the forecast ends, or for good. (together.stet)

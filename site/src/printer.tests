@@ -1,5 +1,5 @@
 import test_tabs { BrowserTab, css, open_tab }
-import ./explanations { Rule }
+import ./explanations/rule_book { Rule }
 import ./rules/helpers { adult, baby, boy, girl, moving, nights }
 import ./rules/household { Pair }
 import ./rules/named_people { ana, di, ed, eve, fay }

@@ -1,4 +1,5 @@
-// The sentences in which the page explains itself.
+// Small pieces of wording: ages, dates, counts and lists of names. The sentences that cite a rule
+// are in explanations/.
 import locale
 import time { Date }
 import ./rules/ages { age_on }

@@ -2,7 +2,8 @@
 import icons { Icon }
 import locale
 import time { Date }
-import ../explanations { Explanation, explain_parting }
+import ../explanations/chosen_pair { explain_parting }
+import ../explanations/rule_book { Explanation }
 import ../family
 import ../printer { Printer }
 import ../progress

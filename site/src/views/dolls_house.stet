@@ -1,6 +1,7 @@
 // Draws one day's house, with the reason for each room and the lines under it.
 import time { Date }
-import ../explanations { explain_absence, explain_apart, explain_caregiver_room, explain_room }
+import ../explanations/chosen_pair { explain_apart }
+import ../explanations/rooms { explain_absence, explain_caregiver_room, explain_room }
 import ../rules/house { house_on, sleepers_on }
 import ../rules/household { Household }
 import ../words

@@ -1,7 +1,7 @@
 // The forecast's entries, each with what happens on its day and why that matters.
 import locale
 import time { Date }
-import ../explanations {
+import ../explanations/entry {
   entry_title, explain_apart_in_entry, explain_cause, explain_end, explain_events,
 }
 import ../family

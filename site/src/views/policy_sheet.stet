@@ -1,7 +1,7 @@
 // The whole policy, in a sheet that opens at the rule that someone asked about.
 import icons { Icon }
 import widgets/dialog
-import ../explanations { Explanation, Rule }
+import ../explanations/rule_book { Explanation, Rule }
 
 var is_open = false
 var cited: Rule? = none
