@@ -6,12 +6,14 @@ import ../rules/house { house_on, sleepers_on }
 import ../rules/household { Household }
 import ../rules/pairing { Room }
 import ../rules/people { Event, Person }
-import ../rules/policy { Sleeper, judge }
+import ../rules/policy { Sleeper }
 import ../rules/reasons { Candidates, why_alone }
 import ../words
 import ./chosen_pair { explain_apart }
-import ./rooms { explain_candidates, explain_caregiver_room, explain_single }
-import ./rule_book { Explanation, grounds_for, rule_for }
+import ./rooms {
+  explain_candidates, explain_caregiver_room, explain_single, explain_too_few_nights,
+}
+import ./rule_book { Explanation, because, grounds_for, grounds_for_sharing }
 
 table verbs_for(event: Event) -> (Str, Str) {
   :due      => ("is due", "are due")
@@ -107,16 +109,9 @@ fn has_arrival(room: Room, day: Date) -> Bool {
 fn explain_arrival(room: Room, everyone: [Sleeper], causes: [Cause]) -> List<Explanation> {
   match room {
     :single(only) => explain_lone_arrival(only, everyone, causes)
-    :shared(a, b) => {
-      verdict = judge(a, b)
-      grounds = grounds_for(verdict, [a.person, b.person])
-      [
-        Explanation(
-          "{a.person.name} and {b.person.name} share, because {grounds}.",
-          rule_for(verdict),
-        ),
-      ]
-    }
+    :shared(a, b) => [
+      because("{a.person.name} and {b.person.name} share,", grounds_for_sharing(a, b)),
+    ]
   }
 }
 
@@ -137,7 +132,7 @@ fn explain_lone_arrival(only: Sleeper, everyone: [Sleeper], causes: [Cause]) -> 
 }
 
 fn explain_no_bed(person: Person, day: Date) -> Explanation {
-  if person.lives_here_on(day) { return Explanation(words.custody(person, day), :two_homes) }
+  if explain_too_few_nights(person, day) is some(explanation) { return explanation }
   if not person.has_enough_nights() {
     return Explanation("{person.name} isn’t counted either before or after this day.", :two_homes)
   }
@@ -148,13 +143,11 @@ fn explain_no_bed(person: Person, day: Date) -> Explanation {
 
 pub fn explain_cause(cause: Cause, home: Household, day: Date) -> Explanation {
   (older, younger) = (cause.pair.first, cause.pair.second)
-  text = if cause.ends_sharing {
-    pair = home.people.filter(it => cause.pair.has(it.name))
-    cannot = if cause.were_roommates(home, day) { "can no longer" } else { "can’t" }
-    "{older} and {younger} {cannot} share, because {grounds_for(cause.verdict, pair)}."
-  } else {
-    "{younger} is now old enough to share with {older}."
+  grounds = grounds_for(cause.verdict, home.people.filter(it => cause.pair.has(it.name)))
+  if not cause.ends_sharing {
+    return Explanation("{younger} is now old enough to share with {older}.", grounds.rule)
   }
 
-  Explanation(text, rule_for(cause.verdict))
+  cannot = if cause.were_roommates(home, day) { "can no longer" } else { "can’t" }
+  because("{older} and {younger} {cannot} share,", grounds)
 }

@@ -3,25 +3,17 @@ import locale
 import time { Date }
 import ../rules/pairing { Room }
 import ../rules/people { Person }
-import ../rules/policy { Sleeper, judge }
+import ../rules/policy { Sleeper }
 import ../rules/reasons { Candidates, why_alone }
 import ../words
-import ./rule_book { Explanation, grounds_for, rule_for }
+import ./rule_book { Explanation, because, grounds_for, grounds_for_sharing }
 
 pub fn explain_room(room: Room, everyone: [Sleeper]) -> List<Explanation> {
   claim not result.is_empty()
 
   match room {
     :single(only) => explain_single(only, everyone)
-    :shared(a, b) => {
-      verdict = judge(a, b)
-      [
-        Explanation(
-          "They share because {grounds_for(verdict, [a.person, b.person])}.",
-          rule_for(verdict),
-        ),
-      ]
-    }
+    :shared(a, b) => [because("They share", grounds_for_sharing(a, b))]
   }
 }
 
@@ -56,10 +48,7 @@ pub fn explain_candidates(name: Str, group: Candidates, everyone: [Sleeper]) -> 
 
   people: List<Person> =
     everyone.map(it => it.person).filter(it => it.name == name or group.names.has(it.name))
-  Explanation(
-    "{name} can’t share with {others}, because {grounds_for(group.verdict, people)}.",
-    rule_for(group.verdict),
-  )
+  because("{name} can’t share with {others},", grounds_for(group.verdict, people))
 }
 
 pub fn explain_caregiver_room(everyone: [Sleeper], day: Date) -> Explanation {
@@ -77,4 +66,10 @@ pub fn explain_absence(person: Person, day: Date) -> Explanation? {
     :move_in => Explanation("{person.name} moves in on {written}.", :moves)
     :move_out => Explanation("{person.name} moved out on {written}.", :moves)
   }
+}
+
+// Returns none unless they live here that day, and have too few nights to be counted.
+pub fn explain_too_few_nights(person: Person, day: Date) -> Explanation? {
+  if not person.lives_here_on(day) or person.has_enough_nights() { return none }
+  Explanation(words.custody(person, day), :two_homes)
 }

@@ -1,6 +1,6 @@
 // The policy's wording, and the grounds that a sentence gives when it cites a rule.
 import ../rules/people { Person }
-import ../rules/policy { Verdict }
+import ../rules/policy { Sleeper, Verdict, judge }
 import ../words
 
 pub table Rule   | title: Str          | wording: Str {
@@ -24,7 +24,16 @@ pub data Explanation { text: Text, rule: Rule }
 
 pub fn Explanation.new(text: Str, rule: Rule) -> Explanation { Explanation { text, rule } }
 
-pub table rule_for(verdict: Verdict) -> Rule {
+// The words that follow "because" in a sentence, and the rule that they come from.
+pub data Grounds { text: Text, rule: Rule }
+
+pub fn Grounds.new(text: Str, rule: Rule) -> Grounds { Grounds { text, rule } }
+
+pub fn because(statement: Str, grounds: Grounds) -> Explanation {
+  Explanation("{statement} because {grounds.text}.", grounds.rule)
+}
+
+table rule_for(verdict: Verdict) -> Rule {
   :couple or :not_a_couple           => :adults
   :both_young                        => :under_ten
   :same_gender or :different_genders => :from_ten
@@ -33,9 +42,9 @@ pub table rule_for(verdict: Verdict) -> Rule {
   :medical_need                      => :sleeping_alone
 }
 
-// Each of these follows "because". The people are those whom the verdict is about.
-pub fn grounds_for(verdict: Verdict, people: [Person]) -> Text {
-  match verdict {
+// The people are those whom the verdict is about.
+pub fn grounds_for(verdict: Verdict, people: [Person]) -> Grounds {
+  text: Text = match verdict {
     :couple => "they’re a couple"
     :both_young => "they’re both under 10"
     :same_gender => "they’re children of the same gender"
@@ -48,4 +57,10 @@ pub fn grounds_for(verdict: Verdict, people: [Person]) -> Text {
       "{words.clause(whose, "gender isn’t", "genders aren’t")} known yet"
     }
   }
+
+  Grounds { text, rule: rule_for(verdict) }
+}
+
+pub fn grounds_for_sharing(a: Sleeper, b: Sleeper) -> Grounds {
+  grounds_for(judge(a, b), [a.person, b.person])
 }

@@ -3,7 +3,6 @@ import icons { Icon }
 import locale
 import time { Date }
 import ../explanations/chosen_pair { explain_parting }
-import ../explanations/rule_book { Explanation }
 import ../family
 import ../printer { Printer }
 import ../progress
@@ -11,7 +10,7 @@ import ../rules/forecast { Forecast, forecast_from, has_event_on }
 import ../rules/together { is_choice_offered, next_parting }
 import ../words
 import ./chart { Chart }
-import ./dolls_house { Absences, DollsHouse }
+import ./dolls_house { Absences, DollsHouse, TooFewNights }
 import ./entries { EntryList }
 import ./pair_choice { PairChoice }
 import ./policy_sheet { Explained, RuleList }
@@ -111,12 +110,7 @@ view Arrangement(forecast: Forecast, day: Date, on.back) {
       <div class="parting"><Explained explanation={explain_parting(parting, family.home)}/></div>
     }
     <Absences home={family.home} day={day}/>
-    for person in family.home.people
-        if person.lives_here_on(day) and not person.has_enough_nights() {
-      <div class="not-counted">
-        <Explained explanation={Explanation(words.custody(person, day), :two_homes)}/>
-      </div>
-    }
+    <TooFewNights home={family.home} day={day}/>
     <p class="muted">"This is one arrangement. Others may be allowed, but none has fewer rooms."</p>
     if is_choice_offered(family.home, family.today) { <PairChoice/> }
   </section>

@@ -1,7 +1,9 @@
 // Draws one day's house, with the reason for each room and the lines under it.
 import time { Date }
 import ../explanations/chosen_pair { explain_apart }
-import ../explanations/rooms { explain_absence, explain_caregiver_room, explain_room }
+import ../explanations/rooms {
+  explain_absence, explain_caregiver_room, explain_room, explain_too_few_nights,
+}
 import ../rules/house { house_on, sleepers_on }
 import ../rules/household { Household }
 import ../words
@@ -51,6 +53,13 @@ pub view Absences(home: Household, day: Date) {
   for person in home.people {
     explanation = explain_absence(person, day) else continue
     <div class="away"><Explained explanation={explanation}/></div>
+  }
+}
+
+pub view TooFewNights(home: Household, day: Date) {
+  for person in home.people {
+    explanation = explain_too_few_nights(person, day) else continue
+    <div class="not-counted"><Explained explanation={explanation}/></div>
   }
 }
 
