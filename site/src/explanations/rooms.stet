@@ -4,7 +4,7 @@ import time { Date }
 import ../rules/pairing { Room }
 import ../rules/people { Person }
 import ../rules/policy { Sleeper }
-import ../rules/reasons { Candidates, why_alone }
+import ../rules/reasons { Candidates, Reason, why_alone }
 import ../words
 import ./rule_book { Explanation, because, grounds_for, grounds_for_sharing }
 
@@ -12,14 +12,13 @@ pub fn explain_room(room: Room, everyone: [Sleeper]) -> List<Explanation> {
   claim not result.is_empty()
 
   match room {
-    :single(only) => explain_single(only, everyone)
+    :single(only) => explain_alone(only.person.name, why_alone(only, everyone), everyone)
     :shared(a, b) => [because("They share", grounds_for_sharing(a, b))]
   }
 }
 
-pub fn explain_single(sleeper: Sleeper, everyone: [Sleeper]) -> List<Explanation> {
-  name = sleeper.person.name
-  match why_alone(sleeper, everyone) {
+pub fn explain_alone(name: Str, reason: Reason, everyone: [Sleeper]) -> List<Explanation> {
+  match reason {
     :medical_need => [Explanation("{name} needs to sleep alone.", :sleeping_alone)]
     :partner_sleeps_alone(partner) => [
       Explanation("{name} could share only with {partner}, who needs to sleep alone.", :adults),
@@ -37,7 +36,7 @@ pub fn explain_single(sleeper: Sleeper, everyone: [Sleeper]) -> List<Explanation
   }
 }
 
-pub fn explain_candidates(name: Str, group: Candidates, everyone: [Sleeper]) -> Explanation {
+fn explain_candidates(name: Str, group: Candidates, everyone: [Sleeper]) -> Explanation {
   others = words.list(group.names, "or")
   if group.verdict.is_allowed {
     return Explanation(

@@ -14,6 +14,8 @@ pub fn Pair.has(self, name: Str) -> Bool { @first == name or @second == name }
 
 pub fn Pair.has_both(self, other: Pair) -> Bool { @has(other.first) and @has(other.second) }
 
+pub fn Pair.has_just_one(self, other: Pair) -> Bool { @has(other.first) != @has(other.second) }
+
 fn Pair.renaming(self, was: Str, name: Str) -> Pair {
   Pair {
     first: if @first == was { name } else { @first },

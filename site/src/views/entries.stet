@@ -1,11 +1,8 @@
 // The forecast's entries, each with what happens on its day and why that matters.
 import locale
 import time { Date }
-import ../explanations/entry {
-  entry_title, explain_apart_in_entry, explain_cause, explain_end, explain_events,
-}
+import ../explanations/entry { EntryText, explain_end, explain_entry }
 import ../family
-import ../rules/causes { causes_of }
 import ../rules/forecast { Entry, Forecast }
 import ../words
 import ./policy_sheet { Explained }
@@ -25,45 +22,27 @@ pub view EntryList(forecast: Forecast, day: Date, on.pick: Date) {
   </ol>
 }
 
-view DayHeading(day: Date) {
-  <h3>
-    <time>{locale.date(day, :long)}</time>" "<small>{words.time_until(day, family.today)}</small>
-  </h3>
-}
-
-view EndCard(day: Date, last_count: Int) {
-  <span class="count" aria-hidden="true">"–"</span>
-  <div>
-    <DayHeading day={day}/>
-    <p class="summary">
-      <strong>"{entry_title(family.home, day, [])}."</strong>" The forecast ends."
-    </p>
-    <Explained explanation={explain_end(last_count)}/>
-  </div>
-}
-
 view EntryCard(entry: Entry, on.pick) {
-  live why = causes_of(family.home, entry.day)
   live date = locale.date(entry.day, :long)
 
   <span class="count" aria-hidden="true">{entry.to}</span>
   <div>
-    <DayHeading day={entry.day}/>
-    <p class="summary">
-      <strong>"{entry_title(family.home, entry.day, @why)}."</strong>
-      " {words.count_change(entry.from, entry.to)}"
-    </p>
-    for i, explanation in explain_events(family.home, entry.day, @why) key i {
-      <Explained explanation={explanation}/>
-    }
-    for i, cause in @why key i {
-      <Explained explanation={explain_cause(cause, family.home, entry.day)}/>
-    }
-    if explain_apart_in_entry(family.home, entry.day, @why) is some(explanation) {
-      <Explained explanation={explanation}/>
-    }
+    <CardText day={entry.day} text={explain_entry(entry, family.home)}/>
     <button class="small screen-only" aria-label="See the rooms on {@date}" on.click={on.pick()}>
       "See the rooms"
     </button>
   </div>
+}
+
+view EndCard(day: Date, last_count: Int) {
+  <span class="count" aria-hidden="true">"–"</span>
+  <div><CardText day={day} text={explain_end(day, last_count, family.home)}/></div>
+}
+
+view CardText(day: Date, text: EntryText) {
+  <h3>
+    <time>{locale.date(day, :long)}</time>" "<small>{words.time_until(day, family.today)}</small>
+  </h3>
+  <p class="summary"><strong>{text.title}</strong>" {text.outcome}"</p>
+  for i, explanation in text.explanations key i { <Explained explanation={explanation}/> }
 }
