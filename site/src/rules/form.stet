@@ -50,6 +50,9 @@ fn Form.plans(self) -> Plans {
   Plans { is_due: @is_due, moves_in: @move_in.date(), moves_out: @move_out.date() }
 }
 
+// The fields that can have a problem, from the top of the form down.
+pub type Field = name | born | gender | move_in | move_out
+
 pub type InvalidForm {}
 
 const incomplete_date = "Enter the whole date, with a four-digit year."
@@ -69,22 +72,43 @@ fn name_key(name: Str) -> Text {
   unicode.name_key(unicode.words(shown).join(" "))
 }
 
-// Says what another tab has done to this person that saving the form would undo.
-fn change_to(original: Person, home: Household) -> Text? {
-  name = original.name
-  saved = home.find(name) else return "{name} has been renamed or removed"
-  if saved.born != original.born or saved.plans != original.plans {
-    return "{name}’s dates have been changed"
+// A form that's out of date says so at its top, in place of any problem with the name.
+fn Form.problem_with(self, field: Field, home: Household, today: Date) -> Text? {
+  match field {
+    :name => @out_of_date_problem(home) else @name_problem(home)
+    :born => @birth_problem(home, today)
+    :gender => @gender_problem(today)
+    :move_in => @move_in.problem(@born, today)
+    :move_out => @move_out_problem(today)
   }
-
-  if saved.gender != original.gender { "{name}’s gender has been changed" } else { none }
 }
 
-pub fn Form.name_problem(self, home: Household) -> Text? {
-  if @original is some(original) and change_to(original, home) is some(change) {
-    return "{change} in another tab. Cancel, and check the list."
+// The problems are in the order of their fields.
+pub fn Form.problems(self, home: Household, today: Date) -> Map<Field, Text> {
+  var problems = Map<Field, Text>()
+  for field in Field.all {
+    if @problem_with(field, home, today) is some(problem) { problems[field] = problem }
   }
 
+  problems
+}
+
+// Says what another tab has done to this person that saving the form would undo.
+fn Form.out_of_date_problem(self, home: Household) -> Text? {
+  original = try @original
+  name = original.name
+  change = match home.find(name) {
+    none => "{name} has been renamed or removed"
+    some(saved) if saved.born != original.born or saved.plans != original.plans =>
+      "{name}’s dates have been changed"
+    some(saved) if saved.gender != original.gender => "{name}’s gender has been changed"
+    else => return none
+  }
+
+  "{change} in another tab. Cancel, and check the list."
+}
+
+fn Form.name_problem(self, home: Household) -> Text? {
   typed = name_key(@tidy_name())
   if typed.is_empty() { return "Enter a name. A first name or a nickname will do." }
   namesake = try home.people.first_where(it => @was() != it.name and name_key(it.name) == typed)
@@ -96,7 +120,7 @@ fn Form.keeps_due_date(self, home: Household) -> Bool {
   home.people.any(it => @was() == it.name and it.plans.is_due and @born == it.born)
 }
 
-pub fn Form.birth_problem(self, home: Household, today: Date) -> Text? {
+fn Form.birth_problem(self, home: Household, today: Date) -> Text? {
   born = @born else return incomplete_date
   if @is_due {
     if @keeps_due_date(home) { return none }
@@ -120,7 +144,7 @@ pub fn Form.birth_problem(self, home: Household, today: Date) -> Text? {
   none
 }
 
-pub fn Form.gender_problem(self, today: Date) -> Text? {
+fn Form.gender_problem(self, today: Date) -> Text? {
   if @is_child(today) and not @is_due and @gender is none { "Choose one." } else { none }
 }
 
@@ -135,9 +159,7 @@ fn TypedMove.problem(self, born: Date?, today: Date) -> Text? {
   none
 }
 
-pub fn Form.move_in_problem(self, today: Date) -> Text? { @move_in.problem(@born, today) }
-
-pub fn Form.move_out_problem(self, today: Date) -> Text? {
+fn Form.move_out_problem(self, today: Date) -> Text? {
   if @move_out.date() is some(out) {
     if @born is some(born) and out <= born { return "Moving out must be later than their birth." }
     if @move_in.date() is some(first) and out <= first {
@@ -175,11 +197,7 @@ pub fn Form.is_valid(self, home: Household, today: Date) -> Bool {
       and is_in_range(@move_out, born, today)
       and if @move_out.date() is some(out) { out > (@move_in.date() else born) })
 
-  @name_problem(home) is none
-    and @birth_problem(home, today) is none
-    and @gender_problem(today) is none
-    and @move_in_problem(today) is none
-    and @move_out_problem(today) is none
+  Field.all.all(field => @problem_with(field, home, today) is none)
 }
 
 pub fn Form.save_in(self, edit home: Household, today: Date) fails InvalidForm {

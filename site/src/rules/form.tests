@@ -30,9 +30,9 @@ test "names are told apart by what shows, and by nothing else" (
   padded = "{filler}An{spelled([], unseen)}a{filler} Maria{filler}"
   (listed, typed) = each(("Ana Maria", padded[..]), (padded[..], "ana maria"))
   home = home_of([adult(listed)])
-  expect Form { name: typed }.name_problem(home) is not none
-  expect Form { name: filler }.name_problem(home) is not none
-  expect Form { name: "{typed} B." }.name_problem(home) is none
-  expect Form { name: "AnaMaria" }.name_problem(home) is none
-  expect Form { name: typed, original: adult(listed) }.name_problem(home) is none
+  expect Form { name: typed }.problem_with(:name, home, today) is not none
+  expect Form { name: filler }.problem_with(:name, home, today) is not none
+  expect Form { name: "{typed} B." }.problem_with(:name, home, today) is none
+  expect Form { name: "AnaMaria" }.problem_with(:name, home, today) is none
+  expect Form { name: typed, original: adult(listed) }.problem_with(:name, home, today) is none
 }

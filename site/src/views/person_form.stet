@@ -1,9 +1,18 @@
 import widgets/dialog
 import ../family
-import ../rules/form { Form, TypedMove }
+import ../rules/form { Field, Form, TypedMove }
 import ../rules/people { Gender }
 import ../words
 import ./choice { Choice }
+
+// The control that gets the focus when a field has a problem.
+table id_of(field: Field) -> Str {
+  :name     => "name"
+  :born     => "born"
+  :gender   => "gender-girl"
+  :move_in  => "move-in"
+  :move_out => "move-out"
+}
 
 // A click outside doesn't close this, so that it can't lose a half-filled form.
 pub view PersonForm(start: Form, on.close) {
@@ -16,25 +25,16 @@ pub view PersonForm(start: Form, on.close) {
     none => "Add a person"
   }
 
-  live name_problem = if @has_tried { @form.name_problem(family.home) } else { none }
-  live birth_problem = if @has_tried {
-    @form.birth_problem(family.home, family.today)
+  live problems = if @has_tried {
+    @form.problems(family.home, family.today)
   } else {
-    none
+    Map<Field, Text>()
   }
-
-  live gender_problem = if @has_tried { @form.gender_problem(family.today) } else { none }
-  live move_in_problem = if @has_tried { @form.move_in_problem(family.today) } else { none }
-  live move_out_problem = if @has_tried { @form.move_out_problem(family.today) } else { none }
 
   fn submit() {
     if family.save(@form) { return on.close() }
     @has_tried = true
-    if @name_problem is not none { return Window.focus("name") }
-    if @birth_problem is not none { return Window.focus("born") }
-    if @gender_problem is not none { return Window.focus("gender-girl") }
-    if @move_in_problem is not none { return Window.focus("move-in") }
-    if @move_out_problem is not none { return Window.focus("move-out") }
+    if @problems.keys().first() is some(field) { Window.focus(id_of(field)) }
   }
 
   <dialog.AlertDialog aria-label={@title} on.close={on.close()}>
@@ -47,9 +47,9 @@ pub view PersonForm(start: Form, on.close) {
           autofocus
           autocomplete="off"
           value={edit @form.name}
-          aria-invalid={@name_problem is not none}
+          aria-invalid={@problems.has(:name)}
         />
-        <Problem text={@name_problem}/>
+        <Problem text={@problems.get(:name)}/>
       </div>
       <label><input type="checkbox" checked={edit @form.is_due}/>"A baby on the way"</label>
       <div class="field">
@@ -61,9 +61,9 @@ pub view PersonForm(start: Form, on.close) {
           type="date"
           max={if not @form.is_due { "{family.today}" }}
           value={edit @form.born}
-          aria-invalid={@birth_problem is not none}
+          aria-invalid={@problems.has(:born)}
         />
-        <Problem text={@birth_problem}/>
+        <Problem text={@problems.get(:born)}/>
       </div>
       if @form.is_child(family.today) {
         <fieldset class="field">
@@ -90,11 +90,11 @@ pub view PersonForm(start: Form, on.close) {
           <small class="muted">
             "We ask only about children. It affects who may share from age 10."
           </small>
-          <Problem text={@gender_problem}/>
+          <Problem text={@problems.get(:gender)}/>
         </fieldset>
       }
-      <MoveField direction="in" move={edit @form.move_in} problem={@move_in_problem}/>
-      <MoveField direction="out" move={edit @form.move_out} problem={@move_out_problem}/>
+      <MoveField direction="in" move={edit @form.move_in} problem={@problems.get(:move_in)}/>
+      <MoveField direction="out" move={edit @form.move_out} problem={@problems.get(:move_out)}/>
       <footer>
         <button type="button" on.click={on.close()}>"Cancel"</button>
         <button class="primary">"Save"</button>
