@@ -2,7 +2,7 @@
 import ../family
 import ../rules/people { Person }
 import ../rules/together { children_to_choose }
-import ./person_form { Problem }
+import ./problem { Problem }
 
 const double_press_time = 1s
 
@@ -38,30 +38,35 @@ view PairForm(children: [Person], edit problem: Text?) {
   var first: Text? = none
   var second: Text? = none
 
-  // The second half of a double click or tap finds the fields empty, which is no mistake.
-  action clear_fields() {
+  // While this is set, a press may be the second of a double click or tap.
+  var was_just_sent = false
+
+  action allow_for_double_press() {
     restart if running
 
-    (@first, @second) = (none, none)
+    @was_just_sent = true
     await sleep(double_press_time)
+    @was_just_sent = false
   }
 
   fn submit() {
-    if clear_fields.running and @first is none and @second is none { return }
+    // The first press emptied the fields, so it's no mistake that the second finds them empty.
+    if @was_just_sent and @first is none and @second is none { return }
     if (@first, @second) is (some(one), some(other)) and one != other {
       is_saved = family.keep_together(one, other)
       @problem = if is_saved { none } else { "The list of children has changed. Choose again." }
-      clear_fields()
+      (@first, @second) = (none, none)
+      allow_for_double_press()
     } else {
       @problem = "Choose two different children."
     }
   }
 
-  // Saving moves the form, so that second half may also land on a field, and mustn't open it.
+  // Saving moves the form, so the second press may also land on a field, and mustn't open it.
   <form
     on.submit={submit()}
     on.change={@problem = none}
-    on.mousedown={if clear_fields.running and event.click_count > 1 { event.prevent_default() }}
+    on.mousedown={if @was_just_sent and event.click_count > 1 { event.prevent_default() }}
   >
     <ChildField label="One child" children={children} name={edit @first}/>
     <ChildField label="The other child" children={children} name={edit @second}/>

@@ -4,6 +4,7 @@ import ../rules/form { Field, Form, TypedMove }
 import ../rules/people { Gender }
 import ../words
 import ./choice { Choice }
+import ./problem { Problem }
 
 // The control that gets the focus when a field has a problem.
 table id_of(field: Field) -> Str {
@@ -120,10 +121,4 @@ view MoveField(direction: Str, edit move: TypedMove, problem: Text?) {
       <Problem text={problem}/>
     }
   </div>
-}
-
-pub view Problem(text: Text?) {
-  if text is some(problem) {
-    <small class="danger problem" role="alert">{problem}</small>
-  }
 }
