@@ -2,18 +2,17 @@
 import icons { Icon }
 import locale
 import time { Date }
-import ../explanations/chosen_pair { explain_parting }
 import ../family
 import ../printer { Printer }
 import ../progress
 import ../rules/forecast { Forecast, forecast_from, has_event_on }
-import ../rules/together { is_choice_offered, next_parting }
+import ../rules/together { is_choice_offered }
 import ../words
 import ./chart { Chart }
-import ./dolls_house { Absences, DollsHouse, TooFewNights }
+import ./dolls_house { Absences, DollsHouse, NextParting, TooFewNights }
 import ./entries { EntryList }
 import ./pair_choice { PairChoice }
-import ./policy_sheet { Explained, RuleList }
+import ./policy_sheet { RuleList }
 
 pub view Answer() {
   var picked: Date? = none
@@ -106,9 +105,7 @@ view Arrangement(forecast: Forecast, day: Date, on.back) {
       }
     </header>
     <DollsHouse home={family.home} day={day} is_explained={true}/>
-    if next_parting(family.home, day, forecast) is some(parting) {
-      <div class="parting"><Explained explanation={explain_parting(parting, family.home)}/></div>
-    }
+    <NextParting home={family.home} day={day} forecast={forecast}/>
     <Absences home={family.home} day={day}/>
     <TooFewNights home={family.home} day={day}/>
     <p class="muted">"This is one arrangement. Others may be allowed, but none has fewer rooms."</p>

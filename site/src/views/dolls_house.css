@@ -18,8 +18,8 @@
 
 .room { padding: 0.6rem 0.8rem 0.8rem; background: var(--sheet); break-inside: avoid }
 .room h3 { margin-top: 0.35rem; font: 600 0.92rem/1.3 var(--font-sans); text-align: center }
+.room :global(.explained) { margin-top: 0.35rem; text-align: center }
 .asked { margin-top: 0.35rem; color: var(--primary-text); font-size: 0.9rem; font-weight: 600; text-align: center }
-.apart { margin-top: 0.9rem; padding: 0.7rem 1rem; border: 1px solid var(--clay); border-radius: var(--radius) }
 
 /* The porch fills out the last floor, or has a floor of its own. */
 .porch { display: flex; align-items: end; justify-content: center; background: var(--siding) }
@@ -30,6 +30,12 @@
 .window { fill: #fff3cf; stroke: var(--wall); stroke-width: 2.5; stroke-linejoin: round }
 .shrub { fill: #7fa873 }
 .lawn { height: 0.6rem; border-radius: 1rem; background: #7fa873; print-color-adjust: exact }
+
+/* The lines under the house. */
+.apart, .parting, .away, .not-counted { padding: 0.7rem 1rem; border-radius: var(--radius) }
+.apart, .parting { border: 1px solid var(--clay) }
+.away, .not-counted { border: 1px dashed var(--muted-foreground) }
+.apart { margin-top: 0.9rem }
 
 /* The walls are a background, which forced colors take away. */
 @media (forced-colors: active) {

@@ -1,11 +1,13 @@
 // Draws one day's house, with the reason for each room and the lines under it.
 import time { Date }
-import ../explanations/chosen_pair { explain_apart }
+import ../explanations/chosen_pair { explain_apart, explain_parting }
 import ../explanations/rooms {
   explain_absence, explain_caregiver_room, explain_room, explain_too_few_nights,
 }
+import ../rules/forecast { Forecast }
 import ../rules/house { house_on, sleepers_on }
 import ../rules/household { Household }
+import ../rules/together { next_parting }
 import ../words
 import ./beds { CaregiverFurniture, Furniture }
 import ./policy_sheet { Explained }
@@ -47,6 +49,12 @@ pub view DollsHouse(home: Household, day: Date, is_explained: Bool = false) {
       <div class="apart"><Explained explanation={explanation}/></div>
     }
   </div>
+}
+
+pub view NextParting(home: Household, day: Date, forecast: Forecast) {
+  if next_parting(home, day, forecast) is some(parting) {
+    <div class="parting"><Explained explanation={explain_parting(parting, home)}/></div>
+  }
 }
 
 pub view Absences(home: Household, day: Date) {

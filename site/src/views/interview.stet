@@ -6,8 +6,8 @@ import ../rules/applicant { has_applicant, is_left_without_adult }
 import ../rules/interview { asked_about }
 import ./people_list { PeopleList }
 import ./questions { Caregivers, Couples, Custody, Sleeping }
-import ./so_far { SoFar }
-import ./welcome { Examples, SampleHouse }
+import ./so_far { SampleHouse, SoFar }
+import ./welcome { Examples }
 
 pub view StepList() {
   if progress.steps.size == 1 { return }

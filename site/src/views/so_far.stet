@@ -1,5 +1,6 @@
 import ../family
 import ../rules/applicant { is_left_without_adult }
+import ../rules/examples { Example }
 import ../rules/house { bedrooms_on }
 import ../words
 import ./dolls_house { Absences, DollsHouse }
@@ -16,5 +17,13 @@ pub view SoFar() {
       <p role="status">"{words.bedrooms(@count)} so far"</p>
     }
     <Absences home={family.home} day={family.today}/>
+  </aside>
+}
+
+// This takes its place while nobody is listed.
+pub view SampleHouse() {
+  <aside class="so-far" aria-label="An example">
+    <DollsHouse home={Example.growing.household(family.today)} day={family.today}/>
+    <p>"This is how the Okafors fit. Your own home will take shape here as you answer."</p>
   </aside>
 }

@@ -1,8 +1,7 @@
-// What the first screen adds while nobody is listed.
+// The families to try, which the first screen offers while nobody is listed.
 import ../family
 import ../progress
 import ../rules/examples { Example }
-import ./dolls_house { DollsHouse }
 
 pub view Examples() {
   <h2 class="examples-title">"Or see how it works for another family"</h2>
@@ -18,11 +17,4 @@ pub view Examples() {
       </button>
     }
   </div>
-}
-
-pub view SampleHouse() {
-  <aside class="so-far" aria-label="An example">
-    <DollsHouse home={Example.growing.household(family.today)} day={family.today}/>
-    <p>"This is how the Okafors fit. Your own home will take shape here as you answer."</p>
-  </aside>
 }
