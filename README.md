@@ -1,18 +1,47 @@
 # How Many Bedrooms
 
-A housing interview that works out how many bedrooms a household qualifies for, why, and how
-birthdays, moves and a baby on the way will change that. List who lives in the home or is going to,
-and answer the few questions that apply.
-You get one arrangement, drawn as a doll's house with the reason for each room, and the dates of
-every future change. You can ask to keep two children together. A slider shows the house on later
-days, and the answer can be printed.
-There's no server, and the answers are saved only in the browser.
+This web page is for families who are applying for public housing, and want to understand their
+bedroom count. A family lists who lives in the home or is going to, and answers the few questions
+that apply. The page draws one arrangement as a doll's house, with the reason for each room, and a
+forecast of how birthdays, moves and a baby on the way will change the count. A slider shows the
+house on later days, and the answer can be printed. There's no server, and the answers are saved
+only in the browser.
 
-It's written in Stet, whose pages are experimental. It has been tried only in Chromium.
+## Try it
 
-    stet run --watch    # serves the page, and needs Node 22.15 or later
-    stet prove --thorough && stet test --thorough --scripts
-    stet release        # writes the site to site/dist
+The page is written in Stet, whose pages are experimental, and has been tried only in Chromium. With
+Node 22.15 or later, run this and open http://127.0.0.1:8080.
+
+    stet run --watch
+
+1. Press **The Okafors**. Their birthdays are counted from today, so on any date the page says "You
+   qualify for 3 bedrooms", with these rooms:
+
+       Daniel (40) and Grace (38)   They share because they’re a couple.
+       Amara (12) and Zuri (2)      They share because they’re children of the same gender.
+       Eli (10) and Theo (10)       They share because they’re children of the same gender.
+
+   The forecast begins with "Amara turns 13. Up from 3 to 4 bedrooms."
+2. Press **Sleeping alone**, tick "Theo needs to sleep alone", and press **See your bedrooms**. The
+   page now says "You qualify for 4 bedrooms".
+3. Press **Start over**, **Erase** and **Add a person** to enter a family of your own.
+
+`stet prove --thorough` checks the proofs, and `stet test --thorough --scripts` runs the tests,
+which need Chromium and Python 3. `stet release` writes the site to site/dist.
+
+## What's proved, in short
+
+It's proved that everyone who is counted has exactly one bed, that every pair who share are allowed
+to, and that no arrangement has fewer rooms. The count doesn't depend on the order in which people
+were entered, and the forecast changes it on exactly the right days. The proofs hold for a household
+of any size, for every call that returns, and they take today's date as given.
+
+What the page draws, how it words a reason and how it saves are only tested. Many of those tests
+read the page back for random families, and compare it with a second copy of the policy that tries
+every arrangement (rules/model.tests, views/read_back.tests).
+
+The rest of this file is the only home of the rules. Each group ends with what's proved of it, and
+whatever isn't named there is only tested. Paths are in site/src.
 
 ## The policy
 
@@ -26,222 +55,171 @@ The Alder Vale Housing Authority is invented, and so are its rules.
 6. Anyone with a medical need for it sleeps alone.
 7. A child with two homes is counted from 7 nights in 14. Turning 18 doesn't change that.
 8. There's one more bedroom if anyone counted has an overnight caregiver at least 3 nights a week.
+   Different people's nights don't add up.
 9. An age counts from the birthday. For February 29, that's March 1 in other years.
 10. A person lives here from the day they move in, up to the day before they move out. The rules
     apply on each day to those who live here that day, so that goes for couples and caregivers too.
-11. A baby on the way is counted from the due date, which serves as the date of birth. A child whose
-    gender isn't known shares only by rule 3.
-12. A household needs an adult who lives here full time. There's no answer without one today, and no
-    count from the first later day without one. Someone with another home isn't full time, even with
-    all 14 nights here.
+11. A baby on the way is counted from the due date, which serves as the date of birth, or from a
+    later move in. A child whose gender isn't known shares only by rule 3.
+12. A household needs an adult who lives here full time. Someone with another home isn't full time,
+    even with all 14 nights here. There's no answer without such an adult today, and no count from
+    the first later day without one, even if an adult arrives the day after.
 
-**The interview.** No two people may have the same name, and capitals, extra spaces and unseen
-characters don't make it another, though Turkish İ and ı count as letters apart from i and I. A
-person has one partner at a time, so someone who is in a couple can't be chosen as anyone else's
-partner until that's taken back, even if one of them is leaving.
+Everyone who sleeps alone gets a reason. For a child with no medical need, it names every other
+child who is counted. An unknown gender is the reason only where knowing it could let two share, so
+for a teenager and a baby the reason is rule 5. Anyone who isn't living here on the day shown is
+named under the house, with the date.
 
-- Rule 7 has no age limit. Any adult is asked about a second home if an older adult who isn't their
-  partner lives here full time, or is going to.
-- Only those who are adults today are asked about partners.
-- Nights of care don't add up. Rule 8 goes by each person.
-- A family may skip to the answer, and a question that they haven't seen counts as a no.
-- Those who are still to come are asked about too. Someone who has left stays listed and keeps their
-  answers, but isn't asked about, except that a couple can still be taken back.
+**Proved.** Ages, who is counted, who may share and the count follow rules 1 to 11 exactly, and the
+caregiver's room is counted apart from the others (rules/ages.stet, rules/people.stet,
+rules/policy.stet, rules/pairing.stet, rules/house.stet). So nobody affects the count while they
+don't live here, and a child who spends every night in one of two homes has enough nights in at
+least one. Every reason for sharing or sleeping alone is true, and names whom it should
+(rules/reasons.stet, explanations/rooms.stet). That the rooms themselves, and not just their count,
+ignore the order of the people is only tested.
 
-**Plans.** A move may be in the past, but not before the person's birth or over 30 years ahead (from
-February 29, that's March 1). Moving out must be later than both birth and moving in, so nobody can
-move out and later back in.
+## The form for a person
 
-- A future birth is refused unless it's given as a due date, from tomorrow to 300 days ahead. Only a
-  baby with a due date may have the gender "Not known yet".
-- A baby with a later move-in date is counted from the move, and both days have an entry.
-- From the due date, every step asks the family to confirm the birth date and gender. Until they do,
-  they can still correct the baby's other details, or give a new due date. An early birth is
-  confirmed by editing the baby.
+- No two people may have the same name. Capitals, extra spaces and unseen characters don't make it
+  another, except that Turkish İ and ı count as letters apart from i and I. A name can't be blank.
+- A birth is from 1900 to today, and a child needs a gender. A due date is from tomorrow to 300 days
+  ahead, and only a baby with one may have the gender "Not known yet".
+- A move may be in the past, but not before the person's birth or over 30 years ahead (from February
+  29, that's March 1). Moving out must be later than both birth and moving in, so nobody can move
+  out and later back in.
 - A move has a box to tick, and is cleared by unticking it. So a half-typed date is refused, and is
   never taken for no move.
-- An unknown gender is given as the reason only where knowing it could let the pair share. So for a
-  teenager and a baby, the reason is rule 5.
+- From the due date, every step asks the family to confirm the birth date and gender. Until they do,
+  they can correct the baby's other details or give a new due date. An early birth is confirmed by
+  editing the baby.
+- A form is out of date if, since it was opened, its person's name has left the list, or their date
+  of birth, due date, gender or moves have changed, or "A baby on the way" has been ticked or
+  unticked for them. A change to someone else, or to an answer that isn't on the form, doesn't
+  count.
+- A form that's refused changes nothing, stays open and says why. A correction never adds a person.
 
-**The forecast** supposes that nothing happens but birthdays and the family's plans. A day has one
-entry if it has a due date or a move, or if a birthday changes the count.
+**Proved.** A form is saved exactly when these points allow it and it isn't out of date, so it only
+overwrites details that it showed. It saves what was typed, a refusal changes nothing, and a
+correction adds nobody (rules/form.stet). No two names are exactly alike (rules/household.stet).
+Which names count as blank or alike is only tested, and so are the request to confirm a birth and
+that the form is checked against the newest save (rules/form.tests, views/person_form.tests,
+views/other_tabs.tests).
 
-- On a day with a move, a birthday matters if those who live here that day would get another count
-  at the ages of the day before. So does an 18th birthday that keeps the forecast from ending.
+## The questions
+
+- The family is asked about those who are counted today or will be. That's all of them for
+  caregivers, today's adults for couples, and anyone who could ever share for sleeping alone.
+- Every child is asked about a second home. So is an adult, if an older adult who isn't their
+  partner lives here full time or is going to.
+- An answer that's in force stays on offer, so that it can be taken back. Someone who has left stays
+  listed and keeps their answers, but of those only a couple is still offered.
+- A family may skip to the answer, and a question that they haven't seen counts as a no.
+- A person has one partner at a time, who says the same in return. Someone who is in a couple can't
+  be chosen by anyone else until that's taken back, even if one of the two is leaving.
+- An answer, or adding, correcting or removing a person, leaves everyone else's answers alone,
+  except for who their partner is. That follows a new name or a new couple, and is cleared if the
+  partner is removed, leaves the couple or is corrected into a child.
+
+**Proved.** The last two points hold (rules/household.stet, rules/form.stet), and the answer is
+offered exactly when rule 12 allows (rules/applicant.stet, rules/interview.stet). The first point's
+questions are then offered, though for couples that's proved only of two who will be counted
+together. A second home is asked about for anyone who hasn't moved out, and was still a child when a
+present full-time adult, other than their partner, was 18 or over. Any couple can be taken back, and
+so can the second home of anyone who hasn't moved out, and the other answers of anyone who is
+counted. While there's no answer, that's proved only of an adult's second home. It's only tested
+that each control records its answer for the right person, and that a question that's left out never
+matters (views/questions.tests, rules/interview.tests).
+
+## The forecast
+
+The forecast supposes that nothing happens but birthdays and the family's plans, which are their due
+dates and moves.
+
+- A day has one entry if it has a due date or a move, or if a birthday changes the count. There's
+  none after the forecast ends by rule 12.
+- An entry names those who arrive or leave, and the birthdays that matter. A birthday matters if
+  those who live here that day would get another count at the ages of the day before. So does an
+  18th birthday that keeps the forecast from ending.
+- An entry names the roommates whom the house has. An arrival's entry gives the newcomer's room, but
+  not who is left alone by it.
 - An entry says "can no longer share" only of two whom the house had in one room the day before. Of
   any other two whom a birthday keeps apart, it says that they can't share, and why, just once.
-- An arrival's entry gives the newcomer's room, but not who is left alone by it.
-- Plans after the forecast's end have no entries, even if an adult arrives a day later.
-- Under the house, anyone who isn't living here on the day shown is named, with the date.
 
-**Keeping two children together.** Under the house, a family may choose two different children who
-are under 18 today and haven't moved out, including any still to come. That's offered when there are
-three such children, or a choice is saved. There's one pair at a time, and it can be taken back.
+**Proved.** The first point holds, and the count is right on every day until the forecast ends. An
+entry with no due date or move falls on the 5th, 10th, 13th or 18th birthday of someone who is
+counted. If there's an answer today, the forecast ends exactly as rule 12 says, on a day when
+someone moves out (rules/forecast.stet). Some birthday is picked out exactly when one matters. It
+falls on that day, and really does end or begin the sharing that's allowed to two who are counted,
+or else gives the home its only full-time adult (rules/causes.stet). It isn't proved that those two
+were roommates, or that every pair who are affected is named. Who an entry names, and the last
+point, are tested on random families, and its other sentences about a move only on a few cases
+(views/read_back.tests, views/entries.tests, views/plans.tests).
 
-- The policy comes first. The two share on every day when both are counted, they may share, and
-  everyone else still fits in the fewest bedrooms. So a chosen pair never costs a bedroom, and a
-  choice changes no count and no date.
-- Their room says that the family asked for it. On any other day the rooms are those of a family
-  with no choice, and a line under the house says why the two aren't together. The house beside the
-  questions and the printout have the sentence or the line too.
-- While the answer's house has the two together, a line under it gives the first later day on which it
-  has them apart, with that day's reason and rule. It follows the slider and is printed, but isn't
+## Keeping two children together
+
+- Under the answer's house, a family may choose two different children, in either order, who are
+  under 18 today and haven't moved out, including any still to come. That's offered when there are
+  three such children, or a choice is saved. A double click or tap on "Keep them together" does what
+  one does.
+- There's one pair at a time, and it follows a new name. It stays when a child moves out, turns 18
+  or is corrected into an adult. It's cleared only when either child is removed, by Start over, or
+  by Take it back, which also clears any error.
+- The policy comes first, so a choice changes no count and no date. The two share on every day when
+  both are counted, they may share, and everyone else still fits in the fewest bedrooms. Their room
+  then says that the family asked for it. Choosing two who share anyway moves nobody.
+- On any other day, the rooms are those of a family with no choice, and a line under the house says
+  why the two aren't together. The house beside the questions and the printout have the sentence or
+  the line too.
+- While the answer's house has the two together, a line gives the first later day on which it has
+  them apart, with that day's reason and rule. It follows the slider and is printed, but isn't
   beside the questions. There's none if they're together until the forecast ends, or for good.
-- The forecast's entries name the roommates whom the house has. An entry that gives one of the two
-  another roommate, or a room alone, has the line as well. So does one that parts one of them from
-  another roommate while both are counted. The line is left out if the entry says that a birthday
-  means that the two can't share. A day has no entry just because they come together or part on it.
-- A double click or tap on "Keep them together" does what one does. Take it back clears any error.
-- The choice follows a new name, and is cleared when either child is removed, or by Start over. It
-  stays when a child moves out, turns 18 or is corrected into an adult.
+- A day has no entry just because the two come together or part. But an entry says why they aren't
+  together if it gives one of them another roommate or a room alone, or parts one of them from
+  another roommate while both are counted. It leaves that out if it says "can't share" of the two
+  for a birthday.
 
-Today is the date on the family's own device, and an open page notices midnight within a minute.
+**Proved.** The first point's offer and choices, the days on which the two share, and the day and
+reason of their parting are exact. Whenever they're apart, the rooms are the usual ones and the
+house has a true reason. No choice changes the count or weakens a proof above (rules/house.stet,
+rules/pairing.stet, rules/together.stet, explanations/chosen_pair.stet). A saved pair is always two
+different people who are listed, and is kept or cleared as the second point says, apart from Start
+over and the error (rules/household.stet, rules/form.stet). It's only tested that the order of
+picking doesn't matter, that choosing two who share moves nobody, and that a double click is safe
+(rules/house.tests, views/pair_choice.tests). The line in an entry, and the roommates whom an entry
+names around a pair, are tested only on a few cases (views/pair_lines.tests, rules/causes.tests).
 
-A save that can't be read gives a notice and a fresh interview, and the browser keeps a copy of it.
-Start over is offered whenever anything is saved, and erases such copies too. Each answer is applied
-to the newest save, so an example never replaces a family from another tab, and a form that no
-longer fits the household stays open and says why. That includes a form on someone whose date of
-birth, due date, gender or moves have changed, or whose birth has been confirmed, since it was opened.
-A change to someone else, or to an answer that isn't on the form, doesn't stop it.
+## Saving, the date and the display
 
-## What's proved
+- Each answer is applied to the newest save, so an example never replaces another tab's family.
+- A save is checked every time it's read. It's refused if it repeats a name, has a one-sided couple,
+  or has a chosen pair who aren't two different people in it. A save that can't be read gives a
+  notice and a fresh interview, and the browser keeps a copy. An older save opens with the same
+  answers.
+- Start over is offered whenever anything is saved. It leaves no names in the browser, even in such
+  a copy, or when there's no room left to save.
+- Today is the date on the family's own device, and an open page notices midnight within a minute.
+- With forced colors, light or dark, all text can be read, bars and rooms have outlines, and the
+  current step, bar and entry stand out.
 
-These hold for a household of any size, for every call that returns. They're about the rules in
-site/src/rules, and take today's date as given. They don't cover what the page draws, or how a
-reason is worded.
+**Proved.** Start over and Remove act only after a yes in a dialog (app.stet), and the page's
+printer calls the browser's own, once each time (printer.stet). Both proofs rely on Stet's
+experimental model of how pages run. The five points above are only tested (app.tests,
+views/other_tabs.tests, family.tests). Forced colors are judged by the styles that Chromium works
+out while it emulates them (test/high_contrast.py, at the project's top). What the printout holds is
+tested, but not how it's split into sheets (printer.tests).
 
-**The rooms**
+## Where things are
 
-- On any day, everyone who is counted that day is in exactly one bedroom, and nobody else is in any.
-  The caregivers' room is counted separately, by rule 8. (house.stet)
-- Every pair that shares is allowed by the policy, no allowed arrangement has fewer rooms, and no
-  two people who sleep alone could have shared. (pairing.stet)
-- Two people may share exactly when rules 2 to 6 and 11 say so, and the grounds for allowing or
-  refusing a pair are true of them. (policy.stet)
-- The count doesn't depend on the order of the people in the household. (house.stet)
-- Nobody affects the count before they arrive or once they've left: two households get the same
-  count on a day if those who live in them that day have the same answers. (house.stet)
-- Everyone who sleeps alone gets a reason, and it's true. For a child with no medical need, it names
-  every other child who is counted, and any whom they could share with do have a roommate already.
-  (reasons.stet, ../explanations/rooms.stet)
+- rules/ has the policy as plain functions, with their claims. Its longer proofs are in
+  rules/proofs/.
+- explanations/ has the sentences that cite a rule. What an entry holds is listed in
+  explanations/topics.stet.
+- views/ draws the page, and each view's styles are beside it. Shared ones are in site/style.css.
+- family.stet keeps the household and today's date, and app.stet is the page's frame.
+- The spec functions, rules/model.tests and the wording in views/read_back.tests repeat the code on
+  purpose, in order to check it. Don't merge them with it.
 
-**A chosen pair**
-
-- All of the above holds whatever is chosen, and a choice never changes the count. On a day when the
-  two aren't together, the rooms are those of a family with no choice. (house.stet, pairing.stet)
-- The house has a reason exactly when the two aren't in one room, and it's true: one of them isn't
-  counted, they may not share, or keeping them together would take more rooms. This isn't proved of
-  the forecast's entries. (together.stet, ../explanations/chosen_pair.stet)
-- From a day when the two are together, the day that's given for their parting is exactly the first
-  later day on which the house has them apart, and its reason is that day's. None is given exactly
-  when they stay together until the forecast ends, or for good. (together.stet)
-- On the answer page, which needs a full-time adult, the choice is on offer exactly when one is saved,
-  or at least three children are under 18 and haven't moved out. A new one is accepted exactly when
-  it's two different such children. (together.stet)
-- A saved pair is always two different people who are listed. It follows a new name, is cleared when
-  either is removed or it's taken back, and is left alone by every other answer. (household.stet,
-  form.stet)
-
-**Ages and dates**
-
-- A birthday falls on the month and day of birth, or on March 1 for February 29 in other years. An
-  age goes up on that day and on no other. (ages.stet)
-- Someone lives here from their due date and their move in, if they have those, up to the day before
-  they move out. They're counted on exactly those days, if they have no other home or sleep here at
-  least 7 nights in 14. So a child who spends every night in one of two homes has enough nights in
-  at least one. (people.stet)
-- The forecast has the right count for today and every later day until it ends. Until then, every
-  future due date and move has an entry, and no day has two. Any other entry changes the count, and
-  falls on the 5th, 10th, 13th or 18th birthday of someone who is counted that day. (forecast.stet)
-- If there's an answer today, the forecast ends on the first day with no full-time adult, and never
-  otherwise. Someone moves out on that day, and no entry gives a count from then on. (forecast.stet)
-- An entry blames a birthday for a pair exactly when birthdays change the number of rooms that the
-  day's household needs. So an entry with no due date or move always does. (causes.stet)
-- Both of that pair are counted that day, and the birthday that's named falls on it. That birthday
-  really does end, or begin, their being allowed to share. On a day with a move they may never have
-  been roommates, and that the entry is worded to match is only tested. Nor is it proved that every
-  pair who are affected is named. (causes.stet)
-- An 18th birthday is also picked out when there's no other full-time adult. That an entry names
-  those who arrive or leave is only tested. (causes.stet)
-
-**The interview**
-
-- The answer is offered exactly when an adult lives here full time today. The interview then offers
-  the question about caregivers for everyone who is counted today or later, about couples for any
-  two of today's adults who will be counted together, and about sleeping alone for anyone who could
-  ever be given a shared room. It doesn't make the family open those steps. (interview.stet)
-- The question about two homes is offered for anyone who was still a child when one of the home's
-  present full-time adults, other than their partner, was 18 or over, unless they've moved out.
-  (interview.stet)
-- While there's an answer, these stay on offer, so that they can be taken back: any couple, the second
-  home of anyone who hasn't moved out, and a caregiver or a need to sleep alone for anyone who is
-  counted. With no answer, that's only proved of the second home of an adult who hasn't moved out.
-  (interview.stet)
-- No two names are exactly alike, and a partner always says the same in return. (household.stet)
-- Recording an answer, or adding, correcting or removing a person, does what was asked and leaves
-  everyone else's answers as they were. The exception is who someone's partner is. That follows a
-  new name or a new couple, and is cleared if the partner is removed, leaves the couple or is
-  corrected into a child. Choosing a partner never parts a couple that the chooser isn't in.
-  (household.stet, form.stet)
-- The form is saved exactly when the name is free, the dates and gender are allowed, and the form
-  isn't out of date. It needs a birth from 1900 to today, with a gender for a child, or else a due
-  date. Due dates and moves must follow the rules under Plans. A refused form changes nothing, and a
-  correction never adds a person. Which names count as blank or alike is only tested. (form.stet)
-- A form is out of date exactly if, since it was opened, its person's name has left the list, their
-  date of birth, due date, gender or moves have changed, or "A baby on the way" has been ticked or
-  unticked for them. So a form is only ever saved over the details that it showed. That it's checked
-  against the newest save is only tested. (form.stet)
-
-Two more are about the page, and rely on Stet's experimental model of how pages run.
-
-- Start over and Remove act only after a yes in a dialog. (app.stet)
-- The page's printer calls the browser's own, once each time. (printer.stet)
-
-## What's only tested
-
-- That the page shows what the rules work out. For random families, with twins, leap days and
-  birthdays around today, tests read back the count, the rooms, each reason and each change, and
-  the house on both sides of every change. They compare those with a second copy of the policy that
-  tries every arrangement on every birthday. (views/read_back.tests, rules/model.tests)
-- The same for random families with babies and moves, whose tests read back the dates, the counts,
-  the house, who is away, who each entry names and where the slider ends. The other sentences
-  that explain a move are tested only on the owner's cases and a few others. (views/plans.tests)
-- That an entry says "can no longer share" only of the day before's roommates, and says just once
-  that any other two can't share, for random families who move on a birthday. (views/read_back.tests)
-- That the page shows a chosen pair's sentence and lines, and lets a saved choice be seen and taken
-  back. Random families' houses and lines are compared with the second copy of the policy. The line
-  in a forecast's entry, and the roommates whom an entry names around a pair, are tested only on a
-  few cases. (views/pair_choice.tests, views/house.tests, views/parting.tests,
-  views/read_back.tests, views/changes.tests, rules/causes.tests)
-- That two presses of "Keep them together" do what one does. (views/pair_choice.tests)
-- That the page asks to confirm a birth until that's done, and that an older save opens with the
-  same answers. (views/person_form.tests, app.tests)
-- That each control records its answer for the right person, and that questions which don't apply
-  are left out without changing the result. (views/questions.tests, rules/interview.tests)
-- That a tab which has missed a save doesn't overwrite it with an example or an answer that it
-  already has, and that its form either saves or says why not. (views/other_tabs.tests)
-- That today is the family's own date, in four time zones and across a change of the clocks.
-  (family.tests)
-- That the Print button reaches the printer, and what the page holds in its print styles. How that
-  is split into sheets of paper isn't tested. (printer.tests)
-- That with forced colors, light and dark, every screen's text can be read, bars and rooms have
-  outlines, and the current step, bar and entry stand out. That goes by the styles that Chromium
-  works out while it emulates the setting. (test/high_contrast.py, which needs Python 3)
-- That Start over leaves no names in the browser's storage, even after a damaged save, a later
-  version's save, or with no room left. (app.tests)
-- That the arrangement itself, and not just the count, ignores the order of entry, and which child
-  of a pair was picked first. Also that choosing two who share anyway moves nobody.
-- The rest of what the page shows and does, including the form's messages, the notice of a damaged
-  save, the chart and the saving.
-
-## What's checked at run time
-
-A save is checked as it's read, and is refused if it repeats a name, has a one-sided couple, or has a
-chosen pair who aren't two different people in it.
-
-## Stet's parts
-
-The page uses the look, icons, avatar and the dialogs. It leaves out tabs, since the steps are a
-sequence with addresses, and toasts, since removing someone asks first in place of offering Undo.
-It leaves out the combobox's MultiSelect, since a pair is exactly two of a few names, which two plain
-selects ask for with no typing. It has no tables.
+Of Stet's parts, the page uses the look, icons, avatar and the dialogs. It leaves out tabs, since
+the steps are a sequence with addresses, and toasts, since removing someone asks first in place of
+offering Undo. It leaves out the combobox's MultiSelect, since a pair is exactly two of a few names,
+which two plain selects ask for with no typing. It has no tables.

@@ -1,5 +1,5 @@
 import test_tabs { BrowserTab, TabStorageArea, css, open_tab }
-import ./views/page_steps { add_person, choose_pair, heading, rooms }
+import ./views/page_steps { add_person, choose_pair, heading, reopen_on, rooms }
 
 with test_tabs
 
@@ -13,6 +13,27 @@ test "each example shows what it says it will" {
   tab.click(name)
   expect heading(tab) == "You qualify for {bedrooms} bedrooms" and rooms(tab).size == bedrooms
   expect tab.texts(css(".summary"))[0] == first_entry
+}
+
+test "README.md's example runs as shown on any date" {
+  day = each("2027-03-01", "2027-12-31", "2028-02-29", "2029-02-28", "2030-10-16", "2040-03-20")
+  tab = reopen_on(open_tab("/"), day)
+  tab.click("The Okafors")
+  expect heading(tab) == "You qualify for 3 bedrooms"
+  expect tab.texts(css(".room h3, .room .explained span")) == [
+    "Daniel (40) and Grace (38)",
+    "They share because they’re a couple.",
+    "Amara (12) and Zuri (2)",
+    "They share because they’re children of the same gender.",
+    "Eli (10) and Theo (10)",
+    "They share because they’re children of the same gender.",
+  ]
+  expect tab.texts(css(".summary"))[0] == "Amara turns 13. Up from 3 to 4 bedrooms."
+
+  tab.click("Sleeping alone")
+  tab.click("Theo needs to sleep alone")
+  tab.click("See your bedrooms")
+  expect heading(tab) == "You qualify for 4 bedrooms"
 }
 
 test "a save from before there were plans opens with the same answers" {
